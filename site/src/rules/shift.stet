@@ -1,0 +1,67 @@
+// A shift is one puzzle: the wagons that arrive, the trains that are ordered, and the weather.
+import ./tracks { Siding }
+import ./units { Speed, kmh, meter }
+
+pub table Kind | label: Str   | is_loaded: Bool {
+  coral        | "Coral"      | true
+  kelp         | "Kelp"       | true
+  ink          | "Ink"        | true
+  pearls       | "Pearls"     | true
+  van          | "Empty van"  | false
+  cage         | "Empty cage" | false
+}
+
+// `drag` is the speed that the wind takes from an empty wagon in each tick.
+pub table Wind | label: Str        | drag: Int {
+  calm         | "Still air"       | 0
+  head_breeze  | "Headwind"        | 3
+  head_gale    | "Strong headwind" | 6
+  tail_breeze  | "Tailwind"        | -3
+  tail_gale    | "Strong tailwind" | -6
+}
+
+pub fn Kind.tonnes(self) -> Int {
+  if @is_loaded { 30 } else { 10 }
+}
+
+// The speed that a wagon loses in each tick on level track.
+pub fn Kind.drag(self, wind: Wind) -> Int {
+  if @is_loaded { 18 } else { 32 + wind.drag }
+}
+
+pub const nearest_end = 150 * meter
+pub const buffer_stop = 245 * meter
+
+pub type SidingEnd = Int where nearest_end <= it <= buffer_stop
+
+// An engine waits with its coupling at `engine`, and wants `wagons`, listed from the engine back.
+pub data Order { key siding: Siding, engine: SidingEnd, wagons: List<Kind> }
+
+pub data Shift { wind: Wind, arrivals: List<Kind>, orders: List<Order> }
+
+pub fn Shift.order_on(self, siding: Siding) -> Order? {
+  @orders.first_where(order => order.siding == siding)
+}
+
+// A siding ends at its engine, or at a buffer stop if it has no order.
+pub fn Shift.end_of(self, siding: Siding) -> SidingEnd {
+  @order_on(siding)?.engine else buffer_stop
+}
+
+// A push is the speed at which a wagon leaves the crest, in tenths of a km/h.
+pub const softest_push = 40
+pub const hardest_push = 260
+
+pub type Push = Int where softest_push <= it <= hardest_push
+
+pub fn push_speed(push: Push) -> Speed { push * kmh / 10 }
+
+// What the player chooses for one wagon.
+pub data Shove { siding: Siding, push: Push }
+
+test "a siding ends at its own engine, or else at the buffer stop" {
+  order = Order { siding: :c, engine: 180 * meter, wagons: [:ink] }
+  shift = Shift { wind: :calm, arrivals: [:ink], orders: [order] }
+  expect shift.end_of(:c) == 180 * meter
+  expect shift.end_of(:d) == 245 * meter
+}
