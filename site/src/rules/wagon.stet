@@ -1,0 +1,66 @@
+// One wagon on its way through the yard.
+import ./shift { Kind, Shove, Wind }
+import ./tracks { Side, Switch, Track, branch, hill_foot, hill_track, switch_length }
+import ./units { Speed, kmh, meter }
+
+pub const wagon_length = 10 * meter
+
+// The string creeps up to the crest at this speed, which lets a wagon go every 12 seconds.
+pub const creeping_speed = 3 * kmh
+
+// The speed that the hill adds in each tick.
+const hill_pull = 72
+
+// The way that each switch lies, in the order of their numbers.
+pub type Levers = [Side; 8]
+
+// A parked wagon has reached the end of its siding, or another parked wagon, and has its brake on.
+// One that has merely run out of speed is still rolling, and can be nudged along.
+pub type Stage = waiting | rolling | parked
+
+// Wagons that are coupled together make up a cut, and have the same number in `cut`.
+pub data Wagon {
+  kind: Kind,
+  shove: Shove,
+  cut: Size,
+  nose: Int,
+  track: Track = hill_track,
+  speed: Speed = creeping_speed,
+  stage: Stage = :waiting,
+}
+
+pub fn Wagon.tail(self) -> Int { @nose - wagon_length }
+
+// The speed that a wagon gains in a tick, if it's on its own with its nose at this position.
+pub fn pull_on(kind: Kind, nose: Int, wind: Wind) -> Int {
+  (if nose < hill_foot { hill_pull } else { 0 }) - kind.drag(wind)
+}
+
+pub fn Wagon.has_taken(self, switch: Switch, side: Side) -> Bool {
+  branch(switch, side).leads_to(@track)
+}
+
+// A wagon stands on a switch from when its nose takes a branch until its tail has cleared it.
+pub fn Wagon.stands_on(self, switch: Switch) -> Bool {
+  (@has_taken(switch, :left) or @has_taken(switch, :right)) and @tail() < switch.toe + switch_length
+}
+
+pub fn Wagon.is_astray(self) -> Bool { not @track.leads_to(:siding(@shove.siding)) }
+
+pub fn Wagon.is_bound_for(self, switch: Switch) -> Bool {
+  approach = Track.approach(switch)
+  @track == approach or (@track.leads_to(approach) and approach.leads_to(:siding(@shove.siding)))
+}
+
+// Whether this wagon could run into one that went over the hill before it.
+pub fn Wagon.follows(self, earlier: Wagon) -> Bool {
+  @track.leads_to(earlier.track) or earlier.track.leads_to(@track)
+}
+
+// Rolls forward, and takes each switch on the way just as it lies.
+pub fn Wagon.roll_to(edit self, nose: Int, levers: Levers) {
+  @nose = nose
+  while @track is :approach(switch) and nose > switch.toe {
+    @track = branch(switch, levers[Int(switch)])
+  }
+}
