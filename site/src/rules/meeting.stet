@@ -1,0 +1,37 @@
+// What happens when a wagon runs into something.
+import ./units { Speed, kmh }
+
+pub const coupling_limit = 6 * kmh
+
+// `wagon` ran into `struck`, or into the end of its siding if that's none.
+pub data Meeting { tick: Int, wagon: Size, struck: Size?, closing_speed: Int }
+
+pub fn Meeting.is_bump(self) -> Bool { not is_gentle(@closing_speed) }
+
+pub fn Meeting.damages(self, wagon: Size) -> Bool {
+  claim result == (@closing_speed > 6 * kmh and (@wagon == wagon or @struck == wagon))
+
+  @is_bump() and (@wagon == wagon or @struck == wagon)
+}
+
+pub fn is_gentle(closing_speed: Int) -> Bool { closing_speed <= coupling_limit }
+
+pub data Body { tonnes: Int, speed: Speed }
+
+// The speeds of the two bodies after they meet, with the one behind first. If they couple, they
+// share their momentum. If they bump, they also spring apart at half of the closing speed.
+pub fn speeds_after(behind: Body, ahead: Body) -> (Speed, Speed) {
+  require behind.speed > ahead.speed and behind.tonnes > 0 and ahead.tonnes > 0
+  claim if is_gentle(behind.speed - ahead.speed) { result.0 == result.1 }
+  claim result.0 <= result.1
+
+  tonnes = behind.tonnes + ahead.tonnes
+  shared = (behind.tonnes * behind.speed + ahead.tonnes * ahead.speed) / tonnes
+  closing_speed = behind.speed - ahead.speed
+  if is_gentle(closing_speed) { return (shared, shared) }
+
+  // Nothing in the yard rolls backward, so a wagon that would rebound just stops.
+  parting_speed = closing_speed / 2
+  slowed = max(shared - parting_speed * ahead.tonnes / tonnes, 0)
+  (slowed, shared + parting_speed * behind.tonnes / tonnes)
+}
