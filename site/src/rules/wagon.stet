@@ -52,13 +52,17 @@ pub fn Wagon.is_bound_for(self, switch: Switch) -> Bool {
   @track == approach or (@track.leads_to(approach) and approach.leads_to(:siding(@shove.siding)))
 }
 
-// Whether this wagon could run into one that went over the hill before it.
+// Whether this wagon could run into one that went over the hill before it, which it could if
+// there's a siding that both may still reach.
 pub fn Wagon.follows(self, earlier: Wagon) -> Bool {
-  @track.leads_to(earlier.track) or earlier.track.leads_to(@track)
+  Int(@track.first()) <= Int(earlier.track.last())
+    and Int(earlier.track.first()) <= Int(@track.last())
 }
 
 // Rolls forward, and takes each switch on the way just as it lies.
 pub fn Wagon.roll_to(edit self, nose: Int, levers: Levers) {
+  claim (old @track).leads_to(@track)
+
   @nose = nose
   while @track is :approach(switch) and nose > switch.toe {
     @track = branch(switch, levers[Int(switch)])
