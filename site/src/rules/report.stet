@@ -1,0 +1,81 @@
+// Once everything is at rest: which trains leave, with what bumps and gaps, for how many stars.
+import ./meeting { Meeting }
+import ./run { Run }
+import ./shift { Kind, Order }
+import ./wagon { Wagon }
+
+pub type Stars = Int where 0 <= it <= 3
+
+// `wagon` stopped this far short of the wagon or the engine in front of it.
+pub data Gap { wagon: Size, distance: Int }
+
+// `wagons` are those that stand in the order's siding, from the engine back.
+pub data Train { order: Order, wagons: List<Kind>, bumps: List<Meeting>, gaps: List<Gap> }
+
+pub fn Train.departs(self) -> Bool { @wagons == @order.wagons }
+
+// `bumps` has every bump in the yard, including those to wagons that are in no train.
+pub data Report { trains: List<Train>, bumps: List<Meeting> }
+
+pub fn Report.new(run: Run) -> Report {
+  // A train leaves when its wagon list exactly matches the order, and not otherwise.
+  claim result.trains.size == run.shift.orders.size
+  claim every index, order in run.shift.orders {
+    result.trains[index].order == order
+      and result.trains[index].departs()
+        == (standing_in(order, run.wagons_at_rest()) == order.wagons)
+  }
+
+  bumps = run.meetings.filter(meeting => meeting.is_bump())
+  Report {
+    trains: run.shift.orders.map(order => inspect(order, run.wagons_at_rest(), bumps)),
+    bumps,
+  }
+}
+
+spec fn standing_in(order: Order, wagons: [Wagon]) -> [Kind] {
+  wagons.filter(wagon => wagon.track == :siding(order.siding)).map(wagon => wagon.kind)
+}
+
+// Wagons can't overtake, so the order of release is also their order in a siding.
+fn inspect(order: Order, wagons: [Wagon], bumps: [Meeting]) -> Train {
+  Train {
+    order,
+    wagons: wagons.filter(wagon => is_in(order, wagon)).map(wagon => wagon.kind),
+    bumps: bumps.filter(
+      bump => is_in(order, wagons[bump.wagon]) or is_in(order, wagons[bump.struck else bump.wagon])
+    ),
+    gaps: gaps_in(order, wagons),
+  }
+}
+
+fn is_in(order: Order, wagon: Wagon) -> Bool { wagon.track == :siding(order.siding) }
+
+fn gaps_in(order: Order, wagons: [Wagon]) -> List<Gap> {
+  var gaps = List<Gap>()
+  var coupling: Int = order.engine
+  for place, wagon in wagons {
+    if not is_in(order, wagon) { continue }
+    if wagon.nose < coupling {
+      gaps.push(Gap { wagon: place, distance: coupling - wagon.nose })
+    }
+
+    coupling = wagon.tail()
+  }
+
+  gaps
+}
+
+pub fn Report.departures(self) -> Size { @trains.count(train => train.departs()) }
+pub fn Report.gap_count(self) -> Int { @trains.sum(train => train.gaps.size) }
+
+// Getting every train away earns a star. Then there's one for no bumps, and one for no gaps.
+pub fn Report.stars(self) -> Stars {
+  claim (result > 0) == (every train in @trains { train.departs() })
+  claim if result == 3 {
+    @bumps.is_empty() and every train in @trains { train.gaps.is_empty() }
+  }
+
+  if not @trains.all(train => train.departs()) { return 0 }
+  1 + Int(@bumps.is_empty()) + Int(@trains.all(train => train.gaps.is_empty()))
+}

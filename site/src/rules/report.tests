@@ -1,0 +1,46 @@
+import ./samples { order_at_200, run_of }
+import ./shift { Push }
+import ./tracks { Siding }
+import ./units { in_meters }
+
+// The order is for ink and then kelp, on siding E.
+fn report_of(wagons: [(Kind, Siding, Push)]) -> Report {
+  Report(run_of(wagons, [order_at_200(:e, [:ink, :kelp])]))
+}
+
+test "the right wagons, gently coupled, earn three stars" {
+  report = report_of([(:ink, :e, 110), (:kelp, :e, 105)])
+  expect report.departures() == 1 and report.stars() == 3
+}
+
+test "a train stays if a wagon is missing, extra, wrong or out of order" {
+  wagons: List<(Kind, Siding, Push)> = each(
+    [(:ink, :e, 110), (:kelp, :d, 105)],
+    [(:ink, :e, 110), (:kelp, :e, 105), (:kelp, :e, 95)],
+    [(:ink, :e, 110), (:coral, :e, 105)],
+    [(:kelp, :e, 110), (:ink, :e, 105)],
+  )
+  report = report_of(wagons)
+  expect report.departures() == 0 and report.stars() == 0
+}
+
+// On their own, these pushes stop a loaded wagon at 182.5 m and at 147.8 m.
+test "a gap is measured to whatever stands in front, and costs a star" {
+  report = report_of([(:ink, :e, 90), (:kelp, :e, 60)])
+  [first, second] = report.trains[0].gaps else panic("there should be two gaps")
+  expect first.wagon == 0 and (in_meters(first.distance) - 17.5).abs() < 1.0
+  expect second.wagon == 1 and (in_meters(second.distance) - 24.7).abs() < 1.0
+  expect report.stars() == 2
+}
+
+test "a bump is on its train's report, and costs a star" {
+  report = report_of([(:ink, :e, 116), (:kelp, :e, 125)])
+  expect report.trains[0].bumps.map(bump => (bump.wagon, bump.struck)) == [(1, some(0))]
+  expect report.stars() == 2
+  expect report_of([(:ink, :e, 140), (:kelp, :e, 60)]).stars() == 1
+}
+
+test "a bump to a spare wagon costs a star too, though it's on no train's report" {
+  report = report_of([(:coral, :a, 200), (:ink, :e, 110), (:kelp, :e, 105)])
+  expect report.trains[0].bumps.is_empty() and report.bumps.size == 1 and report.stars() == 2
+}

@@ -1,0 +1,58 @@
+// A run is the record of one release of the string, worked out in full before it's shown.
+import ./meeting { Meeting }
+import ./shift { Shift, Shove }
+import ./tracks { Switch }
+import ./wagon { Levers, Wagon }
+import ./yard { Yard, is_occupied }
+
+pub data Frame { wagons: List<Wagon>, levers: Levers }
+
+// `wagon` took the wrong branch, because `blocker` still stood on the switch.
+pub data Stray { tick: Int, wagon: Size, switch: Switch, blocker: Size }
+
+// There's a frame for each tick, from the release until everything is at rest.
+pub type Run {
+  pub readonly shift: Shift,
+  pub readonly frames: List<Frame>,
+  pub readonly meetings: List<Meeting>,
+  pub readonly strays: List<Stray>,
+}
+  claim @frames.size > 0
+  claim every tick in 1..@frames.size { holds_switches(@frames[tick - 1], @frames[tick]) }
+
+// A switch never moves while a wagon stands on it.
+spec fn holds_switches(before: Frame, after: Frame) -> Bool {
+  every switch: Switch {
+    if is_occupied(switch, before.wagons) {
+      after.levers[Int(switch)] == before.levers[Int(switch)]
+    }
+  }
+}
+
+pub fn Run.new(shift: Shift, plan: [Shove]) -> Run {
+  var yard = Yard(shift, plan)
+  var frames: List<Frame> = [Frame { wagons: yard.wagons, levers: yard.levers }]
+  while not yard.is_at_rest() {
+    invariant frames.last() == Frame { wagons: yard.wagons, levers: yard.levers }
+    invariant every tick in 1..frames.size { holds_switches(frames[tick - 1], frames[tick]) }
+
+    yard.advance()
+    frames.push(Frame { wagons: yard.wagons, levers: yard.levers })
+  }
+
+  strays = List.filled_by(plan.size, place => place).filter_map(place => stray_of(place, frames))
+  Run { shift, frames, meetings: yard.meetings, strays }
+}
+
+pub fn Run.last_tick(self) -> Size { @frames.size - 1 }
+
+pub fn Run.wagons_at_rest(self) -> [Wagon] { @frames[@last_tick()].wagons }
+
+fn stray_of(place: Size, frames: [Frame]) -> Stray? {
+  tick = try frames.find_where(frame => frame.wagons[place].is_astray())
+  before = frames[tick - 1].wagons
+  :approach(switch) = before[place].track else panic("a wagon only goes astray at a switch")
+  blocker = before.find_last_where(wagon => wagon.stands_on(switch))
+    else panic("the octopus sets every switch that's free")
+  Stray { tick, wagon: place, switch, blocker }
+}
