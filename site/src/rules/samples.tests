@@ -11,3 +11,23 @@ pub fn run_of(wagons: [(Kind, Siding, Push)], orders: List<Order> = [], wind: Wi
   shift = Shift { wind, arrivals: wagons.map(wagon => wagon.0), orders }
   Run(shift, wagons.map(((_, siding, push)) => Shove { siding, push }))
 }
+
+// Reads a plan such as "c119 g113", which has a siding and a push for each wagon.
+pub fn plan_of(text: Str) -> List<Shove> {
+  text.split(' ').list().map(word => Shove {
+    siding: Siding.from_name(word[..1]) else panic("no such siding"),
+    push: word[1..].to_int() else panic("no such push"),
+  })
+}
+
+// A three-star plan for each shift on the roster.
+pub const solutions: List<Text> = [
+  "c119 g113 c113",
+  "b195 f180 b119 f105",
+  "d199 h185 d111 h98",
+  "d98 b180 b108 d84",
+  "h130 f183 e84 b105 h125",
+  "c111 a92 g171 g121 c148 c142",
+  "h111 i124 g97 h103 i119 f121",
+  "i112 e187 a94 b119 g79 b198 i96 a158",
+]
