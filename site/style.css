@@ -17,4 +17,16 @@
   --short: #9a5b00;
 }
 
-body { background: var(--deep); color: var(--ink); }
+:root, body { background: var(--deep); }
+main.light { background: none; color: var(--ink); }
+
+/* A siding's letter, drawn like its sign in the yard. */
+.letter {
+  display: inline-block;
+  width: 1.5em;
+  border-radius: 0.35em;
+  background: var(--ink);
+  color: var(--paper);
+  line-height: 1.5;
+  text-align: center;
+}

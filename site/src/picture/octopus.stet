@@ -1,5 +1,5 @@
 // The yardmaster in its rock pool, with an arm on each of the eight levers.
-import ../rules/tracks { Switch }
+import ../rules/tracks { Side, Switch }
 import ./geometry { Point }
 
 pub table Mood | mouth: Str                                   | brows: Str {
@@ -11,6 +11,10 @@ pub table Mood | mouth: Str                                   | brows: Str {
 
 // `lean` goes from -1 for left to 1 for right.
 pub data LeverPose { key switch: Switch, lean: F64, is_held: Bool }
+
+pub fn lean_of(side: Side) -> F64 {
+  if side == :left { -1.0 } else { 1.0 }
+}
 
 const head = Point { x: 280.0, y: 436.0 }
 const frame_y = 570.0

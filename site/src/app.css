@@ -1,0 +1,56 @@
+/* The page is as wide as it can be while the picture and the desk both fit in the window. */
+main {
+  width: min(100% - 1.5rem, max(62rem, (100dvh - 18.5rem) * 2.4));
+  margin: 0 auto;
+  padding-bottom: 0.75rem;
+  outline: none;
+}
+
+.stage { position: relative; overflow: hidden; border-radius: 16px 16px 0 0; background: #a9dfe6; }
+#window { overflow-x: auto; }
+#window :global(#yard) { display: block; width: 100%; user-select: none; }
+
+.notices {
+  position: absolute;
+  inset: 0.7rem 0.8rem auto 14%;
+  display: flex;
+  align-items: start;
+  justify-content: space-between;
+  gap: 1rem;
+  pointer-events: none;
+}
+
+.notices p {
+  margin: 0;
+  padding: 0.45rem 0.85rem;
+  border-radius: 12px;
+  background: #fffaf0ee;
+  box-shadow: 0 2px 6px #12303f22;
+  line-height: 1.35;
+}
+
+.brief { max-width: 36rem; }
+.wind { flex: none; font-size: 0.85rem; text-align: center; }
+.wind b { display: block; font-size: 1rem; }
+
+.desk {
+  display: grid;
+  grid-template-columns: minmax(0, 1fr);
+  align-content: start;
+  gap: 0.7rem;
+  min-height: 12.5rem;
+  padding: 0.8rem 1rem;
+  border-radius: 0 0 16px 16px;
+  background: var(--paper);
+}
+
+/* On a narrow screen the notices go above the picture, which scrolls sideways. */
+@media (max-width: 56rem) {
+  main { width: 100%; padding: 0; }
+  .stage, .desk { border-radius: 0; }
+  #window :global(#yard) { min-width: 48rem; }
+  .notices { position: static; flex-direction: column; align-items: stretch; gap: 0.3rem; padding: 0.5rem; }
+  .brief { max-width: none; min-height: 4.4rem; font-size: 0.85rem; }
+  .notices .wind { padding-block: 0.2rem; }
+  .wind b { display: inline; font-size: inherit; }
+}

@@ -1,0 +1,109 @@
+// The controls for choosing each wagon's siding and push.
+import icons { Icon }
+import widgets/tabs
+import ../picture/stock { WagonIcon }
+import ../planning
+import ../rules/forecast { Forecast }
+import ../rules/shift { hardest_push, push_speed, softest_push }
+import ../rules/tracks { Siding }
+import ../rules/units { meter, speed_text }
+
+pub view PlanDesk() {
+  <tabs.Tabs
+    id="wagons"
+    class="string"
+    aria-label="Wagons, in the order that they go over the hill"
+    items={List.filled_by(planning.aims.size, place => Int(place))}
+    selected={Int(planning.selected)}
+    on.select={planning.select(value)}
+  >
+    view label(place) { <WagonCard place={place}/> }
+  </tabs.Tabs>
+  <div class="controls">
+    <tabs.Panel id="wagons" class="aiming">
+      <SidingChoice/>
+      <PushChoice/>
+    </tabs.Panel>
+  </div>
+  <Orders/>
+}
+
+view WagonCard(place: Int) {
+  kind = planning.shift.arrivals.get(place) else return
+  aim = planning.aims[place]
+
+  <WagonIcon kind={kind}/>
+  <b class="name">"{place + 1} {kind.label}"</b>
+  <span class="shove">
+    if aim.siding is some(siding) {
+      "{siding.letter()} · {speed_text(push_speed(aim.push))}"
+    } else {
+      "No siding"
+    }
+  </span>
+}
+
+view SidingChoice() {
+  <div class="choice" role="group" aria-label="Siding">
+    <p><b>"Siding"</b>" for wagon {planning.selected + 1}"</p>
+    <div class="sidings">
+      for siding in Siding.all {
+        <button
+          class.ordered={planning.shift.order_on(siding) is not none}
+          aria-label="Siding {siding.letter()}"
+          aria-pressed={planning.aim.siding == siding}
+          on.click={planning.set_siding(siding)}
+        >
+          {siding.letter()}
+        </button>
+      }
+    </div>
+  </div>
+}
+
+view PushChoice() {
+  live push: Int = planning.aim.push
+  live speed = speed_text(push_speed(planning.aim.push))
+  live forecast = Forecast(planning.kind, planning.aim.push)
+
+  <div class="choice push">
+    <p>
+      <b>"Push {@speed}"</b>
+      <span class="forecast">
+        " gentle from {@forecast.gentle_from.ceil_div(meter)} to {@forecast.stop / meter} m in still air"
+      </span>
+    </p>
+    <div class="slider">
+      <button class="icon" aria-label="Softer" on.click={planning.set_push(@push - 1)}>
+        <Icon name={icons.minus}/>
+      </button>
+      <input
+        type="range"
+        aria-label="Push"
+        aria-valuetext={@speed}
+        min={softest_push}
+        max={hardest_push}
+        value={@push}
+        on.input={planning.set_push(value)}
+      />
+      <button class="icon" aria-label="Harder" on.click={planning.set_push(@push + 1)}>
+        <Icon name={icons.plus}/>
+      </button>
+    </div>
+  </div>
+}
+
+view Orders() {
+  <div class="orders">
+    <span id="orders">"Orders, from the engine back"</span>
+    <ul aria-labelledby="orders">
+      for order in planning.shift.orders {
+        <li>
+          <b class="letter">{order.siding.letter()}</b>
+          " {order.wagons.map(kind => Text(kind.label)).join(", ")} "
+          <small>"at {order.engine / meter} m"</small>
+        </li>
+      }
+    </ul>
+  </div>
+}

@@ -1,0 +1,41 @@
+// Rolling stock in its place on the tracks.
+import ../rules/shift { Kind, Order, buffer_stop }
+import ../rules/tracks { Siding, Track }
+import ../rules/units { in_meters }
+import ./geometry { placement, point_on, wagon_meters }
+import ./stock { BufferStop, Engine, WagonArt }
+
+// `nose` is in meters.
+pub data WagonPose { key place: Size, kind: Kind, track: Track, nose: F64 }
+
+pub view PlacedWagon(pose: WagonPose, is_selected: Bool = false) {
+  <g class="wagon" class.selected={is_selected} transform={placement(pose.track, pose.nose)}>
+    <WagonArt kind={pose.kind}/>
+    <circle class="tag" cy="-15" r="7"/>
+    <text y="-11">"{pose.place + 1}"</text>
+    if is_selected { <path class="pointer" d="M -8 -52 h 16 l -8 12 z"/> }
+  </g>
+}
+
+// Faint wagons behind an engine show what it has ordered.
+pub view Outlines(order: Order) {
+  for slot, kind in order.wagons key slot {
+    nose = in_meters(order.engine) - F64(slot) * wagon_meters
+    <g class="outline" transform={placement(:siding(order.siding), nose)}>
+      <rect x="-21" y="-35" width="42" height="39" rx="6"/>
+      <g opacity="0.45"><WagonArt kind={kind}/></g>
+    </g>
+  }
+}
+
+pub view PlacedEngine(siding: Siding, meters: F64) {
+  <g class="placed-engine" transform="translate({point_on(:siding(siding), meters).text()})">
+    <Engine/>
+  </g>
+}
+
+pub view PlacedBufferStop(siding: Siding) {
+  <g transform="translate({point_on(:siding(siding), in_meters(buffer_stop)).text()})">
+    <BufferStop/>
+  </g>
+}

@@ -1,0 +1,43 @@
+import test_tabs { css, open_tab }
+
+with test_tabs
+
+test "a shift opens with its wagons on the hill, and its orders in the sidings" {
+  tab = open_tab("/")
+  expect tab.texts(css("[role=tab] .name")) == ["1 Coral", "2 Kelp", "3 Ink"]
+  expect tab.texts(css(".orders li")) == ["C Coral, Ink at 215 m", "G Kelp at 205 m"]
+  expect tab.texts(css(".wagon")) == ["1", "2", "3"]
+  expect tab.count(css(".placed-engine")) == 2 and tab.count(css(".buffer")) == 7
+
+  // The ink's place is from 195 to 205 m, and 200 m is at 290 + 200 * 4.4.
+  expect tab.attribute(css(".outline:has(.ink)"), "transform")
+    == "translate(1170.0 282.0) rotate(0.0) scale(1.00 1)"
+}
+
+test "the controls change the selected wagon, and no other" {
+  tab = open_tab("/")
+  tab.click(css("[role=tab]", showing: "Kelp"))
+  tab.click("Siding G")
+  tab.type("Push", "120")
+  tab.click("Harder")
+  expect tab.texts(css(".shove")) == ["No siding", "G · 12.1 km/h", "No siding"]
+  expect tab.texts(css(".peg")) == ["2"] and tab.texts(css(".sign.chosen")) == ["G"]
+}
+
+// From 12 km/h a loaded wagon rolls 231 m, and it's under 6 km/h for the last 27.8 of them.
+test "the forecast gives the gentle stretch" {
+  tab = open_tab("/")
+  tab.type("Push", "120")
+  expect tab.texts(css(".forecast")) == ["gentle from 204 to 231 m in still air"]
+}
+
+test "a push stops at its limits" {
+  tab = open_tab("/")
+  tab.click("Siding A")
+  tab.type("Push", "40")
+  tab.click("Softer")
+  expect tab.texts(css(".shove"))[0] == "A · 4.0 km/h"
+  tab.type("Push", "260")
+  tab.click("Harder")
+  expect tab.texts(css(".shove"))[0] == "A · 26.0 km/h"
+}
