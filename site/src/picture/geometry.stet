@@ -20,6 +20,8 @@ const rung_meters = in_meters(Switch.four.toe - Switch.three.toe)
 
 pub data Point { x: F64, y: F64 }
 
+pub fn Point.distance_to(self, other: Point) -> F64 { (@x - other.x).hypot(@y - other.y) }
+
 pub fn x_at(meters: F64) -> F64 { crest_x + meters * pixels_a_meter }
 pub fn meters_at(x: F64) -> F64 { (x - crest_x) / pixels_a_meter }
 

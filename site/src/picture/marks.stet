@@ -7,12 +7,14 @@ import ./geometry { Point, path_along, point_on }
 // A mark that would be off the edge of the picture is drawn here.
 const furthest_meters = 251.0
 
+pub const peg_drop = 15.0
+
 fn shown_meters(position: Int) -> F64 { min(in_meters(position), furthest_meters) }
 
 // A wagon's peg hangs below the track, at the middle of its gentle stretch.
 pub fn peg_point(siding: Siding, forecast: Forecast) -> Point {
   on_track = point_on(:siding(siding), shown_meters(forecast.middle()))
-  Point { ..on_track, y: on_track.y + 15.0 }
+  Point { ..on_track, y: on_track.y + peg_drop }
 }
 
 pub view Route(siding: Siding, forecast: Forecast) {

@@ -1,0 +1,108 @@
+// Aiming by pointing at the yard. A press on a track sends the selected wagon there, and a press on
+// a peg or a waiting wagon selects that wagon.
+import ./picture/geometry { Point, meters_at, nearest_siding, point_on, wagon_meters, width }
+import ./picture/marks { peg_drop }
+import ./picture/plan_layer
+import ./planning
+import ./rules/aim { Aim }
+import ./rules/forecast { push_toward }
+import ./rules/tracks { Siding, Switch, hill_track }
+import ./rules/units { in_meters, meter }
+
+// How near the pointer has to be to each thing, in the picture's units.
+const peg_reach = 12.0
+const track_reach = 36.0
+
+// A peg stays put until the pointer has moved this far, so that a click only selects it.
+const peg_slack = 4.0
+
+// People point at a wagon's outline, which stands above its rails.
+const outline_offset = -13.0
+
+// `before` is the aim to go back to if the browser takes the gesture over, as it does to scroll.
+// `offset` is how far the pointer is below the rails that it means.
+data Drag { pointer: Int, place: Size, before: Aim, offset: F64, resting_at: Point? = none }
+
+var drag: Drag? = none
+
+pub fn press(event: PointerEvent) {
+  is_second_finger = @drag is some(held) and held.pointer != event.id
+  if event.button != 0 or is_second_finger { return }
+  point = point_of(event)
+  if peg_at(point) is some(place) {
+    planning.select(place)
+    @drag = Drag {
+      pointer: event.id,
+      place,
+      before: planning.aim,
+      offset: peg_drop,
+      resting_at: point,
+    }
+  } else if waiting_wagon_at(point) is some(place) {
+    planning.select(place)
+  } else if is_on_a_track(point) {
+    @drag = Drag {
+      pointer: event.id,
+      place: planning.selected,
+      before: planning.aim,
+      offset: outline_offset,
+    }
+
+    move(event)
+  }
+}
+
+pub fn move(event: PointerEvent) {
+  held = drag_by(event) else return
+  point = point_of(event)
+  if held.resting_at is some(start) and start.distance_to(point) < peg_slack { return }
+  @drag = Drag { ..held, resting_at: none }
+  aim_at(Point { ..point, y: point.y - held.offset })
+}
+
+pub fn lift(event: PointerEvent) {
+  if @drag?.pointer == event.id { @drag = none }
+}
+
+pub fn cancel(event: PointerEvent) {
+  if drag_by(event) is some(held) { planning.set_aim(held.before) }
+  lift(event)
+}
+
+// A drag loses its hold if a key selects another wagon meanwhile.
+fn drag_by(event: PointerEvent) -> Drag? {
+  held = try @drag
+  if held.pointer == event.id and held.place == planning.selected { held } else { none }
+}
+
+fn point_of(event: PointerEvent) -> Point {
+  scale = width / event.width
+  Point { x: event.x * scale, y: event.y * scale }
+}
+
+fn peg_at(point: Point) -> Size? {
+  if is_near(plan_layer.pegs[planning.selected], point) { return planning.selected }
+  plan_layer.pegs.find_last_where(peg => is_near(peg, point))
+}
+
+fn is_near(peg: Point?, point: Point) -> Bool {
+  peg is some(center) and center.distance_to(point) < peg_reach
+}
+
+fn waiting_wagon_at(point: Point) -> Size? {
+  meters = meters_at(point.x)
+  place = try (-meters / wagon_meters).floor().to_int()
+  is_on_hill = (point_on(hill_track, meters).y - point.y).abs() < track_reach
+  if is_on_hill and 0 <= place < planning.aims.size { place } else { none }
+}
+
+fn is_on_a_track(point: Point) -> Bool {
+  meters = meters_at(point.x)
+  on_track = point_on(:siding(nearest_siding(point)), meters)
+  meters > in_meters(Switch.one.toe) and on_track.distance_to(point) < track_reach
+}
+
+fn aim_at(point: Point) {
+  target = (meters_at(point.x) * F64(meter)).to_int_clamped(0, 300 * meter)
+  planning.set_aim(Aim { siding: nearest_siding(point), push: push_toward(target, planning.kind) })
+}

@@ -1,0 +1,53 @@
+import test_tabs { BrowserTab, css, open_tab }
+
+with test_tabs
+
+// This takes the picture's own units, in which C's rails are at y = 282, and G's at y = 462.
+fn click_at(tab: BrowserTab, x: F64, y: F64) {
+  tab.point_at(css("#yard"), x, y)
+  tab.pointer_down()
+  tab.pointer_up()
+}
+
+test "a click on an outline aims the selected wagon there" {
+  tab = open_tab("/")
+  click_at(tab, 1236.0, 255.0)
+  click_at(tab, 224.0, 300.0)
+  click_at(tab, 1190.0, 462.0)
+  expect tab.texts(css(".shove")) == ["C · 11.9 km/h", "G · 11.3 km/h", "No siding"]
+}
+
+test "a click on a peg only selects it, and a drag moves it until it's let go" {
+  tab = open_tab("/")
+  click_at(tab, 1236.0, 270.0)
+  click_at(tab, 224.0, 300.0)
+  click_at(tab, 1244.0, 300.0)
+  expect tab.texts(css(".peg.selected")) == ["1"]
+  expect tab.texts(css(".shove")) == ["C · 11.9 km/h", "No siding", "No siding"]
+
+  tab.pointer_down()
+  tab.point_at(css("#yard"), 1190.0, 480.0)
+  tab.pointer_up()
+  tab.point_at(css("#yard"), 900.0, 200.0)
+  expect tab.texts(css(".shove")) == ["G · 11.3 km/h", "No siding", "No siding"]
+}
+
+test "a click on the sky, the octopus or the empty hill does nothing" {
+  tab = open_tab("/")
+  for (x, y) in [(1100.0, 60.0), (500.0, 530.0), (30.0, 340.0)] { click_at(tab, x, y) }
+  expect tab.count(css(".peg")) == 0 and tab.texts(css(".wagon.selected")) == ["1"]
+}
+
+test "on a phone, a tap aims, but a swipe that scrolls the yard doesn't" {
+  tab = open_tab("/")
+  tab.resize(700, 800)
+  tab.finger_down(css("#yard"), 1100.0, 275.0)
+  expect tab.texts(css(".peg")) == ["1"]
+  tab.finger_move(css("#yard"), 700.0, 275.0)
+  tab.finger_up()
+  expect tab.count(css(".peg")) == 0
+
+  tab.finger_down(css("#yard"), 1100.0, 275.0)
+  tab.finger_up()
+  expect tab.texts(css(".sign.chosen")) == ["C"]
+}
