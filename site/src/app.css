@@ -8,7 +8,6 @@ main {
 
 .stage { position: relative; overflow: hidden; border-radius: 16px 16px 0 0; background: #a9dfe6; }
 #window { overflow-x: auto; }
-#window :global(#yard) { display: block; width: 100%; user-select: none; }
 
 .notices {
   position: absolute;
@@ -44,11 +43,10 @@ main {
   background: var(--paper);
 }
 
-/* On a narrow screen the notices go above the picture, which scrolls sideways. */
+/* On a narrow screen the notices go above the picture. */
 @media (max-width: 56rem) {
   main { width: 100%; padding: 0; }
   .stage, .desk { border-radius: 0; }
-  #window :global(#yard) { min-width: 48rem; }
   .notices { position: static; flex-direction: column; align-items: stretch; gap: 0.3rem; padding: 0.5rem; }
   .brief { max-width: none; min-height: 4.4rem; font-size: 0.85rem; }
   .notices .wind { padding-block: 0.2rem; }

@@ -1,6 +1,9 @@
+import widgets/tooltips
 import ./desk/plan_desk { PlanDesk }
+import ./desk/run_desk { RunDesk }
 import ./picture/scene { Scene }
 import ./planning
+import ./playback
 import ./rules/forecast { carry_percent }
 import ./rules/shift { Wind }
 
@@ -14,7 +17,10 @@ view Page() {
       </div>
       <div id="window"><Scene/></div>
     </div>
-    <section class="desk" aria-label="Controls"><PlanDesk/></section>
+    <section class="desk" aria-label="Controls">
+      if playback.is_showing { <RunDesk/> } else { <PlanDesk/> }
+    </section>
+    <tooltips.Tooltips/>
   </main>
 }
 

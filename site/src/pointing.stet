@@ -4,6 +4,7 @@ import ./picture/geometry { Point, meters_at, nearest_siding, point_on, wagon_me
 import ./picture/marks { peg_drop }
 import ./picture/plan_layer
 import ./planning
+import ./playback
 import ./rules/aim { Aim }
 import ./rules/forecast { push_toward }
 import ./rules/tracks { Siding, Switch, hill_track }
@@ -27,7 +28,7 @@ var drag: Drag? = none
 
 pub fn press(event: PointerEvent) {
   is_second_finger = @drag is some(held) and held.pointer != event.id
-  if event.button != 0 or is_second_finger { return }
+  if event.button != 0 or is_second_finger or playback.is_showing { return }
   point = point_of(event)
   if peg_at(point) is some(place) {
     planning.select(place)
@@ -69,9 +70,10 @@ pub fn cancel(event: PointerEvent) {
   lift(event)
 }
 
-// A drag loses its hold if a key selects another wagon meanwhile.
+// A drag loses its hold if a key selects another wagon or releases the string meanwhile.
 fn drag_by(event: PointerEvent) -> Drag? {
   held = try @drag
+  if playback.is_showing { return none }
   if held.pointer == event.id and held.place == planning.selected { held } else { none }
 }
 

@@ -32,9 +32,10 @@
 
 .sidings, .slider { display: flex; align-items: center; gap: 0.25rem; }
 .sidings button { width: 2.25rem; min-width: 0; padding: 0; color: var(--muted-foreground); }
-.sidings .ordered { border-color: var(--ink); color: var(--ink); font-weight: 700; }
+.sidings .ordered { border: 1.5px solid var(--ink); background: #fff; color: var(--ink); }
 .sidings button[aria-pressed="true"] { background: var(--ink); color: var(--paper); }
 .slider input { flex: 1; min-width: 0; }
+.go { flex: 0 0 13rem; height: 3.2rem; font-size: 1.05rem; font-weight: 700; }
 
 .orders, .orders ul { display: flex; flex-wrap: wrap; align-items: center; gap: 0.3rem 1.1rem; }
 .orders { font-size: 0.85rem; }
@@ -43,7 +44,7 @@
 .orders span, .orders small { color: var(--muted-foreground); }
 
 @media (max-width: 40rem) {
-  .choice { flex: 1 1 100%; }
+  .choice, .go { flex: 1 1 100%; }
   .sidings button { flex: 1; width: auto; }
   .forecast { font-size: 0.8rem; }
 }

@@ -3,6 +3,7 @@ import icons { Icon }
 import widgets/tabs
 import ../picture/stock { WagonIcon }
 import ../planning
+import ../playback
 import ../rules/forecast { Forecast }
 import ../rules/shift { hardest_push, push_speed, softest_push }
 import ../rules/tracks { Siding }
@@ -24,6 +25,7 @@ pub view PlanDesk() {
       <SidingChoice/>
       <PushChoice/>
     </tabs.Panel>
+    <GoButton/>
   </div>
   <Orders/>
 }
@@ -91,6 +93,23 @@ view PushChoice() {
       </button>
     </div>
   </div>
+}
+
+// One button leads through the wagons that have no siding, and then releases them.
+view GoButton() {
+  if planning.plan is none {
+    <button
+      class="go primary"
+      disabled={planning.aim.siding is none}
+      on.click={planning.select_unaimed()}
+    >
+      "Next wagon"<Icon name={icons.arrow_right}/>
+    </button>
+  } else {
+    <button class="go primary" on.click={playback.release()}>
+      <Icon name={icons.play}/>"Release the string"
+    </button>
+  }
 }
 
 view Orders() {

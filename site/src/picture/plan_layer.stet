@@ -26,12 +26,12 @@ pub view PlanLayer() {
   for switch in Switch.all {
     <SwitchBlade switch={switch} side={resting_levers[Int(switch)]} is_held={false}/>
   }
+  if planning.aim.siding is some(siding) {
+    <Route siding={siding} forecast={Forecast(planning.kind, planning.aim.push)}/>
+  }
   for order in planning.shift.orders {
     <Outlines order={order}/>
     <PlacedEngine siding={order.siding} meters={in_meters(order.engine)}/>
-  }
-  if planning.aim.siding is some(siding) {
-    <Route siding={siding} forecast={Forecast(planning.kind, planning.aim.push)}/>
   }
   for place, kind in planning.shift.arrivals key place {
     <PlacedWagon

@@ -1,16 +1,19 @@
 // The whole picture.
 import ../planning
+import ../playback
 import ../pointing
 import ../rules/tracks { Siding }
 import ./geometry { height, width }
 import ./plan_layer { PlanLayer }
 import ./rails { Rails, SidingSign }
+import ./run_layer { RunLayer }
 import ./scenery { Gusts, Scenery }
 import ./trains { PlacedBufferStop }
 
 pub view Scene() {
   <svg
     id="yard"
+    class.aimable={not playback.is_showing}
     viewBox="0 0 {width} {height}"
     role="img"
     aria-label="The yard"
@@ -25,9 +28,16 @@ pub view Scene() {
     for siding in Siding.all {
       if planning.shift.order_on(siding) is none { <PlacedBufferStop siding={siding}/> }
     }
-    <PlanLayer/>
+    if playback.is_showing and playback.run is some(run) {
+      <RunLayer run={run}/>
+    } else {
+      <PlanLayer/>
+    }
     for siding in Siding.all {
-      <SidingSign siding={siding} is_chosen={planning.aim.siding == siding}/>
+      <SidingSign
+        siding={siding}
+        is_chosen={not playback.is_showing and planning.aim.siding == siding}
+      />
     }
   </svg>
 }

@@ -1,0 +1,45 @@
+// The controls for watching a run.
+import icons { Icon }
+import ../playback
+
+pub view RunDesk() {
+  <div class="transport">
+    <button
+      class="icon"
+      aria-label={if playback.is_playing { "Pause" } else { "Play" }}
+      on.click={playback.play_or_pause()}
+      autofocus
+    >
+      <Icon name={if playback.is_playing { icons.pause } else { icons.play }}/>
+    </button>
+    <button
+      class="icon"
+      aria-label="Fast forward"
+      data-tip="Fast forward"
+      aria-pressed={playback.is_fast}
+      on.click={playback.toggle_speed()}
+    >
+      <Icon name={icons.fast_forward}/>
+    </button>
+    <button
+      class="icon"
+      aria-label="Skip to the report"
+      data-tip="Skip to the report"
+      disabled={playback.is_at_rest}
+      on.click={playback.skip_to_report()}
+    >
+      <Icon name={icons.skip_forward}/>
+    </button>
+    <input
+      type="range"
+      aria-label="Time"
+      min="0"
+      max={playback.end}
+      value={playback.playhead.to_int_clamped(0, playback.end)}
+      on.input={playback.seek(value)}
+    />
+    <button on.click={playback.return_to_plan()}>
+      <Icon name={icons.pencil}/>"Change the plan"
+    </button>
+  </div>
+}

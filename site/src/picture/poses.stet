@@ -1,0 +1,48 @@
+// Where everything is at some moment of a run. `time` is in ticks, and may fall between two.
+import ../rules/run { Run }
+import ../rules/tracks { Switch }
+import ../rules/units { in_meters }
+import ../rules/yard { is_occupied }
+import ./geometry { Point, point_on }
+import ./octopus { LeverPose, lean_of }
+import ./trains { WagonPose }
+
+const ticks_to_throw = 12
+
+fn tick_at(run: Run, time: F64) -> Int { time.floor().to_int_clamped(0, run.last_tick()) }
+
+// The wagons come furthest first, so that the nearer ones are drawn over them.
+pub fn wagon_poses(run: Run, time: F64) -> List<WagonPose> {
+  var poses = List<WagonPose>()
+  for place, wagon in run.frames[tick_at(run, time)].wagons {
+    next = run.frames[tick_at(run, time + 1.0)].wagons[place]
+    nose = in_meters(wagon.nose) + in_meters(next.nose - wagon.nose) * (time - time.floor())
+    poses.push(WagonPose { place, kind: wagon.kind, track: next.track, nose })
+  }
+
+  poses.sorted_by(pose => Int(pose.track.first()))
+}
+
+// The middle of the wagons that are coasting, or the engines' end of the yard once none is.
+pub fn center_of_action(run: Run, time: F64) -> Point {
+  points = run.frames[tick_at(run, time + 1.0)].wagons
+    .filter(wagon => wagon.stage == :rolling and wagon.speed > 0)
+    .map(wagon => point_on(wagon.track, in_meters(wagon.nose)))
+  if points.is_empty() { return point_on(:siding(:e), 200.0) }
+  count = F64(points.size)
+  Point { x: points.sum(point => point.x) / count, y: points.sum(point => point.y) / count }
+}
+
+pub fn lever_poses(run: Run, time: F64) -> List<LeverPose> {
+  Switch.all.map(switch => lever_pose(switch, run, tick_at(run, time)))
+}
+
+// A switch moves in an instant, and its lever follows over the next few ticks. That's cut short if
+// a wagon arrives, so that a held lever is never seen to swing.
+fn lever_pose(switch: Switch, run: Run, tick: Int) -> LeverPose {
+  is_held = is_occupied(switch, run.frames[tick].wagons)
+  since = if is_held { tick } else { max(tick - ticks_to_throw, 0) }
+  recent = run.frames[since..tick + 1]
+  lean = recent.sum(frame => lean_of(frame.levers[Int(switch)])) / F64(recent.size)
+  LeverPose { switch, lean, is_held }
+}

@@ -1,0 +1,74 @@
+// The latest run, and how much of it has been shown.
+import ./planning
+import ./rules/report { Report }
+import ./rules/run { Run }
+
+// A run is shown at eight times life speed.
+const ticks_shown_a_second = 80.0
+const fast_forward = 3.0
+
+pub var run: Run? = none
+pub live report = @run.map(latest => Report(latest))
+
+// While this is false, the player is planning.
+pub var is_showing = false
+pub var is_playing = false
+pub var is_fast = false
+
+// This counts ticks.
+pub var playhead = 0.0
+
+live last_tick = @run?.last_tick() else 0
+pub live end: Int = @last_tick
+pub live tick = @playhead.floor().to_int_clamped(0, @last_tick)
+pub live is_at_rest = @is_showing and @tick == @last_tick
+
+pub fn release() {
+  plan = planning.plan else return
+  @run = Run(planning.shift, plan)
+  @playhead = 0.0
+  @is_showing = true
+  @is_playing = true
+}
+
+pub fn return_to_plan() {
+  @is_showing = false
+  @is_playing = false
+}
+
+pub fn play_or_pause() {
+  if @playhead == F64(@end) { @playhead = 0.0 }
+  @is_playing = not @is_playing
+}
+
+pub fn toggle_speed() { @is_fast = not @is_fast }
+
+pub fn seek(to: Int) {
+  @is_playing = false
+  move_playhead(F64(to))
+}
+
+pub fn skip_to_report() {
+  @is_playing = true
+  move_playhead(F64(@last_tick))
+}
+
+fn move_playhead(to: F64) {
+  @playhead = to.clamp(0.0, F64(@end))
+  if @playhead == F64(@end) { @is_playing = false }
+}
+
+task play {
+  run while @is_playing
+
+  var last_frame = await Window.next_frame()
+  loop {
+    now = await Window.next_frame()
+
+    // A hidden tab gets no frames, so a long gap counts as a short one.
+    seconds = min(now - last_frame, 250.0) / 1000.0
+    last_frame = now
+    haste = if @is_fast { fast_forward } else { 1.0 }
+    move_playhead(@playhead + seconds * ticks_shown_a_second * haste)
+  }
+}

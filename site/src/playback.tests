@@ -1,0 +1,67 @@
+import test_tabs { BrowserTab, css, open_tab, wait }
+import ./player { release_plan }
+
+with test_tabs
+
+fn time_shown(tab: BrowserTab) -> Int { tab.value("Time").to_int() else panic("not a number") }
+
+test "the string can't be released until every wagon has a siding" {
+  tab = open_tab("/")
+  for siding in ["C", "G"] {
+    expect tab.is_disabled("Next wagon")
+    tab.click("Siding {siding}")
+    expect not tab.is_visible("Release the string")
+    tab.click("Next wagon")
+  }
+
+  tab.click("Siding C")
+  expect tab.is_visible("Release the string")
+}
+
+test "a run can be paused, hurried and played again" {
+  tab = open_tab("/")
+  release_plan(tab, "c119 g113 c113")
+  wait(2s)
+  tab.click("Pause")
+  paused_at = time_shown(tab)
+  expect 120 <= paused_at <= 160
+  wait(2s)
+  expect time_shown(tab) == paused_at
+
+  tab.click("Fast forward")
+  tab.click("Play")
+  wait(6s)
+  expect tab.is_disabled("Skip to the report")
+  tab.click("Play")
+  expect time_shown(tab) == 0
+}
+
+// The coral reaches switch 1 after about 9 seconds, and has cleared it after about 14.
+test "a switch is drawn held under a wagon, and is thrown once that has cleared it" {
+  tab = open_tab("/")
+  release_plan(tab, "c119 g113 c113")
+  tab.type("Time", "110")
+  expect tab.texts(css(".switch.held")) == ["1"] and tab.texts(css(".plate.held")) == ["1"]
+  expect tab.attribute(css(".switch", text: "1"), "data-side") == "left"
+  tab.type("Time", "160")
+  expect tab.texts(css(".switch.held")) == ["3"]
+  expect tab.attribute(css(".switch", text: "1"), "data-side") == "right"
+}
+
+test "a wagon comes to rest on its outline" {
+  tab = open_tab("/")
+  release_plan(tab, "c119 g113 c113")
+  tab.click("Skip to the report")
+  expect tab.attribute(css(".wagon", text: "3"), "transform")
+    == tab.attribute(css(".outline:has(.ink)"), "transform")
+}
+
+test "leaving a run halfway keeps the plan, and the next release starts afresh" {
+  tab = open_tab("/")
+  release_plan(tab, "c119 g113 c113")
+  wait(3s)
+  tab.click("Change the plan")
+  expect tab.texts(css(".shove")) == ["C · 11.9 km/h", "G · 11.3 km/h", "C · 11.3 km/h"]
+  tab.click("Release the string")
+  expect time_shown(tab) == 0
+}
