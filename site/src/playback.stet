@@ -2,10 +2,14 @@
 import ./planning
 import ./rules/report { Report }
 import ./rules/run { Run }
+import ./rules/story { Incident, story_of }
 
 // A run is shown at eight times life speed.
 const ticks_shown_a_second = 80.0
 const fast_forward = 3.0
+
+// An incident is news for this many ticks.
+const news_ticks = 110.0
 
 pub var run: Run? = none
 pub live report = @run.map(latest => Report(latest))
@@ -22,6 +26,10 @@ live last_tick = @run?.last_tick() else 0
 pub live end: Int = @last_tick
 pub live tick = @playhead.floor().to_int_clamped(0, @last_tick)
 pub live is_at_rest = @is_showing and @tick == @last_tick
+
+live whole_story: List<Incident> = @run.map(latest => story_of(latest)) else []
+pub live story_so_far = @whole_story.filter(incident => incident.tick <= @tick)
+pub live news = @story_so_far.filter(incident => @playhead < F64(incident.tick) + news_ticks)
 
 pub fn release() {
   plan = planning.plan else return

@@ -65,3 +65,37 @@ test "leaving a run halfway keeps the plan, and the next release starts afresh" 
   tab.click("Release the string")
   expect time_shown(tab) == 0
 }
+
+// The coral would stop just past 230 m. With 15 m to go its speed is √(0.1 × 15) m/s, or 4.41 km/h,
+// which is shown rounded up.
+test "the log tells each meeting once it has happened, and not before" {
+  tab = open_tab("/")
+  release_plan(tab, "c119 a133 c113")
+  tab.type("Time", "300")
+  expect tab.count(css(".log .line")) == 0
+  tab.click("Skip to the report")
+  expect tab.texts(css(".log .line")) == [
+    "Wagon 1 couples to engine C at 4.5 km/h.",
+    "Wagon 2 touches buffer stop A at 3.9 km/h.",
+    "Wagon 3 couples to wagon 1 at 4.4 km/h.",
+  ]
+  expect tab.count(css(".wagon.damaged")) == 0
+}
+
+test "a bump patches both wagons and alarms the octopus, until it's wound back" {
+  tab = open_tab("/")
+  release_plan(tab, "c119 g113 c140")
+  tab.click("Skip to the report")
+  expect tab.texts(css(".wagon.damaged")) == ["1", "3"]
+  tab.type("Time", "780")
+  expect tab.count(css(".callout.bump")) == 1 and tab.count(css(".octopus.alarmed")) == 1
+  tab.type("Time", "500")
+  expect tab.count(css(".wagon.damaged")) == 0 and tab.count(css(".octopus.alarmed")) == 0
+}
+
+test "the log says why a wagon went astray" {
+  tab = open_tab("/")
+  release_plan(tab, "c60 g220 c113")
+  tab.click("Skip to the report")
+  expect tab.texts(css(".log .stray"))[0] == "Wagon 2 goes astray: wagon 1 is still on switch 1."
+}

@@ -3,6 +3,20 @@ import icons { Icon }
 import ../playback
 
 pub view RunDesk() {
+  <Transport/>
+  <YardLog/>
+}
+
+view YardLog() {
+  <div class="log" role="log" aria-label="Yard log">
+    if playback.story_so_far.is_empty() { <p class="quiet">"Over the hill they go…"</p> }
+    for index, incident in playback.story_so_far key index {
+      <p class="line {incident.what.name}">{incident.sentence}</p>
+    }
+  </div>
+}
+
+view Transport() {
   <div class="transport">
     <button
       class="icon"

@@ -17,7 +17,8 @@ pub fn wagon_poses(run: Run, time: F64) -> List<WagonPose> {
   for place, wagon in run.frames[tick_at(run, time)].wagons {
     next = run.frames[tick_at(run, time + 1.0)].wagons[place]
     nose = in_meters(wagon.nose) + in_meters(next.nose - wagon.nose) * (time - time.floor())
-    poses.push(WagonPose { place, kind: wagon.kind, track: next.track, nose })
+    is_damaged = run.meetings.any(met => F64(met.tick) <= time and met.damages(place))
+    poses.push(WagonPose { place, kind: wagon.kind, track: next.track, nose, is_damaged })
   }
 
   poses.sorted_by(pose => Int(pose.track.first()))

@@ -2,10 +2,17 @@
 import ../playback
 import ../rules/run { Run }
 import ../rules/units { in_meters }
-import ./octopus { Octopus }
+import ./callouts { Callout }
+import ./octopus { Mood, Octopus }
 import ./poses { center_of_action, lever_poses, wagon_poses }
 import ./rails { SwitchBlade }
 import ./trains { Outlines, PlacedEngine, PlacedWagon }
+
+live mood: Mood = if playback.news.any(incident => incident.what != :coupling) {
+  :alarmed
+} else {
+  :content
+}
 
 pub view RunLayer(run: Run) {
   live levers = lever_poses(run, playback.playhead)
@@ -19,5 +26,8 @@ pub view RunLayer(run: Run) {
     <PlacedEngine siding={order.siding} meters={in_meters(order.engine)}/>
   }
   for pose in wagon_poses(run, playback.playhead) { <PlacedWagon pose={pose}/> }
-  <Octopus levers={@levers} mood={:content} watching={center_of_action(run, playback.playhead)}/>
+  <Octopus levers={@levers} mood={@mood} watching={center_of_action(run, playback.playhead)}/>
+  for incident in playback.news key (incident.tick, incident.sentence) {
+    <Callout incident={incident}/>
+  }
 }

@@ -6,11 +6,25 @@ import ./geometry { placement, point_on, wagon_meters }
 import ./stock { BufferStop, Engine, WagonArt }
 
 // `nose` is in meters.
-pub data WagonPose { key place: Size, kind: Kind, track: Track, nose: F64 }
+pub data WagonPose {
+  key place: Size,
+  kind: Kind,
+  track: Track,
+  nose: F64,
+  is_damaged: Bool = false,
+}
 
 pub view PlacedWagon(pose: WagonPose, is_selected: Bool = false) {
-  <g class="wagon" class.selected={is_selected} transform={placement(pose.track, pose.nose)}>
+  <g
+    class="wagon"
+    class.selected={is_selected}
+    class.damaged={pose.is_damaged}
+    transform={placement(pose.track, pose.nose)}
+  >
     <WagonArt kind={pose.kind}/>
+    if pose.is_damaged {
+      <path class="plaster" d="M 6 -27 l 4 -4 l 13 13 l -4 4 z M 19 -31 l 4 4 l -13 13 l -4 -4 z"/>
+    }
     <circle class="tag" cy="-15" r="7"/>
     <text y="-11">"{pose.place + 1}"</text>
     if is_selected { <path class="pointer" d="M -8 -52 h 16 l -8 12 z"/> }

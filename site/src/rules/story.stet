@@ -1,0 +1,57 @@
+// A run, told as a list of the things that happened in it.
+import ./meeting { Meeting }
+import ./run { Run, Stray }
+import ./tracks { Track }
+import ./units { speed_text }
+
+pub type Happening = coupling | bump | stray
+
+// `caption` is a word or two to show at the spot, and `sentence` tells it in full.
+pub data Incident {
+  tick: Int,
+  what: Happening,
+  track: Track,
+  position: Int,
+  caption: Text,
+  sentence: Text,
+}
+
+pub fn story_of(run: Run) -> List<Incident> {
+  meetings = run.meetings.map(meeting => tell_meeting(meeting, run))
+  strays = run.strays.map(stray => tell_stray(stray, run))
+  (strays + meetings).sorted_by(incident => incident.tick)
+}
+
+fn tell_meeting(meeting: Meeting, run: Run) -> Incident {
+  wagon = run.frames[meeting.tick].wagons[meeting.wagon]
+  speed = speed_text(meeting.closing_speed)
+  siding = wagon.track.first()
+  (gently, other) = match meeting.struck {
+    some(struck) => ("couples to", "wagon {struck + 1}")
+    none if run.shift.order_on(siding) is none => ("touches", "buffer stop {siding.letter()}")
+    none => ("couples to", "engine {siding.letter()}")
+  }
+
+  verb = if meeting.is_bump() { "bumps" } else { gently }
+  Incident {
+    tick: meeting.tick,
+    what: if meeting.is_bump() { :bump } else { :coupling },
+    track: wagon.track,
+    position: wagon.nose,
+    caption: if meeting.is_bump() { "Bump! {speed}" } else { "clink {speed}" },
+    sentence: "Wagon {meeting.wagon + 1} {verb} {other} at {speed}.",
+  }
+}
+
+fn tell_stray(stray: Stray, run: Run) -> Incident {
+  wagon = run.frames[stray.tick].wagons[stray.wagon]
+  cause = "wagon {stray.blocker + 1} is still on switch {stray.switch.number()}"
+  Incident {
+    tick: stray.tick,
+    what: :stray,
+    track: wagon.track,
+    position: wagon.nose,
+    caption: "Wrong way!",
+    sentence: "Wagon {stray.wagon + 1} goes astray: {cause}.",
+  }
+}
