@@ -5,7 +5,7 @@ import ../picture/stock { WagonIcon }
 import ../planning
 import ../playback
 import ../rules/forecast { Forecast }
-import ../rules/shift { hardest_push, push_speed, softest_push }
+import ../rules/shift { hardest_push, list_text, push_speed, softest_push }
 import ../rules/tracks { Siding }
 import ../rules/units { meter, speed_text }
 
@@ -119,7 +119,7 @@ view Orders() {
       for order in planning.shift.orders {
         <li>
           <b class="letter">{order.siding.letter()}</b>
-          " {order.wagons.map(kind => Text(kind.label)).join(", ")} "
+          " {list_text(order.wagons)} "
           <small>"at {order.engine / meter} m"</small>
         </li>
       }

@@ -2,7 +2,7 @@
 .transport input { flex: 1 1 9rem; width: auto; margin-inline: 0.6rem; }
 .transport [aria-pressed="true"] { background: var(--ink); color: var(--paper); }
 
-.log { display: flex; flex-wrap: wrap; gap: 0.35rem; font-size: 0.85rem; }
+.log { display: flex; flex-wrap: wrap; gap: 0.3rem; font-size: 0.8rem; }
 .log p { margin: 0; padding: 0.2rem 0.6rem; border-radius: 0.5rem; }
 .quiet { color: var(--muted-foreground); }
 .coupling { background: #e0f4e6; color: #0f6442; }

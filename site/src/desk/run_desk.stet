@@ -1,15 +1,19 @@
 // The controls for watching a run.
 import icons { Icon }
 import ../playback
+import ./report_desk { ReportDesk }
 
 pub view RunDesk() {
   <Transport/>
+  if playback.is_at_rest and playback.report is some(report) { <ReportDesk report={report}/> }
   <YardLog/>
 }
 
 view YardLog() {
   <div class="log" role="log" aria-label="Yard log">
-    if playback.story_so_far.is_empty() { <p class="quiet">"Over the hill they go…"</p> }
+    if playback.story_so_far.is_empty() and not playback.is_at_rest {
+      <p class="quiet">"Over the hill they go…"</p>
+    }
     for index, incident in playback.story_so_far key index {
       <p class="line {incident.what.name}">{incident.sentence}</p>
     }

@@ -1,5 +1,6 @@
 // The yard in motion.
 import ../playback
+import ../rules/report { Stars }
 import ../rules/run { Run }
 import ../rules/units { in_meters }
 import ./callouts { Callout }
@@ -8,10 +9,16 @@ import ./poses { center_of_action, lever_poses, wagon_poses }
 import ./rails { SwitchBlade }
 import ./trains { Outlines, PlacedEngine, PlacedWagon }
 
-live mood: Mood = if playback.news.any(incident => incident.what != :coupling) {
-  :alarmed
-} else {
-  :content
+live mood = mood_for(
+  playback.news.any(incident => incident.what != :coupling),
+  if playback.is_at_rest { playback.report?.stars() } else { none },
+)
+
+table mood_for(has_bad_news: Bool, stars: Stars?) -> Mood {
+  true | _       => :alarmed
+  _    | some(0) => :glum
+  _    | some(3) => :delighted
+  _    | _       => :content
 }
 
 pub view RunLayer(run: Run) {

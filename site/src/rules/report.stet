@@ -69,6 +69,10 @@ fn gaps_in(order: Order, wagons: [Wagon]) -> List<Gap> {
 pub fn Report.departures(self) -> Size { @trains.count(train => train.departs()) }
 pub fn Report.gap_count(self) -> Int { @trains.sum(train => train.gaps.size) }
 
+pub fn Report.bumps_outside_trains(self) -> List<Meeting> {
+  @bumps.filter(bump => not @trains.any(train => train.bumps.has(bump)))
+}
+
 // Getting every train away earns a star. Then there's one for no bumps, and one for no gaps.
 pub fn Report.stars(self) -> Stars {
   claim (result > 0) == (every train in @trains { train.departs() })

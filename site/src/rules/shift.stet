@@ -11,6 +11,10 @@ pub table Kind | label: Str   | is_loaded: Bool {
   cage         | "Empty cage" | false
 }
 
+pub fn list_text(wagons: [Kind]) -> Text {
+  if wagons.is_empty() { "nothing" } else { wagons.map(kind => Text(kind.label)).join(", ") }
+}
+
 // `drag` is the speed that the wind takes from an empty wagon in each tick.
 pub table Wind | label: Str        | drag: Int {
   calm         | "Still air"       | 0

@@ -1,0 +1,46 @@
+import test_tabs { BrowserTab, css, open_tab }
+import ../player { release_plan }
+
+with test_tabs
+
+fn finish(plan: Str) -> BrowserTab {
+  tab = open_tab("/")
+  release_plan(tab, plan)
+  expect tab.count(css(".report")) == 0
+  tab.click("Skip to the report")
+  tab
+}
+
+test "a clean run earns three stars" {
+  tab = finish("c119 g113 c113")
+  expect tab.attribute(css(".report .stars"), "aria-label") == "3 of 3 stars"
+  expect tab.texts(css(".totals")) == ["2 of 2 trains away, 0 bumps, 0 gaps"]
+  expect tab.texts(css(".ticket > *"))
+    == ["C Departed", "Coral, Ink", "No bumps, no gaps", "G Departed", "Kelp", "No bumps, no gaps"]
+}
+
+// The ink is forecast to roll 272.66 m, so at 205 m it's doing 9.36 km/h. The kelp is forecast to
+// stop at 182.88 m, which is 22.12 m short.
+test "trains leave with their bumps and gaps on their own tickets" {
+  tab = finish("c119 g90 c140")
+  expect tab.count(css(".report .earned")) == 1
+  expect tab.texts(css(".totals")) == ["2 of 2 trains away, 1 bump, 1 gap"]
+  expect tab.texts(css(".ticket p"))
+    == ["Coral, Ink", "Bump: wagon 3, 9.4 km/h", "Kelp", "Gap: wagon 2, 22.2 m"]
+}
+
+test "a train with the wrong wagons says what it wants and what it has" {
+  tab = finish("c119 c113 a160")
+  expect tab.count(css(".report .earned")) == 0
+  expect tab.texts(css(".totals")) == ["0 of 2 trains away, 1 bump, 0 gaps"]
+  expect tab.texts(css(".ticket > *")) == [
+    "C Can't leave",
+    "Wants: Coral, Ink",
+    "Has: Coral, Kelp",
+    "G Can't leave",
+    "Wants: Kelp",
+    "Has: nothing",
+    "Elsewhere",
+    "Bump: wagon 3, 9.8 km/h",
+  ]
+}
