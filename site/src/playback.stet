@@ -1,4 +1,5 @@
 // The latest run, and how much of it has been shown.
+import ./picture/departure { departure_ticks }
 import ./planning
 import ./rules/report { Report }
 import ./rules/run { Run }
@@ -19,11 +20,11 @@ pub var is_showing = false
 pub var is_playing = false
 pub var is_fast = false
 
-// This counts ticks.
+// This counts ticks, and goes on past the run's last one while the trains depart.
 pub var playhead = 0.0
 
 live last_tick = @run?.last_tick() else 0
-pub live end: Int = @last_tick
+pub live end: Int = @last_tick + departure_ticks
 pub live tick = @playhead.floor().to_int_clamped(0, @last_tick)
 pub live is_at_rest = @is_showing and @tick == @last_tick
 

@@ -30,7 +30,7 @@ test "a run can be paused, hurried and played again" {
 
   tab.click("Fast forward")
   tab.click("Play")
-  wait(6s)
+  wait(8s)
   expect tab.is_disabled("Skip to the report")
   tab.click("Play")
   expect time_shown(tab) == 0
@@ -98,4 +98,18 @@ test "the log says why a wagon went astray" {
   release_plan(tab, "c60 g220 c113")
   tab.click("Skip to the report")
   expect tab.texts(css(".log .stray"))[0] == "Wagon 2 goes astray: wagon 1 is still on switch 1."
+}
+
+fn x_of(tab: BrowserTab, wagon: Str) -> F64 {
+  transform = tab.attribute(css(".wagon", text: wagon), "transform") else panic("not placed")
+  transform["translate(".size..].cut(' ').0.to_float() else panic("not a number")
+}
+
+test "a finished train pulls out of the picture, and an unfinished one stays" {
+  tab = open_tab("/")
+  release_plan(tab, "c119 g90 a113")
+  tab.click("Skip to the report")
+  wait(6s)
+  expect x_of(tab, "2") > 1440.0 + 22.0
+  expect x_of(tab, "1") == 1214.0
 }

@@ -1,8 +1,10 @@
 // Where everything is at some moment of a run. `time` is in ticks, and may fall between two.
+import ../rules/report { Train }
 import ../rules/run { Run }
 import ../rules/tracks { Switch }
 import ../rules/units { in_meters }
 import ../rules/yard { is_occupied }
+import ./departure { engine_travel, wagon_travel }
 import ./geometry { Point, point_on }
 import ./octopus { LeverPose, lean_of }
 import ./trains { WagonPose }
@@ -12,16 +14,24 @@ const ticks_to_throw = 12
 fn tick_at(run: Run, time: F64) -> Int { time.floor().to_int_clamped(0, run.last_tick()) }
 
 // The wagons come furthest first, so that the nearer ones are drawn over them.
-pub fn wagon_poses(run: Run, time: F64) -> List<WagonPose> {
+pub fn wagon_poses(run: Run, trains: [Train], time: F64) -> List<WagonPose> {
   var poses = List<WagonPose>()
   for place, wagon in run.frames[tick_at(run, time)].wagons {
     next = run.frames[tick_at(run, time + 1.0)].wagons[place]
-    nose = in_meters(wagon.nose) + in_meters(next.nose - wagon.nose) * (time - time.floor())
+    var nose = in_meters(wagon.nose) + in_meters(next.nose - wagon.nose) * (time - time.floor())
+    if trains.first_where(train => wagon.track == :siding(train.order.siding)) is some(train) {
+      nose += wagon_travel(train, place, time - F64(run.last_tick()))
+    }
+
     is_damaged = run.meetings.any(met => F64(met.tick) <= time and met.damages(place))
     poses.push(WagonPose { place, kind: wagon.kind, track: next.track, nose, is_damaged })
   }
 
   poses.sorted_by(pose => Int(pose.track.first()))
+}
+
+pub fn engine_meters(run: Run, train: Train, time: F64) -> F64 {
+  in_meters(train.order.engine) + engine_travel(train, time - F64(run.last_tick()))
 }
 
 // The middle of the wagons that are coasting, or the engines' end of the yard once none is.

@@ -1,11 +1,10 @@
 // The yard in motion.
 import ../playback
-import ../rules/report { Stars }
+import ../rules/report { Stars, Train }
 import ../rules/run { Run }
-import ../rules/units { in_meters }
 import ./callouts { Callout }
 import ./octopus { Mood, Octopus }
-import ./poses { center_of_action, lever_poses, wagon_poses }
+import ./poses { center_of_action, engine_meters, lever_poses, wagon_poses }
 import ./rails { SwitchBlade }
 import ./trains { Outlines, PlacedEngine, PlacedWagon }
 
@@ -21,18 +20,21 @@ table mood_for(has_bad_news: Bool, stars: Stars?) -> Mood {
   _    | _       => :content
 }
 
-pub view RunLayer(run: Run) {
+pub view RunLayer(run: Run, trains: [Train]) {
   live levers = lever_poses(run, playback.playhead)
 
   for lever in @levers {
     side = run.frames[playback.tick].levers[Int(lever.switch)]
     <SwitchBlade switch={lever.switch} side={side} is_held={lever.is_held}/>
   }
-  for order in run.shift.orders {
-    <Outlines order={order}/>
-    <PlacedEngine siding={order.siding} meters={in_meters(order.engine)}/>
+  for train in trains key train.order.siding {
+    <Outlines order={train.order}/>
+    <PlacedEngine
+      siding={train.order.siding}
+      meters={engine_meters(run, train, playback.playhead)}
+    />
   }
-  for pose in wagon_poses(run, playback.playhead) { <PlacedWagon pose={pose}/> }
+  for pose in wagon_poses(run, trains, playback.playhead) { <PlacedWagon pose={pose}/> }
   <Octopus levers={@levers} mood={@mood} watching={center_of_action(run, playback.playhead)}/>
   for incident in playback.news key (incident.tick, incident.sentence) {
     <Callout incident={incident}/>

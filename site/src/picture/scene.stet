@@ -28,8 +28,8 @@ pub view Scene() {
     for siding in Siding.all {
       if planning.shift.order_on(siding) is none { <PlacedBufferStop siding={siding}/> }
     }
-    if playback.is_showing and playback.run is some(run) {
-      <RunLayer run={run}/>
+    if playback.is_showing and playback.run is some(run) and playback.report is some(report) {
+      <RunLayer run={run} trains={report.trains}/>
     } else {
       <PlanLayer/>
     }

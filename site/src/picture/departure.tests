@@ -1,0 +1,12 @@
+import ../rules/report { Gap }
+import ../rules/samples { order_at_200 }
+import ../rules/units { meter }
+
+test "an engine closes every gap before it pulls away" {
+  gaps: List<Gap> = [Gap { wagon: 0, distance: 3 * meter }, Gap { wagon: 2, distance: 5 * meter }]
+  train = Train { order: order_at_200(:a, [:ink, :van]), wagons: [:ink, :van], bumps: [], gaps }
+  expect engine_travel(train, 0.0) == 0.0
+  expect engine_travel(train, pulling_starts) == -8.0
+  expect wagon_travel(train, 0, pulling_starts) == -5.0
+  expect wagon_travel(train, 2, pulling_starts) == 0.0
+}
