@@ -107,9 +107,21 @@ fn x_of(tab: BrowserTab, wagon: Str) -> F64 {
 
 test "a finished train pulls out of the picture, and an unfinished one stays" {
   tab = open_tab("/")
-  release_plan(tab, "c119 g90 a113")
+  release_plan(tab, "c119 g40 a40")
   tab.click("Skip to the report")
   wait(6s)
   expect x_of(tab, "2") > 1440.0 + 22.0
   expect x_of(tab, "1") == 1214.0
+}
+
+test "back at the plan, each wagon says how it did, and that fades when its aim changes" {
+  tab = open_tab("/")
+  release_plan(tab, "c119 g90 c113")
+  tab.click("Skip to the report")
+  tab.click("Change the plan")
+  expect tab.texts(css(".verdict")) == ["Coupled", "22.2 m short", "Coupled"]
+  expect tab.count(css(".stale")) == 0
+  tab.click(css("[role=tab]", showing: "Kelp"))
+  tab.click("Harder")
+  expect tab.texts(css(".stale")) == ["22.2 m short"]
 }

@@ -24,6 +24,19 @@
 .string :global(.wagon-icon) { grid-row: span 2; }
 .shove { color: var(--muted-foreground); font-weight: 400; }
 
+.verdict {
+  grid-column: span 2;
+  margin-top: 0.2rem;
+  border-radius: 0.35rem;
+  background: #ffd9d1;
+  color: #a3251a;
+  line-height: 1.45;
+  text-align: center;
+}
+
+.verdict.good { background: #d6f0de; color: #0f6442; }
+.verdict.stale { background: var(--muted); color: var(--muted-foreground); }
+
 .controls, .aiming { display: flex; flex-wrap: wrap; align-items: end; gap: 0.6rem 1.5rem; }
 .aiming { flex: 1 1 36rem; margin: 0; padding: 0; }
 .choice p { margin: 0 0 0.3rem; font-size: 0.9rem; }

@@ -4,10 +4,12 @@ import widgets/tabs
 import ../picture/stock { WagonIcon }
 import ../planning
 import ../playback
+import ../rules/aim { Aim }
 import ../rules/forecast { Forecast }
 import ../rules/shift { hardest_push, list_text, push_speed, softest_push }
 import ../rules/tracks { Siding }
 import ../rules/units { meter, speed_text }
+import ../rules/verdict { verdict_on }
 
 pub view PlanDesk() {
   <tabs.Tabs
@@ -42,6 +44,24 @@ view WagonCard(place: Int) {
     } else {
       "No siding"
     }
+  </span>
+  <LastResult place={place}/>
+}
+
+// This fades once the wagon's aim has been changed, since it may no longer hold.
+view LastResult(place: Size) {
+  run = playback.run else return
+  verdict = verdict_on(place, run, playback.report else return)
+  shove = run.wagons_at_rest()[place].shove
+  is_stale = planning.aims[place] != Aim { siding: shove.siding, push: shove.push }
+
+  <span
+    class="verdict"
+    class.good={verdict.is_good()}
+    class.stale={is_stale}
+    data-tip="In the last run"
+  >
+    {verdict.text()}
   </span>
 }
 

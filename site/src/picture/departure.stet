@@ -8,8 +8,8 @@ const backing_ticks = 90.0
 pub const pulling_starts = 150.0
 pub const departure_ticks = 400
 
-// This is enough to take the longest train from the nearest engine's place out of the picture.
-const meters_pulled = 150.0
+// This is enough to take a train out of the picture, even from the very start of a siding.
+const meters_pulled = 220.0
 
 pub fn engine_travel(train: Train, elapsed: F64) -> F64 { travel(train, 0, elapsed) }
 

@@ -1,0 +1,55 @@
+// What a run has to teach about one wagon: the first thing to put right, if there is one.
+import ./report { Report, Train }
+import ./run { Run }
+import ./tracks { Switch }
+import ./units { distance_text, speed_text }
+
+pub type Verdict =
+  | astray(Switch)
+  | bumped(speed: Int)
+  | stranded
+  | unwanted
+  | short(distance: Int)
+  | struck(by: Size)
+  | coupled
+  | spare
+
+pub fn verdict_on(place: Size, run: Run, report: Report) -> Verdict {
+  if run.strays.first_where(stray => stray.wagon == place) is some(stray) {
+    return :astray(stray.switch)
+  }
+
+  if report.bumps.first_where(bump => bump.damages(place)) is some(bump) {
+    return if bump.wagon == place { :bumped(bump.closing_speed) } else { :struck(bump.wagon) }
+  }
+
+  siding = run.wagons_at_rest()[place].shove.siding
+  train = report.trains.first_where(other => other.order.siding == siding) else return :spare
+  verdict_in(train, place, run)
+}
+
+fn verdict_in(train: Train, place: Size, run: Run) -> Verdict {
+  wagon = run.wagons_at_rest()[place]
+  if wagon.track != :siding(train.order.siding) { return :stranded }
+
+  // This goes by the plan, so that a wagon isn't blamed for another's going astray.
+  slot = run.wagons_at_rest()[..place].count(other => other.shove.siding == wagon.shove.siding)
+  if train.order.wagons.get(slot) != wagon.kind { return :unwanted }
+  gap = train.gaps.first_where(other => other.wagon == place) else return :coupled
+  :short(gap.distance)
+}
+
+pub fn Verdict.is_good(self) -> Bool { self is :coupled | :spare }
+
+pub fn Verdict.text(self) -> Text {
+  match self {
+    :astray(switch) => "Astray at switch {switch.number()}"
+    :bumped(speed) => "Bump at {speed_text(speed)}"
+    :stranded => "Short of its siding"
+    :unwanted => "Not as ordered"
+    :short(distance) => "{distance_text(distance)} short"
+    :struck(other) => "Hit by wagon {other + 1}"
+    :coupled => "Coupled"
+    :spare => "In no train"
+  }
+}

@@ -1,0 +1,15 @@
+import ./samples { order_at_200, run_of }
+import ./shift { Kind, Push }
+import ./tracks { Siding }
+
+// The order is for ink and then a van, on siding I.
+fn verdicts(wagons: [(Kind, Siding, Push)]) -> List<Text> {
+  run = run_of(wagons, [order_at_200(:i, [:ink, :van])])
+  List.filled_by(wagons.size, place => verdict_on(place, run, Report(run)).text())
+}
+
+expect verdicts([(:ink, :i, 110), (:van, :i, 40)]) == ["Coupled", "Short of its siding"]
+expect verdicts([(:kelp, :i, 110), (:van, :a, 100)]) == ["Not as ordered", "In no train"]
+expect verdicts([(:ink, :i, 90)]) == ["17.2 m short"]
+expect verdicts([(:ink, :i, 140)]) == ["Bump at 9.7 km/h"]
+expect verdicts([(:ink, :i, 40), (:van, :a, 260)]) == ["Hit by wagon 2", "Astray at switch 1"]
