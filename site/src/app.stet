@@ -1,6 +1,7 @@
 import widgets/tooltips
 import ./desk/plan_desk { PlanDesk }
 import ./desk/run_desk { RunDesk }
+import ./masthead { Masthead }
 import ./picture/scene { Scene }
 import ./planning
 import ./playback
@@ -9,7 +10,7 @@ import ./rules/shift { Wind }
 
 view Page() {
   <main class="light">
-    <header><h1>"The Octopus Shunting Yard"</h1></header>
+    <Masthead/>
     <div class="stage">
       <div class="notices">
         <p class="brief">{planning.duty.brief}</p>

@@ -1,9 +1,11 @@
 // The latest run, and how much of it has been shown.
 import ./picture/departure { departure_ticks }
 import ./planning
+import ./rules/overtime { ShiftNumber }
 import ./rules/report { Report }
 import ./rules/run { Run }
 import ./rules/story { Incident, story_of }
+import ./saved
 
 // A run is shown at eight times life speed.
 const ticks_shown_a_second = 80.0
@@ -27,6 +29,7 @@ live last_tick = @run?.last_tick() else 0
 pub live end: Int = @last_tick + departure_ticks
 pub live tick = @playhead.floor().to_int_clamped(0, @last_tick)
 pub live is_at_rest = @is_showing and @tick == @last_tick
+pub live stars = if @is_at_rest { @report?.stars() } else { none }
 
 live whole_story: List<Incident> = @run.map(latest => story_of(latest)) else []
 pub live story_so_far = @whole_story.filter(incident => incident.tick <= @tick)
@@ -43,6 +46,12 @@ pub fn release() {
 pub fn return_to_plan() {
   @is_showing = false
   @is_playing = false
+}
+
+pub fn open_shift(number: ShiftNumber) {
+  return_to_plan()
+  @run = none
+  planning.open(number)
 }
 
 pub fn play_or_pause() {
@@ -63,8 +72,17 @@ pub fn skip_to_report() {
 }
 
 fn move_playhead(to: F64) {
+  was_at_rest = @is_at_rest
   @playhead = to.clamp(0.0, F64(@end))
+  if @is_at_rest and not was_at_rest { record_stars() }
   if @playhead == F64(@end) { @is_playing = false }
+}
+
+// Stars wait for the report, so that the roster doesn't give the ending away.
+fn record_stars() {
+  number = planning.number
+  earned = @stars else return
+  saved.logbook.change(book => book.record_stars(number, earned))
 }
 
 task play {

@@ -1,5 +1,6 @@
 // The controls for watching a run.
 import icons { Icon }
+import ../planning
 import ../playback
 import ./report_desk { ReportDesk }
 
@@ -56,8 +57,16 @@ view Transport() {
       value={playback.playhead.to_int_clamped(0, playback.end)}
       on.input={playback.seek(value)}
     />
-    <button on.click={playback.return_to_plan()}>
+    <button class.primary={playback.stars is some(0..=2)} on.click={playback.return_to_plan()}>
       <Icon name={icons.pencil}/>"Change the plan"
     </button>
+    if playback.stars is some(1..=3) {
+      <button
+        class.primary={playback.stars == 3}
+        on.click={playback.open_shift(planning.number + 1)}
+      >
+        "Next shift"<Icon name={icons.arrow_right}/>
+      </button>
+    }
   </div>
 }

@@ -1,8 +1,9 @@
 // A plan as the player writes it, in which a wagon may not have a siding yet.
+import json { Json }
 import ./shift { Push, Shift, Shove }
 import ./tracks { Siding }
 
-pub data Aim { siding: Siding? = none, push: Push }
+pub data Aim is Json { siding: Siding? = none, push: Push }
 
 // These pushes would take each wagon about halfway down a siding.
 pub fn blank_aims(shift: Shift) -> List<Aim> {

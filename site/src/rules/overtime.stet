@@ -16,10 +16,14 @@ const longest_train = 3
 
 pub type ShiftNumber = Int where it >= 1
 
+pub fn title_of(number: ShiftNumber) -> Text {
+  if number <= roster.size { roster[number - 1].title } else { "Overtime {number - roster.size}" }
+}
+
 pub fn duty_for(number: ShiftNumber) -> Duty {
   if number <= roster.size { return roster[number - 1] }
   Duty {
-    title: "Overtime {number - roster.size}",
+    title: title_of(number),
     brief: "The tide keeps bringing wagons. There's a three-star plan for these, since I tried it myself.",
     shift: invent(number).shift,
   }

@@ -10,12 +10,15 @@
 //                  7 ----- G
 //                    8 --- H
 //                      `-- I
+import json { Json }
 import ./units { meter }
 
 pub const hill_foot = 30 * meter
 pub const switch_length = 12 * meter
 
 pub type Siding = a | b | c | d | e | f | g | h | i
+pub Siding is Json
+
 pub type Side = left | right
 
 pub fn Siding.letter(self) -> Text { @name.upper_ascii() }

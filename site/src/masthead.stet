@@ -1,0 +1,58 @@
+// The bar along the top, and the roster that opens from it.
+import icons { Icon }
+import widgets/dialog
+import ./planning
+import ./playback { open_shift }
+import ./rules/overtime { ShiftNumber, title_of }
+import ./saved
+import ./stars { StarRow }
+
+pub view Masthead() {
+  var shows_roster = false
+
+  <header>
+    <h1>"The " <em>"Octopus"</em> " Shunting Yard"</h1>
+    <nav aria-label="Shifts">
+      <button
+        class="icon"
+        aria-label="Earlier shift"
+        disabled={planning.number == 1}
+        on.click={open_shift(planning.number - 1)}
+      >
+        <Icon name={icons.chevron_left}/>
+      </button>
+      <button id="shift" aria-haspopup="dialog" on.click={@shows_roster = true}>
+        <ShiftLabel number={planning.number}/>
+      </button>
+      <button class="icon" aria-label="Later shift" on.click={open_shift(planning.number + 1)}>
+        <Icon name={icons.chevron_right}/>
+      </button>
+    </nav>
+  </header>
+  if @shows_roster { <Roster on.close={@shows_roster = false}/> }
+}
+
+view ShiftLabel(number: ShiftNumber) {
+  <span class="title">"{number}. {title_of(number)}"</span>
+  <StarRow earned={saved.logbook.value.stars(number)}/>
+}
+
+view Roster(on.close) {
+  <dialog.Dialog aria-label="The roster" on.close={on.close()}>
+    <h2>"The roster"</h2>
+    <div class="roster">
+      for number in saved.logbook.value.shifts_on_offer() {
+        <button
+          aria-current={number == planning.number}
+          on.click={
+            open_shift(number)
+            on.close()
+          }
+        >
+          <ShiftLabel number={number}/>
+        </button>
+      }
+    </div>
+    <footer><button on.click={on.close()}>"Close"</button></footer>
+  </dialog.Dialog>
+}

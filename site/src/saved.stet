@@ -1,0 +1,4 @@
+import storage
+import ./rules/logbook { Logbook }
+
+pub live logbook = storage.slot("logbook", Logbook {})
