@@ -1,6 +1,7 @@
 import widgets/tooltips
 import ./desk/plan_desk { PlanDesk }
 import ./desk/run_desk { RunDesk }
+import ./keys
 import ./masthead { Masthead }
 import ./picture/scene { Scene }
 import ./planning
@@ -9,7 +10,7 @@ import ./rules/forecast { carry_percent }
 import ./rules/shift { Wind }
 
 view Page() {
-  <main class="light">
+  <main class="light" on.keydown={keys.press(event)}>
     <Masthead/>
     <div class="stage">
       <div class="notices">

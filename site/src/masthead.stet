@@ -1,6 +1,7 @@
 // The bar along the top, and the roster that opens from it.
 import icons { Icon }
 import widgets/dialog
+import ./help { Help }
 import ./planning
 import ./playback { open_shift }
 import ./rules/overtime { ShiftNumber, title_of }
@@ -9,6 +10,7 @@ import ./stars { StarRow }
 
 pub view Masthead() {
   var shows_roster = false
+  var shows_help = false
 
   <header>
     <h1>"The " <em>"Octopus"</em> " Shunting Yard"</h1>
@@ -28,7 +30,9 @@ pub view Masthead() {
         <Icon name={icons.chevron_right}/>
       </button>
     </nav>
+    <button on.click={@shows_help = true}>"How to play"</button>
   </header>
+  if @shows_help { <Help on.close={@shows_help = false}/> }
   if @shows_roster { <Roster on.close={@shows_roster = false}/> }
 }
 

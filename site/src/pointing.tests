@@ -51,3 +51,13 @@ test "on a phone, a tap aims, but a swipe that scrolls the yard doesn't" {
   tab.finger_up()
   expect tab.texts(css(".sign.chosen")) == ["C"]
 }
+
+test "a drag that's interrupted by a key moves nothing more" {
+  tab = open_tab("/")
+  tab.point_at(css("#yard"), 1236.0, 270.0)
+  tab.pointer_down()
+  tab.press("2")
+  tab.point_at(css("#yard"), 1000.0, 450.0)
+  tab.pointer_up()
+  expect tab.texts(css(".shove")) == ["C · 11.9 km/h", "No siding", "No siding"]
+}

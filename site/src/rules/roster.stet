@@ -12,7 +12,7 @@ fn order(siding: Siding, meters: Int, wagons: List<Kind>) -> Order {
 pub const roster: List<Duty> = [
   Duty {
     title: "First light",
-    brief: "The outlines show what each engine wants. Aim each wagon at the front of its outline, and I'll see to the levers.",
+    brief: "Morning! The outlines show what each engine wants. Click a wagon's outline to aim it there, go on to the next, and I'll see to the levers.",
     shift: Shift {
       wind: :calm,
       arrivals: [:coral, :kelp, :ink],

@@ -1,0 +1,40 @@
+import widgets/dialog
+import widgets/shortcuts
+import ./keys { planning_commands, watching_commands }
+import ./rules/meeting { coupling_limit }
+import ./rules/units { speed_text }
+
+pub view Help(on.close) {
+  <dialog.Dialog class="help" aria-label="How to play" on.close={on.close()}>
+    <h2 tabindex="-1" autofocus>"How to play"</h2>
+    <p>
+      "Pick a wagon, and click or drag in the yard to aim it. That sets its siding and its push. "
+      "The green stretch is where it will be slow enough to couple, so lay that over the place "
+      "where it should meet its train. When every wagon is aimed, release the string."
+    </p>
+    <ul>
+      <li>
+        <b>"Easy does it. "</b>
+        "A meeting at up to {speed_text(coupling_limit)} of closing speed couples. Any faster is a "
+        "bump, which does damage. A wagon that stops short leaves a gap."
+      </li>
+      <li>
+        <b>"Mind the wind. "</b>
+        "The green stretch is for a wagon alone in still air. Loaded wagons ignore the wind, but "
+        "empty ones don't."
+      </li>
+      <li>
+        <b>"A switch never moves under a wagon. "</b>
+        "If the next one arrives too soon, it goes the same way."
+      </li>
+      <li>
+        <b>"A train leaves only if it's exactly as ordered. "</b>
+        "Get every train away for one star. Then there's one for no bumps, and one for no gaps."
+      </li>
+    </ul>
+    <h3>"Keys"</h3>
+    <p>"A number picks that wagon, and a letter from A to I sends it to that siding."</p>
+    <shortcuts.Sheet commands={planning_commands + watching_commands}/>
+    <footer><button class="primary" on.click={on.close()}>"Close"</button></footer>
+  </dialog.Dialog>
+}

@@ -1,0 +1,62 @@
+// The keyboard's shortcuts.
+import widgets/shortcuts { Command }
+import ./planning
+import ./playback
+import ./rules/tracks { Siding }
+
+pub type Request =
+  | select(Int)
+  | send_to(Siding)
+  | nudge(Int)
+  | next_wagon
+  | release
+  | play_or_pause
+  | skip
+  | return_to_plan
+
+pub const planning_commands: List<Command<Request>> = [
+  Command { id: :nudge(-1), label: "Push softer", keys: "," },
+  Command { id: :nudge(1), label: "Push harder", keys: "." },
+  Command { id: :next_wagon, label: "Next wagon", keys: "n" },
+  Command { id: :release, label: "Release the string", keys: "r" },
+]
+
+pub const watching_commands: List<Command<Request>> = [
+  Command { id: :play_or_pause, label: "Play or pause", keys: "p" },
+  Command { id: :skip, label: "Skip to the report", keys: "s" },
+  Command { id: :return_to_plan, label: "Change the plan", keys: "escape" },
+]
+
+const siding_commands = Siding.all.map(siding => Command {
+  id: Request.send_to(siding),
+  label: "Siding {siding.letter()}",
+  keys: siding.name,
+})
+
+live wagon_commands = List.filled_by(planning.aims.size, place => Command {
+  id: Request.select(place),
+  label: "Wagon {place + 1}",
+  keys: "{place + 1}",
+})
+
+live commands = if playback.is_showing {
+  watching_commands
+} else {
+  planning_commands + siding_commands + @wagon_commands
+}
+
+var listener = shortcuts.Listener()
+
+pub fn press(event: KeyEvent) {
+  request = @listener.press(event, @commands) else return
+  match request {
+    :select(place) => planning.select(place)
+    :send_to(siding) => planning.set_siding(siding)
+    :nudge(step) => planning.set_push(planning.aim.push + step)
+    :next_wagon => planning.select(planning.selected + 1)
+    :release => playback.release()
+    :play_or_pause => playback.play_or_pause()
+    :skip => playback.skip_to_report()
+    :return_to_plan => playback.return_to_plan()
+  }
+}

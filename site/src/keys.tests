@@ -1,0 +1,23 @@
+import test_tabs { css, open_tab }
+
+with test_tabs
+
+test "a shift can be played from the keyboard" {
+  tab = open_tab("/")
+  for key in ["c", ".", ".", "n", "g", ",", "r", "7", "3", "c"] { tab.press(key) }
+  expect tab.texts(css(".shove")) == ["C · 9.2 km/h", "G · 8.9 km/h", "C · 9.0 km/h"]
+  for key in ["r", "a", "s"] { tab.press(key) }
+  expect tab.count(css(".ticket")) == 2
+  tab.press("escape")
+  expect tab.texts(css(".shove"))[2] == "C · 9.0 km/h"
+}
+
+test "keys work from the slider, but not behind the help" {
+  tab = open_tab("/")
+  tab.press_in("Push", "b")
+  tab.click("How to play")
+  expect tab.has_text(css("dialog"), "up to 6.0 km/h")
+  tab.press("d")
+  tab.click("Close")
+  expect tab.texts(css(".sign.chosen")) == ["B"]
+}
