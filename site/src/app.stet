@@ -6,6 +6,7 @@ import ./masthead { Masthead }
 import ./picture/scene { Scene }
 import ./planning
 import ./playback
+import ./remarks
 import ./rules/forecast { carry_percent }
 import ./rules/shift { Wind }
 
@@ -14,7 +15,7 @@ view Page() {
     <Masthead/>
     <div class="stage">
       <div class="notices">
-        <p class="brief">{planning.duty.brief}</p>
+        <p class="brief">{remarks.remark}</p>
         <WindNotice wind={planning.shift.wind}/>
       </div>
       <div id="window"><Scene/></div>
