@@ -14,6 +14,9 @@ const fast_forward = 3.0
 // An incident is news for this many ticks.
 const news_ticks = 110.0
 
+// A replay starts this long before its incident.
+const run_up_ticks = 120.0
+
 pub var run: Run? = none
 pub live report = @run.map(latest => Report(latest))
 
@@ -64,6 +67,11 @@ pub fn toggle_speed() { @is_fast = not @is_fast }
 pub fn seek(to: Int) {
   @is_playing = false
   move_playhead(F64(to))
+}
+
+pub fn replay(incident: Incident) {
+  @is_playing = true
+  move_playhead(F64(incident.tick) - run_up_ticks)
 }
 
 pub fn skip_to_report() {

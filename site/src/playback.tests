@@ -125,3 +125,22 @@ test "back at the plan, each wagon says how it did, and that fades when its aim 
   tab.click("Harder")
   expect tab.texts(css(".stale")) == ["22.2 m short"]
 }
+
+// In its first second on the hill, a loaded wagon gains 0.54 km/h.
+test "each wagon's speed is shown as it rolls" {
+  tab = open_tab("/")
+  release_plan(tab, "c119 g113 c113")
+  tab.type("Time", "10")
+  expect tab.texts(css(".speedometers b")) == ["1 → C", "2 → G", "3 → C"]
+  expect tab.texts(css(".speed")) == ["12.5 km/h", "3.0 km/h", "3.0 km/h"]
+}
+
+test "a line in the log replays its moment" {
+  tab = open_tab("/")
+  release_plan(tab, "c119 g113 c140")
+  tab.click("Skip to the report")
+  tab.click(css(".log .bump"))
+  expect tab.count(css(".callout.bump")) == 0
+  wait(2s)
+  expect tab.texts(css(".callout.bump")) == ["Bump! 9.4 km/h"]
+}

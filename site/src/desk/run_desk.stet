@@ -1,22 +1,51 @@
 // The controls for watching a run.
 import icons { Icon }
+import ../picture/stock { WagonIcon }
 import ../planning
 import ../playback
+import ../rules/meeting { is_gentle }
+import ../rules/shift { hardest_push, push_speed }
+import ../rules/units { speed_text }
 import ./report_desk { ReportDesk }
 
 pub view RunDesk() {
   <Transport/>
-  if playback.is_at_rest and playback.report is some(report) { <ReportDesk report={report}/> }
+  if playback.is_at_rest and playback.report is some(report) {
+    <ReportDesk report={report}/>
+  } else {
+    <Speedometers/>
+  }
   <YardLog/>
+}
+
+view Speedometers() {
+  run = playback.run else return
+
+  <ul class="speedometers">
+    for place, wagon in run.frames[playback.tick].wagons key place {
+      <li class.gentle={is_gentle(wagon.speed)} class.waiting={wagon.stage == :waiting}>
+        <WagonIcon kind={wagon.kind}/>
+        <b>"{place + 1} → {wagon.shove.siding.letter()}"</b>
+        <span class="speed">{speed_text(wagon.speed)}</span>
+        <span
+          class="gauge"
+          style.width="{min(100 * wagon.speed / push_speed(hardest_push), 100)}%"
+        ></span>
+      </li>
+    }
+  </ul>
 }
 
 view YardLog() {
   <div class="log" role="log" aria-label="Yard log">
-    if playback.story_so_far.is_empty() and not playback.is_at_rest {
-      <p class="quiet">"Over the hill they go…"</p>
-    }
     for index, incident in playback.story_so_far key index {
-      <p class="line {incident.what.name}">{incident.sentence}</p>
+      <button
+        class="plain line {incident.what.name}"
+        data-tip="Watch it again"
+        on.click={playback.replay(incident)}
+      >
+        {incident.sentence}
+      </button>
     }
   </div>
 }
