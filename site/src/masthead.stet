@@ -6,6 +6,7 @@ import ./planning
 import ./playback { open_shift }
 import ./rules/overtime { ShiftNumber, title_of }
 import ./saved
+import ./sound
 import ./stars { StarRow }
 
 pub view Masthead() {
@@ -30,6 +31,13 @@ pub view Masthead() {
         <Icon name={icons.chevron_right}/>
       </button>
     </nav>
+    <button
+      class="icon"
+      aria-label={if sound.is_muted { "Turn sound on" } else { "Turn sound off" }}
+      on.click={sound.toggle()}
+    >
+      <Icon name={if sound.is_muted { icons.volume_x } else { icons.volume_2 }}/>
+    </button>
     <button on.click={@shows_help = true}>"How to play"</button>
   </header>
   if @shows_help { <Help on.close={@shows_help = false}/> }

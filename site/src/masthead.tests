@@ -85,3 +85,10 @@ test "a saved plan for the wrong number of wagons is set aside" {
   expect stars_shown(tab) == 2
   expect tab.texts(css(".shove")) == ["No siding", "No siding", "No siding"]
 }
+
+test "sound stays off after a reload" {
+  tab = open_tab("/")
+  tab.click("Turn sound off")
+  tab.reload()
+  expect tab.is_visible("Turn sound on")
+}

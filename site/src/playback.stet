@@ -1,4 +1,5 @@
 // The latest run, and how much of it has been shown.
+import ./cues { Cue, cues_for }
 import ./picture/departure { departure_ticks }
 import ./planning
 import ./rules/overtime { ShiftNumber }
@@ -6,6 +7,7 @@ import ./rules/report { Report }
 import ./rules/run { Run }
 import ./rules/story { Incident, story_of }
 import ./saved
+import ./sound
 
 // A run is shown at eight times life speed.
 const ticks_shown_a_second = 80.0
@@ -37,9 +39,11 @@ pub live stars = if @is_at_rest { @report?.stars() } else { none }
 live whole_story: List<Incident> = @run.map(latest => story_of(latest)) else []
 pub live story_so_far = @whole_story.filter(incident => incident.tick <= @tick)
 pub live news = @story_so_far.filter(incident => @playhead < F64(incident.tick) + news_ticks)
+live all_cues: List<Cue> = @run.map(latest => cues_for(latest)) else []
 
 pub fn release() {
   plan = planning.plan else return
+  sound.prepare()
   @run = Run(planning.shift, plan)
   @playhead = 0.0
   @is_showing = true
@@ -93,6 +97,14 @@ fn record_stars() {
   saved.logbook.change(book => book.record_stars(number, earned))
 }
 
+fn play_on(ticks: F64) {
+  for cue in @all_cues {
+    if @playhead < cue.time <= @playhead + ticks { sound.make(cue.noise) }
+  }
+
+  move_playhead(@playhead + ticks)
+}
+
 task play {
   run while @is_playing
 
@@ -104,6 +116,6 @@ task play {
     seconds = min(now - last_frame, 250.0) / 1000.0
     last_frame = now
     haste = if @is_fast { fast_forward } else { 1.0 }
-    move_playhead(@playhead + seconds * ticks_shown_a_second * haste)
+    play_on(seconds * ticks_shown_a_second * haste)
   }
 }
