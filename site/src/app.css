@@ -7,7 +7,6 @@ main {
 }
 
 .stage { position: relative; overflow: hidden; border-radius: 16px 16px 0 0; background: #a9dfe6; }
-#window { overflow-x: auto; }
 
 .notices {
   position: absolute;
@@ -47,6 +46,7 @@ main {
 @media (max-width: 56rem) {
   main { width: 100%; padding: 0; }
   .stage, .desk { border-radius: 0; }
+  .desk { padding-inline: 0.5rem; }
   .notices { position: static; flex-direction: column; align-items: stretch; gap: 0.3rem; padding: 0.5rem; }
   .brief { max-width: none; min-height: 4.4rem; font-size: 0.85rem; }
   .notices .wind { padding-block: 0.2rem; }

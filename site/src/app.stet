@@ -1,4 +1,5 @@
 import widgets/tooltips
+import ./camera { Camera }
 import ./desk/plan_desk { PlanDesk }
 import ./desk/run_desk { RunDesk }
 import ./keys
@@ -18,7 +19,7 @@ view Page() {
         <p class="brief">{remarks.remark}</p>
         <WindNotice wind={planning.shift.wind}/>
       </div>
-      <div id="window"><Scene/></div>
+      <Camera><Scene/></Camera>
     </div>
     <section class="desk" aria-label="Controls">
       if playback.is_showing { <RunDesk/> } else { <PlanDesk/> }

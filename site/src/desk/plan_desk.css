@@ -57,6 +57,9 @@
 .orders span, .orders small { color: var(--muted-foreground); }
 
 @media (max-width: 40rem) {
+  .string { display: grid; grid-template-columns: repeat(3, 1fr); gap: 0.25rem; }
+  .string :global([role="tab"]) { gap: 0 0.2rem; padding: 0.25rem; font-size: 0.7rem; }
+  .string :global(.wagon-icon) { width: 1.3rem; height: 1.7rem; }
   .choice, .go { flex: 1 1 100%; }
   .sidings button { flex: 1; width: auto; }
   .forecast { font-size: 0.8rem; }

@@ -1,0 +1,32 @@
+// On a narrow screen the picture scrolls sideways, and this keeps the part that matters in view.
+import page
+import ./picture/geometry { width, x_at }
+import ./picture/poses { center_of_action }
+import ./planning
+import ./playback
+
+// The camera moves in strides, so that it isn't always fighting a finger that scrolls.
+const stride = 120.0
+
+live target_x = if playback.is_showing and playback.run is some(run) {
+  (center_of_action(run, playback.playhead).x / stride).round() * stride
+} else {
+  x_at(200.0)
+}
+
+// Draw the picture inside this.
+pub view Camera(children: view()) {
+  task follow {
+    restart on @target_x, planning.number
+
+    // This leaves a moment to meet the octopus, before the camera pans to the sidings.
+    if not playback.is_showing { await sleep(1200ms) }
+    if not Window.matches_media("(max-width: 56rem)") { return }
+    frame = page.rect("#camera") else return
+    picture = page.rect("#yard") else return
+    left = @target_x * picture.width / width - frame.width / 2.0
+    Window.scroll("camera", left.to_int_clamped(0, 10_000), 0)
+  }
+
+  <div id="camera">children()</div>
+}
