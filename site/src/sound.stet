@@ -16,9 +16,13 @@ pub live is_muted = @muting.value
 // A browser allows sound only after a click or a key press, so this waits for the first release.
 var audio: AudioContext? = none
 
-pub fn toggle() { @muting.set(not @is_muted) }
+pub fn toggle() {
+  @muting.set(not @is_muted)
+  prepare()
+}
 
 pub fn prepare() {
+  if @is_muted { return }
   if @audio is none and window.supports("AudioContext") { @audio = AudioContext() }
 }
 
