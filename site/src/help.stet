@@ -4,6 +4,8 @@ import ./keys { planning_commands, watching_commands }
 import ./rules/meeting { coupling_limit }
 import ./rules/units { speed_text }
 
+const listed_commands = planning_commands + watching_commands
+
 pub view Help(on.close) {
   <dialog.Dialog class="help" aria-label="How to play" on.close={on.close()}>
     <h2 tabindex="-1" autofocus>"How to play"</h2>
@@ -34,7 +36,7 @@ pub view Help(on.close) {
     </ul>
     <h3>"Keys"</h3>
     <p>"A number picks that wagon, and a letter from A to I sends it to that siding."</p>
-    <shortcuts.Sheet commands={planning_commands + watching_commands}/>
+    <shortcuts.Sheet commands={listed_commands}/>
     <footer><button class="primary" on.click={on.close()}>"Close"</button></footer>
   </dialog.Dialog>
 }

@@ -15,8 +15,8 @@ pub type Request =
   | return_to_plan
 
 pub const planning_commands: List<Command<Request>> = [
-  Command { id: :nudge(-1), label: "Push softer", keys: "," },
-  Command { id: :nudge(1), label: "Push harder", keys: "." },
+  Command { id: :nudge(-1), label: "Push softer", keys: "z" },
+  Command { id: :nudge(1), label: "Push harder", keys: "x" },
   Command { id: :next_wagon, label: "Next wagon", keys: "n" },
   Command { id: :release, label: "Release the string", keys: "r" },
 ]

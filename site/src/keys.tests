@@ -4,7 +4,7 @@ with test_tabs
 
 test "a shift can be played from the keyboard" {
   tab = open_tab("/")
-  for key in ["c", ".", ".", "n", "g", ",", "r", "7", "3", "c"] { tab.press(key) }
+  for key in ["c", "x", "x", "n", "g", "z", "r", "7", "3", "c"] { tab.press(key) }
   expect tab.texts(css(".shove")) == ["C · 9.2 km/h", "G · 8.9 km/h", "C · 9.0 km/h"]
   for key in ["r", "a", "s"] { tab.press(key) }
   expect tab.count(css(".ticket")) == 2

@@ -41,3 +41,14 @@ test "a push stops at its limits" {
   tab.click("Harder")
   expect tab.texts(css(".shove"))[0] == "A · 26.0 km/h"
 }
+
+// 203.7 m is at x = 290 + 203.7 × 4.4, and 231.4 m is at x = 1308.
+test "the green stretch is drawn where the forecast says" {
+  tab = open_tab("/")
+  tab.click("Siding G")
+  tab.type("Push", "120")
+  path = tab.attribute(css("path.gentle"), "d") else panic("no stretch is drawn")
+  numbers = path.split(' ').list().filter_map(word => word.to_float())
+  expect (numbers[0] - 1186.0).abs() < 3.0 and numbers[1] == 462.0
+  expect (numbers[numbers.size - 2] - 1308.0).abs() < 3.0
+}

@@ -50,10 +50,10 @@ test "a switch is drawn held under a wagon, and is thrown once that has cleared 
 
 test "a wagon comes to rest on its outline" {
   tab = open_tab("/")
+  outline = tab.attribute(css(".outline:has(.ink)"), "transform")
   release_plan(tab, "c119 g113 c113")
   tab.click("Skip to the report")
-  expect tab.attribute(css(".wagon", text: "3"), "transform")
-    == tab.attribute(css(".outline:has(.ink)"), "transform")
+  expect tab.attribute(css(".wagon", text: "3"), "transform") == outline
 }
 
 test "leaving a run halfway keeps the plan, and the next release starts afresh" {

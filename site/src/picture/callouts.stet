@@ -9,6 +9,8 @@ pub view Callout(incident: Incident) {
     transform="translate({point_on(incident.track, in_meters(incident.position)).text()})"
   >
     <circle cy="-8" r="14" pathLength="10"/>
-    <text y="-42">{incident.caption}</text>
+    <text y={if incident.what == :stray { -62 } else { -42 }}>
+      {incident.caption}
+    </text>
   </g>
 }

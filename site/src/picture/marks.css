@@ -1,5 +1,6 @@
 .fast, .chalk, .gentle { fill: none; stroke-linecap: round; }
 .fast { stroke: var(--primary); stroke-width: 4.5; stroke-dasharray: 5 9; }
+.chalk, .gentle { translate: 0 3px; }
 .chalk { stroke: #fff; stroke-width: 13; stroke-linecap: butt; }
 .gentle { stroke: #21b876; stroke-width: 9; stroke-linecap: butt; }
 

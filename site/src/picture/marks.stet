@@ -18,12 +18,15 @@ pub fn peg_point(siding: Siding, forecast: Forecast) -> Point {
 }
 
 pub view Route(siding: Siding, forecast: Forecast) {
-  live gentle_from = shown_meters(forecast.gentle_from)
-  live gentle = path_along(:siding(siding), @gentle_from, shown_meters(forecast.stop))
+  <path class="fast" d={path_along(:siding(siding), 0.0, shown_meters(forecast.gentle_from))}/>
+}
 
-  <path class="fast" d={path_along(:siding(siding), 0.0, @gentle_from)}/>
-  <path class="chalk" d={@gentle}/>
-  <path class="gentle" d={@gentle}/>
+pub view GentleStretch(siding: Siding, forecast: Forecast) {
+  live stretch =
+    path_along(:siding(siding), shown_meters(forecast.gentle_from), shown_meters(forecast.stop))
+
+  <path class="chalk" d={@stretch}/>
+  <path class="gentle" d={@stretch}/>
 }
 
 pub view Peg(number: Int, point: Point, is_selected: Bool) {

@@ -5,7 +5,7 @@ import ../rules/tracks { Switch, hill_track }
 import ../rules/units { in_meters }
 import ../rules/yard { resting_levers }
 import ./geometry { point_on, wagon_meters }
-import ./marks { Peg, Route, peg_point }
+import ./marks { GentleStretch, Peg, Route, peg_point }
 import ./octopus { LeverPose, Octopus, lean_of }
 import ./rails { SwitchBlade }
 import ./trains { Outlines, PlacedEngine, PlacedWagon, WagonPose }
@@ -23,16 +23,19 @@ pub live pegs = List.filled_by(planning.aims.size, place => {
 })
 
 pub view PlanLayer() {
+  live forecast = Forecast(planning.kind, planning.aim.push)
+
   for switch in Switch.all {
     <SwitchBlade switch={switch} side={resting_levers[Int(switch)]} is_held={false}/>
   }
   if planning.aim.siding is some(siding) {
-    <Route siding={siding} forecast={Forecast(planning.kind, planning.aim.push)}/>
+    <Route siding={siding} forecast={@forecast}/>
   }
   for order in planning.shift.orders {
     <Outlines order={order}/>
     <PlacedEngine siding={order.siding} meters={in_meters(order.engine)}/>
   }
+  if planning.aim.siding is some(siding) { <GentleStretch siding={siding} forecast={@forecast}/> }
   for place, kind in planning.shift.arrivals key place {
     <PlacedWagon
       pose={WagonPose { place, kind, track: hill_track, nose: -F64(place) * wagon_meters }}

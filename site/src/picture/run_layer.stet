@@ -25,7 +25,9 @@ pub view RunLayer(run: Run, trains: [Train]) {
     <SwitchBlade switch={lever.switch} side={side} is_held={lever.is_held}/>
   }
   for train in trains key train.order.siding {
-    <Outlines order={train.order}/>
+    if not (playback.is_at_rest and train.departs()) {
+      <g opacity="0.55"><Outlines order={train.order}/></g>
+    }
     <PlacedEngine
       siding={train.order.siding}
       meters={engine_meters(run, train, playback.playhead)}
@@ -33,7 +35,9 @@ pub view RunLayer(run: Run, trains: [Train]) {
   }
   for pose in wagon_poses(run, trains, playback.playhead) { <PlacedWagon pose={pose}/> }
   <Octopus levers={@levers} mood={@mood} watching={center_of_action(run, playback.playhead)}/>
-  for incident in playback.news key (incident.tick, incident.sentence) {
+  for index, incident in playback.news key (incident.tick, incident.sentence) {
+    // Two callouts on one track would overlap, so the earlier gives way.
+    if playback.news[index + 1..].any(later => later.track == incident.track) { continue }
     <Callout incident={incident}/>
   }
 }
