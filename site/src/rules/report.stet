@@ -75,10 +75,10 @@ pub fn Report.bumps_outside_trains(self) -> List<Meeting> {
 
 // Getting every train away earns a star. Then there's one for no bumps, and one for no gaps.
 pub fn Report.stars(self) -> Stars {
-  claim (result > 0) == (every train in @trains { train.departs() })
-  claim if result == 3 {
-    @bumps.is_empty() and every train in @trains { train.gaps.is_empty() }
-  }
+  spec all_depart = every train in @trains { train.departs() }
+  spec has_no_gaps = every train in @trains { train.gaps.is_empty() }
+  claim (result > 0) == all_depart
+  claim (result == 3) == (all_depart and @bumps.is_empty() and has_no_gaps)
 
   if not @trains.all(train => train.departs()) { return 0 }
   1 + Int(@bumps.is_empty()) + Int(@trains.all(train => train.gaps.is_empty()))

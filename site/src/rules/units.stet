@@ -2,7 +2,6 @@
 // passes in ticks of a tenth of a second, and speeds are in meters an hour. The unit of distance is
 // how far a speed of 1 goes in a tick, so a wagon moves by adding its speed to its position.
 
-pub const ticks_a_second = 10
 pub const meter = 36_000
 pub const kmh = 1000
 

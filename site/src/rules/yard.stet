@@ -63,6 +63,12 @@ pub fn Yard.advance(edit self) {
     if is_occupied(switch, old @wagons) { @levers[Int(switch)] == old @levers[Int(switch)] }
   }
 
+  // Nothing rolls backward, and no wagon is lost or changes its load.
+  claim @wagons.size == old @wagons.size
+  claim every place, before in old @wagons {
+    @wagons[place].nose >= before.nose and @wagons[place].kind == before.kind
+  }
+
   @tick += 1
   @set_levers()
   @change_speeds()

@@ -65,6 +65,13 @@ test "a quick wagon can hit a slow one before their tracks divide" {
   expect yard.meetings[0].closing_speed > 14 * kmh
 }
 
+test "wagons that are both going fast couple if they close slowly" {
+  var yard = yard_of([(:ink, :e, 110), (:kelp, :e, 135)])
+  while yard.meetings.is_empty() { yard.advance() }
+  expect yard.wagons[0].cut == yard.wagons[1].cut and not yard.meetings[0].is_bump()
+  expect yard.wagons[1].speed > 7 * kmh
+}
+
 test "wagons roll only forward, cuts hold together, and all come to rest" (
   wagons: [(Kind, Siding, Push); 5],
   wind: Wind,
