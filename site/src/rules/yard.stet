@@ -57,23 +57,33 @@ pub fn is_occupied(switch: Switch, wagons: [Wagon]) -> Bool {
 
 pub fn Yard.is_at_rest(self) -> Bool { @wagons.all(wagon => wagon.speed == 0) }
 
+// Nothing rolls backward, and no wagon is lost or changes its load.
+spec fn only_rolls_forward(before: [Wagon], after: [Wagon]) -> Bool {
+  after.size == before.size and every place in 0..before.size {
+    after[place].nose >= before[place].nose and after[place].kind == before[place].kind
+  }
+}
+
 pub fn Yard.advance(edit self) {
   // A switch never moves while a wagon stands on it.
   claim every switch: Switch {
     if is_occupied(switch, old @wagons) { @levers[Int(switch)] == old @levers[Int(switch)] }
   }
 
-  // Nothing rolls backward, and no wagon is lost or changes its load.
-  claim @wagons.size == old @wagons.size
-  claim every place, before in old @wagons {
-    @wagons[place].nose >= before.nose and @wagons[place].kind == before.kind
-  }
+  claim only_rolls_forward(old @wagons, @wagons)
 
   @tick += 1
   @set_levers()
   @change_speeds()
-  for place in 0..@wagons.size { @roll(place) }
   for place in 0..@wagons.size {
+    invariant only_rolls_forward(old @wagons, @wagons)
+
+    @roll(place)
+  }
+
+  for place in 0..@wagons.size {
+    invariant only_rolls_forward(old @wagons, @wagons)
+
     if @meeting_of(place) is some(meeting) { @settle(meeting) }
   }
 }
@@ -88,6 +98,8 @@ fn Yard.set_levers(edit self) {
 }
 
 fn Yard.change_speeds(edit self) {
+  claim only_rolls_forward(old @wagons, @wagons)
+
   for place in 0..@wagons.size {
     pull = @pull_on_cut(@wagons[place].cut)
     edit wagon = @wagons[place]
@@ -138,6 +150,8 @@ fn Yard.obstacle_of(self, place: Size) -> Obstacle {
 }
 
 fn Yard.roll(edit self, place: Size) {
+  claim only_rolls_forward(old @wagons, @wagons)
+
   limit = @obstacle_of(place).position
   edit wagon = @wagons[place]
   wagon.roll_to(min(wagon.nose + wagon.speed, limit), @levers)
@@ -162,6 +176,7 @@ fn Yard.settle(edit self, meeting: Meeting) {
     every place in 0..@wagons.size { @wagons[place].cut == old @wagons[place].cut }
   }
 
+  claim only_rolls_forward(old @wagons, @wagons)
   claim @meetings == old @meetings + [meeting]
 
   @meetings.push(meeting)
