@@ -20,3 +20,10 @@ test "no order of clicks breaks the page" {
   release_plan(tab, "c60 g220 c113")
   tab.run_random_steps(80)
 }
+
+// At first switch 1 lies right and switch 2 lies left. Their levers stand at x = 70 and x = 130.
+test "a lever leans the way that its switch lies" {
+  tab = open_tab("/")
+  expect tab.attribute(css(".lever:nth-of-type(1)"), "d") == "M 70.0 570.0 L 87.9 529.8"
+  expect tab.attribute(css(".lever:nth-of-type(2)"), "d") == "M 130.0 570.0 L 112.1 529.8"
+}

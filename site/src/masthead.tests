@@ -102,3 +102,19 @@ test "a run plays to its end if the sound is turned on partway" {
   wait(8s)
   expect tab.is_visible("Play") and stars_shown(tab) == 2
 }
+
+test "the roster offers the next overtime shift once one has been passed" {
+  tab = open_blank_tab()
+  tab.store(:local, "logbook", `{"entries":[[12,{"stars":0}],[9,{"stars":1}]]}`)
+  tab.visit("/")
+  tab.click(css("#shift"))
+  expect tab.texts(css(".roster .title"))[8..].join(", ")
+    == "9. Overtime 1, 10. Overtime 2, 12. Overtime 4"
+}
+
+// A clockwise turn swings the hanging sock to the left, toward the hill.
+test "a headwind blows the windsock toward the hill" {
+  tab = open_tab("/")
+  for _ in 0..2 { tab.click("Later shift") }
+  expect (tab.attribute(css(".sock"), "style") else "").contains(" 42deg")
+}

@@ -44,3 +44,9 @@ test "a bump to a spare wagon costs a star too, though it's on no train's report
   report = report_of([(:coral, :a, 200), (:ink, :e, 110), (:kelp, :e, 105)])
   expect report.trains[0].bumps.is_empty() and report.bumps.size == 1 and report.stars() == 2
 }
+
+test "a bump is on a train's report even if the wagon that hit it went elsewhere" {
+  report = Report(run_of([(:ink, :i, 40), (:van, :h, 230)], [order_at_200(:i, [:ink])]))
+  expect report.trains[0].departs()
+  expect report.trains[0].bumps.any(bump => bump.wagon == 1 and bump.struck == 0)
+}
