@@ -124,7 +124,7 @@ test "back at the plan, each wagon says how it did, and that fades when its aim 
   tab.click("Skip to the report")
   tab.click("Change the plan")
   expect tab.texts(css(".verdict")) == ["Coupled", "22.2 m short", "Coupled"]
-  expect tab.count(css(".stale")) == 0
+  expect tab.texts(css(".trouble")) == ["22.2 m short"] and tab.count(css(".stale")) == 0
   tab.click(css("[role=tab]", showing: "Kelp"))
   tab.click("Harder")
   expect tab.texts(css(".stale")) == ["22.2 m short"]

@@ -28,12 +28,12 @@
   grid-column: span 2;
   margin-top: 0.2rem;
   border-radius: 0.35rem;
-  background: #ffd9d1;
-  color: #a3251a;
+  background: #dcebf5;
   line-height: 1.45;
   text-align: center;
 }
 
+.verdict.trouble { background: #ffd9d1; color: #a3251a; }
 .verdict.good { background: #d6f0de; color: #0f6442; }
 .verdict.stale { background: var(--muted); color: var(--muted-foreground); }
 

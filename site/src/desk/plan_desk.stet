@@ -57,7 +57,8 @@ view LastResult(place: Size) {
 
   <span
     class="verdict"
-    class.good={verdict.is_good()}
+    class.good={verdict == :coupled}
+    class.trouble={verdict.is_trouble()}
     class.stale={is_stale}
     data-tip="In the last run"
   >

@@ -39,7 +39,7 @@ fn verdict_in(train: Train, place: Size, run: Run) -> Verdict {
   :short(gap.distance)
 }
 
-pub fn Verdict.is_good(self) -> Bool { self is :coupled | :spare }
+pub fn Verdict.is_trouble(self) -> Bool { not (self is :coupled | :spare) }
 
 pub fn Verdict.text(self) -> Text {
   match self {
