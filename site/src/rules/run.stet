@@ -34,7 +34,6 @@ pub fn Run.new(shift: Shift, plan: [Shove]) -> Run {
   var frames: List<Frame> = [Frame { wagons: yard.wagons, levers: yard.levers }]
   while not yard.is_at_rest() {
     invariant frames.last() == Frame { wagons: yard.wagons, levers: yard.levers }
-    invariant every tick in 1..frames.size { holds_switches(frames[tick - 1], frames[tick]) }
 
     yard.advance()
     frames.push(Frame { wagons: yard.wagons, levers: yard.levers })

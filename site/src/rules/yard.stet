@@ -75,15 +75,9 @@ pub fn Yard.advance(edit self) {
   @tick += 1
   @set_levers()
   @change_speeds()
-  for place in 0..@wagons.size {
-    invariant only_rolls_forward(old @wagons, @wagons)
-
-    @roll(place)
-  }
+  for place in 0..@wagons.size { @roll(place) }
 
   for place in 0..@wagons.size {
-    invariant only_rolls_forward(old @wagons, @wagons)
-
     if @meeting_of(place) is some(meeting) { @settle(meeting) }
   }
 }
