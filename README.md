@@ -38,7 +38,8 @@ kept in the browser.
 These hold for every shift and every plan, in any run that finishes without a panic.
 
 - From each tick of a run to the next, a switch that has a wagon on it stays as it was. It also
-  always lies the way that the wagons on it are going.
+  always lies the way that the wagons on it are going. Just where a wagon starts and stops being on a
+  switch is only tested.
 - No wagon passes into another on its track, or through the end of its siding. None rolls backward,
   is lost or changes its load.
 - When a meeting is settled, it's logged. At up to 6 km/h its two wagons are coupled and it damages

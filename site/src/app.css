@@ -32,6 +32,7 @@ main {
 .wind b { display: block; font-size: 1rem; }
 
 .desk {
+  container-type: inline-size;
   display: grid;
   grid-template-columns: minmax(0, 1fr);
   align-content: start;

@@ -56,10 +56,14 @@
 .orders li { margin: 0; }
 .orders span, .orders small { color: var(--muted-foreground); }
 
+/* On a smaller desk the cards shrink, and then wrap, so that the whole string stays in sight. */
+@container (max-width: 74rem) {
+  .string { display: grid; grid-template-columns: repeat(auto-fill, minmax(6.85rem, 1fr)); gap: 0.25rem; }
+  .string :global([role="tab"]) { gap: 0 0.2rem; padding: 0.35rem 0.25rem; font-size: 0.72rem; }
+  .string :global(.wagon-icon) { width: 1.5rem; height: 1.7rem; }
+}
+
 @media (max-width: 40rem) {
-  .string { display: grid; grid-template-columns: repeat(3, 1fr); gap: 0.25rem; }
-  .string :global([role="tab"]) { gap: 0 0.2rem; padding: 0.25rem; font-size: 0.7rem; }
-  .string :global(.wagon-icon) { width: 1.3rem; height: 1.7rem; }
   .choice, .go { flex: 1 1 100%; }
   .sidings button { flex: 1; width: auto; }
   .forecast { font-size: 0.8rem; }
