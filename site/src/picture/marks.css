@@ -9,9 +9,3 @@
 .peg text { fill: var(--gentle); font-size: 14px; font-weight: 700; text-anchor: middle; }
 .peg.selected path { fill: var(--gentle); stroke: #fff; }
 .peg.selected text { fill: #fff; }
-
-@media (prefers-reduced-motion: no-preference) {
-  .fast { animation: march 0.7s linear infinite; }
-}
-
-@keyframes march { to { stroke-dashoffset: -14; } }

@@ -16,7 +16,7 @@
 .wave { stroke: #d8f6ef; opacity: 0.7; }
 
 .sock { transition: rotate 0.8s; }
-.gusts path { stroke: #fff; stroke-width: 3; stroke-dasharray: 22 200; }
+.gusts path { stroke: #fff; stroke-width: 3; opacity: 0; }
 
 @media (prefers-reduced-motion: no-preference) {
   .wave, .boat { animation: bob 3s ease-in-out infinite alternate; }
@@ -28,4 +28,4 @@
 
 @keyframes bob { to { translate: 6px 2px; } }
 @keyframes flutter { from { rotate: -4deg; } to { rotate: 4deg; } }
-@keyframes gust { from { stroke-dashoffset: 24; } to { stroke-dashoffset: -120; } }
+@keyframes gust { 50% { opacity: 1; } to { translate: 300px 0; } }

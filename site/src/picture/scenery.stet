@@ -103,8 +103,7 @@ pub view Gusts(wind: Wind) {
       for index, (x, y) in [(260, 150), (560, 70), (900, 215), (480, 290), (980, 440), (1020, 60)]
           key index {
         <path
-          d="M {x} {y} q 90 -18 180 0 t 180 0"
-          pathLength="100"
+          d="M {x} {y} q 20 -6 40 0 t 40 0 m -62 9 q 14 -4 28 0"
           style.animation-delay="{index * -700}ms"
         />
       }
