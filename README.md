@@ -30,6 +30,7 @@ kept in the browser.
   stops short leaves a gap, and can still be nudged along.
 - **A train leaves only when the wagons in its siding exactly match its order,** in kind, number and
   sequence. Bumps and gaps go on its report, but don't hold it: the engine backs up to collect them.
+  It's held if it's coupled to a wagon outside the siding, since that would have to go with it.
 - Getting every train away earns a star. Then there's one for no bumps anywhere in the yard, and one
   for no gaps in any train. A wagon that nobody ordered may stop anywhere outside the trains.
 
@@ -45,8 +46,8 @@ These hold for every shift and every plan, in any run that finishes without a pa
 - When a meeting is settled, it's logged. At up to 6 km/h its two wagons are coupled and it damages
   neither. Above that it damages both, and couples nothing. Noticing meetings and measuring their
   closing speed are only tested.
-- The report lets a train depart exactly when its siding's wagons match its order, and the departure
-  animation gives any other train no travel.
+- The report lets a train depart exactly when its siding's wagons match its order and none is
+  coupled to a wagon outside. The departure animation gives any other train no travel.
 - A run earns a star just when every train departs, and three just when its report also lists no
   bumps and no gaps. Finding those bumps and gaps is only tested.
 - The player's choices make a plan only once every wagon has a siding, and it's those same choices.

@@ -38,6 +38,9 @@ view Ticket(train: Train) {
     } else {
       <p>"Wants: {list_text(train.order.wagons)}"</p>
       <p>"Has: {list_text(train.wagons)}"</p>
+      if train.straggler is some(place) {
+        <p>"Coupled to wagon {place + 1}, outside the siding"</p>
+      }
     }
     <Bumps bumps={train.bumps}/>
     for gap in train.gaps key gap.wagon {

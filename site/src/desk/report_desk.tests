@@ -44,3 +44,16 @@ test "a train with the wrong wagons says what it wants and what it has" {
     "Bump: wagon 3, 9.8 km/h",
   ]
 }
+
+test "a train that's coupled to a wagon outside its siding stays, and says why" {
+  tab = open_tab("/")
+  for _ in 1..6 { tab.click("Later shift") }
+  release_plan(tab, "b40 f40 g260 g40 f40 f40")
+  tab.click("Skip to the report")
+  expect tab.texts(css(".ticket:nth-of-type(2) > *"))[..4] == [
+    "G Can't leave",
+    "Wants: Empty cage, Coral",
+    "Has: Empty cage, Coral",
+    "Coupled to wagon 5, outside the siding",
+  ]
+}

@@ -9,21 +9,31 @@ pub type Stars = Int where 0 <= it <= 3
 // `wagon` stopped this far short of the wagon or the engine in front of it.
 pub data Gap { wagon: Size, distance: Int }
 
-// `wagons` are those that stand in the order's siding, from the engine back.
-pub data Train { order: Order, wagons: List<Kind>, bumps: List<Meeting>, gaps: List<Gap> }
+// `wagons` are those that stand in the order's siding, from the engine back. A straggler stands
+// outside the siding but is coupled to them, so they can't leave without it.
+pub data Train {
+  order: Order,
+  wagons: List<Kind>,
+  straggler: Size? = none,
+  bumps: List<Meeting>,
+  gaps: List<Gap>,
+}
 
-pub fn Train.departs(self) -> Bool { @wagons == @order.wagons }
+pub fn Train.departs(self) -> Bool { @wagons == @order.wagons and @straggler is none }
 
 // `bumps` has every bump in the yard, including those to wagons that are in no train.
 pub data Report { trains: List<Train>, bumps: List<Meeting> }
 
 pub fn Report.new(run: Run) -> Report {
-  // A train leaves when its wagon list exactly matches the order, and not otherwise.
+  spec wagons = run.wagons_at_rest()
+
+  // A train leaves just when its wagon list exactly matches the order, with nothing else coupled
+  // on.
   claim result.trains.size == run.shift.orders.size
   claim every index, order in run.shift.orders {
     result.trains[index].order == order
       and result.trains[index].departs()
-        == (standing_in(order, run.wagons_at_rest()) == order.wagons)
+        == (standing_in(order, wagons) == order.wagons and comes_away_whole(order, wagons))
   }
 
   bumps = run.meetings.filter(meeting => meeting.is_bump())
@@ -37,11 +47,22 @@ spec fn standing_in(order: Order, wagons: [Wagon]) -> [Kind] {
   wagons.filter(wagon => wagon.track == :siding(order.siding)).map(wagon => wagon.kind)
 }
 
+spec fn comes_away_whole(order: Order, wagons: [Wagon]) -> Bool {
+  every inside in wagons {
+    every other in wagons {
+      if inside.track == :siding(order.siding) and other.cut == inside.cut {
+        other.track == inside.track
+      }
+    }
+  }
+}
+
 // Wagons can't overtake, so the order of release is also their order in a siding.
 fn inspect(order: Order, wagons: [Wagon], bumps: [Meeting]) -> Train {
   Train {
     order,
     wagons: wagons.filter(wagon => is_in(order, wagon)).map(wagon => wagon.kind),
+    straggler: straggler_of(order, wagons),
     bumps: bumps.filter(
       bump => is_in(order, wagons[bump.wagon]) or is_in(order, wagons[bump.struck else bump.wagon])
     ),
@@ -50,6 +71,15 @@ fn inspect(order: Order, wagons: [Wagon], bumps: [Meeting]) -> Train {
 }
 
 fn is_in(order: Order, wagon: Wagon) -> Bool { wagon.track == :siding(order.siding) }
+
+fn straggler_of(order: Order, wagons: [Wagon]) -> Size? {
+  claim (result is none) == comes_away_whole(order, wagons)
+
+  wagons.find_where(
+    wagon => not is_in(order, wagon)
+      and wagons.any(other => is_in(order, other) and other.cut == wagon.cut)
+  )
+}
 
 fn gaps_in(order: Order, wagons: [Wagon]) -> List<Gap> {
   var gaps = List<Gap>()

@@ -50,3 +50,12 @@ test "a bump is on a train's report even if the wagon that hit it went elsewhere
   expect report.trains[0].departs()
   expect report.trains[0].bumps.any(bump => bump.wagon == 1 and bump.struck == 0)
 }
+
+// The two wagons couple, and stop with only the first beyond switch 8.
+test "a train stays if it's coupled to a wagon that stands outside its siding" {
+  run = run_of([(:van, :i, 105), (:cage, :i, 105)], [order_at_200(:i, [:van])])
+  expect run.wagons_at_rest().map(wagon => (wagon.cut, wagon.track))
+    == [(0, :siding(:i)), (0, :approach(:eight))]
+  train = Report(run).trains[0]
+  expect train.wagons == [:van] and train.straggler == 1 and not train.departs()
+}

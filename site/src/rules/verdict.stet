@@ -23,6 +23,8 @@ pub fn verdict_on(place: Size, run: Run, report: Report) -> Verdict {
     return if bump.wagon == place { :bumped(bump.closing_speed) } else { :struck(bump.wagon) }
   }
 
+  if report.trains.any(train => train.straggler == place) { return :stranded }
+
   siding = run.wagons_at_rest()[place].shove.siding
   train = report.trains.first_where(other => other.order.siding == siding) else return :spare
   verdict_in(train, place, run)

@@ -13,3 +13,6 @@ expect verdicts([(:kelp, :i, 110), (:van, :a, 100)]) == ["Not as ordered", "In n
 expect verdicts([(:ink, :i, 90)]) == ["17.2 m short"]
 expect verdicts([(:ink, :i, 140)]) == ["Bump at 9.7 km/h"]
 expect verdicts([(:ink, :i, 40), (:van, :a, 260)]) == ["Hit by wagon 2", "Astray at switch 1"]
+
+// The cage was meant for no train, but has coupled to this one before reaching its own siding.
+expect verdicts([(:van, :i, 105), (:cage, :h, 105)])[1] == "Short of its siding"
