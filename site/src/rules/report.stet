@@ -3,6 +3,7 @@ import ./meeting { Meeting }
 import ./run { Run }
 import ./shift { Kind, Order }
 import ./wagon { Wagon }
+import ./yard { keep_clear }
 
 pub type Stars = Int where 0 <= it <= 3
 
@@ -43,8 +44,13 @@ pub fn Report.new(run: Run) -> Report {
   }
 }
 
+// What someone would see who walked back along the siding from its engine.
 spec fn standing_in(order: Order, wagons: [Wagon]) -> [Kind] {
-  wagons.filter(wagon => wagon.track == :siding(order.siding)).map(wagon => wagon.kind)
+  wagons
+    .filter(wagon => wagon.track == :siding(order.siding))
+    .sorted_by(wagon => wagon.nose)
+    .reversed()
+    .map(wagon => wagon.kind)
 }
 
 spec fn comes_away_whole(order: Order, wagons: [Wagon]) -> Bool {
@@ -59,6 +65,11 @@ spec fn comes_away_whole(order: Order, wagons: [Wagon]) -> Bool {
 
 // Wagons can't overtake, so the order of release is also their order in a siding.
 fn inspect(order: Order, wagons: [Wagon], bumps: [Meeting]) -> Train {
+  proved require keep_clear(wagons)
+  claim result.order == order and result.wagons == standing_in(order, wagons)
+  claim (result.straggler is none) == comes_away_whole(order, wagons)
+
+  proof stand_in_order(order, wagons)
   Train {
     order,
     wagons: wagons.filter(wagon => is_in(order, wagon)).map(wagon => wagon.kind),
@@ -68,6 +79,23 @@ fn inspect(order: Order, wagons: [Wagon], bumps: [Meeting]) -> Train {
     ),
     gaps: gaps_in(order, wagons),
   }
+}
+
+proof fn stand_in_order(order: Order, wagons: [Wagon]) {
+  require keep_clear(wagons)
+
+  spec inside = wagons.filter(wagon => wagon.track == :siding(order.siding))
+  claim inside.sorted_by(wagon => wagon.nose).reversed() == inside
+
+  prove every later in 0..inside.size {
+    every earlier in 0..later { inside[later].nose < inside[earlier].nose }
+  }
+
+  permutation_sorted(
+    inside.sorted_by(wagon => wagon.nose),
+    inside.reversed(),
+    (a, b) => a.nose < b.nose,
+  )
 }
 
 fn is_in(order: Order, wagon: Wagon) -> Bool { wagon.track == :siding(order.siding) }

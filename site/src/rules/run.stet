@@ -3,7 +3,7 @@ import ./meeting { Meeting }
 import ./shift { Shift, Shove }
 import ./tracks { Switch }
 import ./wagon { Levers, Wagon }
-import ./yard { Yard, is_occupied }
+import ./yard { Yard, is_occupied, keep_clear }
 
 pub data Frame { wagons: List<Wagon>, levers: Levers }
 
@@ -18,6 +18,7 @@ pub type Run {
   pub readonly strays: List<Stray>,
 }
   claim @frames.size > 0
+  claim every frame in @frames { keep_clear(frame.wagons) }
   claim every tick in 1..@frames.size { holds_switches(@frames[tick - 1], @frames[tick]) }
 
 // A switch never moves while a wagon stands on it.

@@ -17,11 +17,7 @@ pub type Yard {
   pub readonly tick: Int = 0,
 }
   // No wagon ever passes into another, or through the end of its siding.
-  claim every later in 0..@wagons.size {
-    every earlier in 0..later {
-      if @wagons[later].follows(@wagons[earlier]) { @wagons[later].nose <= @wagons[earlier].tail() }
-    }
-  }
+  claim keep_clear(@wagons)
   claim every wagon in @wagons { wagon.nose <= end_of(wagon.track, @shift) }
   // No wagon is derailed, since a switch always lies the way that the wagons on it are going.
   claim every wagon in @wagons {
@@ -29,6 +25,15 @@ pub type Yard {
       if wagon.stands_on(switch) { wagon.has_taken(switch, @levers[Int(switch)]) }
     }
   }
+
+// On any one track, the wagons stand in the order of their release, and don't overlap.
+pub spec fn keep_clear(wagons: [Wagon]) -> Bool {
+  every later in 0..wagons.size {
+    every earlier in 0..later {
+      if wagons[later].follows(wagons[earlier]) { wagons[later].nose <= wagons[earlier].tail() }
+    }
+  }
+}
 
 // Lines up the arrivals behind the crest, with a shove from the plan for each.
 pub fn Yard.new(shift: Shift, plan: [Shove]) -> Yard {
