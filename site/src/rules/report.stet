@@ -2,6 +2,7 @@
 import ./meeting { Meeting }
 import ./run { Run }
 import ./shift { Kind, Order }
+import ./units { kmh }
 import ./wagon { Wagon }
 import ./yard { keep_clear }
 
@@ -37,6 +38,13 @@ pub fn Report.new(run: Run) -> Report {
         == (standing_in(order, wagons) == order.wagons and comes_away_whole(order, wagons))
   }
 
+  // It lists every bump and every gap, and nothing that wasn't one.
+  claim result.bumps == run.meetings.filter(meeting => meeting.closing_speed > 6 * kmh)
+  claim every train in result.trains {
+    train.bumps == result.bumps.filter(bump => touches_siding(bump, train.order, wagons))
+      and lists_gaps(train.gaps, train.order, wagons)
+  }
+
   bumps = run.meetings.filter(meeting => meeting.is_bump())
   Report {
     trains: run.shift.orders.map(order => inspect(order, run.wagons_at_rest(), bumps)),
@@ -63,11 +71,61 @@ spec fn comes_away_whole(order: Order, wagons: [Wagon]) -> Bool {
   }
 }
 
+spec fn touches_siding(bump: Meeting, order: Order, wagons: [Wagon]) -> Bool {
+  any place, wagon in wagons {
+    wagon.track == :siding(order.siding) and (bump.wagon == place or bump.struck == place)
+  }
+}
+
+// Whether the next thing along the siding from this wagon is `distance` away. That's another
+// wagon's tail, or if there's none, the engine.
+spec fn stands_back(wagon: Wagon, distance: Int, order: Order, wagons: [Wagon]) -> Bool {
+  if wagon.track != :siding(order.siding) { return false }
+  if not any other in wagons { is_beyond(other, wagon) } {
+    return wagon.nose + distance == order.engine
+  }
+
+  (any other in wagons {
+    is_beyond(other, wagon) and other.tail() == wagon.nose + distance
+  })
+    and every other in wagons {
+      if is_beyond(other, wagon) { other.tail() >= wagon.nose + distance }
+    }
+}
+
+spec fn is_beyond(other: Wagon, wagon: Wagon) -> Bool {
+  other.track == wagon.track and other.nose > wagon.nose
+}
+
+// Each wagon that stands back at all is listed once, with its distance.
+spec fn lists_gaps(gaps: [Gap], order: Order, wagons: [Wagon]) -> Bool {
+  (every gap in gaps {
+    gap.distance > 0
+      and gap.wagon < wagons.size
+      and stands_back(wagons[gap.wagon], gap.distance, order, wagons)
+  })
+    and (every index in 1..gaps.size { gaps[index - 1].wagon < gaps[index].wagon })
+    and every place, wagon in wagons {
+      if leaves_gap(wagon, order, wagons) {
+        any gap in gaps { gap.wagon == place }
+      }
+    }
+}
+
+// A wagon in the siding leaves a gap unless it has reached the engine, or another wagon there.
+spec fn leaves_gap(wagon: Wagon, order: Order, wagons: [Wagon]) -> Bool {
+  wagon.track == :siding(order.siding)
+    and wagon.nose < order.engine
+    and not any other in wagons { other.track == wagon.track and other.tail() == wagon.nose }
+}
+
 // Wagons can't overtake, so the order of release is also their order in a siding.
 fn inspect(order: Order, wagons: [Wagon], bumps: [Meeting]) -> Train {
   proved require keep_clear(wagons)
   claim result.order == order and result.wagons == standing_in(order, wagons)
   claim (result.straggler is none) == comes_away_whole(order, wagons)
+  claim result.bumps == bumps.filter(bump => touches_siding(bump, order, wagons))
+  claim lists_gaps(result.gaps, order, wagons)
 
   proof stand_in_order(order, wagons)
   Train {
@@ -110,9 +168,34 @@ fn straggler_of(order: Order, wagons: [Wagon]) -> Size? {
 }
 
 fn gaps_in(order: Order, wagons: [Wagon]) -> List<Gap> {
+  proved require keep_clear(wagons)
+  claim lists_gaps(result, order, wagons)
+
   var gaps = List<Gap>()
   var coupling: Int = order.engine
   for place, wagon in wagons {
+    invariant every earlier in 0..place {
+      if is_in(order, wagons[earlier]) { wagons[earlier].tail() >= coupling }
+    }
+
+    invariant (any earlier in 0..place {
+      is_in(order, wagons[earlier]) and wagons[earlier].tail() == coupling
+    })
+      or (coupling == order.engine
+        and every earlier in 0..place { not is_in(order, wagons[earlier]) })
+    invariant every gap in gaps {
+      gap.distance > 0
+        and gap.wagon < place
+        and stands_back(wagons[gap.wagon], gap.distance, order, wagons)
+    }
+
+    invariant every index in 1..gaps.size { gaps[index - 1].wagon < gaps[index].wagon }
+    invariant every earlier in 0..place {
+      if leaves_gap(wagons[earlier], order, wagons) {
+        any gap in gaps { gap.wagon == earlier }
+      }
+    }
+
     if not is_in(order, wagon) { continue }
     if wagon.nose < coupling {
       gaps.push(Gap { wagon: place, distance: coupling - wagon.nose })
@@ -136,6 +219,7 @@ pub fn Report.stars(self) -> Stars {
   spec all_depart = every train in @trains { train.departs() }
   spec has_no_gaps = every train in @trains { train.gaps.is_empty() }
   claim (result > 0) == all_depart
+  claim (result == 1) == (all_depart and not @bumps.is_empty() and not has_no_gaps)
   claim (result == 3) == (all_depart and @bumps.is_empty() and has_no_gaps)
 
   if not @trains.all(train => train.departs()) { return 0 }

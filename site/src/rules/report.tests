@@ -59,3 +59,10 @@ test "a train stays if it's coupled to a wagon that stands outside its siding" {
   train = Report(run).trains[0]
   expect train.wagons == [:van] and train.straggler == 1 and not train.departs()
 }
+
+test "the smallest gap costs a star" {
+  stop = run_of([(:ink, :e, 100)]).wagons_at_rest()[0].nose
+  (engine, stars) = each((stop, 3), (stop + 1, 2))
+  run = run_of([(:ink, :e, 100)], [Order { siding: :e, engine, wagons: [:ink] }])
+  expect Report(run).stars() == stars
+}
