@@ -3,7 +3,7 @@ import ./meeting { Meeting }
 import ./shift { Shift, Shove }
 import ./tracks { Switch }
 import ./wagon { Levers, Wagon }
-import ./yard { Yard, is_occupied, keep_clear }
+import ./yard { Yard, keep_clear }
 
 pub data Frame { wagons: List<Wagon>, levers: Levers }
 
@@ -24,7 +24,7 @@ pub type Run {
 // A switch never moves while a wagon stands on it.
 spec fn holds_switches(before: Frame, after: Frame) -> Bool {
   every switch: Switch {
-    if is_occupied(switch, before.wagons) {
+    if any wagon in before.wagons { wagon.covers(switch) } {
       after.levers[Int(switch)] == before.levers[Int(switch)]
     }
   }

@@ -85,6 +85,27 @@ pub fn Switch.side_toward(self, siding: Siding) -> Side {
   if Int(siding) <= Int(branch(self, :left).last()) { :left } else { :right }
 }
 
+// The switch that a track comes out of. This is the plan again, read from the sidings back.
+pub table feeder(track: Track) -> Switch? {
+  :approach(:one)                      => none
+  :approach(:two) or :approach(:three) => :one
+  :siding(:e) or :approach(:six)       => :two
+  :siding(:d) or :approach(:four)      => :three
+  :siding(:c) or :approach(:five)      => :four
+  :siding(:a) or :siding(:b)           => :five
+  :siding(:f) or :approach(:seven)     => :six
+  :siding(:g) or :approach(:eight)     => :seven
+  :siding(:h) or :siding(:i)           => :eight
+}
+
+// Whether the way from the hill to this track goes through the switch.
+pub spec fn lies_beyond(track: Track, switch: Switch) -> Bool {
+  decreases feeder(track)?.toe else 0
+
+  last = feeder(track) else return false
+  last == switch or lies_beyond(:approach(last), switch)
+}
+
 // The two tables agree: each siding beyond a switch is down just one of its branches.
 claim every switch: Switch {
   every siding: Siding {

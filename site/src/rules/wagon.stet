@@ -1,6 +1,8 @@
 // One wagon on its way through the yard.
 import ./shift { Kind, Shove, Wind }
-import ./tracks { Side, Switch, Track, branch, hill_foot, hill_track, switch_length }
+import ./tracks {
+  Side, Switch, Track, branch, feeder, hill_foot, hill_track, lies_beyond, switch_length,
+}
 import ./units { Speed, kmh, meter }
 
 pub const wagon_length = 10 * meter
@@ -40,8 +42,21 @@ pub fn Wagon.has_taken(self, switch: Switch, side: Side) -> Bool {
   branch(switch, side).leads_to(@track)
 }
 
+// A wagon's track is the one that its nose is on.
+pub spec fn Wagon.is_on_its_track(self) -> Bool {
+  (if feeder(@track) is some(last) { @nose > last.toe })
+    and if @track is :approach(next) { @nose <= next.toe }
+}
+
+// Whether any part of this 10 m wagon is over any part of that 12 m switch.
+pub spec fn Wagon.covers(self, switch: Switch) -> Bool {
+  lies_beyond(@track, switch) and switch.toe < @nose < switch.toe + (12 + 10) * meter
+}
+
 // A wagon stands on a switch from when its nose takes a branch until its tail has cleared it.
 pub fn Wagon.stands_on(self, switch: Switch) -> Bool {
+  claim if @is_on_its_track() { result == @covers(switch) }
+
   (@has_taken(switch, :left) or @has_taken(switch, :right)) and @tail() < switch.toe + switch_length
 }
 
@@ -62,6 +77,7 @@ pub fn Wagon.follows(self, earlier: Wagon) -> Bool {
 // Rolls forward, and takes each switch on the way just as it lies.
 pub fn Wagon.roll_to(edit self, nose: Int, levers: Levers) {
   claim (old @track).leads_to(@track)
+  claim if (old self).is_on_its_track() and nose >= old @nose { @is_on_its_track() }
 
   @nose = nose
   while @track is :approach(switch) and nose > switch.toe {

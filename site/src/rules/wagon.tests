@@ -1,3 +1,5 @@
+import ./tracks { Siding }
+
 fn wagon_for_d() -> Wagon {
   Wagon { kind: :ink, shove: Shove { siding: :d, push: 100 }, cut: 0, nose: 0 }
 }
@@ -13,6 +15,33 @@ test "a wagon stands on a switch from its nose's arrival until its tail has left
   expect Switch.all.filter(switch => wagon.stands_on(switch)) == [:one, :three]
   wagon.roll_to(58 * meter, levers)
   expect not wagon.stands_on(:one)
+}
+
+// Each switch on the way to a siding is listed with the meters from the crest to its toe.
+test "a wagon stands on each switch of its route for 22 m, and never on any other" {
+  (siding, route): (Siding, List<(Switch, Int)>) = each(
+    (:a, [(:one, 36), (:three, 56), (:four, 76), (:five, 96)]),
+    (:b, [(:one, 36), (:three, 56), (:four, 76), (:five, 96)]),
+    (:c, [(:one, 36), (:three, 56), (:four, 76)]),
+    (:d, [(:one, 36), (:three, 56)]),
+    (:e, [(:one, 36), (:two, 56)]),
+    (:f, [(:one, 36), (:two, 56), (:six, 76)]),
+    (:g, [(:one, 36), (:two, 56), (:six, 76), (:seven, 96)]),
+    (:h, [(:one, 36), (:two, 56), (:six, 76), (:seven, 96), (:eight, 116)]),
+    (:i, [(:one, 36), (:two, 56), (:six, 76), (:seven, 96), (:eight, 116)]),
+  )
+  var levers: Levers = [:left; 8]
+  for switch in Switch.all { levers[Int(switch)] = switch.side_toward(siding) }
+
+  var wagon = Wagon { kind: :ink, shove: Shove { siding, push: 100 }, cut: 0, nose: 0 }
+  for meters in 1..150 {
+    for nose in meters * meter - 1..=meters * meter + 1 {
+      wagon.roll_to(nose, levers)
+      under = route.filter(((_, toe)) => toe * meter < nose < (toe + 22) * meter)
+      expect Switch.all.filter(switch => wagon.stands_on(switch))
+        == under.map(((switch, _)) => switch)
+    }
+  }
 }
 
 test "a wagon goes the way that a switch lies, and not the way that it was sent" {

@@ -19,6 +19,7 @@ pub type Yard {
   // No wagon ever passes into another, or through the end of its siding.
   claim keep_clear(@wagons)
   claim every wagon in @wagons { wagon.nose <= end_of(wagon.track, @shift) }
+  claim every wagon in @wagons { wagon.is_on_its_track() }
   // No wagon is derailed, since a switch always lies the way that the wagons on it are going.
   claim every wagon in @wagons {
     every switch: Switch {
@@ -57,6 +58,8 @@ fn end_of(track: Track, shift: Shift) -> Int {
 }
 
 pub fn is_occupied(switch: Switch, wagons: [Wagon]) -> Bool {
+  claim if every wagon in wagons { wagon.is_on_its_track() } { result == any wagon in wagons { wagon.covers(switch) } }
+
   wagons.any(wagon => wagon.stands_on(switch))
 }
 
@@ -72,7 +75,7 @@ spec fn only_rolls_forward(before: [Wagon], after: [Wagon]) -> Bool {
 pub fn Yard.advance(edit self) {
   // A switch never moves while a wagon stands on it.
   claim every switch: Switch {
-    if is_occupied(switch, old @wagons) { @levers[Int(switch)] == old @levers[Int(switch)] }
+    if any wagon in old @wagons { wagon.covers(switch) } { @levers[Int(switch)] == old @levers[Int(switch)] }
   }
 
   claim only_rolls_forward(old @wagons, @wagons)
