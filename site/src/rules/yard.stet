@@ -58,7 +58,9 @@ fn end_of(track: Track, shift: Shift) -> Int {
 }
 
 pub fn is_occupied(switch: Switch, wagons: [Wagon]) -> Bool {
-  claim if every wagon in wagons { wagon.is_on_its_track() } { result == any wagon in wagons { wagon.covers(switch) } }
+  claim if every wagon in wagons { wagon.is_on_its_track() } {
+    result == any wagon in wagons { wagon.covers(switch) }
+  }
 
   wagons.any(wagon => wagon.stands_on(switch))
 }
@@ -75,7 +77,9 @@ spec fn only_rolls_forward(before: [Wagon], after: [Wagon]) -> Bool {
 pub fn Yard.advance(edit self) {
   // A switch never moves while a wagon stands on it.
   claim every switch: Switch {
-    if any wagon in old @wagons { wagon.covers(switch) } { @levers[Int(switch)] == old @levers[Int(switch)] }
+    if any wagon in old @wagons { wagon.covers(switch) } {
+      @levers[Int(switch)] == old @levers[Int(switch)]
+    }
   }
 
   claim only_rolls_forward(old @wagons, @wagons)
@@ -200,8 +204,11 @@ fn Yard.share_speed(edit self, behind: Size, ahead: Size) {
   (rear_cut, front_cut) = (@wagons[behind].cut, @wagons[ahead].cut)
   (rear_speed, front_speed) = speeds_after(@body_of(behind), @body_of(ahead))
   for edit wagon in @wagons {
-    if wagon.cut == rear_cut { wagon.speed = rear_speed }
-    if wagon.cut == front_cut { wagon.speed = front_speed }
+    if wagon.cut != rear_cut and wagon.cut != front_cut { continue }
+    wagon.speed = if wagon.cut == front_cut { front_speed } else { rear_speed }
+
+    // One that was still waiting loses its push, which would drive it into its own cut.
+    wagon.stage = :rolling
   }
 }
 

@@ -1,4 +1,4 @@
-import ./shift { Kind, Order, Push, Wind }
+import ./shift { Kind, Order, Push, SidingEnd, Wind }
 import ./tracks { Siding }
 import ./units { in_meters, kmh, meter }
 
@@ -76,7 +76,33 @@ test "wagons roll only forward, cuts hold together, and all come to rest" (
   wagons: [(Kind, Siding, Push); 5],
   wind: Wind,
 ) {
-  var yard = yard_of(wagons, wind)
+  expect_to_hold_together(yard_of(wagons, wind))
+}
+
+// Soft pushes crowd the wagons on the switches, where most of them couple.
+type SoftPush = Push where it <= 110
+
+test "cuts hold together in a crowded yard, with an engine in every siding" (
+  wagons: [(Kind, Siding, SoftPush); 8],
+  engines: [SidingEnd; 9],
+  wind: Wind,
+) {
+  orders = Siding.all.map(siding => Order { siding, engine: engines[Int(siding)], wagons: [] })
+  shift = Shift { wind, arrivals: wagons.map(wagon => wagon.0), orders }
+  expect_to_hold_together(Yard(shift, wagons.map(((_, siding, push)) => Shove { siding, push })))
+}
+
+// Eight of these reach back over the crest.
+test "a wagon that runs into a queue before the crest rolls on with it, and gets no push" {
+  wagons = List.filled(each(9, 11), (Kind.van, Siding.e, Push(40)))
+  expect_to_hold_together(yard_of(wagons, :head_gale))
+  yard = at_rest(wagons, :head_gale)
+  expect yard.meetings.count(met => met.wagon == 8) == 1
+  expect yard.wagons[8].stage == :rolling
+}
+
+fn expect_to_hold_together(take start: Yard) {
+  var yard = start
   while not yard.is_at_rest() {
     before = copy yard.wagons
     yard.advance()
