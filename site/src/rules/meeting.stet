@@ -1,5 +1,5 @@
 // What happens when a wagon runs into something.
-import ./units { Speed, kmh }
+import ./units { Speed, kmh, top_speed }
 
 pub const coupling_limit = 6 * kmh
 
@@ -33,5 +33,5 @@ pub fn speeds_after(behind: Body, ahead: Body) -> (Speed, Speed) {
   // Nothing in the yard rolls backward, so a wagon that would rebound just stops.
   parting_speed = closing_speed / 2
   slowed = max(shared - parting_speed * ahead.tonnes / tonnes, 0)
-  (slowed, shared + parting_speed * behind.tonnes / tonnes)
+  (slowed, min(shared + parting_speed * behind.tonnes / tonnes, top_speed))
 }

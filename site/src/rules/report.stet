@@ -1,10 +1,10 @@
 // Once everything is at rest: which trains leave, with what bumps and gaps, for how many stars.
+import ./layout { keep_clear }
 import ./meeting { Meeting }
 import ./run { Run }
 import ./shift { Kind, Order }
 import ./units { kmh }
 import ./wagon { Wagon }
-import ./yard { keep_clear }
 
 pub type Stars = Int where 0 <= it <= 3
 

@@ -1,9 +1,10 @@
 // A run is the record of one release of the string, worked out in full before it's shown.
+import ./layout { cuts_are_whole, keep_clear }
 import ./meeting { Meeting }
 import ./shift { Shift, Shove }
 import ./tracks { Switch }
 import ./wagon { Levers, Wagon }
-import ./yard { Yard, keep_clear }
+import ./yard { Yard, only_rolls_forward, stay_coupled }
 
 pub data Frame { wagons: List<Wagon>, levers: Levers }
 
@@ -18,8 +19,14 @@ pub type Run {
   pub readonly strays: List<Stray>,
 }
   claim @frames.size > 0
-  claim every frame in @frames { keep_clear(frame.wagons) }
+  claim every frame in @frames { keep_clear(frame.wagons) and cuts_are_whole(frame.wagons) }
   claim every tick in 1..@frames.size { holds_switches(@frames[tick - 1], @frames[tick]) }
+  claim every tick in 1..@frames.size {
+    only_rolls_forward(@frames[tick - 1].wagons, @frames[tick].wagons)
+  }
+  claim every tick in 1..@frames.size {
+    stay_coupled(@frames[tick - 1].wagons, @frames[tick].wagons)
+  }
 
 // A switch never moves while a wagon stands on it.
 spec fn holds_switches(before: Frame, after: Frame) -> Bool {

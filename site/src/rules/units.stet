@@ -5,7 +5,11 @@
 pub const meter = 36_000
 pub const kmh = 1000
 
-pub type Speed = Int where it >= 0
+// This is several times what any plan has been seen to reach. The proofs need some limit, since a
+// wagon that went its own length in a tick could jump a switch.
+pub const top_speed = 180 * kmh
+
+pub type Speed = Int where 0 <= it <= top_speed
 
 pub fn in_meters(distance: Int) -> F64 { F64(distance) / F64(meter) }
 

@@ -74,10 +74,24 @@ pub fn Wagon.follows(self, earlier: Wagon) -> Bool {
     and Int(earlier.track.first()) <= Int(@track.last())
 }
 
+// The track that a nose is on, if it has come along this one and over no more than one switch.
+pub spec fn track_at(nose: Int, track: Track, levers: Levers) -> Track {
+  if track is :approach(switch) and nose > switch.toe {
+    branch(switch, levers[Int(switch)])
+  } else {
+    track
+  }
+}
+
 // Rolls forward, and takes each switch on the way just as it lies.
 pub fn Wagon.roll_to(edit self, nose: Int, levers: Levers) {
   claim (old @track).leads_to(@track)
   claim if (old self).is_on_its_track() and nose >= old @nose { @is_on_its_track() }
+  claim if (old self).is_on_its_track() and nose <= old @nose + wagon_length {
+    @track == track_at(nose, old @track, levers)
+  }
+
+  claim self == Wagon { ..old self, nose, track: @track }
 
   @nose = nose
   while @track is :approach(switch) and nose > switch.toe {

@@ -1,9 +1,11 @@
 // The whole yard in motion. In each tick the octopus sets what levers it can, the wagons roll, and
 // any that have met either couple or bump.
+import ./layout { cuts_are_whole, cuts_move_as_one, has_room, is_on_the_rails, keep_clear, touches }
 import ./meeting { Body, Meeting, coupling_limit, speeds_after }
 import ./shift { Shift, Shove, nearest_end, push_speed }
 import ./tracks { Switch, Track }
-import ./wagon { Levers, Wagon, pull_on, wagon_length }
+import ./units { top_speed }
+import ./wagon { Levers, Wagon, pull_on, track_at, wagon_length }
 
 // At first the switches lie for the straight road, to siding E.
 pub const resting_levers: Levers = [:right, :left, :left, :left, :left, :right, :right, :right]
@@ -19,22 +21,16 @@ pub type Yard {
   // No wagon ever passes into another, or through the end of its siding.
   claim keep_clear(@wagons)
   claim every wagon in @wagons { wagon.nose <= end_of(wagon.track, @shift) }
-  claim every wagon in @wagons { wagon.is_on_its_track() }
-  // No wagon is derailed, since a switch always lies the way that the wagons on it are going.
+  claim every wagon in @wagons { is_on_the_rails(wagon, @levers) }
+  // Coupled wagons stay together.
+  claim cuts_are_whole(@wagons)
+  claim cuts_move_as_one(@wagons)
   claim every wagon in @wagons {
-    every switch: Switch {
-      if wagon.stands_on(switch) { wagon.has_taken(switch, @levers[Int(switch)]) }
-    }
+    if wagon.stage == :parked { wagon.speed == 0 }
   }
-
-// On any one track, the wagons stand in the order of their release, and don't overlap.
-pub spec fn keep_clear(wagons: [Wagon]) -> Bool {
-  every later in 0..wagons.size {
-    every earlier in 0..later {
-      if wagons[later].follows(wagons[earlier]) { wagons[later].nose <= wagons[earlier].tail() }
-    }
+  claim every place, wagon in @wagons {
+    if wagon.stage == :waiting { wagon.cut == place }
   }
-}
 
 // Lines up the arrivals behind the crest, with a shove from the plan for each.
 pub fn Yard.new(shift: Shift, plan: [Shove]) -> Yard {
@@ -68,9 +64,17 @@ pub fn is_occupied(switch: Switch, wagons: [Wagon]) -> Bool {
 pub fn Yard.is_at_rest(self) -> Bool { @wagons.all(wagon => wagon.speed == 0) }
 
 // Nothing rolls backward, and no wagon is lost or changes its load.
-spec fn only_rolls_forward(before: [Wagon], after: [Wagon]) -> Bool {
+pub spec fn only_rolls_forward(before: [Wagon], after: [Wagon]) -> Bool {
   after.size == before.size and every place in 0..before.size {
     after[place].nose >= before[place].nose and after[place].kind == before[place].kind
+  }
+}
+
+pub spec fn stay_coupled(before: [Wagon], after: [Wagon]) -> Bool {
+  after.size == before.size and every one in 0..before.size {
+    every other in 0..before.size {
+      if before[one].cut == before[other].cut { after[one].cut == after[other].cut }
+    }
   }
 }
 
@@ -83,15 +87,13 @@ pub fn Yard.advance(edit self) {
   }
 
   claim only_rolls_forward(old @wagons, @wagons)
+  claim stay_coupled(old @wagons, @wagons)
 
   @tick += 1
   @set_levers()
   @change_speeds()
-  for place in 0..@wagons.size { @roll(place) }
-
-  for place in 0..@wagons.size {
-    if @meeting_of(place) is some(meeting) { @settle(meeting) }
-  }
+  @roll()
+  @settle_meetings()
 }
 
 // The octopus sets each free switch for the next wagon that will come to it.
@@ -106,16 +108,18 @@ fn Yard.set_levers(edit self) {
 fn Yard.change_speeds(edit self) {
   claim only_rolls_forward(old @wagons, @wagons)
 
-  for place in 0..@wagons.size {
-    pull = @pull_on_cut(@wagons[place].cut)
-    edit wagon = @wagons[place]
-    if wagon.stage == :waiting and wagon.nose >= 0 {
-      wagon.stage = :rolling
-      wagon.speed = push_speed(wagon.shove.push)
-    }
+  @wagons = @wagons.map(wagon => after_pull(wagon, @pull_on_cut(wagon.cut)))
+}
 
-    if wagon.stage == :rolling { wagon.speed = max(wagon.speed + pull, 0) }
+fn after_pull(take before: Wagon, pull: Int) -> Wagon {
+  var wagon = before
+  if wagon.stage == :waiting and wagon.nose >= 0 {
+    wagon.stage = :rolling
+    wagon.speed = push_speed(wagon.shove.push)
   }
+
+  if wagon.stage == :rolling { wagon.speed = (wagon.speed + pull).clamp(0, top_speed) }
+  wagon
 }
 
 // Coupled wagons roll as one, and the heavy ones have the most say.
@@ -137,16 +141,25 @@ fn Yard.tonnes_of(self, cut: Size) -> Int {
 // The nearest thing in a wagon's way is another wagon, or if that's none, the end of its track.
 data Obstacle { position: Int, wagon: Size? }
 
-fn Yard.obstacle_of(self, place: Size) -> Obstacle {
-  claim @wagons[place].nose <= result.position <= end_of(@wagons[place].track, @shift)
+fn obstacle_of(place: Size, wagons: [Wagon], shift: Shift) -> Obstacle {
+  require place < wagons.size
+  spec end = end_of(wagons[place].track, shift)
+  claim result.position <= end
   claim every earlier in 0..place {
-    if @wagons[place].follows(@wagons[earlier]) { result.position <= @wagons[earlier].tail() }
+    if wagons[place].follows(wagons[earlier]) { result.position <= wagons[earlier].tail() }
   }
 
-  wagon = @wagons[place]
-  var nearest = Obstacle { position: end_of(wagon.track, @shift), wagon: none }
+  claim match result.wagon {
+    some(ahead) => ahead < place
+      and wagons[place].follows(wagons[ahead])
+      and result.position == wagons[ahead].tail()
+    none => result.position == end
+  }
+
+  wagon = wagons[place]
+  var nearest = Obstacle { position: end_of(wagon.track, shift), wagon: none }
   for earlier in 0..place {
-    ahead = @wagons[earlier]
+    ahead = wagons[earlier]
     if wagon.follows(ahead) and ahead.tail() < nearest.position {
       nearest = Obstacle { position: ahead.tail(), wagon: earlier }
     }
@@ -155,17 +168,81 @@ fn Yard.obstacle_of(self, place: Size) -> Obstacle {
   nearest
 }
 
-fn Yard.roll(edit self, place: Size) {
-  claim only_rolls_forward(old @wagons, @wagons)
+// The wagon has gone no further than its speed takes it, and nothing else about it has changed.
+spec fn has_rolled(before: Wagon, after: Wagon, levers: Levers) -> Bool {
+  before.nose <= after.nose <= before.nose + before.speed
+    and after
+      == Wagon { ..before, nose: after.nose, track: track_at(after.nose, before.track, levers) }
+}
 
-  limit = @obstacle_of(place).position
-  edit wagon = @wagons[place]
-  wagon.roll_to(min(wagon.nose + wagon.speed, limit), @levers)
+fn Yard.roll(edit self) {
+  claim only_rolls_forward(old @wagons, @wagons)
+  claim every place in 0..@wagons.size { has_rolled(old @wagons[place], @wagons[place], @levers) }
+
+  spec before = @wagons
+  for place in 0..@wagons.size {
+    invariant @wagons.size == before.size
+    invariant every done in 0..place { has_rolled(before[done], @wagons[done], @levers) }
+    invariant every later in place..before.size { @wagons[later] == before[later] }
+    invariant keep_clear(@wagons)
+    invariant every wagon in @wagons { wagon.nose <= end_of(wagon.track, @shift) }
+    invariant every wagon in @wagons { is_on_the_rails(wagon, @levers) }
+    invariant every done in 0..place {
+      every ahead in 0..done {
+        if touches(before[done], before[ahead]) and before[done].cut == before[ahead].cut {
+          touches(@wagons[done], @wagons[ahead])
+        }
+      }
+    }
+
+    limit = obstacle_of(place, @wagons, @shift).position
+    prove every ahead in 0..place {
+      if touches(before[place], before[ahead]) { limit == @wagons[ahead].nose - wagon_length }
+    } by {
+      has_room(before, @levers, place, ahead)
+    }
+
+    edit wagon = @wagons[place]
+    wagon.roll_to(min(wagon.nose + wagon.speed, limit), @levers)
+  }
+}
+
+fn Yard.settle_meetings(edit self) {
+  claim only_rolls_forward(old @wagons, @wagons) and stay_coupled(old @wagons, @wagons)
+
+  for place in 0..@wagons.size {
+    invariant only_rolls_forward(old @wagons, @wagons) and stay_coupled(old @wagons, @wagons)
+
+    if @meeting_of(place) is some(meeting) { @settle(meeting) }
+  }
+}
+
+// The wagon is against what it's said to strike, and is going faster by just the closing speed.
+spec fn Yard.is_due(self, meeting: Meeting) -> Bool {
+  wagon = @wagons.get(meeting.wagon) else return false
+  meeting.tick == @tick and meeting.closing_speed > 0 and match meeting.struck {
+    some(struck) => struck < @wagons.size
+      and touches(wagon, @wagons[struck])
+      and meeting.closing_speed == wagon.speed - @wagons[struck].speed
+    none => wagon.track is :siding(siding)
+      and wagon.nose == @shift.end_of(siding)
+      and meeting.closing_speed == wagon.speed
+  }
 }
 
 // A wagon meets what's in its way if it's touching it, and is going faster.
 fn Yard.meeting_of(self, place: Size) -> Meeting? {
-  obstacle = @obstacle_of(place)
+  require place < @wagons.size
+  claim if result is some(meeting) { meeting.wagon == place and @is_due(meeting) }
+  claim if result is not none { @wagons[place].cut == place }
+
+  obstacle = obstacle_of(place, @wagons, @shift)
+  prove every ahead in 0..@wagons.size {
+    if touches(@wagons[place], @wagons[ahead]) { obstacle.wagon == ahead }
+  } by {
+    has_room(@wagons, @levers, place, ahead)
+  }
+
   speed_ahead = obstacle.wagon.map(ahead => @wagons[ahead].speed) else 0
   closing_speed = @wagons[place].speed - speed_ahead
   if @wagons[place].nose < obstacle.position or closing_speed <= 0 { return none }
@@ -173,6 +250,9 @@ fn Yard.meeting_of(self, place: Size) -> Meeting? {
 }
 
 fn Yard.settle(edit self, meeting: Meeting) {
+  proved require @is_due(meeting)
+  proved require @wagons[meeting.wagon].cut == meeting.wagon
+
   // Two wagons that meet gently are coupled, and a bump couples nothing.
   claim if meeting.closing_speed <= coupling_limit and meeting.struck is some(struck) {
     @wagons[meeting.wagon].cut == @wagons[struck].cut
@@ -183,16 +263,22 @@ fn Yard.settle(edit self, meeting: Meeting) {
   }
 
   claim only_rolls_forward(old @wagons, @wagons)
+  claim stay_coupled(old @wagons, @wagons)
   claim @meetings == old @meetings + [meeting]
 
   @meetings.push(meeting)
   cut = @wagons[meeting.wagon].cut
   struck = meeting.struck else return @park(cut)
   if @wagons[struck].stage == :parked { @park(cut) } else { @share_speed(meeting.wagon, struck) }
-  if not meeting.is_bump() { @couple(cut, @wagons[struck].cut) }
+  if not meeting.is_bump() { @couple(meeting.wagon, struck) }
 }
 
 fn Yard.park(edit self, cut: Size) {
+  claim @wagons.size == old @wagons.size
+  claim every place, was in old @wagons {
+    @wagons[place] == if was.cut == cut { Wagon { ..was, stage: :parked, speed: 0 } } else { was }
+  }
+
   for edit wagon in @wagons {
     if wagon.cut != cut { continue }
     wagon.stage = :parked
@@ -201,6 +287,21 @@ fn Yard.park(edit self, cut: Size) {
 }
 
 fn Yard.share_speed(edit self, behind: Size, ahead: Size) {
+  require behind < @wagons.size and ahead < @wagons.size
+  claim @wagons.size == old @wagons.size
+  claim every place, was in old @wagons {
+    @wagons[place]
+      == if was.cut == old @wagons[behind].cut or was.cut == old @wagons[ahead].cut {
+        Wagon { ..was, stage: :rolling, speed: @wagons[place].speed }
+      } else {
+        was
+      }
+  }
+
+  claim if old @wagons[behind].speed - old @wagons[ahead].speed <= coupling_limit {
+    @wagons[behind].speed == @wagons[ahead].speed
+  }
+
   (rear_cut, front_cut) = (@wagons[behind].cut, @wagons[ahead].cut)
   (rear_speed, front_speed) = speeds_after(@body_of(behind), @body_of(ahead))
   for edit wagon in @wagons {
@@ -216,7 +317,18 @@ fn Yard.body_of(self, place: Size) -> Body {
   Body { tonnes: @tonnes_of(@wagons[place].cut), speed: @wagons[place].speed }
 }
 
-fn Yard.couple(edit self, rear_cut: Size, front_cut: Size) {
+fn Yard.couple(edit self, behind: Size, ahead: Size) {
+  require ahead < behind < @wagons.size
+  proved require @wagons[behind].cut == behind and touches(@wagons[behind], @wagons[ahead])
+  proved require @wagons[behind].speed == @wagons[ahead].speed
+  proved require @wagons[behind].stage == @wagons[ahead].stage and @wagons[ahead].stage != :waiting
+  claim @wagons.size == old @wagons.size
+  claim every place, was in old @wagons {
+    @wagons[place]
+      == if was.cut == behind { Wagon { ..was, cut: old @wagons[ahead].cut } } else { was }
+  }
+
+  (rear_cut, front_cut) = (@wagons[behind].cut, @wagons[ahead].cut)
   for edit wagon in @wagons {
     if wagon.cut == rear_cut { wagon.cut = front_cut }
   }
