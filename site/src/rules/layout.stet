@@ -68,3 +68,37 @@ pub proof fn has_room(wagons: [Wagon], levers: Levers, place: Size, ahead: Size)
     }
   }
 }
+
+// Each wagon of a cut but the last has another of that cut against its tail.
+proof fn has_follower(wagons: [Wagon], ahead: Size, behind: Size) {
+  require keep_clear(wagons), cuts_are_whole(wagons)
+  require ahead < behind < wagons.size, wagons[ahead].cut == wagons[behind].cut
+  claim any next in ahead + 1..behind + 1 {
+    wagons[next].cut == wagons[ahead].cut and touches(wagons[next], wagons[ahead])
+  }
+
+  decreases behind
+
+  before = wagons[..behind].find_where(
+    wagon => wagon.cut == wagons[behind].cut and touches(wagons[behind], wagon)
+  ) else never
+  if before > ahead { has_follower(wagons, ahead, before) }
+  if before < ahead { has_follower(wagons, before, ahead) }
+}
+
+// A cut can only be struck on its last wagon, and so by only one other.
+pub proof fn one_strikes_a_cut(wagons: [Wagon], place: Size, struck: Size) {
+  require keep_clear(wagons), cuts_are_whole(wagons), struck < place < wagons.size
+  require wagons[place].cut == place, touches(wagons[place], wagons[struck])
+  claim every later in place + 1..wagons.size {
+    every ahead in 0..wagons.size {
+      if wagons[later].cut == later and touches(wagons[later], wagons[ahead]) {
+        wagons[ahead].cut != wagons[struck].cut
+      }
+    }
+  } by {
+    if ahead != struck and wagons[ahead].cut == wagons[struck].cut {
+      has_follower(wagons, min(ahead, struck), max(ahead, struck))
+    }
+  }
+}

@@ -24,6 +24,7 @@ pub fn speeds_after(behind: Body, ahead: Body) -> (Speed, Speed) {
   require behind.speed > ahead.speed and behind.tonnes > 0 and ahead.tonnes > 0
   claim if is_gentle(behind.speed - ahead.speed) { result.0 == result.1 }
   claim result.0 <= result.1
+  claim result.0 <= behind.speed and result.1 >= ahead.speed
 
   tonnes = behind.tonnes + ahead.tonnes
   shared = (behind.tonnes * behind.speed + ahead.tonnes * ahead.speed) / tonnes

@@ -1,4 +1,5 @@
 // A run is the record of one release of the string, worked out in full before it's shown.
+import ./contact { couplings_are_logged, is_a_contact }
 import ./layout { cuts_are_whole, keep_clear }
 import ./meeting { Meeting }
 import ./shift { Shift, Shove }
@@ -27,6 +28,11 @@ pub type Run {
   claim every tick in 1..@frames.size {
     stay_coupled(@frames[tick - 1].wagons, @frames[tick].wagons)
   }
+  // Each meeting in the log can be seen in its tick's frame, and only the gentle ones have coupled.
+  claim every met in @meetings {
+    0 < met.tick < @frames.size and is_a_contact(met, @frames[met.tick].wagons, @shift)
+  }
+  claim couplings_are_logged(@frames[@frames.size - 1].wagons, @meetings)
 
 // A switch never moves while a wagon stands on it.
 spec fn holds_switches(before: Frame, after: Frame) -> Bool {
@@ -42,6 +48,10 @@ pub fn Run.new(shift: Shift, plan: [Shove]) -> Run {
   var frames: List<Frame> = [Frame { wagons: yard.wagons, levers: yard.levers }]
   while not yard.is_at_rest() {
     invariant frames.last() == Frame { wagons: yard.wagons, levers: yard.levers }
+    invariant yard.tick == frames.size - 1 and yard.shift == shift
+    invariant every met in yard.meetings {
+      0 < met.tick < frames.size and is_a_contact(met, frames[met.tick].wagons, shift)
+    }
 
     yard.advance()
     frames.push(Frame { wagons: yard.wagons, levers: yard.levers })

@@ -1,6 +1,12 @@
 // The whole yard in motion. In each tick the octopus sets what levers it can, the wagons roll, and
 // any that have met either couple or bump.
-import ./layout { cuts_are_whole, cuts_move_as_one, has_room, is_on_the_rails, keep_clear, touches }
+import ./contact {
+  couplings_are_logged, has_true_speed, is_a_contact, is_at_the_end, is_noticed, is_real,
+}
+import ./layout {
+  one_strikes_a_cut, cuts_are_whole, cuts_move_as_one, has_room, is_on_the_rails, keep_clear,
+  touches,
+}
 import ./meeting { Body, Meeting, coupling_limit, speeds_after }
 import ./shift { Shift, Shove, nearest_end, push_speed }
 import ./tracks { Switch, Track }
@@ -12,7 +18,7 @@ pub const resting_levers: Levers = [:right, :left, :left, :left, :left, :right, 
 
 // The wagons are in the order in which they go over the hill.
 pub type Yard {
-  shift: Shift,
+  pub readonly shift: Shift,
   pub readonly wagons: List<Wagon>,
   pub readonly levers: Levers = resting_levers,
   pub readonly meetings: List<Meeting> = [],
@@ -25,6 +31,7 @@ pub type Yard {
   // Coupled wagons stay together.
   claim cuts_are_whole(@wagons)
   claim cuts_move_as_one(@wagons)
+  claim couplings_are_logged(@wagons, @meetings)
   claim every wagon in @wagons {
     if wagon.stage == :parked { wagon.speed == 0 }
   }
@@ -89,15 +96,31 @@ pub fn Yard.advance(edit self) {
   claim only_rolls_forward(old @wagons, @wagons)
   claim stay_coupled(old @wagons, @wagons)
 
+  // Each wagon goes as far as its speed takes it, unless it comes up against something.
+  spec moving = (old self).after_pulls()
+  claim every place, wagon in @wagons {
+    goes_its_speed(moving[place], wagon, @wagons[..place], @shift)
+  }
+
+  // The log gains every meeting that this leads to, and nothing else.
+  claim @meetings.size >= old @meetings.size and @meetings[..old @meetings.size] == old @meetings
+  claim @accounts_for(@meetings[old @meetings.size..], moving)
+
+  @change_speeds()
   @tick += 1
   @set_levers()
-  @change_speeds()
   @roll()
   @settle_meetings()
 }
 
 // The octopus sets each free switch for the next wagon that will come to it.
 fn Yard.set_levers(edit self) {
+  claim every switch: Switch {
+    if any wagon in @wagons { wagon.covers(switch) } {
+      @levers[Int(switch)] == old @levers[Int(switch)]
+    }
+  }
+
   for switch in Switch.all {
     if is_occupied(switch, @wagons) { continue }
     next = @wagons.first_where(wagon => wagon.is_bound_for(switch)) else continue
@@ -107,8 +130,13 @@ fn Yard.set_levers(edit self) {
 
 fn Yard.change_speeds(edit self) {
   claim only_rolls_forward(old @wagons, @wagons)
+  claim @wagons == (old self).after_pulls()
 
-  @wagons = @wagons.map(wagon => after_pull(wagon, @pull_on_cut(wagon.cut)))
+  @wagons = @after_pulls()
+}
+
+fn Yard.after_pulls(self) -> List<Wagon> {
+  @wagons.map(wagon => after_pull(wagon, @pull_on_cut(wagon.cut)))
 }
 
 fn after_pull(take before: Wagon, pull: Int) -> Wagon {
@@ -175,7 +203,17 @@ spec fn has_rolled(before: Wagon, after: Wagon, levers: Levers) -> Bool {
       == Wagon { ..before, nose: after.nose, track: track_at(after.nose, before.track, levers) }
 }
 
+spec fn goes_its_speed(before: Wagon, after: Wagon, ahead: [Wagon], shift: Shift) -> Bool {
+  after.nose == before.nose + before.speed
+    or (after.nose < before.nose + before.speed
+      and (is_at_the_end(after, shift) or any other in ahead { touches(after, other) }))
+}
+
 fn Yard.roll(edit self) {
+  claim every place, wagon in @wagons {
+    goes_its_speed(old @wagons[place], wagon, @wagons[..place], @shift)
+  }
+
   claim only_rolls_forward(old @wagons, @wagons)
   claim every place in 0..@wagons.size { has_rolled(old @wagons[place], @wagons[place], @levers) }
 
@@ -185,6 +223,10 @@ fn Yard.roll(edit self) {
     invariant every done in 0..place { has_rolled(before[done], @wagons[done], @levers) }
     invariant every later in place..before.size { @wagons[later] == before[later] }
     invariant keep_clear(@wagons)
+    invariant every done in 0..place {
+      goes_its_speed(before[done], @wagons[done], @wagons[..done], @shift)
+    }
+
     invariant every wagon in @wagons { wagon.nose <= end_of(wagon.track, @shift) }
     invariant every wagon in @wagons { is_on_the_rails(wagon, @levers) }
     invariant every done in 0..place {
@@ -208,33 +250,114 @@ fn Yard.roll(edit self) {
 }
 
 fn Yard.settle_meetings(edit self) {
-  claim only_rolls_forward(old @wagons, @wagons) and stay_coupled(old @wagons, @wagons)
+  spec before = old @wagons
+  spec earlier = old @meetings
+  claim stay_in_place(before, @wagons) and stay_coupled(before, @wagons)
+  claim @meetings.size >= earlier.size and @meetings[..earlier.size] == earlier
+  claim @accounts_for(@meetings[earlier.size..], before)
 
+  spec var logged: List<Meeting> = []
   for place in 0..@wagons.size {
-    invariant only_rolls_forward(old @wagons, @wagons) and stay_coupled(old @wagons, @wagons)
+    invariant stay_in_place(before, @wagons) and stay_coupled(before, @wagons)
+    invariant @meetings == earlier + logged
+    invariant every other in 0..before.size {
+      if before[other].cut >= place {
+        @wagons[other] == before[other]
+      } else {
+        @wagons[other].cut < place
+      }
+    }
 
-    if @meeting_of(place) is some(meeting) { @settle(meeting) }
+    invariant every later in place..before.size {
+      every ahead in 0..before.size {
+        if before[later].cut == later
+            and touches(before[later], before[ahead])
+            and @wagons[ahead].speed != before[ahead].speed {
+          @wagons[ahead].speed < before[ahead].speed
+            and any met in logged { met.wagon == before[ahead].cut }
+        }
+      }
+    }
+
+    invariant every done in 0..place { is_noticed(done, logged, before, before, @shift) }
+    invariant every met in logged {
+      met.tick == @tick and is_real(met, logged, before, before, @shift)
+    }
+
+    prove if before[place].cut != place {
+      not is_at_the_end(before[place], @shift) and every ahead in 0..before.size {
+        if touches(before[place], before[ahead]) { before[ahead].cut == before[place].cut }
+      }
+    } by {
+      only_touches_its_cut(old self, place)
+    }
+
+    if @meeting_of(place) is some(meeting) {
+      proof {
+        if meeting.struck is some(struck) { one_strikes_a_cut(@wagons, place, struck) }
+      }
+
+      @settle(meeting)
+      spec logged += [meeting]
+    }
   }
 }
 
-// The wagon is against what it's said to strike, and is going faster by just the closing speed.
-spec fn Yard.is_due(self, meeting: Meeting) -> Bool {
-  wagon = @wagons.get(meeting.wagon) else return false
-  meeting.tick == @tick and meeting.closing_speed > 0 and match meeting.struck {
-    some(struck) => struck < @wagons.size
-      and touches(wagon, @wagons[struck])
-      and meeting.closing_speed == wagon.speed - @wagons[struck].speed
-    none => wagon.track is :siding(siding)
-      and wagon.nose == @shift.end_of(siding)
-      and meeting.closing_speed == wagon.speed
+proof fn only_touches_its_cut(yard: Yard, place: Size) {
+  require place < yard.wagons.size, yard.wagons[place].cut != place
+  claim not is_at_the_end(yard.wagons[place], yard.shift)
+  claim every ahead in 0..yard.wagons.size {
+    if touches(yard.wagons[place], yard.wagons[ahead]) {
+      yard.wagons[ahead].cut == yard.wagons[place].cut
+    }
+  } by {
+    has_room(yard.wagons, yard.levers, place, ahead)
   }
+}
+
+spec fn stay_in_place(before: [Wagon], after: [Wagon]) -> Bool {
+  after.size == before.size and every place in 0..before.size {
+    after[place] == Wagon {
+      ..before[place],
+      cut: after[place].cut,
+      speed: after[place].speed,
+      stage: after[place].stage,
+    }
+  }
+}
+
+// These are all the meetings of wagons that have just rolled here at the speeds in `moving`.
+spec fn Yard.accounts_for(self, logged: [Meeting], moving: [Wagon]) -> Bool {
+  moving.size == @wagons.size
+    and (every place in 0..moving.size { is_noticed(place, logged, moving, @wagons, @shift) })
+    and every met in logged {
+      met.tick == @tick and is_real(met, logged, moving, @wagons, @shift)
+    }
+}
+
+spec fn Yard.is_due(self, meeting: Meeting) -> Bool {
+  meeting.tick == @tick
+    and is_a_contact(meeting, @wagons, @shift)
+    and has_true_speed(meeting, @wagons)
 }
 
 // A wagon meets what's in its way if it's touching it, and is going faster.
 fn Yard.meeting_of(self, place: Size) -> Meeting? {
   require place < @wagons.size
-  claim if result is some(meeting) { meeting.wagon == place and @is_due(meeting) }
-  claim if result is not none { @wagons[place].cut == place }
+  spec wagon = @wagons[place]
+  claim if result is some(meeting) {
+    meeting.wagon == place and wagon.cut == place and @is_due(meeting)
+  }
+
+  claim if is_at_the_end(wagon, @shift) and wagon.speed > 0 {
+    result is some(meeting) and meeting.struck is none
+  }
+
+  claim every ahead in 0..@wagons.size {
+    if touches(wagon, @wagons[ahead]) and wagon.speed > @wagons[ahead].speed {
+      result is some(meeting) and meeting.struck == ahead
+    }
+  }
 
   obstacle = obstacle_of(place, @wagons, @shift)
   prove every ahead in 0..@wagons.size {
@@ -262,15 +385,32 @@ fn Yard.settle(edit self, meeting: Meeting) {
     every place in 0..@wagons.size { @wagons[place].cut == old @wagons[place].cut }
   }
 
-  claim only_rolls_forward(old @wagons, @wagons)
-  claim stay_coupled(old @wagons, @wagons)
+  claim stay_in_place(old @wagons, @wagons) and stay_coupled(old @wagons, @wagons)
+
+  // The cut behind is slowed, the one ahead is hurried, and no other is touched.
+  claim every place, was in old @wagons {
+    if was.cut == meeting.wagon {
+      @wagons[place].speed <= was.speed and @wagons[place].cut <= was.cut
+    } else if meeting.struck is some(struck) and was.cut == old @wagons[struck].cut {
+      @wagons[place].speed >= was.speed and @wagons[place].cut == was.cut
+    } else {
+      @wagons[place] == was
+    }
+  }
+
   claim @meetings == old @meetings + [meeting]
 
+  if meeting.struck is some(struck) and @wagons[struck].stage != :parked {
+    @share_speed(meeting.wagon, struck)
+  } else {
+    @park(@wagons[meeting.wagon].cut)
+  }
+
+  if meeting.struck is some(struck) and not meeting.is_bump() {
+    couple(edit @wagons, meeting.wagon, struck)
+  }
+
   @meetings.push(meeting)
-  cut = @wagons[meeting.wagon].cut
-  struck = meeting.struck else return @park(cut)
-  if @wagons[struck].stage == :parked { @park(cut) } else { @share_speed(meeting.wagon, struck) }
-  if not meeting.is_bump() { @couple(meeting.wagon, struck) }
 }
 
 fn Yard.park(edit self, cut: Size) {
@@ -302,6 +442,9 @@ fn Yard.share_speed(edit self, behind: Size, ahead: Size) {
     @wagons[behind].speed == @wagons[ahead].speed
   }
 
+  claim @wagons[behind].speed <= old @wagons[behind].speed
+  claim @wagons[ahead].speed >= old @wagons[ahead].speed
+
   (rear_cut, front_cut) = (@wagons[behind].cut, @wagons[ahead].cut)
   (rear_speed, front_speed) = speeds_after(@body_of(behind), @body_of(ahead))
   for edit wagon in @wagons {
@@ -317,19 +460,20 @@ fn Yard.body_of(self, place: Size) -> Body {
   Body { tonnes: @tonnes_of(@wagons[place].cut), speed: @wagons[place].speed }
 }
 
-fn Yard.couple(edit self, behind: Size, ahead: Size) {
-  require ahead < behind < @wagons.size
-  proved require @wagons[behind].cut == behind and touches(@wagons[behind], @wagons[ahead])
-  proved require @wagons[behind].speed == @wagons[ahead].speed
-  proved require @wagons[behind].stage == @wagons[ahead].stage and @wagons[ahead].stage != :waiting
-  claim @wagons.size == old @wagons.size
-  claim every place, was in old @wagons {
-    @wagons[place]
-      == if was.cut == behind { Wagon { ..was, cut: old @wagons[ahead].cut } } else { was }
+fn couple(edit wagons: List<Wagon>, behind: Size, ahead: Size) {
+  require ahead < behind < wagons.size
+  proved require cuts_are_whole(wagons)
+  proved require wagons[behind].cut == behind and touches(wagons[behind], wagons[ahead])
+  claim wagons.size == old wagons.size
+  claim every place, was in old wagons {
+    wagons[place]
+      == if was.cut == behind { Wagon { ..was, cut: old wagons[ahead].cut } } else { was }
   }
 
-  (rear_cut, front_cut) = (@wagons[behind].cut, @wagons[ahead].cut)
-  for edit wagon in @wagons {
+  claim cuts_are_whole(wagons)
+
+  (rear_cut, front_cut) = (wagons[behind].cut, wagons[ahead].cut)
+  for edit wagon in wagons {
     if wagon.cut == rear_cut { wagon.cut = front_cut }
   }
 }

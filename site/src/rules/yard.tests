@@ -72,6 +72,26 @@ test "wagons that are both going fast couple if they close slowly" {
   expect yard.wagons[1].speed > 7 * kmh
 }
 
+// Each loses 18 m/h in the tick. The second is closing at only 4 km/h until the engine stops the
+// first.
+test "in a pile-up, a wagon meets the one ahead at the speed that's left after its own meeting" {
+  start = yard_of([(:ink, :e, 100), (:kelp, :e, 100)])
+  wagons = List.filled_by(2, place => Wagon {
+    ..start.wagons[place],
+    track: :siding(:e),
+    stage: :rolling,
+    nose: (200 - 10 * place) * meter - 1,
+    speed: (3 + 4 * place) * kmh + 18,
+  })
+
+  var yard = Yard { ..start, wagons }
+  yard.advance()
+  expect yard.meetings == [
+    Meeting { tick: 1, wagon: 0, struck: none, closing_speed: 3 * kmh },
+    Meeting { tick: 1, wagon: 1, struck: 0, closing_speed: 7 * kmh },
+  ]
+}
+
 test "wagons roll only forward, cuts hold together, and all come to rest" (
   wagons: [(Kind, Siding, Push); 5],
   wind: Wind,
