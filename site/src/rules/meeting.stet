@@ -1,4 +1,5 @@
 // What happens when a wagon runs into something.
+import ./shift { longest_string }
 import ./units { Speed, kmh, top_speed }
 
 pub const coupling_limit = 6 * kmh
@@ -16,12 +17,15 @@ pub fn Meeting.damages(self, wagon: Size) -> Bool {
 
 pub fn is_gentle(closing_speed: Int) -> Bool { closing_speed <= coupling_limit }
 
-pub data Body { tonnes: Int, speed: Speed }
+pub type Tonnes = Int where 10 <= it <= 30 * longest_string
+
+pub data Body { tonnes: Tonnes, speed: Speed }
 
 // The speeds of the two bodies after they meet, with the one behind first. If they couple, they
 // share their momentum. If they bump, they also spring apart at half of the closing speed.
 pub fn speeds_after(behind: Body, ahead: Body) -> (Speed, Speed) {
-  require behind.speed > ahead.speed and behind.tonnes > 0 and ahead.tonnes > 0
+  require behind.speed > ahead.speed
+  claim never panics
   claim if is_gentle(behind.speed - ahead.speed) { result.0 == result.1 }
   claim result.0 <= result.1
   claim result.0 <= behind.speed and result.1 >= ahead.speed

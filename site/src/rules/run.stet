@@ -5,7 +5,7 @@ import ./meeting { Meeting }
 import ./shift { Shift, Shove }
 import ./tracks { Switch }
 import ./wagon { Levers, Wagon }
-import ./yard { Yard, only_rolls_forward, stay_coupled }
+import ./yard { Yard, only_rolls_forward, stay_coupled, strays_were_held }
 
 pub data Frame { wagons: List<Wagon>, levers: Levers }
 
@@ -28,6 +28,9 @@ pub type Run {
   claim every tick in 1..@frames.size {
     stay_coupled(@frames[tick - 1].wagons, @frames[tick].wagons)
   }
+  claim every tick in 1..@frames.size {
+    strays_were_held(@frames[tick - 1].wagons, @frames[tick].wagons)
+  }
   // Each meeting in the log can be seen in its tick's frame, and only the gentle ones have coupled.
   claim every met in @meetings {
     0 < met.tick < @frames.size and is_a_contact(met, @frames[met.tick].wagons, @shift)
@@ -44,6 +47,17 @@ spec fn holds_switches(before: Frame, after: Frame) -> Bool {
 }
 
 pub fn Run.new(shift: Shift, plan: [Shove]) -> Run {
+  require plan.size == shift.arrivals.size
+  claim never panics
+
+  // It begins with this shift's wagons and this plan, and ends with all of them standing still.
+  claim result.shift == shift and result.frames[0].wagons.size == plan.size
+  claim every place, wagon in result.frames[0].wagons {
+    wagon.kind == shift.arrivals[place] and wagon.shove == plan[place]
+  }
+
+  claim every wagon in result.wagons_at_rest() { wagon.speed == 0 }
+
   var yard = Yard(shift, plan)
   var frames: List<Frame> = [Frame { wagons: yard.wagons, levers: yard.levers }]
   while not yard.is_at_rest() {
@@ -57,7 +71,11 @@ pub fn Run.new(shift: Shift, plan: [Shove]) -> Run {
     frames.push(Frame { wagons: yard.wagons, levers: yard.levers })
   }
 
-  strays = List.filled_by(plan.size, place => place).filter_map(place => stray_of(place, frames))
+  var strays = List<Stray>()
+  for place in 0..plan.size {
+    if stray_of(place, frames) is some(stray) { strays.push(stray) }
+  }
+
   Run { shift, frames, meetings: yard.meetings, strays }
 }
 
@@ -66,9 +84,22 @@ pub fn Run.last_tick(self) -> Size { @frames.size - 1 }
 pub fn Run.wagons_at_rest(self) -> [Wagon] { @frames[@last_tick()].wagons }
 
 fn stray_of(place: Size, frames: [Frame]) -> Stray? {
+  proved require every frame in frames {
+    place < frame.wagons.size and every wagon in frame.wagons { wagon.is_on_its_track() }
+  }
+
+  proved require frames.size > 0 and not frames[0].wagons[place].is_astray()
+  proved require every tick in 1..frames.size {
+    strays_were_held(frames[tick - 1].wagons, frames[tick].wagons)
+  }
+
+  claim never panics
+
   tick = try frames.find_where(frame => frame.wagons[place].is_astray())
   before = frames[tick - 1].wagons
   :approach(switch) = before[place].track else panic("a wagon only goes astray at a switch")
+  prove any wagon in before { wagon.covers(switch) }
+  prove every wagon in before { wagon.stands_on(switch) == wagon.covers(switch) }
   blocker = before.find_last_where(wagon => wagon.stands_on(switch))
     else panic("the octopus sets every switch that's free")
   Stray { tick, wagon: place, switch, blocker }

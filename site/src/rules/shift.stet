@@ -41,7 +41,11 @@ pub type SidingEnd = Int where nearest_end <= it <= buffer_stop
 // An engine waits with its coupling at `engine`, and wants `wagons`, listed from the engine back.
 pub data Order { key siding: Siding, engine: SidingEnd, wagons: List<Kind> }
 
+// No shift has more than eight wagons so far, but the proofs need some limit to what a cut weighs.
+pub const longest_string = 24
+
 pub data Shift { wind: Wind, arrivals: List<Kind>, orders: List<Order> }
+  where arrivals.size <= longest_string
 
 pub fn Shift.order_on(self, siding: Siding) -> Order? {
   @orders.first_where(order => order.siding == siding)

@@ -1,11 +1,13 @@
 // One wagon on its way through the yard.
-import ./shift { Kind, Shove, Wind }
+import ./shift { Kind, Shove, Wind, buffer_stop, longest_string }
 import ./tracks {
   Side, Switch, Track, branch, feeder, hill_foot, hill_track, lies_beyond, switch_length,
 }
 import ./units { Speed, kmh, meter }
 
 pub const wagon_length = 10 * meter
+
+pub type Position = Int where -longest_string * wagon_length <= it <= buffer_stop
 
 // The string creeps up to the crest at this speed, which lets a wagon go every 12 seconds.
 pub const creeping_speed = 3 * kmh
@@ -25,7 +27,7 @@ pub data Wagon {
   kind: Kind,
   shove: Shove,
   cut: Size,
-  nose: Int,
+  nose: Position,
   track: Track = hill_track,
   speed: Speed = creeping_speed,
   stage: Stage = :waiting,
@@ -84,7 +86,7 @@ pub spec fn track_at(nose: Int, track: Track, levers: Levers) -> Track {
 }
 
 // Rolls forward, and takes each switch on the way just as it lies.
-pub fn Wagon.roll_to(edit self, nose: Int, levers: Levers) {
+pub fn Wagon.roll_to(edit self, nose: Position, levers: Levers) {
   claim (old @track).leads_to(@track)
   claim if (old self).is_on_its_track() and nose >= old @nose { @is_on_its_track() }
   claim if (old self).is_on_its_track() and nose <= old @nose + wagon_length {

@@ -4,10 +4,10 @@ import ./contact {
   couplings_are_logged, has_true_speed, is_a_contact, is_at_the_end, is_noticed, is_real,
 }
 import ./layout {
-  one_strikes_a_cut, cuts_are_whole, cuts_move_as_one, has_room, is_on_the_rails, keep_clear,
+  cuts_are_whole, cuts_move_as_one, has_room, is_on_the_rails, keep_clear, one_strikes_a_cut,
   touches,
 }
-import ./meeting { Body, Meeting, coupling_limit, speeds_after }
+import ./meeting { Body, Meeting, Tonnes, coupling_limit, speeds_after }
 import ./shift { Shift, Shove, nearest_end, push_speed }
 import ./tracks { Switch, Track }
 import ./units { top_speed }
@@ -24,6 +24,7 @@ pub type Yard {
   pub readonly meetings: List<Meeting> = [],
   pub readonly tick: Int = 0,
 }
+  claim @wagons.size == @shift.arrivals.size
   // No wagon ever passes into another, or through the end of its siding.
   claim keep_clear(@wagons)
   claim every wagon in @wagons { wagon.nose <= end_of(wagon.track, @shift) }
@@ -85,7 +86,25 @@ pub spec fn stay_coupled(before: [Wagon], after: [Wagon]) -> Bool {
   }
 }
 
+// A wagon only goes astray at a switch that an earlier wagon is holding.
+pub spec fn strays_were_held(before: [Wagon], after: [Wagon]) -> Bool {
+  after.size == before.size
+    and every place in 0..before.size { was_held_if_astray(place, before, after[place]) }
+}
+
+spec fn was_held_if_astray(place: Size, before: [Wagon], after: Wagon) -> Bool {
+  require place < before.size
+
+  if after.is_astray() and not before[place].is_astray() {
+    before[place].track is :approach(switch)
+      and any earlier in 0..place { before[earlier].covers(switch) }
+  }
+}
+
 pub fn Yard.advance(edit self) {
+  require @tick < Int.max_value()
+  claim never panics
+
   // A switch never moves while a wagon stands on it.
   claim every switch: Switch {
     if any wagon in old @wagons { wagon.covers(switch) } {
@@ -95,6 +114,7 @@ pub fn Yard.advance(edit self) {
 
   claim only_rolls_forward(old @wagons, @wagons)
   claim stay_coupled(old @wagons, @wagons)
+  claim strays_were_held(old @wagons, @wagons)
 
   // Each wagon goes as far as its speed takes it, unless it comes up against something.
   spec moving = (old self).after_pulls()
@@ -121,10 +141,33 @@ fn Yard.set_levers(edit self) {
     }
   }
 
-  for switch in Switch.all {
+  claim every switch: Switch { is_ready(switch, @wagons, @levers) }
+
+  for index, switch in Switch.all {
+    invariant every done: Switch {
+      if Int(done) < index { is_ready(done, @wagons, @levers) }
+    }
+
     if is_occupied(switch, @wagons) { continue }
     next = @wagons.first_where(wagon => wagon.is_bound_for(switch)) else continue
+    prove every wagon in @wagons {
+      if is_arriving(wagon, switch) { wagon == next }
+    }
+
     @levers[Int(switch)] = switch.side_toward(next.shove.siding)
+  }
+}
+
+spec fn is_arriving(wagon: Wagon, switch: Switch) -> Bool {
+  wagon.track == :approach(switch) and wagon.nose > switch.toe - wagon_length
+}
+
+// The switch is either held, or set for any wagon that's about to reach it.
+spec fn is_ready(switch: Switch, wagons: [Wagon], levers: Levers) -> Bool {
+  (any wagon in wagons { wagon.covers(switch) }) or every wagon in wagons {
+    if is_arriving(wagon, switch) {
+      levers[Int(switch)] == switch.side_toward(wagon.shove.siding)
+    }
   }
 }
 
@@ -152,6 +195,9 @@ fn after_pull(take before: Wagon, pull: Int) -> Wagon {
 
 // Coupled wagons roll as one, and the heavy ones have the most say.
 fn Yard.pull_on_cut(self, cut: Size) -> Int {
+  proved require cut < @wagons.size and @wagons[cut].cut == cut
+  claim never panics
+
   var force = 0
   for wagon in @wagons {
     if wagon.cut == cut {
@@ -162,7 +208,10 @@ fn Yard.pull_on_cut(self, cut: Size) -> Int {
   force / @tonnes_of(cut)
 }
 
-fn Yard.tonnes_of(self, cut: Size) -> Int {
+fn Yard.tonnes_of(self, cut: Size) -> Tonnes {
+  proved require cut < @wagons.size and @wagons[cut].cut == cut
+  claim never panics
+
   @wagons.sum(wagon => if wagon.cut == cut { wagon.kind.tonnes() } else { 0 })
 }
 
@@ -210,6 +259,8 @@ spec fn goes_its_speed(before: Wagon, after: Wagon, ahead: [Wagon], shift: Shift
 }
 
 fn Yard.roll(edit self) {
+  proved require every switch: Switch { is_ready(switch, @wagons, @levers) }
+  claim strays_were_held(old @wagons, @wagons)
   claim every place, wagon in @wagons {
     goes_its_speed(old @wagons[place], wagon, @wagons[..place], @shift)
   }
@@ -246,6 +297,24 @@ fn Yard.roll(edit self) {
 
     edit wagon = @wagons[place]
     wagon.roll_to(min(wagon.nose + wagon.speed, limit), @levers)
+  }
+
+  prove every place in 0..before.size { was_held_if_astray(place, before, @wagons[place]) } by {
+    strays_only_if_held(before, @levers, place, @wagons[place])
+  }
+}
+
+proof fn strays_only_if_held(before: [Wagon], levers: Levers, place: Size, after: Wagon) {
+  require keep_clear(before), every wagon in before { wagon.is_on_its_track() }
+  require every switch: Switch { is_ready(switch, before, levers) }
+  require place < before.size, has_rolled(before[place], after, levers)
+  claim was_held_if_astray(place, before, after)
+
+  if before[place].track is :approach(switch) {
+    prove is_ready(switch, before, levers)
+    prove every other in 0..before.size {
+      if before[other].covers(switch) { before[other].follows(before[place]) and other < place }
+    }
   }
 }
 
