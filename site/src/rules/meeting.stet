@@ -1,5 +1,5 @@
 // What happens when a wagon runs into something.
-import ./shift { longest_string }
+import ./shift { longest_string, strongest_drag }
 import ./units { Speed, kmh, top_speed }
 
 pub const coupling_limit = 6 * kmh
@@ -29,6 +29,7 @@ pub fn speeds_after(behind: Body, ahead: Body) -> (Speed, Speed) {
   claim if is_gentle(behind.speed - ahead.speed) { result.0 == result.1 }
   claim result.0 <= result.1
   claim result.0 <= behind.speed and result.1 >= ahead.speed
+  claim if not is_gentle(behind.speed - ahead.speed) { result.1 > strongest_drag }
 
   tonnes = behind.tonnes + ahead.tonnes
   shared = (behind.tonnes * behind.speed + ahead.tonnes * ahead.speed) / tonnes

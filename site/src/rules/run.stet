@@ -2,6 +2,7 @@
 import ./contact { couplings_are_logged, is_a_contact }
 import ./layout { cuts_are_whole, keep_clear }
 import ./meeting { Meeting }
+import ./progress { all_work_left, first_brisk }
 import ./shift { Shift, Shove }
 import ./tracks { Switch }
 import ./wagon { Levers, Wagon }
@@ -49,6 +50,7 @@ spec fn holds_switches(before: Frame, after: Frame) -> Bool {
 pub fn Run.new(shift: Shift, plan: [Shove]) -> Run {
   require plan.size == shift.arrivals.size
   claim never panics
+  claim terminates
 
   // It begins with this shift's wagons and this plan, and ends with all of them standing still.
   claim result.shift == shift and result.frames[0].wagons.size == plan.size
@@ -61,6 +63,7 @@ pub fn Run.new(shift: Shift, plan: [Shove]) -> Run {
   var yard = Yard(shift, plan)
   var frames: List<Frame> = [Frame { wagons: yard.wagons, levers: yard.levers }]
   while not yard.is_at_rest() {
+    decreases (all_work_left(yard.wagons), Int(not yard.is_at_rest()), first_brisk(yard.wagons))
     invariant frames.last() == Frame { wagons: yard.wagons, levers: yard.levers }
     invariant yard.tick == frames.size - 1 and yard.shift == shift
     invariant every met in yard.meetings {

@@ -28,8 +28,12 @@ pub fn Kind.tonnes(self) -> Int {
   if @is_loaded { 30 } else { 10 }
 }
 
+pub const strongest_drag = 38
+
 // The speed that a wagon loses in each tick on level track.
 pub fn Kind.drag(self, wind: Wind) -> Int {
+  claim 0 < result <= strongest_drag
+
   if @is_loaded { 18 } else { 32 + wind.drag }
 }
 

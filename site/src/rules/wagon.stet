@@ -97,6 +97,8 @@ pub fn Wagon.roll_to(edit self, nose: Position, levers: Levers) {
 
   @nose = nose
   while @track is :approach(switch) and nose > switch.toe {
+    decreases Int(@track.last()) - Int(@track.first())
+
     @track = branch(switch, levers[Int(switch)])
   }
 }

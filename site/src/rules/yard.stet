@@ -8,7 +8,10 @@ import ./layout {
   touches,
 }
 import ./meeting { Body, Meeting, Tonnes, coupling_limit, speeds_after }
-import ./shift { Shift, Shove, nearest_end, push_speed }
+import ./progress {
+  first_brisk, has_effect, makes_progress, undoes_nothing, work_adds_up, work_left,
+}
+import ./shift { Shift, Shove, nearest_end, push_speed, strongest_drag }
 import ./tracks { Switch, Track }
 import ./units { top_speed }
 import ./wagon { Levers, Wagon, pull_on, track_at, wagon_length }
@@ -104,6 +107,8 @@ spec fn was_held_if_astray(place: Size, before: [Wagon], after: Wagon) -> Bool {
 pub fn Yard.advance(edit self) {
   require @tick < Int.max_value()
   claim never panics
+  claim terminates
+  claim makes_progress(old @wagons, @wagons)
 
   // A switch never moves while a wagon stands on it.
   claim every switch: Switch {
@@ -130,7 +135,65 @@ pub fn Yard.advance(edit self) {
   @tick += 1
   @set_levers()
   @roll()
+  spec rolled = @wagons
   @settle_meetings()
+  proof tick_makes_progress(old @wagons, moving, rolled, @wagons, @shift)
+}
+
+proof fn tick_makes_progress(
+  before: [Wagon],
+  moving: [Wagon],
+  rolled: [Wagon],
+  after: [Wagon],
+  shift: Shift,
+) {
+  require are_pulled(before, moving),
+    go_their_speeds(moving, rolled, shift),
+    undoes_nothing(moving, rolled)
+  require undoes_nothing(rolled, after), clears_the_way(rolled, after, shift)
+  claim makes_progress(before, after)
+
+  work_adds_up(before, after)
+  if moving.find_where(wagon => wagon.speed > 0) is some(first) {
+    prove first <= first_brisk(before)
+    prove goes_its_speed(moving[first], rolled[first], rolled[..first], shift)
+    prove work_left(after[first]) < work_left(before[first])
+      or any ahead in 0..first { after[ahead].speed > strongest_drag }
+  }
+}
+
+// Only speeds have changed, and none has dropped by more than the strongest drag.
+spec fn are_pulled(before: [Wagon], after: [Wagon]) -> Bool {
+  stay_in_place(before, after) and undoes_nothing(before, after) and every place in 0..before.size {
+    after[place].cut == before[place].cut
+      and after[place].speed >= min(before[place].speed - strongest_drag, 1)
+  }
+}
+
+spec fn go_their_speeds(before: [Wagon], after: [Wagon], shift: Shift) -> Bool {
+  after.size == before.size and every place in 0..before.size {
+    after[place].speed == before[place].speed
+      and after[place].cut == before[place].cut
+      and after[place].stage == before[place].stage
+      and goes_its_speed(before[place], after[place], after[..place], shift)
+  }
+}
+
+// Something has come of each wagon's being held up, and if none was moving, none has started.
+spec fn clears_the_way(before: [Wagon], after: [Wagon], shift: Shift) -> Bool {
+  after.size == before.size
+    and (if every wagon in before { wagon.speed == 0 } {
+      every wagon in after { wagon.speed == 0 }
+    })
+    and every place in 0..before.size {
+      if before[place].speed > 0 and work_left(after[place]) >= work_left(before[place]) {
+        not is_at_the_end(before[place], shift) and every ahead in 0..place {
+          if touches(before[place], before[ahead]) and before[ahead].speed == 0 {
+            after[ahead].speed > strongest_drag
+          }
+        }
+      }
+    }
 }
 
 // The octopus sets each free switch for the next wagon that will come to it.
@@ -172,7 +235,7 @@ spec fn is_ready(switch: Switch, wagons: [Wagon], levers: Levers) -> Bool {
 }
 
 fn Yard.change_speeds(edit self) {
-  claim only_rolls_forward(old @wagons, @wagons)
+  claim are_pulled(old @wagons, @wagons)
   claim @wagons == (old self).after_pulls()
 
   @wagons = @after_pulls()
@@ -197,9 +260,14 @@ fn after_pull(take before: Wagon, pull: Int) -> Wagon {
 fn Yard.pull_on_cut(self, cut: Size) -> Int {
   proved require cut < @wagons.size and @wagons[cut].cut == cut
   claim never panics
+  claim result >= -strongest_drag
 
   var force = 0
-  for wagon in @wagons {
+  for place, wagon in @wagons {
+    invariant force
+      >= -strongest_drag
+        * @wagons[..place].sum(other => if other.cut == cut { other.kind.tonnes() } else { 0 })
+
     if wagon.cut == cut {
       force += wagon.kind.tonnes() * pull_on(wagon.kind, wagon.nose, @shift.wind)
     }
@@ -261,9 +329,7 @@ spec fn goes_its_speed(before: Wagon, after: Wagon, ahead: [Wagon], shift: Shift
 fn Yard.roll(edit self) {
   proved require every switch: Switch { is_ready(switch, @wagons, @levers) }
   claim strays_were_held(old @wagons, @wagons)
-  claim every place, wagon in @wagons {
-    goes_its_speed(old @wagons[place], wagon, @wagons[..place], @shift)
-  }
+  claim go_their_speeds(old @wagons, @wagons, @shift) and undoes_nothing(old @wagons, @wagons)
 
   claim only_rolls_forward(old @wagons, @wagons)
   claim every place in 0..@wagons.size { has_rolled(old @wagons[place], @wagons[place], @levers) }
@@ -324,11 +390,15 @@ fn Yard.settle_meetings(edit self) {
   claim stay_in_place(before, @wagons) and stay_coupled(before, @wagons)
   claim @meetings.size >= earlier.size and @meetings[..earlier.size] == earlier
   claim @accounts_for(@meetings[earlier.size..], before)
+  claim undoes_nothing(before, @wagons) and clears_the_way(before, @wagons, @shift)
 
   spec var logged: List<Meeting> = []
   for place in 0..@wagons.size {
     invariant stay_in_place(before, @wagons) and stay_coupled(before, @wagons)
     invariant @meetings == earlier + logged
+    invariant undoes_nothing(before, @wagons)
+    invariant if every wagon in before { wagon.speed == 0 } { @wagons == before }
+    invariant every met in logged { met.wagon < place and has_effect(met, before, @wagons) }
     invariant every other in 0..before.size {
       if before[other].cut >= place {
         @wagons[other] == before[other]
@@ -468,6 +538,7 @@ fn Yard.settle(edit self, meeting: Meeting) {
   }
 
   claim @meetings == old @meetings + [meeting]
+  claim undoes_nothing(old @wagons, @wagons) and has_effect(meeting, old @wagons, @wagons)
 
   if meeting.struck is some(struck) and @wagons[struck].stage != :parked {
     @share_speed(meeting.wagon, struck)
@@ -509,6 +580,8 @@ fn Yard.share_speed(edit self, behind: Size, ahead: Size) {
 
   claim if old @wagons[behind].speed - old @wagons[ahead].speed <= coupling_limit {
     @wagons[behind].speed == @wagons[ahead].speed
+  } else {
+    @wagons[ahead].speed > strongest_drag
   }
 
   claim @wagons[behind].speed <= old @wagons[behind].speed
