@@ -1,5 +1,5 @@
 // Once everything is at rest: which trains leave, with what bumps and gaps, for how many stars.
-import ./layout { keep_clear }
+import ./laws/layout { keep_clear }
 import ./meeting { Meeting }
 import ./run { Run }
 import ./shift { Kind, Order }

@@ -1,12 +1,14 @@
 // A run is the record of one release of the string, worked out in full before it's shown.
-import ./contact { couplings_are_logged, is_a_contact }
-import ./layout { cuts_are_whole, keep_clear }
+import ./laws/contact { couplings_are_logged, is_a_contact }
+import ./laws/layout { cuts_are_whole, keep_clear }
+import ./laws/motion { only_rolls_forward, stay_coupled }
+import ./laws/progress { all_work_left, first_brisk }
+import ./laws/strays { strays_were_held }
 import ./meeting { Meeting }
-import ./progress { all_work_left, first_brisk }
 import ./shift { Shift, Shove }
 import ./tracks { Switch }
 import ./wagon { Levers, Wagon }
-import ./yard { Yard, only_rolls_forward, stay_coupled, strays_were_held }
+import ./yard { Yard }
 
 pub data Frame { wagons: List<Wagon>, levers: Levers }
 

@@ -1,20 +1,25 @@
 // The whole yard in motion. In each tick the octopus sets what levers it can, the wagons roll, and
 // any that have met either couple or bump.
-import ./contact {
+import ./laws/contact {
   couplings_are_logged, has_true_speed, is_a_contact, is_at_the_end, is_noticed, is_real,
 }
-import ./layout {
+import ./laws/layout {
   cuts_are_whole, cuts_move_as_one, has_room, is_on_the_rails, keep_clear, one_strikes_a_cut,
   touches,
 }
-import ./meeting { Body, Meeting, Tonnes, coupling_limit, speeds_after }
-import ./progress {
-  first_brisk, has_effect, makes_progress, undoes_nothing, work_adds_up, work_left,
+import ./laws/motion { goes_its_speed, has_rolled, only_rolls_forward, stay_coupled, stay_in_place }
+import ./laws/progress {
+  are_pulled, clears_the_way, go_their_speeds, has_effect, makes_progress, tick_makes_progress,
+  undoes_nothing,
 }
+import ./laws/strays {
+  is_arriving, is_ready, strays_only_if_held, strays_were_held, was_held_if_astray,
+}
+import ./meeting { Body, Meeting, Tonnes, coupling_limit, speeds_after }
 import ./shift { Shift, Shove, nearest_end, push_speed, strongest_drag }
 import ./tracks { Switch, Track }
 import ./units { top_speed }
-import ./wagon { Levers, Wagon, pull_on, track_at, wagon_length }
+import ./wagon { Levers, Wagon, pull_on, wagon_length }
 
 // At first the switches lie for the straight road, to siding E.
 pub const resting_levers: Levers = [:right, :left, :left, :left, :left, :right, :right, :right]
@@ -74,36 +79,6 @@ pub fn is_occupied(switch: Switch, wagons: [Wagon]) -> Bool {
 
 pub fn Yard.is_at_rest(self) -> Bool { @wagons.all(wagon => wagon.speed == 0) }
 
-// Nothing rolls backward, and no wagon is lost or changes its load.
-pub spec fn only_rolls_forward(before: [Wagon], after: [Wagon]) -> Bool {
-  after.size == before.size and every place in 0..before.size {
-    after[place].nose >= before[place].nose and after[place].kind == before[place].kind
-  }
-}
-
-pub spec fn stay_coupled(before: [Wagon], after: [Wagon]) -> Bool {
-  after.size == before.size and every one in 0..before.size {
-    every other in 0..before.size {
-      if before[one].cut == before[other].cut { after[one].cut == after[other].cut }
-    }
-  }
-}
-
-// A wagon only goes astray at a switch that an earlier wagon is holding.
-pub spec fn strays_were_held(before: [Wagon], after: [Wagon]) -> Bool {
-  after.size == before.size
-    and every place in 0..before.size { was_held_if_astray(place, before, after[place]) }
-}
-
-spec fn was_held_if_astray(place: Size, before: [Wagon], after: Wagon) -> Bool {
-  require place < before.size
-
-  if after.is_astray() and not before[place].is_astray() {
-    before[place].track is :approach(switch)
-      and any earlier in 0..place { before[earlier].covers(switch) }
-  }
-}
-
 pub fn Yard.advance(edit self) {
   require @tick < Int.max_value()
   claim never panics
@@ -140,62 +115,6 @@ pub fn Yard.advance(edit self) {
   proof tick_makes_progress(old @wagons, moving, rolled, @wagons, @shift)
 }
 
-proof fn tick_makes_progress(
-  before: [Wagon],
-  moving: [Wagon],
-  rolled: [Wagon],
-  after: [Wagon],
-  shift: Shift,
-) {
-  require are_pulled(before, moving),
-    go_their_speeds(moving, rolled, shift),
-    undoes_nothing(moving, rolled)
-  require undoes_nothing(rolled, after), clears_the_way(rolled, after, shift)
-  claim makes_progress(before, after)
-
-  work_adds_up(before, after)
-  if moving.find_where(wagon => wagon.speed > 0) is some(first) {
-    prove first <= first_brisk(before)
-    prove goes_its_speed(moving[first], rolled[first], rolled[..first], shift)
-    prove work_left(after[first]) < work_left(before[first])
-      or any ahead in 0..first { after[ahead].speed > strongest_drag }
-  }
-}
-
-// Only speeds have changed, and none has dropped by more than the strongest drag.
-spec fn are_pulled(before: [Wagon], after: [Wagon]) -> Bool {
-  stay_in_place(before, after) and undoes_nothing(before, after) and every place in 0..before.size {
-    after[place].cut == before[place].cut
-      and after[place].speed >= min(before[place].speed - strongest_drag, 1)
-  }
-}
-
-spec fn go_their_speeds(before: [Wagon], after: [Wagon], shift: Shift) -> Bool {
-  after.size == before.size and every place in 0..before.size {
-    after[place].speed == before[place].speed
-      and after[place].cut == before[place].cut
-      and after[place].stage == before[place].stage
-      and goes_its_speed(before[place], after[place], after[..place], shift)
-  }
-}
-
-// Something has come of each wagon's being held up, and if none was moving, none has started.
-spec fn clears_the_way(before: [Wagon], after: [Wagon], shift: Shift) -> Bool {
-  after.size == before.size
-    and (if every wagon in before { wagon.speed == 0 } {
-      every wagon in after { wagon.speed == 0 }
-    })
-    and every place in 0..before.size {
-      if before[place].speed > 0 and work_left(after[place]) >= work_left(before[place]) {
-        not is_at_the_end(before[place], shift) and every ahead in 0..place {
-          if touches(before[place], before[ahead]) and before[ahead].speed == 0 {
-            after[ahead].speed > strongest_drag
-          }
-        }
-      }
-    }
-}
-
 // The octopus sets each free switch for the next wagon that will come to it.
 fn Yard.set_levers(edit self) {
   claim every switch: Switch {
@@ -218,19 +137,6 @@ fn Yard.set_levers(edit self) {
     }
 
     @levers[Int(switch)] = switch.side_toward(next.shove.siding)
-  }
-}
-
-spec fn is_arriving(wagon: Wagon, switch: Switch) -> Bool {
-  wagon.track == :approach(switch) and wagon.nose > switch.toe - wagon_length
-}
-
-// The switch is either held, or set for any wagon that's about to reach it.
-spec fn is_ready(switch: Switch, wagons: [Wagon], levers: Levers) -> Bool {
-  (any wagon in wagons { wagon.covers(switch) }) or every wagon in wagons {
-    if is_arriving(wagon, switch) {
-      levers[Int(switch)] == switch.side_toward(wagon.shove.siding)
-    }
   }
 }
 
@@ -313,19 +219,6 @@ fn obstacle_of(place: Size, wagons: [Wagon], shift: Shift) -> Obstacle {
   nearest
 }
 
-// The wagon has gone no further than its speed takes it, and nothing else about it has changed.
-spec fn has_rolled(before: Wagon, after: Wagon, levers: Levers) -> Bool {
-  before.nose <= after.nose <= before.nose + before.speed
-    and after
-      == Wagon { ..before, nose: after.nose, track: track_at(after.nose, before.track, levers) }
-}
-
-spec fn goes_its_speed(before: Wagon, after: Wagon, ahead: [Wagon], shift: Shift) -> Bool {
-  after.nose == before.nose + before.speed
-    or (after.nose < before.nose + before.speed
-      and (is_at_the_end(after, shift) or any other in ahead { touches(after, other) }))
-}
-
 fn Yard.roll(edit self) {
   proved require every switch: Switch { is_ready(switch, @wagons, @levers) }
   claim strays_were_held(old @wagons, @wagons)
@@ -367,20 +260,6 @@ fn Yard.roll(edit self) {
 
   prove every place in 0..before.size { was_held_if_astray(place, before, @wagons[place]) } by {
     strays_only_if_held(before, @levers, place, @wagons[place])
-  }
-}
-
-proof fn strays_only_if_held(before: [Wagon], levers: Levers, place: Size, after: Wagon) {
-  require keep_clear(before), every wagon in before { wagon.is_on_its_track() }
-  require every switch: Switch { is_ready(switch, before, levers) }
-  require place < before.size, has_rolled(before[place], after, levers)
-  claim was_held_if_astray(place, before, after)
-
-  if before[place].track is :approach(switch) {
-    prove is_ready(switch, before, levers)
-    prove every other in 0..before.size {
-      if before[other].covers(switch) { before[other].follows(before[place]) and other < place }
-    }
   }
 }
 
@@ -451,17 +330,6 @@ proof fn only_touches_its_cut(yard: Yard, place: Size) {
     }
   } by {
     has_room(yard.wagons, yard.levers, place, ahead)
-  }
-}
-
-spec fn stay_in_place(before: [Wagon], after: [Wagon]) -> Bool {
-  after.size == before.size and every place in 0..before.size {
-    after[place] == Wagon {
-      ..before[place],
-      cut: after[place].cut,
-      speed: after[place].speed,
-      stage: after[place].stage,
-    }
   }
 }
 

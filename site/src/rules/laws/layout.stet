@@ -1,6 +1,6 @@
-// How the wagons may stand in the yard. This is for claims and proofs, and none of it runs.
-import ./tracks { Switch, feeder }
-import ./wagon { Levers, Wagon, wagon_length }
+// How the wagons may stand in the yard.
+import ../tracks { Switch }
+import ../wagon { Levers, Wagon, wagon_length }
 
 // On any one track, the wagons stand in the order of their release, and don't overlap.
 pub spec fn keep_clear(wagons: [Wagon]) -> Bool {

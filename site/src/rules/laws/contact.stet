@@ -1,9 +1,9 @@
-// What the log of meetings has to say about the wagons. This is for claims, and none of it runs.
+// What the log of meetings has to say about the wagons.
 import ./layout { touches }
-import ./meeting { Meeting }
-import ./shift { Shift }
-import ./units { kmh }
-import ./wagon { Wagon }
+import ../meeting { Meeting }
+import ../shift { Shift }
+import ../units { kmh }
+import ../wagon { Wagon }
 
 pub spec fn is_at_the_end(wagon: Wagon, shift: Shift) -> Bool {
   wagon.track is :siding(siding) and wagon.nose == shift.end_of(siding)

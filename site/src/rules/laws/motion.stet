@@ -1,0 +1,44 @@
+// How the wagons may change in a tick, or in one part of it.
+import ../shift { Shift }
+import ../wagon { Levers, Wagon, track_at }
+import ./contact { is_at_the_end }
+import ./layout { touches }
+
+// Nothing rolls backward, and no wagon is lost or changes its load.
+pub spec fn only_rolls_forward(before: [Wagon], after: [Wagon]) -> Bool {
+  after.size == before.size and every place in 0..before.size {
+    after[place].nose >= before[place].nose and after[place].kind == before[place].kind
+  }
+}
+
+pub spec fn stay_coupled(before: [Wagon], after: [Wagon]) -> Bool {
+  after.size == before.size and every one in 0..before.size {
+    every other in 0..before.size {
+      if before[one].cut == before[other].cut { after[one].cut == after[other].cut }
+    }
+  }
+}
+
+pub spec fn stay_in_place(before: [Wagon], after: [Wagon]) -> Bool {
+  after.size == before.size and every place in 0..before.size {
+    after[place] == Wagon {
+      ..before[place],
+      cut: after[place].cut,
+      speed: after[place].speed,
+      stage: after[place].stage,
+    }
+  }
+}
+
+// The wagon has gone no further than its speed takes it, and nothing else about it has changed.
+pub spec fn has_rolled(before: Wagon, after: Wagon, levers: Levers) -> Bool {
+  before.nose <= after.nose <= before.nose + before.speed
+    and after
+      == Wagon { ..before, nose: after.nose, track: track_at(after.nose, before.track, levers) }
+}
+
+pub spec fn goes_its_speed(before: Wagon, after: Wagon, ahead: [Wagon], shift: Shift) -> Bool {
+  after.nose == before.nose + before.speed
+    or (after.nose < before.nose + before.speed
+      and (is_at_the_end(after, shift) or any other in ahead { touches(after, other) }))
+}
