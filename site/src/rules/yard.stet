@@ -98,9 +98,7 @@ pub fn Yard.advance(edit self) {
 
   // Each wagon goes as far as its speed takes it, unless it comes up against something.
   spec moving = (old self).after_pulls()
-  claim every place, wagon in @wagons {
-    goes_its_speed(moving[place], wagon, @wagons[..place], @shift)
-  }
+  claim every place in 0..@wagons.size { goes_its_speed(place, moving, @wagons, @shift) }
 
   // The log gains every meeting that this leads to, and nothing else.
   claim @meetings.size >= old @meetings.size and @meetings[..old @meetings.size] == old @meetings
@@ -233,10 +231,7 @@ fn Yard.roll(edit self) {
     invariant every done in 0..place { has_rolled(before[done], @wagons[done], @levers) }
     invariant every later in place..before.size { @wagons[later] == before[later] }
     invariant keep_clear(@wagons)
-    invariant every done in 0..place {
-      goes_its_speed(before[done], @wagons[done], @wagons[..done], @shift)
-    }
-
+    invariant every done in 0..place { goes_its_speed(done, before, @wagons, @shift) }
     invariant every wagon in @wagons { wagon.nose <= end_of(wagon.track, @shift) }
     invariant every wagon in @wagons { is_on_the_rails(wagon, @levers) }
     invariant every done in 0..place {
@@ -256,6 +251,9 @@ fn Yard.roll(edit self) {
 
     edit wagon = @wagons[place]
     wagon.roll_to(min(wagon.nose + wagon.speed, limit), @levers)
+
+    // Without this step, the search takes much longer.
+    prove goes_its_speed(place, before, @wagons, @shift)
   }
 
   prove every place in 0..before.size { was_held_if_astray(place, before, @wagons[place]) } by {

@@ -37,8 +37,11 @@ pub spec fn has_rolled(before: Wagon, after: Wagon, levers: Levers) -> Bool {
       == Wagon { ..before, nose: after.nose, track: track_at(after.nose, before.track, levers) }
 }
 
-pub spec fn goes_its_speed(before: Wagon, after: Wagon, ahead: [Wagon], shift: Shift) -> Bool {
-  after.nose == before.nose + before.speed
-    or (after.nose < before.nose + before.speed
-      and (is_at_the_end(after, shift) or any other in ahead { touches(after, other) }))
+// The wagon has gone just as far as its speed takes it, unless it has come up against something.
+pub spec fn goes_its_speed(place: Size, before: [Wagon], after: [Wagon], shift: Shift) -> Bool {
+  require place < before.size and place < after.size
+
+  (wagon, reach) = (after[place], before[place].nose + before[place].speed)
+  if wagon.nose >= reach { return wagon.nose == reach }
+  is_at_the_end(wagon, shift) or any ahead in 0..place { touches(wagon, after[ahead]) }
 }

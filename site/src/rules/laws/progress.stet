@@ -75,7 +75,7 @@ pub spec fn go_their_speeds(before: [Wagon], after: [Wagon], shift: Shift) -> Bo
     after[place].speed == before[place].speed
       and after[place].cut == before[place].cut
       and after[place].stage == before[place].stage
-      and goes_its_speed(before[place], after[place], after[..place], shift)
+      and goes_its_speed(place, before, after, shift)
   }
 }
 
@@ -113,7 +113,7 @@ pub proof fn tick_makes_progress(
   work_adds_up(before, after)
   if moving.find_where(wagon => wagon.speed > 0) is some(first) {
     prove first <= first_brisk(before)
-    prove goes_its_speed(moving[first], rolled[first], rolled[..first], shift)
+    prove goes_its_speed(first, moving, rolled, shift)
     prove work_left(after[first]) < work_left(before[first])
       or any ahead in 0..first { after[ahead].speed > strongest_drag }
   }
