@@ -1,7 +1,10 @@
 // How a finished train leaves. Its engine backs up to close any gaps, and then pulls it away.
 // `elapsed` counts the ticks since the yard came to rest, and the results are in meters.
-import ../rules/report { Train }
+import ../rules/laws/layout { keep_clear, touches }
+import ../rules/report { Report, Train, lists_gaps }
+import ../rules/run { Run }
 import ../rules/units { in_meters }
+import ../rules/wagon { Wagon }
 
 const backing_starts = 50.0
 const backing_ticks = 90.0
@@ -13,7 +16,13 @@ const meters_pulled = 220.0
 
 pub fn engine_travel(train: Train, elapsed: F64) -> F64 { travel(train, 0, elapsed) }
 
-pub fn wagon_travel(train: Train, place: Size, elapsed: F64) -> F64 {
+// A wagon goes with the train in whose siding it stands, if there is one.
+pub fn travel_with(trains: [Train], wagon: Wagon, place: Size, elapsed: F64) -> F64 {
+  train = trains.first_where(other => wagon.track == :siding(other.order.siding)) else return 0.0
+  wagon_travel(train, place, elapsed)
+}
+
+fn wagon_travel(train: Train, place: Size, elapsed: F64) -> F64 {
   travel(train, train.gaps.filter(gap => gap.wagon <= place).sum(gap => gap.distance), elapsed)
 }
 
@@ -26,4 +35,44 @@ fn travel(train: Train, slack: Int, elapsed: F64) -> F64 {
   pulling = max((elapsed - pulling_starts) / (F64(departure_ticks) - pulling_starts), 0.0)
   backed = in_meters(train.gaps.sum(gap => gap.distance)) * backing * (2.0 - backing)
   meters_pulled * pulling * pulling - max(backed - in_meters(slack), 0.0)
+}
+
+// The two wagons at a coupling are always moved by the same distance.
+pub proof fn couplings_outlast_departure(
+  run: Run,
+  report: Report,
+  behind: Size,
+  ahead: Size,
+  elapsed: F64,
+) {
+  spec wagons = run.wagons_at_rest()
+
+  require Report(run) returns _, report == Report(run)
+  require ahead < behind < wagons.size
+  require wagons[behind].cut == wagons[ahead].cut and touches(wagons[behind], wagons[ahead])
+
+  claim identical(
+    travel_with(report.trains, wagons[behind], behind, elapsed),
+    travel_with(report.trains, wagons[ahead], ahead, elapsed),
+  )
+
+  prove every train in report.trains {
+    if wagons[behind].track == wagons[ahead].track == :siding(train.order.siding) {
+      train.gaps.filter(gap => gap.wagon <= behind) == train.gaps.filter(gap => gap.wagon <= ahead)
+    }
+  } by {
+    no_gap_between(train, wagons, behind, ahead)
+  }
+}
+
+proof fn no_gap_between(train: Train, wagons: [Wagon], behind: Size, ahead: Size) {
+  require keep_clear(wagons), lists_gaps(train.gaps, train.order, wagons)
+  require ahead < behind < wagons.size, touches(wagons[behind], wagons[ahead])
+  require wagons[behind].track == wagons[ahead].track == :siding(train.order.siding)
+  claim train.gaps.filter(gap => gap.wagon <= behind)
+    == train.gaps.filter(gap => gap.wagon <= ahead)
+
+  prove every gap in train.gaps { not (ahead < gap.wagon <= behind) }
+
+  filter_same(train.gaps, gap => gap.wagon <= behind, gap => gap.wagon <= ahead)
 }

@@ -4,7 +4,7 @@ import ../rules/run { Run }
 import ../rules/tracks { Switch }
 import ../rules/units { in_meters }
 import ../rules/yard { is_occupied }
-import ./departure { engine_travel, wagon_travel }
+import ./departure { engine_travel, travel_with }
 import ./geometry { Point, point_on }
 import ./octopus { LeverPose, lean_of }
 import ./trains { WagonPose }
@@ -19,10 +19,7 @@ pub fn wagon_poses(run: Run, trains: [Train], time: F64) -> List<WagonPose> {
   for place, wagon in run.frames[tick_at(run, time)].wagons {
     next = run.frames[tick_at(run, time + 1.0)].wagons[place]
     var nose = in_meters(wagon.nose) + in_meters(next.nose - wagon.nose) * (time - time.floor())
-    if trains.first_where(train => wagon.track == :siding(train.order.siding)) is some(train) {
-      nose += wagon_travel(train, place, time - F64(run.last_tick()))
-    }
-
+    nose += travel_with(trains, wagon, place, time - F64(run.last_tick()))
     is_damaged = run.meetings.any(met => F64(met.tick) <= time and met.damages(place))
     poses.push(WagonPose { place, kind: wagon.kind, track: next.track, nose, is_damaged })
   }

@@ -98,7 +98,7 @@ spec fn is_beyond(other: Wagon, wagon: Wagon) -> Bool {
 }
 
 // Each wagon that stands back at all is listed once, with its distance.
-spec fn lists_gaps(gaps: [Gap], order: Order, wagons: [Wagon]) -> Bool {
+pub spec fn lists_gaps(gaps: [Gap], order: Order, wagons: [Wagon]) -> Bool {
   (every gap in gaps {
     gap.distance > 0
       and gap.wagon < wagons.size
