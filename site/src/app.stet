@@ -9,7 +9,21 @@ import ./planning
 import ./playback
 import ./remarks
 import ./rules/forecast { carry_percent }
+import ./rules/logbook { Logbook }
+import ./rules/session { Session }
 import ./rules/shift { Wind }
+import ./saved
+import ./sound
+
+// Stars are only recorded from a run, and so for that run's shift.
+claim never uses Logbook.record_stars except [Session.record_stars]
+
+claim never uses Storage.set except [
+  saved.save_opening,
+  saved.save_aims,
+  saved.save_stars,
+  sound.toggle,
+]
 
 view Page() {
   <main class="light" on.keydown={keys.press(event)}>

@@ -46,14 +46,14 @@ pub view Masthead() {
 
 view ShiftLabel(number: ShiftNumber) {
   <span class="title">"{number}. {title_of(number)}"</span>
-  <StarRow earned={saved.logbook.value.stars(number)}/>
+  <StarRow earned={saved.logbook.stars(number)}/>
 }
 
 view Roster(on.close) {
   <dialog.Dialog aria-label="The roster" on.close={on.close()}>
     <h2>"The roster"</h2>
     <div class="roster">
-      for number in saved.logbook.value.shifts_on_offer() {
+      for number in saved.logbook.shifts_on_offer() {
         <button
           aria-current={number == planning.number}
           on.click={

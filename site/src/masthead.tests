@@ -67,6 +67,24 @@ test "changing shift in the middle of a run ends it, and earns nothing" {
   expect tab.count(css(".earned")) == 0 and tab.count(css(".transport")) == 0
 }
 
+// Shifts 2 and 3 both have four wagons, so one's run would fit the other's cards.
+test "a finished run's verdicts and stars stay with its own shift" {
+  tab = open_tab("/")
+  tab.click("Later shift")
+  release_plan(tab, solutions[1])
+  tab.click("Skip to the report")
+  tab.click("Change the plan")
+  expect tab.count(css(".verdict")) == 4
+  tab.click(css("#shift"))
+  tab.click(css(".roster button", showing: "Sea breeze"))
+  wait(20s)
+  expect tab.count(css(".verdict")) == 0
+  tab.reload()
+  tab.click(css("#shift"))
+  expect List.filled_by(9, row => tab.count(css(".roster button:nth-child({row + 1}) .earned")))
+    == [0, 3, 0, 0, 0, 0, 0, 0, 0]
+}
+
 test "two tabs on different shifts keep each other's stars" {
   (first, second) = (open_tab("/"), open_tab("/"))
   second.click("Later shift")

@@ -1,15 +1,17 @@
-// The shift that's open, and the plan that the player is making for it.
+// The shift that's open, the plan that the player is making for it, and its latest run.
 import ./rules/aim { Aim, plan_from }
-import ./rules/overtime { ShiftNumber, duty_for }
+import ./rules/overtime { ShiftNumber }
+import ./rules/session { Session }
 import ./rules/shift { hardest_push, softest_push }
 import ./rules/tracks { Siding }
 import ./saved
 
-pub var number: ShiftNumber = saved.logbook.value.last_opened
-pub live duty = duty_for(@number)
+pub var session = Session(saved.logbook.last_opened)
+pub live number = @session.number
+pub live duty = @session.duty
 pub live shift = @duty.shift
 
-pub var aims = saved.logbook.value.aims(@number, @shift)
+pub var aims = saved.logbook.aims(@number, @shift)
 pub live plan = plan_from(@aims)
 
 // The place in the string of the wagon that the controls act on.
@@ -17,12 +19,16 @@ pub var selected: Size = 0
 pub live aim = @aims[@selected]
 pub live kind = @shift.arrivals[@selected]
 
+tested claim @selected < @aims.size == @shift.arrivals.size
+
 pub fn open(chosen: ShiftNumber) {
-  @number = chosen
-  @aims = saved.logbook.value.aims(chosen, @shift)
+  @session = Session(chosen)
+  @aims = saved.logbook.aims(chosen, @shift)
   @selected = 0
-  saved.logbook.change(book => book.last_opened = chosen)
+  saved.save_opening(chosen)
 }
+
+pub fn run_plan() { @session.release(@plan else return) }
 
 pub fn select(place: Int) { @selected = place.floor_mod(@aims.size) }
 
@@ -33,8 +39,7 @@ pub fn select_unaimed() {
 pub fn set_aim(chosen: Aim) {
   if chosen == @aim { return }
   @aims[@selected] = chosen
-  (shift_number, latest) = (@number, @aims)
-  saved.logbook.change(book => book.record_aims(shift_number, latest))
+  saved.save_aims(@number, @aims)
 }
 
 pub fn set_siding(siding: Siding) { set_aim(Aim { ..@aim, siding }) }

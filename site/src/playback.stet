@@ -4,7 +4,6 @@ import ./picture/departure { departure_ticks }
 import ./planning
 import ./rules/overtime { ShiftNumber }
 import ./rules/report { Report }
-import ./rules/run { Run }
 import ./rules/story { Incident, story_of }
 import ./saved
 import ./sound
@@ -19,7 +18,7 @@ const news_ticks = 110.0
 // A replay starts this long before its incident.
 const run_up_ticks = 120.0
 
-pub var run: Run? = none
+pub live run = planning.session.run
 pub live report = @run.map(latest => Report(latest))
 
 // While this is false, the player is planning.
@@ -41,10 +40,12 @@ pub live story_so_far = @whole_story.filter(incident => incident.tick <= @tick)
 pub live news = @story_so_far.filter(incident => @playhead < F64(incident.tick) + news_ticks)
 live all_cues: List<Cue> = @run.map(latest => cues_for(latest)) else []
 
+tested claim if @is_showing { @run is not none }
+
 pub fn release() {
-  plan = planning.plan else return
+  if planning.plan is none { return }
   sound.prepare()
-  @run = Run(planning.shift, plan)
+  planning.run_plan()
   @playhead = 0.0
   @is_showing = true
   @is_playing = true
@@ -57,7 +58,6 @@ pub fn return_to_plan() {
 
 pub fn open_shift(number: ShiftNumber) {
   return_to_plan()
-  @run = none
   planning.open(number)
 }
 
@@ -86,15 +86,10 @@ pub fn skip_to_report() {
 fn move_playhead(to: F64) {
   was_at_rest = @is_at_rest
   @playhead = to.clamp(0.0, F64(@end))
-  if @is_at_rest and not was_at_rest { record_stars() }
-  if @playhead == F64(@end) { @is_playing = false }
-}
 
-// Stars wait for the report, so that the roster doesn't give the ending away.
-fn record_stars() {
-  number = planning.number
-  earned = @stars else return
-  saved.logbook.change(book => book.record_stars(number, earned))
+  // Stars wait for the report, so that the roster doesn't give the ending away.
+  if @is_at_rest and not was_at_rest { saved.save_stars(planning.session) }
+  if @playhead == F64(@end) { @is_playing = false }
 }
 
 fn play_on(ticks: F64) {

@@ -1,4 +1,17 @@
+// The logbook in the browser's storage. Its slot is private, so these are the only changes to it.
 import storage
+import ./rules/aim { Aim }
 import ./rules/logbook { Logbook }
+import ./rules/overtime { ShiftNumber }
+import ./rules/session { Session }
 
-pub live logbook = storage.slot("logbook", Logbook {})
+live slot = storage.slot("logbook", Logbook {})
+pub live logbook = @slot.value
+
+pub fn save_opening(number: ShiftNumber) { @slot.change(book => book.last_opened = number) }
+
+pub fn save_aims(number: ShiftNumber, aims: List<Aim>) {
+  @slot.change(book => book.record_aims(number, aims))
+}
+
+pub fn save_stars(session: Session) { @slot.change(book => session.record_stars(edit book)) }
