@@ -72,7 +72,5 @@ proof fn no_gap_between(train: Train, wagons: [Wagon], behind: Size, ahead: Size
   claim train.gaps.filter(gap => gap.wagon <= behind)
     == train.gaps.filter(gap => gap.wagon <= ahead)
 
-  prove every gap in train.gaps { not (ahead < gap.wagon <= behind) }
-
   filter_same(train.gaps, gap => gap.wagon <= behind, gap => gap.wagon <= ahead)
 }

@@ -183,18 +183,6 @@ fn gaps_in(order: Order, wagons: [Wagon]) -> List<Gap> {
     })
       or (coupling == order.engine
         and every earlier in 0..place { not is_in(order, wagons[earlier]) })
-    invariant every gap in gaps {
-      gap.distance > 0
-        and gap.wagon < place
-        and stands_back(wagons[gap.wagon], gap.distance, order, wagons)
-    }
-
-    invariant every index in 1..gaps.size { gaps[index - 1].wagon < gaps[index].wagon }
-    invariant every earlier in 0..place {
-      if leaves_gap(wagons[earlier], order, wagons) {
-        any gap in gaps { gap.wagon == earlier }
-      }
-    }
 
     if not is_in(order, wagon) { continue }
     if wagon.nose < coupling {

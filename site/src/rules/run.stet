@@ -67,6 +67,10 @@ pub fn Run.new(shift: Shift, plan: [Shove]) -> Run {
   while not yard.is_at_rest() {
     decreases (all_work_left(yard.wagons), Int(not yard.is_at_rest()), first_brisk(yard.wagons))
     invariant frames.last() == Frame { wagons: yard.wagons, levers: yard.levers }
+    invariant every frame in frames {
+      frame.wagons.size == plan.size and every wagon in frame.wagons { wagon.is_on_its_track() }
+    }
+
     invariant yard.tick == frames.size - 1 and yard.shift == shift
     invariant every met in yard.meetings {
       0 < met.tick < frames.size and is_a_contact(met, frames[met.tick].wagons, shift)
@@ -104,7 +108,6 @@ fn stray_of(place: Size, frames: [Frame]) -> Stray? {
   before = frames[tick - 1].wagons
   :approach(switch) = before[place].track else panic("a wagon only goes astray at a switch")
   prove any wagon in before { wagon.covers(switch) }
-  prove every wagon in before { wagon.stands_on(switch) == wagon.covers(switch) }
   blocker = before.find_last_where(wagon => wagon.stands_on(switch))
     else panic("the octopus sets every switch that's free")
   Stray { tick, wagon: place, switch, blocker }

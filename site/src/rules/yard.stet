@@ -7,7 +7,9 @@ import ./laws/layout {
   cuts_are_whole, cuts_move_as_one, has_room, is_on_the_rails, keep_clear, one_strikes_a_cut,
   touches,
 }
-import ./laws/motion { goes_its_speed, has_rolled, only_rolls_forward, stay_coupled, stay_in_place }
+import ./laws/motion {
+  follows_on, goes_its_speed, has_rolled, only_rolls_forward, stay_coupled, stay_in_place,
+}
 import ./laws/progress {
   are_pulled, clears_the_way, go_their_speeds, has_effect, makes_progress, tick_makes_progress,
   undoes_nothing,
@@ -36,6 +38,7 @@ pub type Yard {
   // No wagon ever passes into another, or through the end of its siding.
   claim keep_clear(@wagons)
   claim every wagon in @wagons { wagon.nose <= end_of(wagon.track, @shift) }
+  // No wagon is derailed.
   claim every wagon in @wagons { is_on_the_rails(wagon, @levers) }
   // Coupled wagons stay together.
   claim cuts_are_whole(@wagons)
@@ -83,6 +86,7 @@ pub fn Yard.advance(edit self) {
   require @tick < Int.max_value()
   claim never panics
   claim terminates
+  claim @tick == old @tick + 1
   claim makes_progress(old @wagons, @wagons)
 
   // A switch never moves while a wagon stands on it.
@@ -252,8 +256,16 @@ fn Yard.roll(edit self) {
     edit wagon = @wagons[place]
     wagon.roll_to(min(wagon.nose + wagon.speed, limit), @levers)
 
-    // Without this step, the search takes much longer.
+    // Without these two steps, the search takes much longer.
     prove goes_its_speed(place, before, @wagons, @shift)
+    prove every ahead in 0..place {
+      if touches(before[place], before[ahead]) and before[place].cut == before[ahead].cut {
+        touches(@wagons[place], @wagons[ahead])
+      }
+    } by {
+      prove @wagons[place].nose == @wagons[ahead].nose - wagon_length
+      follows_on(before[place], before[ahead], @levers, @wagons[place].nose)
+    }
   }
 
   prove every place in 0..before.size { was_held_if_astray(place, before, @wagons[place]) } by {
@@ -273,7 +285,6 @@ fn Yard.settle_meetings(edit self) {
   for place in 0..@wagons.size {
     invariant stay_in_place(before, @wagons) and stay_coupled(before, @wagons)
     invariant @meetings == earlier + logged
-    invariant undoes_nothing(before, @wagons)
     invariant if every wagon in before { wagon.speed == 0 } { @wagons == before }
     invariant every met in logged { met.wagon < place and has_effect(met, before, @wagons) }
     invariant every other in 0..before.size {

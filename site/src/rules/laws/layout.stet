@@ -64,6 +64,7 @@ pub proof fn has_room(wagons: [Wagon], levers: Levers, place: Size, ahead: Size)
     }
   } by {
     if not wagons[ahead].follows(wagons[other]) {
+      // Here it's the held switch that keeps the two apart, since they're on different branches.
       other_branch_is_clear(wagons[place], wagons[ahead], wagons[other], levers)
     }
   }

@@ -1,8 +1,8 @@
 // How the wagons may change in a tick, or in one part of it.
 import ../shift { Shift }
-import ../wagon { Levers, Wagon, track_at }
+import ../wagon { Levers, Wagon, track_at, wagon_length }
 import ./contact { is_at_the_end }
-import ./layout { touches }
+import ./layout { is_on_the_rails, touches }
 
 // Nothing rolls backward, and no wagon is lost or changes its load.
 pub spec fn only_rolls_forward(before: [Wagon], after: [Wagon]) -> Bool {
@@ -44,4 +44,12 @@ pub spec fn goes_its_speed(place: Size, before: [Wagon], after: [Wagon], shift: 
   (wagon, reach) = (after[place], before[place].nose + before[place].speed)
   if wagon.nose >= reach { return wagon.nose == reach }
   is_at_the_end(wagon, shift) or any ahead in 0..place { touches(wagon, after[ahead]) }
+}
+
+// The wagon ahead holds any switch that's between the two, so the one behind takes the same branch.
+pub proof fn follows_on(behind: Wagon, ahead: Wagon, levers: Levers, nose: Int) {
+  require behind.is_on_its_track(), is_on_the_rails(ahead, levers), touches(behind, ahead)
+  require nose <= ahead.nose
+  claim track_at(nose, behind.track, levers)
+    .leads_to(track_at(nose + wagon_length, ahead.track, levers))
 }

@@ -112,8 +112,11 @@ pub proof fn tick_makes_progress(
 
   work_adds_up(before, after)
   if moving.find_where(wagon => wagon.speed > 0) is some(first) {
+    // A brisk wagon is still moving, so none was further forward than this one.
     prove first <= first_brisk(before)
     prove goes_its_speed(first, moving, rolled, shift)
+
+    // It has rolled, parked or coupled, or else has made one that's further forward brisk.
     prove work_left(after[first]) < work_left(before[first])
       or any ahead in 0..first { after[ahead].speed > strongest_drag }
   }

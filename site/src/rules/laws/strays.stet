@@ -39,7 +39,6 @@ pub proof fn strays_only_if_held(before: [Wagon], levers: Levers, place: Size, a
   claim was_held_if_astray(place, before, after)
 
   if before[place].track is :approach(switch) {
-    prove is_ready(switch, before, levers)
     prove every other in 0..before.size {
       if before[other].covers(switch) { before[other].follows(before[place]) and other < place }
     }
