@@ -21,6 +21,7 @@ pub type Run {
   pub readonly frames: List<Frame>,
   pub readonly meetings: List<Meeting>,
   pub readonly strays: List<Stray>,
+  last_yard: ProofOnly<Yard>,
 }
   claim @frames.size > 0
   claim every frame in @frames { keep_clear(frame.wagons) and cuts_are_whole(frame.wagons) }
@@ -34,6 +35,9 @@ pub type Run {
   claim every tick in 1..@frames.size {
     strays_were_held(@frames[tick - 1].wagons, @frames[tick].wagons)
   }
+  // The log is all that the yard logged, so nothing has been left out of it since.
+  claim @meetings == @last_yard.meetings and @last_yard.tick == @frames.size - 1
+  claim @last_yard.wagons == @frames[@frames.size - 1].wagons
   // Each meeting in the log can be seen in its tick's frame, and only the gentle ones have coupled.
   claim every met in @meetings {
     0 < met.tick < @frames.size and is_a_contact(met, @frames[met.tick].wagons, @shift)
@@ -85,7 +89,7 @@ pub fn Run.new(shift: Shift, plan: [Shove]) -> Run {
     if stray_of(place, frames) is some(stray) { strays.push(stray) }
   }
 
-  Run { shift, frames, meetings: yard.meetings, strays }
+  Run { shift, frames, meetings: yard.meetings, strays, last_yard: proof_only(yard) }
 }
 
 pub fn Run.last_tick(self) -> Size { @frames.size - 1 }

@@ -9,6 +9,7 @@ import ./laws/layout {
 }
 import ./laws/motion {
   follows_on, goes_its_speed, has_rolled, only_rolls_forward, stay_coupled, stay_in_place,
+  stay_parked,
 }
 import ./laws/progress {
   are_pulled, clears_the_way, go_their_speeds, has_effect, makes_progress, tick_makes_progress,
@@ -98,6 +99,7 @@ pub fn Yard.advance(edit self) {
 
   claim only_rolls_forward(old @wagons, @wagons)
   claim stay_coupled(old @wagons, @wagons)
+  claim stay_parked(old @wagons, @wagons)
   claim strays_were_held(old @wagons, @wagons)
 
   // Each wagon goes as far as its speed takes it, unless it comes up against something.
@@ -277,6 +279,7 @@ fn Yard.settle_meetings(edit self) {
   spec before = old @wagons
   spec earlier = old @meetings
   claim stay_in_place(before, @wagons) and stay_coupled(before, @wagons)
+  claim stay_parked(before, @wagons)
   claim @meetings.size >= earlier.size and @meetings[..earlier.size] == earlier
   claim @accounts_for(@meetings[earlier.size..], before)
   claim undoes_nothing(before, @wagons) and clears_the_way(before, @wagons, @shift)
@@ -284,6 +287,7 @@ fn Yard.settle_meetings(edit self) {
   spec var logged: List<Meeting> = []
   for place in 0..@wagons.size {
     invariant stay_in_place(before, @wagons) and stay_coupled(before, @wagons)
+    invariant stay_parked(before, @wagons)
     invariant @meetings == earlier + logged
     invariant if every wagon in before { wagon.speed == 0 } { @wagons == before }
     invariant every met in logged { met.wagon < place and has_effect(met, before, @wagons) }
@@ -392,6 +396,10 @@ fn Yard.settle(edit self, meeting: Meeting) {
   proved require @is_due(meeting)
   proved require @wagons[meeting.wagon].cut == meeting.wagon
 
+  // A wagon is parked just if it has met the end of its siding, or a wagon that's parked.
+  claim (@wagons[meeting.wagon].stage == :parked)
+    == if meeting.struck is some(struck) { old @wagons[struck].stage == :parked } else { true }
+
   // Two wagons that meet gently are coupled, and a bump couples nothing.
   claim if meeting.closing_speed <= coupling_limit and meeting.struck is some(struck) {
     @wagons[meeting.wagon].cut == @wagons[struck].cut
@@ -402,6 +410,7 @@ fn Yard.settle(edit self, meeting: Meeting) {
   }
 
   claim stay_in_place(old @wagons, @wagons) and stay_coupled(old @wagons, @wagons)
+  claim stay_parked(old @wagons, @wagons)
 
   // The cut behind is slowed, the one ahead is hurried, and no other is touched.
   claim every place, was in old @wagons {

@@ -19,6 +19,14 @@ pub spec fn stay_coupled(before: [Wagon], after: [Wagon]) -> Bool {
   }
 }
 
+pub spec fn stay_parked(before: [Wagon], after: [Wagon]) -> Bool {
+  after.size == before.size and every place in 0..before.size {
+    if before[place].stage == :parked {
+      after[place].stage == :parked and after[place].nose == before[place].nose
+    }
+  }
+}
+
 pub spec fn stay_in_place(before: [Wagon], after: [Wagon]) -> Bool {
   after.size == before.size and every place in 0..before.size {
     after[place] == Wagon {
