@@ -26,6 +26,7 @@ kept in the browser.
   on it.** A wagon that arrives too soon goes astray, and is sent as near to its siding as it can be.
 - **Closing speed decides a meeting.** Up to 6 km/h, the wagons couple. Above that it's a bump,
   which damages both and couples nothing. Engines and buffer stops have the same limit.
+- Coupled wagons stay together. A wagon that runs into another before the crest gets no push.
 - A wagon that reaches the end of its siding, or a wagon that's parked there, is parked too. One that
   stops short leaves a gap, and can still be nudged along.
 - **A train leaves only when the wagons in its siding exactly match its order,** in kind, number and
@@ -36,38 +37,57 @@ kept in the browser.
 
 ## What's proved
 
-These hold for every shift and every plan, in any run that finishes without a panic.
+These hold for every plan, on every shift of up to 24 wagons. The game's have at most eight, and the
+limit is checked when a shift is made. Speeds stop at 180 km/h, and no plan that's been tried passes 32.
 
-- From each tick of a run to the next, a switch that has a wagon on it stays as it was. It also
-  always lies the way that the wagons on it are going. Just where a wagon starts and stops being on a
-  switch is only tested.
-- No wagon passes into another on its track, or through the end of its siding. None rolls backward,
-  is lost or changes its load.
-- When a meeting is settled, it's logged. At up to 6 km/h its two wagons are coupled and it damages
-  neither. Above that it damages both, and couples nothing. Noticing meetings and measuring their
-  closing speed are only tested.
-- The report lets a train depart exactly when its siding's wagons match its order and none is
-  coupled to a wagon outside. The departure animation gives any other train no travel.
-- A run earns a star just when every train departs, and three just when its report also lists no
-  bumps and no gaps. Finding those bumps and gaps is only tested.
-- The player's choices make a plan only once every wagon has a siding, and it's those same choices.
-- Recording a plan or a result never lowers a shift's best stars.
+- **Runs.** Working out a run never panics, and always ends with every wagon standing still. It begins
+  with the shift's wagons and the player's plan. No wagon passes into another on its track, or through
+  the end of its siding. None rolls backward, is lost or changes its load. How long a run takes is only
+  tested.
+- **Switches.** While any part of a 10 m wagon is over a 12 m switch, that switch stays as it was, and
+  lies the way that the wagon is going. A wagon only goes astray at a switch that an earlier wagon is
+  holding. Where the switches are, and whom the log blames for a stray, are only tested.
+- **Meetings.** In each tick a wagon goes as far as its speed takes it, unless it comes up against
+  something. If that's slower, their meeting is logged, and nothing else is. Its closing speed is the
+  difference in their speeds, which in a pile-up is taken after the meeting ahead has been settled.
+  Above 6 km/h it damages both wagons, and otherwise neither. It parks the wagon just if it's with the
+  end of a siding or a parked wagon, and a parked wagon stays put. What speed the push, the hill, the
+  wind or a meeting gives a wagon is only tested.
+- **Couplings.** A wagon is coupled to one ahead just if it has met that one at up to 6 km/h. The two
+  then stay nose to tail, at one speed, and the departure animation gives both the same travel.
+- **Departures.** The report lets a train depart exactly when the wagons in its siding, read back
+  along the rails from the engine, match its order, and none is coupled to a wagon outside. The
+  departure animation gives any other train no travel.
+- **The report.** It lists every meeting above 6 km/h as a bump, also under any train that one of its
+  wagons is in, and every gap in a train with its true length. It lists no others. A run earns no
+  stars unless every train departs. Then it earns one with both bumps and gaps, three with neither,
+  and otherwise two.
+- **Plans.** The player's choices make a plan only once every wagon has a siding, and it's those same
+  choices.
+- **The page's state.** The run that the page holds is always a run of the open shift. Recording it
+  raises that shift's best stars to what its report earned, and changes no other shift's. Recording a
+  plan changes none. The compiler checks that nothing else calls the logbook's `record_stars`, and
+  that only saved.stet's three functions and the sound button write to storage. What those functions
+  save, and when they're called, are only tested.
+
+The claims outside `Run.new` are about calls that return. That the report, the animation and the
+making of an overtime shift never panic is only tested.
 
 ## What's only tested
 
 - The physics, the wind and the forecast, against figures worked out by hand, and against each other.
-- That every run comes to rest, that coupled wagons stay together, and that only a held switch sends
-  a wagon astray, on generated plans.
 - That each roster shift, and the first 51 overtime shifts, can be done for three stars. Every
   overtime shift is also checked as it's made, since it keeps a wagon only if a trial run earns three.
+- That the page has an aim for each wagon, has one of them selected, and has a run whenever it's
+  showing one. Page tests check these after every event.
 - All that the page draws, says and saves, and its mouse, touch and keyboard controls. The tests
   check when sounds are due and that playing them breaks nothing, but nobody has listened to them.
 
 ## The code
 
 In site/src, rules/ has the yard, with no vars or views. Start at tracks.stet, wagon.stet and
-yard.stet. picture/ draws the SVG, and desk/ has the controls below it. planning.stet and
-playback.stet hold the state.
+yard.stet. rules/laws/ has the terms and lemmas that their claims use, and none of it runs. picture/
+draws the SVG, and desk/ has the controls below it. planning.stet and playback.stet hold the state.
 
 The page uses Stet's look, icons, tabs, dialog, tooltips and shortcuts. It leaves out these parts:
 
