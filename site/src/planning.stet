@@ -11,7 +11,8 @@ pub live number = @session.number
 pub live duty = @session.duty
 pub live shift = @duty.shift
 
-pub var aims = saved.logbook.aims(@number, @shift)
+// The plan is kept only in the logbook, since a copy would miss what another tab does to it.
+pub live aims = saved.logbook.aims(@number, @shift)
 pub live plan = plan_from(@aims)
 
 // The place in the string of the wagon that the controls act on.
@@ -23,7 +24,6 @@ tested claim @selected < @aims.size == @shift.arrivals.size
 
 pub fn open(chosen: ShiftNumber) {
   @session = Session(chosen)
-  @aims = saved.logbook.aims(chosen, @shift)
   @selected = 0
   saved.save_opening(chosen)
 }
@@ -37,9 +37,7 @@ pub fn select_unaimed() {
 }
 
 pub fn set_aim(chosen: Aim) {
-  if chosen == @aim { return }
-  @aims[@selected] = chosen
-  saved.save_aims(@number, @aims)
+  if chosen != @aim { saved.save_aim(@number, @shift, @selected, chosen) }
 }
 
 pub fn set_siding(siding: Siding) { set_aim(Aim { ..@aim, siding }) }

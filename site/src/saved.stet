@@ -4,14 +4,15 @@ import ./rules/aim { Aim }
 import ./rules/logbook { Logbook }
 import ./rules/overtime { ShiftNumber }
 import ./rules/session { Session }
+import ./rules/shift { Shift }
 
 live slot = storage.slot("logbook", Logbook {})
 pub live logbook = @slot.value
 
 pub fn save_opening(number: ShiftNumber) { @slot.change(book => book.last_opened = number) }
 
-pub fn save_aims(number: ShiftNumber, aims: List<Aim>) {
-  @slot.change(book => book.record_aims(number, aims))
+pub fn save_aim(number: ShiftNumber, shift: Shift, place: Size, aim: Aim) {
+  @slot.change(book => book.record_aim(number, shift, place, aim))
 }
 
 pub fn save_stars(session: Session) { @slot.change(book => session.record_stars(edit book)) }

@@ -44,8 +44,21 @@ pub fn Logbook.record_stars(edit self, number: ShiftNumber, stars: Stars) {
   entry.stars = max(entry.stars, stars)
 }
 
-pub fn Logbook.record_aims(edit self, number: ShiftNumber, aims: List<Aim>) {
+pub fn Logbook.record_aim(edit self, number: ShiftNumber, shift: Shift, place: Size, aim: Aim) {
+  require place < shift.arrivals.size
+
+  // This wagon gets the aim, and no other wagon, plan or star is changed.
+  claim every other, was in (old self).aims(number, shift) {
+    @aims(number, shift)[other] == if other == place { aim } else { was }
+  }
+
+  claim every other: ShiftNumber {
+    other == number or @entries.get(other) == (old @entries).get(other)
+  }
+
   claim every other: ShiftNumber { @stars(other) == old @stars(other) }
 
+  var aims = @aims(number, shift)
+  aims[place] = aim
   @entries.get_or_insert(number, Entry {}).aims = aims
 }
