@@ -61,3 +61,16 @@ test "a drag that's interrupted by a key moves nothing more" {
   tab.pointer_up()
   expect tab.texts(css(".shove")) == ["C · 11.9 km/h", "No siding", "No siding"]
 }
+
+test "a drag that's still held when the shift changes leaves the new shift's plan alone" {
+  tab = open_tab("/")
+  tab.click("Later shift")
+  tab.click("Siding B")
+  tab.click("Earlier shift")
+  tab.point_at(css("#yard"), 1236.0, 270.0)
+  tab.pointer_down()
+  tab.press_in("Later shift", "enter")
+  tab.point_at(css("#yard"), 1230.0, 270.0)
+  tab.pointer_up()
+  expect tab.texts(css(".shove"))[0] == "B · 16.0 km/h"
+}
