@@ -74,3 +74,29 @@ test "a drag that's still held when the shift changes leaves the new shift's pla
   tab.pointer_up()
   expect tab.texts(css(".shove"))[0] == "B · 16.0 km/h"
 }
+
+type Interruption = another_wagon | another_shift | release
+
+test "once its wagon isn't the one being planned, a drag saves nothing, however it ends" {
+  set_time_limit(120s)
+  (interruption, is_canceled) = (each(Interruption.all), each(false, true))
+  tab = open_tab("/")
+  for key in ["2", "g", "3", "c", "1"] { tab.press(key) }
+  tab.finger_down(css("#yard"), 1100.0, 275.0)
+  expect tab.texts(css(".peg")) == ["1", "2", "3"]
+  match interruption {
+    :another_wagon => tab.press("n")
+    :another_shift => tab.press_in("Later shift", "enter")
+    :release => tab.press("r")
+  }
+
+  before = tab.stored(:local, "logbook")
+  if is_canceled {
+    tab.cancel_touch()
+  } else {
+    tab.finger_move(css("#yard"), 1110.0, 275.0)
+    tab.finger_up()
+  }
+
+  expect tab.stored(:local, "logbook") == before
+}
