@@ -7,6 +7,7 @@ import ./planning
 import ./playback
 import ./rules/aim { Aim }
 import ./rules/forecast { push_toward }
+import ./rules/overtime { ShiftNumber }
 import ./rules/tracks { Siding, Switch, hill_track }
 import ./rules/units { in_meters, meter }
 
@@ -22,7 +23,14 @@ const outline_offset = -13.0
 
 // `before` is the aim to go back to if the browser takes the gesture over, as it does to scroll.
 // `offset` is how far the pointer is below the rails that it means.
-data Drag { pointer: Int, place: Size, before: Aim, offset: F64, resting_at: Point? = none }
+data Drag {
+  pointer: Int,
+  shift: ShiftNumber,
+  place: Size,
+  before: Aim,
+  offset: F64,
+  resting_at: Point? = none,
+}
 
 var drag: Drag? = none
 
@@ -34,6 +42,7 @@ pub fn press(event: PointerEvent) {
     planning.select(place)
     @drag = Drag {
       pointer: event.id,
+      shift: planning.number,
       place,
       before: planning.aim,
       offset: peg_drop,
@@ -44,6 +53,7 @@ pub fn press(event: PointerEvent) {
   } else if is_on_a_track(point) {
     @drag = Drag {
       pointer: event.id,
+      shift: planning.number,
       place: planning.selected,
       before: planning.aim,
       offset: outline_offset,
@@ -70,10 +80,10 @@ pub fn cancel(event: PointerEvent) {
   lift(event)
 }
 
-// A drag loses its hold if a key selects another wagon or releases the string meanwhile.
+// A drag loses its hold if another wagon or shift is chosen meanwhile, or the string is released.
 fn drag_by(event: PointerEvent) -> Drag? {
   held = try @drag
-  if playback.is_showing { return none }
+  if playback.is_showing or held.shift != planning.number { return none }
   if held.pointer == event.id and held.place == planning.selected { held } else { none }
 }
 
