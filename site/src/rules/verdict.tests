@@ -1,4 +1,5 @@
-import ./samples { order_at_200, run_of }
+import ./roster { roster }
+import ./samples { order_at_200, plan_of, run_of }
 import ./shift { Kind, Push }
 import ./tracks { Siding }
 
@@ -16,3 +17,10 @@ expect verdicts([(:ink, :i, 40), (:van, :a, 260)]) == ["Hit by wagon 2", "Astray
 
 // The cage was meant for no train, but has coupled to this one before reaching its own siding.
 expect verdicts([(:van, :i, 105), (:cage, :h, 105)])[1] == "Short of its siding"
+
+// Wagon 3 is sent to D by mistake, but strays into B, so the pearls close up behind the ink.
+test "a wagon that left in its train isn't said to be the wrong one" {
+  run = Run(roster[3].shift, plan_of("d98 b98 d192 d84"))
+  expect Report(run).departures() == 2
+  expect verdict_on(3, run, Report(run)).text() == "Coupled"
+}
