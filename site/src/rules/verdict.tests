@@ -24,3 +24,24 @@ test "a wagon that left in its train isn't said to be the wrong one" {
   expect Report(run).departures() == 2
   expect verdict_on(3, run, Report(run)).text() == "Coupled"
 }
+
+// The orders are written afterward, to ask for just what reached each siding, and perhaps for more.
+test "a wagon that stands where its engine wants it is never said to be out of place" (
+  wagons: [(Kind, Siding, Push); 8],
+  missing: Kind?,
+) {
+  standing = run_of(wagons, Siding.all.map(siding => order_at_200(siding, []))).wagons_at_rest()
+  orders = Siding.all.map(siding => {
+    var wanted = standing.filter(wagon => wagon.track == :siding(siding)).map(wagon => wagon.kind)
+    if missing is some(kind) { wanted.push(kind) }
+    order_at_200(siding, wanted)
+  })
+
+  run = run_of(wagons, orders)
+  report = Report(run)
+  for place, wagon in run.wagons_at_rest() {
+    if wagon.track is :siding(_) {
+      expect verdict_on(place, run, report) is not :unwanted | :stranded | :spare
+    }
+  }
+}
