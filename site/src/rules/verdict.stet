@@ -34,9 +34,12 @@ fn verdict_in(train: Train, place: Size, run: Run) -> Verdict {
   wagon = run.wagons_at_rest()[place]
   if wagon.track != :siding(train.order.siding) { return :stranded }
 
-  // This goes by the plan, so that a wagon isn't blamed for another's going astray.
-  slot = run.wagons_at_rest()[..place].count(other => other.shove.siding == wagon.shove.siding)
-  if train.order.wagons.get(slot) != wagon.kind { return :unwanted }
+  // A wagon isn't blamed for another's going astray, so it may suit either of these slots.
+  earlier = run.wagons_at_rest()[..place]
+  planned = earlier.count(other => other.shove.siding == wagon.shove.siding)
+  reached = earlier.count(other => other.track == wagon.track)
+  if [planned, reached].all(slot => train.order.wagons.get(slot) != wagon.kind) { return :unwanted }
+
   gap = train.gaps.first_where(other => other.wagon == place) else return :coupled
   :short(gap.distance)
 }
