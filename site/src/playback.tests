@@ -148,3 +148,15 @@ test "a line in the log replays its moment" {
   wait(2s)
   expect tab.texts(css(".callout.bump")) == ["Bump! 9.4 km/h"]
 }
+
+// The pearls stop at 106 m, on switch 5, and are collected from there.
+test "a switch stops being red once its wagon has been pulled away" {
+  tab = open_tab("/")
+  tab.click("Later shift")
+  release_plan(tab, "b65 f69 b66 i46")
+  tab.click("Skip to the report")
+  expect tab.texts(css(".held")) == ["5", "5"]
+  wait(6s)
+  expect x_of(tab, "3") > 1440.0
+  expect tab.texts(css(".held")) == []
+}
