@@ -1,6 +1,8 @@
 import ../rules/report { Report }
 import ../rules/roster { roster }
-import ../rules/samples { plan_of }
+import ../rules/samples { order_at_200, plan_of, run_of }
+import ../rules/shift { Kind, Push }
+import ../rules/tracks { Siding, Track }
 
 // The first pair stop short, and are collected. The second pair stand either side of switch 7.
 test "coupled wagons are drawn 10 m apart, from when they come to rest until the trains have gone" {
@@ -12,5 +14,36 @@ test "coupled wagons are drawn 10 m apart, from when they come to rest until the
     poses = wagon_poses(run, Report(run).trains, F64(run.last_tick() + elapsed))
       .sorted_by(pose => pose.place)
     expect (poses[ahead].nose - poses[behind].nose - 10.0).abs() < 0.001
+  }
+}
+
+// Soft pushes leave wagons standing on the switches.
+type SoftPush = Push where it <= 110
+
+// Each engine that's to leave is given an order for just what reached its siding.
+test "a switch is drawn held just while a wagon is drawn over it" (
+  wagons: [(Kind, Siding, SoftPush); 4],
+  leaves: [Bool; 9],
+) {
+  sent: List<(Kind, Siding, Push)> =
+    wagons.map(((kind, siding, push)) => (kind, siding, Push(push)))
+  trains = Report(run_of(sent, Siding.all.map(siding => order_at_200(siding, [])))).trains
+  run = run_of(
+    sent,
+    Siding.all.map(
+      siding => order_at_200(
+        siding,
+        if leaves[Int(siding)] { trains[Int(siding)].wagons } else { [] },
+      )
+    ),
+  )
+  report = Report(run)
+  for tick in 0..=run.last_tick() + 400 by 7 {
+    poses = wagon_poses(run, report.trains, F64(tick))
+    for lever in lever_poses(run, F64(tick)) {
+      (approach, toe) = (Track.approach(lever.switch), in_meters(lever.switch.toe))
+      expect lever.is_held
+        == poses.any(pose => approach.leads_to(pose.track) and toe < pose.nose < toe + 22.0)
+    }
   }
 }
