@@ -1,15 +1,14 @@
 // Where everything is at some moment of a run. `time` is in ticks, and may fall between two.
 import ../rules/report { Train }
 import ../rules/run { Run }
-import ../rules/tracks { Switch }
+import ../rules/tracks { Switch, switch_length }
 import ../rules/units { in_meters }
-import ../rules/yard { is_occupied }
 import ./departure { engine_travel, travel_with }
 import ./geometry { Point, point_on }
 import ./octopus { LeverPose, lean_of }
 import ./trains { WagonPose }
 
-const ticks_to_throw = 12
+const ticks_to_throw = 12.0
 
 fn tick_at(run: Run, time: F64) -> Int { time.floor().to_int_clamped(0, run.last_tick()) }
 
@@ -41,16 +40,27 @@ pub fn center_of_action(run: Run, time: F64) -> Point {
   Point { x: points.sum(point => point.x) / count, y: points.sum(point => point.y) / count }
 }
 
-pub fn lever_poses(run: Run, time: F64) -> List<LeverPose> {
-  Switch.all.map(switch => lever_pose(switch, run, tick_at(run, time)))
+pub fn lever_poses(run: Run, trains: [Train], time: F64) -> List<LeverPose> {
+  Switch.all.map(switch => lever_pose(switch, run, trains, time))
 }
 
 // A switch moves in an instant, and its lever follows over the next few ticks. That's cut short if
 // a wagon arrives, so that a held lever is never seen to swing.
-fn lever_pose(switch: Switch, run: Run, tick: Int) -> LeverPose {
-  is_held = is_occupied(switch, run.frames[tick].wagons)
-  since = if is_held { tick } else { max(tick - ticks_to_throw, 0) }
-  recent = run.frames[since..tick + 1]
+fn lever_pose(switch: Switch, run: Run, trains: [Train], time: F64) -> LeverPose {
+  is_held = has_wagon_on(switch, run, trains, time)
+  since = if is_held { time } else { time - ticks_to_throw }
+  recent = run.frames[tick_at(run, since)..tick_at(run, time) + 1]
   lean = recent.sum(frame => lean_of(frame.levers[Int(switch)])) / F64(recent.size)
   LeverPose { switch, lean, is_held }
+}
+
+// A wagon that came to rest on a switch is there only until its train has pulled it clear.
+fn has_wagon_on(switch: Switch, run: Run, trains: [Train], time: F64) -> Bool {
+  for place, wagon in run.frames[tick_at(run, time)].wagons {
+    if not wagon.stands_on(switch) { continue }
+    pulled = travel_with(trains, wagon, place, time - F64(run.last_tick()))
+    if pulled < in_meters(switch.toe + switch_length - wagon.tail()) { return true }
+  }
+
+  false
 }

@@ -40,7 +40,7 @@ test "a switch is drawn held just while a wagon is drawn over it" (
   report = Report(run)
   for tick in 0..=run.last_tick() + 400 by 7 {
     poses = wagon_poses(run, report.trains, F64(tick))
-    for lever in lever_poses(run, F64(tick)) {
+    for lever in lever_poses(run, report.trains, F64(tick)) {
       (approach, toe) = (Track.approach(lever.switch), in_meters(lever.switch.toe))
       expect lever.is_held
         == poses.any(pose => approach.leads_to(pose.track) and toe < pose.nose < toe + 22.0)

@@ -18,7 +18,7 @@ table mood_for(has_bad_news: Bool, stars: Stars?) -> Mood {
 }
 
 pub view RunLayer(run: Run, trains: [Train]) {
-  live levers = lever_poses(run, playback.playhead)
+  live levers = lever_poses(run, trains, playback.playhead)
 
   for lever in @levers {
     side = run.frames[playback.tick].levers[Int(lever.switch)]

@@ -73,7 +73,7 @@ fn end_of(track: Track, shift: Shift) -> Int {
   }
 }
 
-pub fn is_occupied(switch: Switch, wagons: [Wagon]) -> Bool {
+fn is_occupied(switch: Switch, wagons: [Wagon]) -> Bool {
   claim if every wagon in wagons { wagon.is_on_its_track() } {
     result == any wagon in wagons { wagon.covers(switch) }
   }
