@@ -160,3 +160,14 @@ test "a switch stops being red once its wagon has been pulled away" {
   expect x_of(tab, "3") > 1440.0
   expect tab.texts(css(".held")) == []
 }
+
+// The van stops at 98 m, so engine A has to back down the ladder for it.
+test "an engine that backs down the ladder tilts with the rails" {
+  set_time_limit(120s)
+  tab = open_tab("/")
+  for _ in 1..8 { tab.click("Later shift") }
+  release_plan(tab, "i112 e187 a94 b119 g79 b198 i96 a96")
+  tab.click("Skip to the report")
+  tab.type("Time", "{time_shown(tab) + 150}")
+  expect tab.count(css(`.placed-engine[transform*="rotate(-2"]`)) == 1
+}
