@@ -1,5 +1,7 @@
 import test_tabs { BrowserTab, css, open_tab, wait }
+import ./picture/geometry { Point, meters_at, point_on, width }
 import ./player { release_plan }
+import ./rules/tracks { Siding }
 
 with test_tabs
 
@@ -161,13 +163,37 @@ test "a switch stops being red once its wagon has been pulled away" {
   expect tab.texts(css(".held")) == []
 }
 
+// An axle is drawn from 3 to 5.5 units above the middle of its track, and the rails are 6 apart.
+fn expect_wheels_on_rails(tab: BrowserTab) {
+  yard = tab.bounding_box(css("#yard"))
+  scale = width / yard.width
+  wheels = tab.bounding_boxes(css("#yard .wheel"))
+  expect not wheels.is_empty()
+  for wheel in wheels {
+    axle = Point {
+      x: (wheel.x + wheel.width / 2.0 - yard.x) * scale,
+      y: (wheel.y + wheel.height / 2.0 - yard.y) * scale,
+    }
+
+    expect Siding.all.any(
+      siding => 0.0 < point_on(:siding(siding), meters_at(axle.x)).y - axle.y < 8.5
+    )
+  }
+}
+
 // The van stops at 98 m, so engine A has to back down the ladder for it.
-test "an engine that backs down the ladder tilts with the rails" {
+test "every wheel stays on the rails, even as an engine backs down the ladder" {
   set_time_limit(120s)
   tab = open_tab("/")
   for _ in 1..8 { tab.click("Later shift") }
   release_plan(tab, "i112 e187 a94 b119 g79 b198 i96 a96")
   tab.click("Skip to the report")
-  tab.type("Time", "{time_shown(tab) + 150}")
+  at_rest = time_shown(tab)
+  for tick in at_rest - 750..=at_rest + 300 by 150 {
+    tab.type("Time", "{tick}")
+    expect_wheels_on_rails(tab)
+  }
+
+  tab.type("Time", "{at_rest + 150}")
   expect tab.count(css(`.placed-engine[transform*="rotate(-2"]`)) == 1
 }
