@@ -115,9 +115,9 @@ test "a finished train pulls out of the picture, and an unfinished one stays" {
   expect x_of(tab, "2") > 1440.0 + 22.0
   expect x_of(tab, "1") == 1214.0
 
-  // The engines began at x = 1236 on C, and at x = 1192 on G.
-  expect tab.count(css(`.placed-engine[transform^="translate(1236.0"]`)) == 1
-  expect tab.count(css(`.placed-engine[transform^="translate(1192.0"]`)) == 0
+  // The engines began 22 beyond their couplings, which were at x = 1236 on C, and x = 1192 on G.
+  expect tab.count(css(`.placed-engine[transform^="translate(1258.0"]`)) == 1
+  expect tab.count(css(`.placed-engine[transform^="translate(1214.0"]`)) == 0
 }
 
 test "back at the plan, each wagon says how it did, and that fades when its aim changes" {

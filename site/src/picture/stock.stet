@@ -59,9 +59,9 @@ pub view WagonIcon(kind: Kind) {
   <svg class="wagon-icon" viewBox="-23 -36 46 38" aria-hidden="true"><WagonArt kind={kind}/></svg>
 }
 
-// The engine's rear coupling is at the origin.
+// The engine's rear coupling is where a wagon's would be.
 pub view Engine() {
-  <g class="stock engine">
+  <g class="stock engine" transform="translate(-22 0)">
     for puff in 0..3 {
       <circle class="steam" cx="45" cy="-38" r="5" style.animation-delay="{puff * -800}ms"/>
     }

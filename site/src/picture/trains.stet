@@ -42,8 +42,9 @@ pub view Outlines(order: Order) {
   }
 }
 
+// An engine stands as a wagon would, with its rear coupling at `meters`.
 pub view PlacedEngine(siding: Siding, meters: F64) {
-  <g class="placed-engine" transform="translate({point_on(:siding(siding), meters).text()})">
+  <g class="placed-engine" transform={placement(:siding(siding), meters + wagon_meters)}>
     <Engine/>
   </g>
 }
