@@ -1,4 +1,4 @@
-import test_tabs { css, open_tab }
+import test_tabs { css, open_tab, wait }
 
 with test_tabs
 
@@ -20,4 +20,15 @@ test "keys work from the slider, but not behind the help" {
   tab.press("d")
   tab.click("Close")
   expect tab.texts(css(".sign.chosen")) == ["B"]
+}
+
+test "without a mouse, one can still tell that the cards' verdicts are from the last run" {
+  tab = open_tab("/")
+  tab.press_in("Turn sound off", "enter")
+  for key in ["c", "n", "g", "n", "c"] { tab.press(key) }
+  expect not tab.screen().contains("the last run")
+  for key in ["r", "s", "escape"] { tab.press(key) }
+  tab.focus(css("[role=tab]", showing: "Ink"))
+  wait(1s)
+  expect tab.screen().contains("the last run")
 }
