@@ -1,4 +1,5 @@
 import test_tabs { css, open_tab, wait }
+import ./player { release_plan }
 
 with test_tabs
 
@@ -31,4 +32,19 @@ test "without a mouse, one can still tell that the cards' verdicts are from the 
   tab.focus(css("[role=tab]", showing: "Ink"))
   wait(1s)
   expect tab.screen().contains("the last run")
+}
+
+test "on every screen, each tooltip is on a control that can take the focus" {
+  tab = open_tab("/")
+  always(
+    () => tab.count(css("[data-tip]")) == tab.count(css("button[data-tip]")),
+    () => {
+      release_plan(tab, "c60 g220 c113")
+      tab.click("Skip to the report")
+      expect tab.count(css("[data-tip]")) > 0
+      for target in ["Change the plan", "How to play", "Close", css("#shift"), "Close"] {
+        tab.click(target)
+      }
+    },
+  )
 }
