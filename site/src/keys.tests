@@ -1,4 +1,4 @@
-import test_tabs { css, open_tab, wait }
+import test_tabs { css, open_tab }
 import ./player { release_plan }
 
 with test_tabs
@@ -29,8 +29,6 @@ test "without a mouse, one can still tell that the cards' verdicts are from the 
   for key in ["c", "n", "g", "n", "c"] { tab.press(key) }
   expect not tab.screen().contains("the last run")
   for key in ["r", "s", "escape"] { tab.press(key) }
-  tab.focus(css("[role=tab]", showing: "Ink"))
-  wait(1s)
   expect tab.screen().contains("the last run")
 }
 

@@ -36,6 +36,7 @@
 .verdict.trouble { background: #ffd9d1; color: #a3251a; }
 .verdict.good { background: #d6f0de; color: #0f6442; }
 .verdict.stale { background: var(--muted); color: var(--muted-foreground); }
+.legend { margin: -0.6rem 2px -0.3rem; color: var(--muted-foreground); font-size: 0.75rem; }
 
 .controls, .aiming { display: flex; flex-wrap: wrap; align-items: end; gap: 0.6rem 1.5rem; }
 .aiming { flex: 1 1 36rem; margin: 0; padding: 0; }

@@ -22,6 +22,9 @@ pub view PlanDesk() {
   >
     view label(place) { <WagonCard place={place}/> }
   </tabs.Tabs>
+  if playback.run is not none {
+    <p class="legend">"Each card says how its wagon did in the last run."</p>
+  }
   <div class="controls">
     <tabs.Panel id="wagons" class="aiming">
       <SidingChoice/>
@@ -60,7 +63,6 @@ view LastResult(place: Size) {
     class.good={verdict == :coupled}
     class.trouble={verdict.is_trouble()}
     class.stale={is_stale}
-    data-tip="In the last run"
   >
     {verdict.text()}
   </span>
