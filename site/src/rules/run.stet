@@ -1,6 +1,6 @@
 // A run is the record of one release of the string, worked out in full before it's shown.
 import ./laws/contact { couplings_are_logged, is_a_contact }
-import ./laws/layout { cuts_are_whole, keep_clear }
+import ./laws/layout { cuts_are_whole, is_on_the_rails, keep_clear }
 import ./laws/motion { only_rolls_forward, stay_coupled }
 import ./laws/progress { all_work_left, first_brisk }
 import ./laws/strays { strays_were_held }
@@ -25,6 +25,9 @@ pub type Run {
 }
   claim @frames.size > 0
   claim every frame in @frames { keep_clear(frame.wagons) and cuts_are_whole(frame.wagons) }
+  claim every frame in @frames {
+    every wagon in frame.wagons { is_on_the_rails(wagon, frame.levers) }
+  }
   claim every tick in 1..@frames.size { holds_switches(@frames[tick - 1], @frames[tick]) }
   claim every tick in 1..@frames.size {
     only_rolls_forward(@frames[tick - 1].wagons, @frames[tick].wagons)

@@ -60,6 +60,17 @@ pub fn Shift.end_of(self, siding: Siding) -> SidingEnd {
   @order_on(siding)?.engine else buffer_stop
 }
 
+// The yard's claims use `end_of` too, so they wouldn't notice a slip in it.
+pub proof fn ends_at_its_own_engine(shift: Shift, siding: Siding) {
+  claim if any order in shift.orders { order.siding == siding } {
+    any order in shift.orders {
+      order.siding == siding and order.engine == shift.end_of(siding)
+    }
+  } else {
+    shift.end_of(siding) == buffer_stop
+  }
+}
+
 // A push is the speed at which a wagon leaves the crest, in tenths of a km/h.
 pub const softest_push = 40
 pub const hardest_push = 260

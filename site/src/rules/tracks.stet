@@ -116,6 +116,14 @@ claim every switch: Switch {
   }
 }
 
+// A wagon that can't reach its siding is sent toward it.
+claim every switch: Switch {
+  every siding: Siding {
+    (if Int(siding) < Int(switch.first) { switch.side_toward(siding) == :left })
+      and if Int(siding) > Int(switch.last) { switch.side_toward(siding) == :right }
+  }
+}
+
 test "the switches lead from the hill to every siding" {
   siding = each(Siding.all)
   var track = hill_track

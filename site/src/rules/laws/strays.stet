@@ -1,5 +1,5 @@
 // Why only a held switch sends a wagon astray.
-import ../tracks { Switch }
+import ../tracks { Switch, lies_beyond }
 import ../wagon { Levers, Wagon, wagon_length }
 import ./layout { keep_clear }
 import ./motion { has_rolled }
@@ -16,6 +16,14 @@ pub spec fn was_held_if_astray(place: Size, before: [Wagon], after: Wagon) -> Bo
   if after.is_astray() and not before[place].is_astray() {
     before[place].track is :approach(switch)
       and any earlier in 0..place { before[earlier].covers(switch) }
+  }
+}
+
+// A wagon is astray just if it can no longer reach its siding.
+pub proof fn astray_is_out_of_reach(wagon: Wagon) {
+  claim wagon.is_astray() == match wagon.track {
+    :siding(siding) => siding != wagon.shove.siding
+    :approach(switch) => not lies_beyond(:siding(wagon.shove.siding), switch)
   }
 }
 
