@@ -14,10 +14,18 @@ pub const departure_ticks = 400
 // This is enough to take a train out of the picture, even from the very start of a siding.
 const meters_pulled = 220.0
 
-pub fn engine_travel(train: Train, elapsed: F64) -> F64 { travel(train, 0, elapsed) }
+pub fn engine_travel(train: Train, elapsed: F64) -> F64 {
+  claim if not train.departs() { result == 0.0 }
+
+  travel(train, 0, elapsed)
+}
 
 // A wagon goes with the train in whose siding it stands, if there is one.
 pub fn travel_with(trains: [Train], wagon: Wagon, place: Size, elapsed: F64) -> F64 {
+  claim result == 0.0 or any leaving in trains {
+    leaving.departs() and wagon.track == :siding(leaving.order.siding)
+  }
+
   train = trains.first_where(other => wagon.track == :siding(other.order.siding)) else return 0.0
   wagon_travel(train, place, elapsed)
 }

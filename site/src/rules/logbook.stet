@@ -35,10 +35,15 @@ pub fn Logbook.shifts_on_offer(self) -> List<ShiftNumber> {
   numbers.keys().sorted()
 }
 
+pub spec fn keeps_plans(before: Logbook, after: Logbook) -> Bool {
+  every number, entry in before.entries { after.entries.get(number)?.aims == entry.aims }
+}
+
 pub fn Logbook.record_stars(edit self, number: ShiftNumber, stars: Stars) {
   // A star that's been earned is never lost.
   claim @stars(number) == max(old @stars(number), stars)
   claim every other: ShiftNumber { other == number or @stars(other) == old @stars(other) }
+  claim keeps_plans(old self, self)
 
   edit entry = @entries.get_or_insert(number, Entry {})
   entry.stars = max(entry.stars, stars)

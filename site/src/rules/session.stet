@@ -1,6 +1,6 @@
 // The shift that's open, and its latest run. They're one value, so that neither can be changed
 // without the other.
-import ./logbook { Logbook }
+import ./logbook { Logbook, keeps_plans }
 import ./overtime { ShiftNumber, duty_for }
 import ./report { Report }
 import ./roster { Duty }
@@ -35,6 +35,8 @@ pub fn Session.record_stars(self, edit book: Logbook) {
   claim every other: ShiftNumber {
     other == @number or book.stars(other) == (old book).stars(other)
   }
+
+  claim keeps_plans(old book, book)
 
   if @run is some(run) { book.record_stars(@number, Report(run).stars()) }
 }
