@@ -1,5 +1,6 @@
 import test_tabs { css, open_tab }
 import ./player { release_plan }
+import ./rules/roster { roster }
 
 with test_tabs
 
@@ -11,6 +12,17 @@ test "a shift can be played from the keyboard" {
   expect tab.count(css(".ticket")) == 2
   tab.press("escape")
   expect tab.texts(css(".shove"))[2] == "C · 9.0 km/h"
+}
+
+// A shift may have 24 wagons as far as the rules go, but there's no key for a tenth.
+test "a number picks the last wagon of each shift" {
+  tab = open_tab("/")
+  for _ in 0..=roster.size {
+    last = "{tab.count(css("[role=tab]"))}"
+    tab.press(last)
+    expect tab.texts(css(".wagon.selected")) == [last]
+    tab.click("Later shift")
+  }
 }
 
 test "keys work from the slider, but not behind the help" {
