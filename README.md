@@ -10,13 +10,33 @@ It's written in Stet, whose pages are experimental, and it has only been tried i
     stet test           # runs the tests, some of them in Chromium
     stet prove          # proves the claims
 
+## Open questions
+
+The spec doesn't settle these. Each says what the game does now, and then the alternative.
+
+- **When is a wagon in a train?** As soon as its nose has taken the siding's branch, even if most of
+  it is still outside. It could have to clear the switch.
+- **May a train leave if it's coupled to a wagon outside its siding?** It stays, though its list
+  matches. That wagon could count as part of the train.
+- **Who's at fault in a pile-up?** If the wagon ahead is stopped in the same tick, one that was
+  closing gently can be given a bump. It could be judged by their speeds before the tick.
+- **Does a run count if it's left before the report?** It earns no stars, yet the cards tell how it
+  would have ended. It could earn them, or the cards could wait too.
+- **How small may an overtime shift be?** About 1 in 200 has fewer than eight wagons. Overtime 70 has
+  two trains, and Overtime 574 has one. Those could be drawn again, which would change them for anyone
+  who has played them.
+- **What if the logbook can't be read,** as after an edit by hand? The game starts afresh without a
+  word, and the old text is kept under "logbook.unread". It could say so, or keep what it can read.
+- **Must the logbook outlast a browser's crash?** A crash can lose the last minute of saves. Moving it
+  to the `:unsent` storage area would keep them.
+
 ## Playing
 
 Pick a wagon, and click or drag in the yard to aim it, or use the buttons and the slider. The green
 stretch shows where it would be slow enough to couple, if it were alone and the air were still. The
 wind and the other wagons are for you to judge. You can pause a run, wind it back, or click a line
 of its log to watch that moment again. "How to play" lists the keys. Your plans and best stars are
-kept in the browser.
+kept in the browser, and are the same in every tab.
 
 ## The rules
 
@@ -38,7 +58,8 @@ kept in the browser.
 ## What's proved
 
 These hold for every plan, on every shift of up to 24 wagons. The game's have at most eight, and the
-limit is checked when a shift is made. Speeds stop at 180 km/h, and no plan that's been tried passes 32.
+limit is checked when a shift is made. The page itself has keys for only nine. Speeds stop at 180 km/h,
+and no plan that's been tried passes 32.
 
 - **Runs.** Working out a run never panics, and always ends with every wagon standing still. It begins
   with the shift's wagons and the player's plan. No wagon passes into another on its track, or through
@@ -46,7 +67,7 @@ limit is checked when a shift is made. Speeds stop at 180 km/h, and no plan that
   tested.
 - **Switches.** While any part of a 10 m wagon is over a 12 m switch, that switch stays as it was, and
   lies the way that the wagon is going. A wagon only goes astray at a switch that an earlier wagon is
-  holding. Where the switches are, and whom the log blames for a stray, are only tested.
+  holding. Where the switches are, that the log has every stray, and whom it blames, are only tested.
 - **Meetings.** In each tick a wagon goes as far as its speed takes it, unless it comes up against
   something. If that's slower, their meeting is logged, and nothing else is. Its closing speed is the
   difference in their speeds, which in a pile-up is taken after the meeting ahead has been settled.
@@ -57,18 +78,20 @@ limit is checked when a shift is made. Speeds stop at 180 km/h, and no plan that
   then stay nose to tail, at one speed, and the departure animation gives both the same travel.
 - **Departures.** The report lets a train depart exactly when the wagons in its siding, read back
   along the rails from the engine, match its order, and none is coupled to a wagon outside. The
-  departure animation gives any other train no travel.
+  departure animation gives any other train no travel. That it takes a departing train out of the
+  picture is only tested.
 - **The report.** It lists every meeting above 6 km/h as a bump, also under any train that one of its
   wagons is in, and every gap in a train with its true length. It lists no others. A run earns no
   stars unless every train departs. Then it earns one with both bumps and gaps, three with neither,
-  and otherwise two.
+  and otherwise two. Its totals, which wagon it says is holding a train, and the verdict on each
+  wagon's card are only tested.
 - **Plans.** The player's choices make a plan only once every wagon has a siding, and it's those same
   choices.
 - **The page's state.** The run that the page holds is always a run of the open shift. Recording it
-  raises that shift's best stars to what its report earned, and changes no other shift's. Recording a
-  plan changes none. The compiler checks that nothing else calls the logbook's `record_stars`, and
-  that only saved.stet's three functions and the sound button write to storage. What those functions
-  save, and when they're called, are only tested.
+  raises that shift's best stars to what its report earned, and changes no other shift's, and no saved
+  plan. Recording a wagon's aim changes that aim, and no other aim or star. The compiler checks that
+  nothing else calls the logbook's `record_stars`, and that only saved.stet's three functions and the
+  sound button write to storage. What those functions save, and when they're called, are only tested.
 
 The claims outside `Run.new` are about calls that return. That the report, the animation and the
 making of an overtime shift never panic is only tested.
@@ -78,6 +101,7 @@ making of an overtime shift never panic is only tested.
 - The physics, the wind and the forecast, against figures worked out by hand, and against each other.
 - That each roster shift, and the first 51 overtime shifts, can be done for three stars. Every
   overtime shift is also checked as it's made, since it keeps a wagon only if a trial run earns three.
+- That the first 21 overtime shifts haven't changed, since plans and stars are saved by number.
 - That the page has an aim for each wagon, has one of them selected, and has a run whenever it's
   showing one. Page tests check these after every event.
 - All that the page draws, says and saves, and its mouse, touch and keyboard controls. The tests
