@@ -10,26 +10,6 @@ It's written in Stet, whose pages are experimental, and it has only been tried i
     stet test           # runs the tests, some of them in Chromium
     stet prove          # proves the claims
 
-## Open questions
-
-The spec doesn't settle these. Each says what the game does now, and then the alternative.
-
-- **When is a wagon in a train?** As soon as its nose has taken the siding's branch, even if most of
-  it is still outside. It could have to clear the switch.
-- **May a train leave if it's coupled to a wagon outside its siding?** It stays, though its list
-  matches. That wagon could count as part of the train.
-- **Who's at fault in a pile-up?** If the wagon ahead is stopped in the same tick, one that was
-  closing gently can be given a bump. It could be judged by their speeds before the tick.
-- **Does a run count if it's left before the report?** It earns no stars, yet the cards tell how it
-  would have ended. It could earn them, or the cards could wait too.
-- **How small may an overtime shift be?** About 1 in 200 has fewer than eight wagons. Overtime 70 has
-  two trains, and Overtime 574 has one. Those could be drawn again, which would change them for anyone
-  who has played them.
-- **What if the logbook can't be read,** as after an edit by hand? The game starts afresh without a
-  word, and the old text is kept under "logbook.unread". It could say so, or keep what it can read.
-- **Must the logbook outlast a browser's crash?** A crash can lose the last minute of saves. Moving it
-  to the `:unsent` storage area would keep them.
-
 ## Playing
 
 Pick a wagon, and click or drag in the yard to aim it, or use the buttons and the slider. The green
@@ -52,8 +32,47 @@ kept in the browser, and are the same in every tab.
 - **A train leaves only when the wagons in its siding exactly match its order,** in kind, number and
   sequence. Bumps and gaps go on its report, but don't hold it: the engine backs up to collect them.
   It's held if it's coupled to a wagon outside the siding, since that would have to go with it.
-- Getting every train away earns a star. Then there's one for no bumps anywhere in the yard, and one
-  for no gaps in any train. A wagon that nobody ordered may stop anywhere outside the trains.
+- A wagon is in a siding, and so in its train, as soon as its nose has taken that siding's branch.
+- In a pile-up, a wagon meets the one ahead at the speed that's left after that one's own meeting. So
+  one that was closing gently can be given a bump.
+- A shift has at most 24 wagons, and no wagon goes faster than 180 km/h.
+
+### Releases and pulls
+
+- A shift allows four releases. After each, the trains that can leave do so, and their sidings are
+  then free up to the buffer stop. Every other wagon stays as it stands, keeps its couplings, and holds
+  any switch under it. If it's nudged on, the octopus still sends it toward its last siding.
+- While a train waits and a release remains, one siding may be pulled, with or without an engine. Its
+  wagons are uncoupled and become the next string, furthest first. They keep their numbers and damage.
+- An empty siding can't be pulled. Nor can one if a wagon that isn't in it stands on the track, or any
+  part of a switch, between it and the hill. The page names the one that's nearest the hill.
+- **Every wagon is in exactly one place:** the yard, the string or one departed train. **A pull moves
+  only its siding's wagons, never through another wagon, and undoes no damage.** The rules for
+  switches, closing speed and departures hold through every release and pull.
+
+### Stars and the report
+
+- Stars come once every train has left. Taking more releases than the shift is booked for earns just
+  one. Otherwise there's one for finishing, one for no bumps anywhere in any release, and one for no
+  gaps in any train when it left. A wagon that nobody ordered may stop anywhere outside the trains.
+- The report covers the shift so far, and says after which release each train left. A bump names both
+  parties, and follows its wagons into their trains.
+- A run that's left before its report earns no stars, though the cards tell how it would have ended.
+- When a train can't leave, the octopus speaks of what stops it, or suggests a pull, before any bump
+  or gap elsewhere.
+
+### Shifts and the logbook
+
+- The eight day shifts and all of overtime are booked for one release. Four night shifts come between
+  them, open from the start. Each can earn three stars, and can't be finished under its booking.
+- An overtime shift may be small. About 1 in 200 has fewer than eight wagons. Overtime 70 has two
+  trains, and Overtime 574 has one.
+- Every plan and pull is saved, and is the same in every tab. Changing a release's plan, or pulling a
+  different siding after it, drops the later releases. Only looking doesn't.
+- **Plans and stars that were saved before there were night shifts stay with their own shifts,** and
+  each such plan runs and scores as it did.
+- If the logbook can't be read, as after an edit by hand, the game starts afresh without a word, and
+  the old text is kept under "logbook.unread". A browser's crash can lose the last minute of saves.
 
 ## What's proved
 
