@@ -1,5 +1,5 @@
 // The report at the end of a run, with a ticket for each train.
-import ../rules/meeting { Meeting }
+import ../rules/bump { Bump }
 import ../rules/report { Report, Train }
 import ../rules/shift { list_text }
 import ../rules/units { distance_text, speed_text }
@@ -52,14 +52,16 @@ view Ticket(train: Train) {
   </article>
 }
 
-view OtherBumps(bumps: [Meeting]) {
+view OtherBumps(bumps: [Bump]) {
   if not bumps.is_empty() {
     <article class="ticket stays"><h3>"Elsewhere"</h3><Bumps bumps={bumps}/></article>
   }
 }
 
-view Bumps(bumps: [Meeting]) {
+view Bumps(bumps: [Bump]) {
   for index, bump in bumps key index {
-    <p class="bump">"Bump: wagon {bump.wagon + 1}, {speed_text(bump.closing_speed)}"</p>
+    <p class="bump">
+      "Bump: wagon {bump.wagon} into {bump.struck.text()}, {speed_text(bump.closing_speed)}"
+    </p>
   }
 }

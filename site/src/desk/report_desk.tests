@@ -26,7 +26,7 @@ test "trains leave with their bumps and gaps on their own tickets" {
   expect tab.count(css(".report .earned")) == 1
   expect tab.texts(css(".totals")) == ["2 of 2 trains away, 1 bump, 1 gap"]
   expect tab.texts(css(".ticket p"))
-    == ["Coral, Ink", "Bump: wagon 3, 9.4 km/h", "Kelp", "Gap: wagon 2, 22.2 m"]
+    == ["Coral, Ink", "Bump: wagon 3 into wagon 1, 9.4 km/h", "Kelp", "Gap: wagon 2, 22.2 m"]
 }
 
 test "a train with the wrong wagons says what it wants and what it has" {
@@ -41,7 +41,7 @@ test "a train with the wrong wagons says what it wants and what it has" {
     "Wants: Kelp",
     "Has: nothing",
     "Elsewhere",
-    "Bump: wagon 3, 9.8 km/h",
+    "Bump: wagon 3 into buffer stop A, 9.8 km/h",
   ]
 }
 
@@ -56,4 +56,15 @@ test "a train that's coupled to a wagon outside its siding stays, and says why" 
     "Has: Empty cage, Coral",
     "Coupled to wagon 5, outside the siding",
   ]
+}
+
+test "a bump names both parties" {
+  tab = open_tab("/")
+  for _ in 1..8 { tab.click("Later shift") }
+  release_plan(tab, "i134 e260 a62 b55 g105 b236 i41 a88")
+  tab.click("Skip to the report")
+  expect tab.texts(css(".ticket h3"))
+    == ["A Can't leave", "B Can't leave", "E Departed", "G Departed", "I Departed"]
+  expect tab.has_text(css(".ticket:nth-of-type(2)"), "Bump: wagon 6 into wagon 4,")
+  expect tab.has_text(css(".ticket:nth-of-type(5)"), "Bump: wagon 1 into engine I,")
 }

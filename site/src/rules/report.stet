@@ -1,4 +1,5 @@
 // Once everything is at rest: which trains leave, with what bumps and gaps, for how many stars.
+import ./bump { Bump, struck_in }
 import ./laws/layout { keep_clear }
 import ./meeting { Meeting }
 import ./run { Run }
@@ -17,14 +18,14 @@ pub data Train {
   order: Order,
   wagons: List<Kind>,
   straggler: Size? = none,
-  bumps: List<Meeting>,
+  bumps: List<Bump>,
   gaps: List<Gap>,
 }
 
 pub fn Train.departs(self) -> Bool { @wagons == @order.wagons and @straggler is none }
 
 // `bumps` has every bump in the yard, including those to wagons that are in no train.
-pub data Report { trains: List<Train>, bumps: List<Meeting> }
+pub data Report { trains: List<Train>, bumps: List<Bump> }
 
 pub fn Report.new(run: Run) -> Report {
   spec wagons = run.wagons_at_rest()
@@ -39,16 +40,27 @@ pub fn Report.new(run: Run) -> Report {
   }
 
   // It lists every bump and every gap, and nothing that wasn't one.
-  claim result.bumps == run.meetings.filter(meeting => meeting.closing_speed > 6 * kmh)
+  claim result.bumps == run.meetings
+    .filter(meeting => meeting.closing_speed > 6 * kmh)
+    .map(meeting => bump_of(meeting, run))
   claim every train in result.trains {
     train.bumps == result.bumps.filter(bump => touches_siding(bump, train.order, wagons))
       and lists_gaps(train.gaps, train.order, wagons)
   }
 
-  bumps = run.meetings.filter(meeting => meeting.is_bump())
+  bumps = run.meetings.filter(meeting => meeting.is_bump()).map(meeting => bump_of(meeting, run))
   Report {
     trains: run.shift.orders.map(order => inspect(order, run.wagons_at_rest(), bumps)),
     bumps,
+  }
+}
+
+fn bump_of(meeting: Meeting, run: Run) -> Bump {
+  wagons = run.frames[meeting.tick].wagons
+  Bump {
+    wagon: wagons[meeting.wagon].number,
+    struck: struck_in(meeting, wagons, run.shift),
+    closing_speed: meeting.closing_speed,
   }
 }
 
@@ -71,9 +83,10 @@ spec fn comes_away_whole(order: Order, wagons: [Wagon]) -> Bool {
   }
 }
 
-spec fn touches_siding(bump: Meeting, order: Order, wagons: [Wagon]) -> Bool {
-  any place, wagon in wagons {
-    wagon.track == :siding(order.siding) and (bump.wagon == place or bump.struck == place)
+spec fn touches_siding(bump: Bump, order: Order, wagons: [Wagon]) -> Bool {
+  any wagon in wagons {
+    wagon.track == :siding(order.siding)
+      and (bump.wagon == wagon.number or bump.struck == :wagon(wagon.number))
   }
 }
 
@@ -120,7 +133,7 @@ spec fn leaves_gap(wagon: Wagon, order: Order, wagons: [Wagon]) -> Bool {
 }
 
 // Wagons can't overtake, so the order of release is also their order in a siding.
-fn inspect(order: Order, wagons: [Wagon], bumps: [Meeting]) -> Train {
+fn inspect(order: Order, wagons: [Wagon], bumps: [Bump]) -> Train {
   proved require keep_clear(wagons)
   claim result.order == order and result.wagons == standing_in(order, wagons)
   claim (result.straggler is none) == comes_away_whole(order, wagons)
@@ -133,7 +146,7 @@ fn inspect(order: Order, wagons: [Wagon], bumps: [Meeting]) -> Train {
     wagons: wagons.filter(wagon => is_in(order, wagon)).map(wagon => wagon.kind),
     straggler: straggler_of(order, wagons),
     bumps: bumps.filter(
-      bump => is_in(order, wagons[bump.wagon]) or is_in(order, wagons[bump.struck else bump.wagon])
+      bump => wagons.any(wagon => is_in(order, wagon) and bump.damages(wagon.number))
     ),
     gaps: gaps_in(order, wagons),
   }
@@ -198,7 +211,7 @@ fn gaps_in(order: Order, wagons: [Wagon]) -> List<Gap> {
 pub fn Report.departures(self) -> Size { @trains.count(train => train.departs()) }
 pub fn Report.gap_count(self) -> Int { @trains.sum(train => train.gaps.size) }
 
-pub fn Report.bumps_outside_trains(self) -> List<Meeting> {
+pub fn Report.bumps_outside_trains(self) -> List<Bump> {
   @bumps.filter(bump => not @trains.any(train => train.bumps.has(bump)))
 }
 

@@ -35,7 +35,7 @@ test "a gap is measured to whatever stands in front, and costs a star" {
 
 test "a bump is on its train's report, and costs a star" {
   report = report_of([(:ink, :e, 116), (:kelp, :e, 125)])
-  expect report.trains[0].bumps.map(bump => (bump.wagon, bump.struck)) == [(1, some(0))]
+  expect report.trains[0].bumps.map(bump => (bump.wagon, bump.struck)) == [(2, :wagon(1))]
   expect report.stars() == 2
   expect report_of([(:ink, :e, 140), (:kelp, :e, 60)]).stars() == 1
 }
@@ -48,7 +48,7 @@ test "a bump to a spare wagon costs a star too, though it's on no train's report
 test "a bump is on a train's report even if the wagon that hit it went elsewhere" {
   report = Report(run_of([(:ink, :i, 40), (:van, :h, 230)], [order_at_200(:i, [:ink])]))
   expect report.trains[0].departs()
-  expect report.trains[0].bumps.any(bump => bump.wagon == 1 and bump.struck == 0)
+  expect report.trains[0].bumps.any(bump => bump.wagon == 2 and bump.struck == :wagon(1))
 }
 
 // The two wagons couple, and stop with only the first beyond switch 8.

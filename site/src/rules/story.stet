@@ -1,4 +1,5 @@
 // A run, told as a list of the things that happened in it.
+import ./bump { struck_in }
 import ./meeting { Meeting }
 import ./run { Run, Stray }
 import ./tracks { Track }
@@ -23,15 +24,11 @@ pub fn story_of(run: Run) -> List<Incident> {
 }
 
 fn tell_meeting(meeting: Meeting, run: Run) -> Incident {
-  wagon = run.frames[meeting.tick].wagons[meeting.wagon]
+  wagons = run.frames[meeting.tick].wagons
+  wagon = wagons[meeting.wagon]
   speed = speed_text(meeting.closing_speed)
-  siding = wagon.track.first()
-  (gently, other) = match meeting.struck {
-    some(struck) => ("couples to", "wagon {struck + 1}")
-    none if run.shift.order_on(siding) is none => ("touches", "buffer stop {siding.letter()}")
-    none => ("couples to", "engine {siding.letter()}")
-  }
-
+  other = struck_in(meeting, wagons, run.shift)
+  gently = if other is :buffer_stop(_) { "touches" } else { "couples to" }
   verb = if meeting.is_bump() { "bumps" } else { gently }
   Incident {
     tick: meeting.tick,
@@ -39,19 +36,20 @@ fn tell_meeting(meeting: Meeting, run: Run) -> Incident {
     track: wagon.track,
     position: wagon.nose,
     caption: if meeting.is_bump() { "Bump! {speed}" } else { "clink {speed}" },
-    sentence: "Wagon {meeting.wagon + 1} {verb} {other} at {speed}.",
+    sentence: "Wagon {wagon.number} {verb} {other.text()} at {speed}.",
   }
 }
 
 fn tell_stray(stray: Stray, run: Run) -> Incident {
-  wagon = run.frames[stray.tick].wagons[stray.wagon]
-  cause = "wagon {stray.blocker + 1} is still on switch {stray.switch.number()}"
+  wagons = run.frames[stray.tick].wagons
+  wagon = wagons[stray.wagon]
+  cause = "wagon {wagons[stray.blocker].number} is still on switch {stray.switch.number()}"
   Incident {
     tick: stray.tick,
     what: :stray,
     track: wagon.track,
     position: wagon.nose,
     caption: "Wrong way!",
-    sentence: "Wagon {stray.wagon + 1} goes astray: {cause}.",
+    sentence: "Wagon {wagon.number} goes astray: {cause}.",
   }
 }

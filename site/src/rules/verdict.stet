@@ -3,6 +3,7 @@ import ./report { Report, Train }
 import ./run { Run }
 import ./tracks { Switch }
 import ./units { distance_text, speed_text }
+import ./wagon { WagonNumber }
 
 pub type Verdict =
   | astray(Switch)
@@ -10,7 +11,7 @@ pub type Verdict =
   | stranded
   | unwanted
   | short(distance: Int)
-  | struck(by: Size)
+  | struck(by: WagonNumber)
   | coupled
   | spare
 
@@ -19,8 +20,9 @@ pub fn verdict_on(place: Size, run: Run, report: Report) -> Verdict {
     return :astray(stray.switch)
   }
 
-  if report.bumps.first_where(bump => bump.damages(place)) is some(bump) {
-    return if bump.wagon == place { :bumped(bump.closing_speed) } else { :struck(bump.wagon) }
+  number = run.wagons_at_rest()[place].number
+  if report.bumps.first_where(bump => bump.damages(number)) is some(bump) {
+    return if bump.wagon == number { :bumped(bump.closing_speed) } else { :struck(bump.wagon) }
   }
 
   if report.trains.any(train => train.straggler == place) { return :stranded }
@@ -53,7 +55,7 @@ pub fn Verdict.text(self) -> Text {
     :stranded => "Short of its siding"
     :unwanted => "Not as ordered"
     :short(distance) => "{distance_text(distance)} short"
-    :struck(other) => "Hit by wagon {other + 1}"
+    :struck(other) => "Hit by wagon {other}"
     :coupled => "Coupled"
     :spare => "In no train"
   }

@@ -22,8 +22,12 @@ pub type Levers = [Side; 8]
 // One that has merely run out of speed is still rolling, and can be nudged along.
 pub type Stage = waiting | rolling | parked
 
+// Wagons are numbered from 1 as they arrive, and keep their numbers for the whole shift.
+pub type WagonNumber = Int where 1 <= it <= longest_string
+
 // Wagons that are coupled together make up a cut, and have the same number in `cut`.
 pub data Wagon {
+  number: WagonNumber,
   kind: Kind,
   shove: Shove,
   cut: Size,

@@ -1,7 +1,7 @@
 import ./tracks { Siding }
 
 fn wagon_for_d() -> Wagon {
-  Wagon { kind: :ink, shove: Shove { siding: :d, push: 100 }, cut: 0, nose: 0 }
+  Wagon { number: 1, kind: :ink, shove: Shove { siding: :d, push: 100 }, cut: 0, nose: 0 }
 }
 
 test "a wagon stands on a switch from its nose's arrival until its tail has left" {
@@ -33,7 +33,7 @@ test "a wagon stands on each switch of its route for 22 m, and never on any othe
   var levers: Levers = [:left; 8]
   for switch in Switch.all { levers[Int(switch)] = switch.side_toward(siding) }
 
-  var wagon = Wagon { kind: :ink, shove: Shove { siding, push: 100 }, cut: 0, nose: 0 }
+  var wagon = Wagon { number: 1, kind: :ink, shove: Shove { siding, push: 100 }, cut: 0, nose: 0 }
   for meters in 1..150 {
     for nose in meters * meter - 1..=meters * meter + 1 {
       wagon.roll_to(nose, levers)

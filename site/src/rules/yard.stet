@@ -57,6 +57,7 @@ pub fn Yard.new(shift: Shift, plan: [Shove]) -> Yard {
   require plan.size == shift.arrivals.size
 
   wagons = List.filled_by(plan.size, place => Wagon {
+    number: place + 1,
     kind: shift.arrivals[place],
     shove: plan[place],
     cut: place,
