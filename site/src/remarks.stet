@@ -24,7 +24,7 @@ fn advice_on(run: Run, report: Report) -> Text {
     return "Wagon {follower} was too close behind {leader}. Push {leader} harder, push {follower} softer, or part their ways sooner."
   }
 
-  for place in 0..run.shift.arrivals.size {
+  for place in 0..run.lineup.shift.arrivals.size {
     if advice_for(place + 1, verdict_on(place, run, report)) is some(advice) { return advice }
   }
 

@@ -3,7 +3,7 @@ import ../planning
 import ../rules/forecast { Forecast }
 import ../rules/tracks { Switch, hill_track }
 import ../rules/units { in_meters }
-import ../rules/yard { resting_levers }
+import ../rules/lineup { resting_levers }
 import ./geometry { point_on, wagon_meters }
 import ./marks { GentleStretch, Peg, Route, peg_point }
 import ./octopus { LeverPose, Octopus, lean_of }

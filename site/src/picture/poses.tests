@@ -1,3 +1,4 @@
+import ../rules/lineup { Lineup }
 import ../rules/report { Report }
 import ../rules/roster { roster }
 import ../rules/samples { order_at_200, plan_of, run_of }
@@ -8,7 +9,7 @@ import ../rules/tracks { Siding, Track }
 test "coupled wagons are drawn 10 m apart, from when they come to rest until the trains have gone" {
   (index, plan, ahead, behind) =
     each((0, "c100 g113 c101", 0, 2), (5, "b40 f40 g260 g40 f40 f40", 3, 4))
-  run = Run(roster[index].shift, plan_of(plan))
+  run = Run(Lineup(roster[index].shift), plan_of(plan))
   expect run.wagons_at_rest()[behind].cut == ahead
   for elapsed in 0..=400 by 20 {
     poses = wagon_poses(run, Report(run).trains, F64(run.last_tick() + elapsed))

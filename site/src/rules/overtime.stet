@@ -2,6 +2,7 @@
 // is built together with its solution, a wagon at a time, so it can always be done for three stars.
 import random { Rng }
 import ./forecast { carry_percent, push_toward }
+import ./lineup { Lineup }
 import ./report { Report }
 import ./roster { Duty, roster }
 import ./run { Run }
@@ -37,7 +38,7 @@ fn invent(seed: Int) -> Solved {
   for _ in 0..most_tries {
     if solved.plan.size == most_wagons { break }
     longer = with_another_wagon(solved, edit rng) else continue
-    if Report(Run(longer.shift, longer.plan)).stars() == 3 { solved = longer }
+    if Report(Run(Lineup(longer.shift), longer.plan)).stars() == 3 { solved = longer }
   }
 
   solved.shift.orders.retain(order => not order.wagons.is_empty())

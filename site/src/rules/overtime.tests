@@ -2,7 +2,7 @@ test "an overtime shift is a full one, and can be done for three stars" {
   solved = invent(each(9..60))
   expect solved.shift.arrivals.size >= 6 and solved.shift.orders.size >= 3
   expect solved.shift.orders.all(order => 1 <= order.wagons.size <= 3)
-  expect Report(Run(solved.shift, solved.plan)).stars() == 3
+  expect Report(Run(Lineup(solved.shift), solved.plan)).stars() == 3
 }
 
 test "overtime follows the roster, and a number always gives the same shift" {
@@ -40,7 +40,7 @@ test "a plan for one release runs and scores as it always has" {
         push: rng.between(40, if kind.is_loaded { 140 } else { 220 }),
       })
 
-      run = Run(shift, plan)
+      run = Run(Lineup(shift), plan)
       report = Report(run)
       var parts: List<Int> = [report.stars(), report.departures(), report.gap_count()]
       parts += report.trains.map(train => Int(train.bumps.size))

@@ -4,6 +4,7 @@ import ./laws/layout { keep_clear }
 import ./meeting { Meeting }
 import ./run { Run }
 import ./shift { Kind, Order }
+import ./tracks { Siding }
 import ./units { kmh }
 import ./wagon { Wagon }
 
@@ -32,8 +33,8 @@ pub fn Report.new(run: Run) -> Report {
 
   // A train leaves just when its wagon list exactly matches the order, with nothing else coupled
   // on.
-  claim result.trains.size == run.shift.orders.size
-  claim every index, order in run.shift.orders {
+  claim result.trains.size == run.lineup.shift.orders.size
+  claim every index, order in run.lineup.shift.orders {
     result.trains[index].order == order
       and result.trains[index].departs()
         == (standing_in(order, wagons) == order.wagons and comes_away_whole(order, wagons))
@@ -50,7 +51,7 @@ pub fn Report.new(run: Run) -> Report {
 
   bumps = run.meetings.filter(meeting => meeting.is_bump()).map(meeting => bump_of(meeting, run))
   Report {
-    trains: run.shift.orders.map(order => inspect(order, run.wagons_at_rest(), bumps)),
+    trains: run.lineup.shift.orders.map(order => inspect(order, run.wagons_at_rest(), bumps)),
     bumps,
   }
 }
@@ -59,7 +60,7 @@ fn bump_of(meeting: Meeting, run: Run) -> Bump {
   wagons = run.frames[meeting.tick].wagons
   Bump {
     wagon: wagons[meeting.wagon].number,
-    struck: struck_in(meeting, wagons, run.shift),
+    struck: struck_in(meeting, wagons, run.lineup.shift),
     closing_speed: meeting.closing_speed,
   }
 }
@@ -206,6 +207,13 @@ fn gaps_in(order: Order, wagons: [Wagon]) -> List<Gap> {
   }
 
   gaps
+}
+
+pub fn Report.waiting(self) -> List<Train> { @trains.filter(train => not train.departs()) }
+
+// The sidings whose trains leave after this release.
+pub fn Report.freed(self) -> List<Siding> {
+  @trains.filter(train => train.departs()).map(train => train.order.siding)
 }
 
 pub fn Report.departures(self) -> Size { @trains.count(train => train.departs()) }

@@ -1,10 +1,11 @@
+import ./lineup { Lineup }
 import ./report { Report }
 import ./run { Run }
 import ./samples { plan_of, solutions }
 
 test "every shift on the roster can be done for three stars" {
   index = each(0..roster.size)
-  expect Report(Run(roster[index].shift, plan_of(solutions[index]))).stars() == 3
+  expect Report(Run(Lineup(roster[index].shift), plan_of(solutions[index]))).stars() == 3
 }
 
 // Each of these pushes would be just right for its wagon alone.
@@ -16,5 +17,5 @@ test "from the fourth shift on, it isn't enough to aim each wagon by itself" {
     (6, "h105 i127 g92 h98 i121 f119"),
     (7, "i111 e192 a92 b121 g84 b199 i105 a164"),
   )
-  expect not Run(roster[index].shift, plan_of(plan)).strays.is_empty()
+  expect not Run(Lineup(roster[index].shift), plan_of(plan)).strays.is_empty()
 }

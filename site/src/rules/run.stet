@@ -4,8 +4,9 @@ import ./laws/layout { cuts_are_whole, is_on_the_rails, keep_clear }
 import ./laws/motion { only_rolls_forward, stay_coupled }
 import ./laws/progress { all_work_left, first_brisk }
 import ./laws/strays { strays_were_held }
+import ./lineup { Lineup }
 import ./meeting { Meeting }
-import ./shift { Shift, Shove }
+import ./shift { Shove }
 import ./tracks { Switch }
 import ./wagon { Levers, Wagon }
 import ./yard { Yard }
@@ -17,7 +18,7 @@ pub data Stray { tick: Int, wagon: Size, switch: Switch, blocker: Size }
 
 // There's a frame for each tick, from the release until everything is at rest.
 pub type Run {
-  pub readonly shift: Shift,
+  pub readonly lineup: Lineup,
   pub readonly frames: List<Frame>,
   pub readonly meetings: List<Meeting>,
   pub readonly strays: List<Stray>,
@@ -43,9 +44,9 @@ pub type Run {
   claim @last_yard.wagons == @frames[@frames.size - 1].wagons
   // Each meeting in the log can be seen in its tick's frame, and only the gentle ones have coupled.
   claim every met in @meetings {
-    0 < met.tick < @frames.size and is_a_contact(met, @frames[met.tick].wagons, @shift)
+    0 < met.tick < @frames.size and is_a_contact(met, @frames[met.tick].wagons, @lineup.shift)
   }
-  claim couplings_are_logged(@frames[@frames.size - 1].wagons, @meetings)
+  claim couplings_are_logged(@frames[@frames.size - 1].wagons, @meetings, @lineup.standing)
 
 // A switch never moves while a wagon stands on it.
 spec fn holds_switches(before: Frame, after: Frame) -> Bool {
@@ -56,31 +57,38 @@ spec fn holds_switches(before: Frame, after: Frame) -> Bool {
   }
 }
 
-pub fn Run.new(shift: Shift, plan: [Shove]) -> Run {
-  require plan.size == shift.arrivals.size
+pub fn Run.new(lineup: Lineup, plan: [Shove]) -> Run {
+  require plan.size == lineup.string.size
   claim never panics
   claim terminates
 
-  // It begins with this shift's wagons and this plan, and ends with all of them standing still.
-  claim result.shift == shift and result.frames[0].wagons.size == plan.size
-  claim every place, wagon in result.frames[0].wagons {
-    wagon.kind == shift.arrivals[place] and wagon.shove == plan[place]
+  // It begins with the yard as it was left, and this string and plan. It ends with all at rest.
+  spec first = result.frames[0]
+  claim result.lineup == lineup and first.levers == lineup.levers
+  claim first.wagons.size == lineup.standing.size + plan.size
+  claim every place, wagon in lineup.standing { first.wagons[place] == wagon }
+  claim every place, wagon in first.wagons[lineup.standing.size..] {
+    wagon.number == lineup.string[place]
+      and wagon.kind == lineup.shift.arrivals[place]
+      and wagon.shove == plan[place]
+      and wagon.cut == lineup.standing.size + place
   }
 
   claim every wagon in result.wagons_at_rest() { wagon.speed == 0 }
 
-  var yard = Yard(shift, plan)
+  var yard = Yard(lineup, plan)
   var frames: List<Frame> = [Frame { wagons: yard.wagons, levers: yard.levers }]
   while not yard.is_at_rest() {
     decreases (all_work_left(yard.wagons), Int(not yard.is_at_rest()), first_brisk(yard.wagons))
     invariant frames.last() == Frame { wagons: yard.wagons, levers: yard.levers }
     invariant every frame in frames {
-      frame.wagons.size == plan.size and every wagon in frame.wagons { wagon.is_on_its_track() }
+      frame.wagons.size == yard.wagons.size
+        and every wagon in frame.wagons { wagon.is_on_its_track() }
     }
 
-    invariant yard.tick == frames.size - 1 and yard.shift == shift
+    invariant yard.tick == frames.size - 1 and yard.shift == lineup.shift
     invariant every met in yard.meetings {
-      0 < met.tick < frames.size and is_a_contact(met, frames[met.tick].wagons, shift)
+      0 < met.tick < frames.size and is_a_contact(met, frames[met.tick].wagons, lineup.shift)
     }
 
     yard.advance()
@@ -88,16 +96,18 @@ pub fn Run.new(shift: Shift, plan: [Shove]) -> Run {
   }
 
   var strays = List<Stray>()
-  for place in 0..plan.size {
+  for place, wagon in frames[0].wagons {
+    if wagon.is_astray() { continue }  // It strayed in an earlier release.
     if stray_of(place, frames) is some(stray) { strays.push(stray) }
   }
 
-  Run { shift, frames, meetings: yard.meetings, strays, last_yard: proof_only(yard) }
+  Run { lineup, frames, meetings: yard.meetings, strays, last_yard: proof_only(yard) }
 }
 
 pub fn Run.last_tick(self) -> Size { @frames.size - 1 }
 
 pub fn Run.wagons_at_rest(self) -> [Wagon] { @frames[@last_tick()].wagons }
+pub fn Run.levers_at_rest(self) -> Levers { @frames[@last_tick()].levers }
 
 fn stray_of(place: Size, frames: [Frame]) -> Stray? {
   proved require every frame in frames {

@@ -1,3 +1,4 @@
+import ./lineup { Lineup }
 import ./run { Run }
 import ./shift { Kind, Order, Push, Shift, Shove, Wind }
 import ./tracks { Siding }
@@ -9,7 +10,7 @@ pub fn order_at_200(siding: Siding, wagons: List<Kind>) -> Order {
 
 pub fn run_of(wagons: [(Kind, Siding, Push)], orders: List<Order> = [], wind: Wind = :calm) -> Run {
   shift = Shift { wind, arrivals: wagons.map(wagon => wagon.0), orders }
-  Run(shift, wagons.map(((_, siding, push)) => Shove { siding, push }))
+  Run(Lineup(shift), wagons.map(((_, siding, push)) => Shove { siding, push }))
 }
 
 // Reads a plan such as "c119 g113", which has a siding and a push for each wagon.
@@ -18,6 +19,19 @@ pub fn plan_of(text: Str) -> List<Shove> {
     siding: Siding.from_name(word[..1]) else panic("no such siding"),
     push: word[1..].to_int() else panic("no such push"),
   })
+}
+
+// Reads plans with the pulls between them, as in "e100 c108 g113, pull e, c118", and gives the last
+// run.
+pub fn play(shift: Shift, moves: Str) -> Run {
+  parts = moves.split_text(", ").list()
+  var run = Run(Lineup(shift), plan_of(parts[0]))
+  for at in 1..parts.size by 2 {
+    siding = Siding.from_name(parts[at]["pull ".size..]) else panic("no such siding")
+    run = Run(Lineup.after_pull(run, siding), plan_of(parts[at + 1]))
+  }
+
+  run
 }
 
 // A three-star plan for each shift on the roster.

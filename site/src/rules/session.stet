@@ -1,5 +1,6 @@
 // The shift that's open, and its latest run. They're one value, so that neither can be changed
 // without the other.
+import ./lineup { Lineup }
 import ./logbook { Logbook, keeps_plans }
 import ./overtime { ShiftNumber, duty_for }
 import ./report { Report }
@@ -13,7 +14,7 @@ pub type Session {
   pub readonly run: Run? = none,
 }
   claim @duty == duty_for(@number)
-  claim if @run is some(run) { run.shift == @duty.shift }
+  claim if @run is some(run) { run.lineup.shift == @duty.shift }
 
 pub fn Session.new(number: ShiftNumber) -> Session {
   claim result.number == number and result.run is none
@@ -22,9 +23,9 @@ pub fn Session.new(number: ShiftNumber) -> Session {
 }
 
 pub fn Session.release(edit self, plan: [Shove]) {
-  claim @number == old @number and @run == Run(@duty.shift, plan)
+  claim @number == old @number and @run == Run(Lineup(@duty.shift), plan)
 
-  @run = Run(@duty.shift, plan)
+  @run = Run(Lineup(@duty.shift), plan)
 }
 
 pub fn Session.record_stars(self, edit book: Logbook) {

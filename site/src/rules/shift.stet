@@ -48,6 +48,10 @@ pub data Order { key siding: Siding, engine: SidingEnd, wagons: List<Kind> }
 // No shift has more than eight wagons so far, but the proofs need some limit to what a cut weighs.
 pub const longest_string = 24
 
+pub const most_releases = 4
+
+pub type ReleaseNumber = Int where 1 <= it <= most_releases
+
 pub data Shift { wind: Wind, arrivals: List<Kind>, orders: List<Order> }
   where arrivals.size <= longest_string
 

@@ -27,7 +27,7 @@ fn tell_meeting(meeting: Meeting, run: Run) -> Incident {
   wagons = run.frames[meeting.tick].wagons
   wagon = wagons[meeting.wagon]
   speed = speed_text(meeting.closing_speed)
-  other = struck_in(meeting, wagons, run.shift)
+  other = struck_in(meeting, wagons, run.lineup.shift)
   gently = if other is :buffer_stop(_) { "touches" } else { "couples to" }
   verb = if meeting.is_bump() { "bumps" } else { gently }
   Incident {

@@ -1,3 +1,4 @@
+import ./lineup { Lineup }
 import ./roster { roster }
 import ./samples { order_at_200, plan_of, run_of }
 import ./shift { Kind, Push }
@@ -20,7 +21,7 @@ expect verdicts([(:van, :i, 105), (:cage, :h, 105)])[1] == "Short of its siding"
 
 // Wagon 3 is sent to D by mistake, but strays into B, so the pearls close up behind the ink.
 test "a wagon that left in its train isn't said to be the wrong one" {
-  run = Run(roster[3].shift, plan_of("d98 b98 d192 d84"))
+  run = Run(Lineup(roster[3].shift), plan_of("d98 b98 d192 d84"))
   expect Report(run).departures() == 2
   expect verdict_on(3, run, Report(run)).text() == "Coupled"
 }

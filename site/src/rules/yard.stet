@@ -18,24 +18,23 @@ import ./laws/progress {
 import ./laws/strays {
   is_arriving, is_ready, strays_only_if_held, strays_were_held, was_held_if_astray,
 }
+import ./lineup { Lineup }
 import ./meeting { Body, Meeting, Tonnes, coupling_limit, speeds_after }
-import ./shift { Shift, Shove, nearest_end, push_speed, strongest_drag }
+import ./shift { Shift, Shove, longest_string, nearest_end, push_speed, strongest_drag }
 import ./tracks { Switch, Track }
 import ./units { top_speed }
 import ./wagon { Levers, Wagon, pull_on, wagon_length }
-
-// At first the switches lie for the straight road, to siding E.
-pub const resting_levers: Levers = [:right, :left, :left, :left, :left, :right, :right, :right]
 
 // The wagons are in the order in which they go over the hill.
 pub type Yard {
   pub readonly shift: Shift,
   pub readonly wagons: List<Wagon>,
-  pub readonly levers: Levers = resting_levers,
+  pub readonly levers: Levers,
   pub readonly meetings: List<Meeting> = [],
   pub readonly tick: Int = 0,
+  pub readonly standing: ProofOnly<List<Wagon>>,
 }
-  claim @wagons.size == @shift.arrivals.size
+  claim @wagons.size <= longest_string
   // No wagon ever passes into another, or through the end of its siding.
   claim keep_clear(@wagons)
   claim every wagon in @wagons { wagon.nose <= end_of(wagon.track, @shift) }
@@ -44,7 +43,7 @@ pub type Yard {
   // Coupled wagons stay together.
   claim cuts_are_whole(@wagons)
   claim cuts_move_as_one(@wagons)
-  claim couplings_are_logged(@wagons, @meetings)
+  claim couplings_are_logged(@wagons, @meetings, @standing)
   claim every wagon in @wagons {
     if wagon.stage == :parked { wagon.speed == 0 }
   }
@@ -52,19 +51,24 @@ pub type Yard {
     if wagon.stage == :waiting { wagon.cut == place }
   }
 
-// Lines up the arrivals behind the crest, with a shove from the plan for each.
-pub fn Yard.new(shift: Shift, plan: [Shove]) -> Yard {
-  require plan.size == shift.arrivals.size
+// Lines up the string behind the crest, with a shove from the plan for each wagon.
+pub fn Yard.new(lineup: Lineup, plan: [Shove]) -> Yard {
+  require plan.size == lineup.string.size
 
-  wagons = List.filled_by(plan.size, place => Wagon {
-    number: place + 1,
-    kind: shift.arrivals[place],
+  string = List.filled_by(plan.size, place => Wagon {
+    number: lineup.string[place],
+    kind: lineup.shift.arrivals[place],
     shove: plan[place],
-    cut: place,
+    cut: lineup.standing.size + place,
     nose: -place * wagon_length,
   })
 
-  Yard { shift, wagons }
+  Yard {
+    shift: lineup.shift,
+    wagons: lineup.standing + string,
+    levers: lineup.levers,
+    standing: proof_only(lineup.standing),
+  }
 }
 
 fn end_of(track: Track, shift: Shift) -> Int {

@@ -5,7 +5,7 @@ import ./units { in_meters, kmh, meter }
 fn yard_of(wagons: [(Kind, Siding, Push)], wind: Wind = :calm) -> Yard {
   engine_on_e = Order { siding: :e, engine: 200 * meter, wagons: [:ink] }
   shift = Shift { wind, arrivals: wagons.map(wagon => wagon.0), orders: [engine_on_e] }
-  Yard(shift, wagons.map(((_, siding, push)) => Shove { siding, push }))
+  Yard(Lineup(shift), wagons.map(((_, siding, push)) => Shove { siding, push }))
 }
 
 fn at_rest(wagons: [(Kind, Siding, Push)], wind: Wind = :calm) -> Yard {
@@ -109,7 +109,9 @@ test "cuts hold together in a crowded yard, with an engine in every siding" (
 ) {
   orders = Siding.all.map(siding => Order { siding, engine: engines[Int(siding)], wagons: [] })
   shift = Shift { wind, arrivals: wagons.map(wagon => wagon.0), orders }
-  expect_to_hold_together(Yard(shift, wagons.map(((_, siding, push)) => Shove { siding, push })))
+  expect_to_hold_together(
+    Yard(Lineup(shift), wagons.map(((_, siding, push)) => Shove { siding, push }))
+  )
 }
 
 // Eight of these reach back over the crest.

@@ -68,8 +68,9 @@ pub spec fn is_real(
     and speed - moving[struck].speed < meeting.closing_speed <= speed
 }
 
-// A wagon is coupled to one ahead of it just if it has met that one at up to 6 km/h.
-pub spec fn couplings_are_logged(wagons: [Wagon], meetings: [Meeting]) -> Bool {
+// A wagon is coupled to one ahead of it just if it has met that one at up to 6 km/h, or was
+// already coupled as it stood in the yard.
+pub spec fn couplings_are_logged(wagons: [Wagon], meetings: [Meeting], standing: [Wagon]) -> Bool {
   (every meeting in meetings {
     if meeting.closing_speed <= 6 * kmh and meeting.struck is some(struck) {
       struck < meeting.wagon < wagons.size
@@ -78,7 +79,7 @@ pub spec fn couplings_are_logged(wagons: [Wagon], meetings: [Meeting]) -> Bool {
     }
   })
     and every place in 0..wagons.size {
-      if wagons[place].cut != place {
+      if wagons[place].cut != place and (place >= standing.size or standing[place].cut == place) {
         any meeting in meetings {
           meeting.wagon == place and meeting.closing_speed <= 6 * kmh and meeting.struck is not none
         }

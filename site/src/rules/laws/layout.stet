@@ -1,4 +1,5 @@
 // How the wagons may stand in the yard.
+import ../shift { Shift }
 import ../tracks { Switch }
 import ../wagon { Levers, Wagon, wagon_length }
 
@@ -44,6 +45,19 @@ pub spec fn cuts_move_as_one(wagons: [Wagon]) -> Bool {
       }
     }
   }
+}
+
+// The wagons are at rest, in places that they could have rolled to.
+pub spec fn can_stand(wagons: [Wagon], levers: Levers, shift: Shift) -> Bool {
+  keep_clear(wagons)
+    and cuts_are_whole(wagons)
+    and cuts_move_as_one(wagons)
+    and every wagon in wagons {
+      wagon.speed == 0
+        and wagon.stage != :waiting
+        and is_on_the_rails(wagon, levers)
+        and if wagon.track is :siding(siding) { wagon.nose <= shift.end_of(siding) }
+    }
 }
 
 // If two wagons have parted ways and one is still on the switch, the other has cleared it.

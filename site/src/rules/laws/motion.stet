@@ -4,10 +4,12 @@ import ../wagon { Levers, Wagon, track_at, wagon_length }
 import ./contact { is_at_the_end }
 import ./layout { is_on_the_rails, touches }
 
-// Nothing rolls backward, and no wagon is lost or changes its load.
+// Nothing rolls backward, and no wagon is lost or changes its number or its load.
 pub spec fn only_rolls_forward(before: [Wagon], after: [Wagon]) -> Bool {
   after.size == before.size and every place in 0..before.size {
-    after[place].nose >= before[place].nose and after[place].kind == before[place].kind
+    after[place].nose >= before[place].nose
+      and after[place].kind == before[place].kind
+      and after[place].number == before[place].number
   }
 }
 
