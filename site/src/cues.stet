@@ -22,7 +22,7 @@ pub fn cues_for(run: Run) -> List<Cue> {
     }
   }
 
-  if Report(run).departures() > 0 {
+  if not Report(run).freed().is_empty() {
     cues.push(Cue { time: F64(run.last_tick()) + pulling_starts, noise: :whistle })
   }
 

@@ -38,13 +38,13 @@ view Ticket(train: Train) {
     } else {
       <p>"Wants: {list_text(train.order.wagons)}"</p>
       <p>"Has: {list_text(train.wagons)}"</p>
-      if train.straggler is some(place) {
-        <p>"Coupled to wagon {place + 1}, outside the siding"</p>
+      if train.straggler is some(number) {
+        <p>"Coupled to wagon {number}, outside the siding"</p>
       }
     }
     <Bumps bumps={train.bumps}/>
     for gap in train.gaps key gap.wagon {
-      <p class="gap">"Gap: wagon {gap.wagon + 1}, {distance_text(gap.distance)}"</p>
+      <p class="gap">"Gap: wagon {gap.number}, {distance_text(gap.distance)}"</p>
     }
     if train.departs() and train.bumps.is_empty() and train.gaps.is_empty() {
       <p class="clean">"No bumps, no gaps"</p>

@@ -3,8 +3,19 @@ import ../rules/samples { order_at_200 }
 import ../rules/units { meter }
 
 test "an engine closes every gap before it pulls away" {
-  gaps: List<Gap> = [Gap { wagon: 0, distance: 3 * meter }, Gap { wagon: 2, distance: 5 * meter }]
-  train = Train { order: order_at_200(:a, [:ink, :van]), wagons: [:ink, :van], bumps: [], gaps }
+  gaps: List<Gap> = [
+    Gap { wagon: 0, number: 1, distance: 3 * meter },
+    Gap { wagon: 2, number: 3, distance: 5 * meter },
+  ]
+  train = Train {
+    order: order_at_200(:a, [:ink, :van]),
+    release: 1,
+    wagons: [:ink, :van],
+    numbers: [1, 3],
+    bumps: [],
+    gaps,
+  }
+
   expect engine_travel(train, 0.0) == 0.0
   expect engine_travel(train, pulling_starts) == -8.0
   expect wagon_travel(train, 0, pulling_starts) == -5.0

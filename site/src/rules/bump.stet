@@ -1,6 +1,6 @@
 // A bump as the report tells it, with both of its parties named.
 import ./meeting { Meeting }
-import ./shift { Shift }
+import ./shift { ReleaseNumber, Shift }
 import ./tracks { Siding }
 import ./wagon { Wagon, WagonNumber }
 
@@ -21,7 +21,7 @@ pub fn struck_in(meeting: Meeting, wagons: [Wagon], shift: Shift) -> Party {
   if shift.order_on(siding) is none { :buffer_stop(siding) } else { :engine(siding) }
 }
 
-pub data Bump { wagon: WagonNumber, struck: Party, closing_speed: Int }
+pub data Bump { release: ReleaseNumber, wagon: WagonNumber, struck: Party, closing_speed: Int }
 
 pub fn Bump.damages(self, number: WagonNumber) -> Bool {
   @wagon == number or @struck == :wagon(number)

@@ -1,7 +1,8 @@
 // The yard just before a release, with a string behind the crest.
+import ./bump { Bump }
 import ./laws/layout { can_stand }
 import ./pull { levers_toward, refusal_of, wagons_in, without }
-import ./report { Report }
+import ./report { Report, Train }
 import ./run { Run }
 import ./shift { ReleaseNumber, Shift, longest_string }
 import ./tracks { Siding, hill_track }
@@ -12,13 +13,16 @@ pub const resting_levers: Levers = [:right, :left, :left, :left, :left, :right, 
 
 // `shift` is the work that's left. Its arrivals are the string, whose numbers are in `string`, and
 // its orders are the trains that still wait. `standing` has the wagons that earlier releases left,
-// in the order in which they last went over the hill.
+// in the order in which they last went over the hill. `departed` and `bumps` are from those
+// releases.
 pub type Lineup {
   pub readonly release: ReleaseNumber = 1,
   pub readonly shift: Shift,
   pub readonly string: List<WagonNumber>,
   pub readonly standing: List<Wagon> = [],
   pub readonly levers: Levers = resting_levers,
+  pub readonly departed: List<Train> = [],
+  pub readonly bumps: List<Bump> = [],
 }
   claim @string.size == @shift.arrivals.size and @standing.size + @string.size <= longest_string
   claim can_stand(@standing, @levers, @shift)
@@ -47,5 +51,11 @@ pub fn Lineup.after_pull(run: Run, siding: Siding) -> Lineup {
     string: pulled.map(wagon => wagon.number),
     standing: without(report.freed() + [siding], run.wagons_at_rest()),
     levers: levers_toward(siding, run.levers_at_rest()),
+    departed: report.earlier + report.trains.filter(train => train.departs()),
+    bumps: report.bumps,
   }
+}
+
+pub fn Lineup.is_damaged(self, number: WagonNumber) -> Bool {
+  @bumps.any(bump => bump.damages(number))
 }

@@ -1,13 +1,17 @@
-import ./roster { roster }
+import ./roster { nights, roster }
 import ./samples { order_at_200, play, run_of }
 import ./shift { Kind }
 import ./story { story_of }
-import ./units { in_meters }
+import ./units { distance_text, in_meters, speed_text }
 
 fn place_of(number: WagonNumber, run: Run) -> (Track, Text) {
   wagon =
     run.wagons_at_rest().first_where(other => other.number == number) else panic("it has gone")
   (wagon.track, in_meters(wagon.nose).to_fixed(1))
+}
+
+fn gaps_of(run: Run) -> List<Text> {
+  Report(run).all_trains().flat_map(train => train.gaps.map(gap => distance_text(gap.distance)))
 }
 
 fn log_of(run: Run) -> List<Text> { story_of(run).map(incident => incident.sentence) }
@@ -35,6 +39,7 @@ test "a standing wagon holds its switch, and is met by the usual rules" {
   run = play(roster[1].shift, "b195 f80 b119 d100, pull d, g100")
   expect log_of(run)
     == ["Wagon 4 goes astray: wagon 2 is still on switch 6.", "Wagon 4 bumps wagon 2 at 12.1 km/h."]
+  expect gaps_of(run) == ["24.7 m", "36.1 m"] and Report(run).stars() == 1
 }
 
 test "standing wagons keep their coupling as they're nudged along" {
@@ -56,4 +61,55 @@ test "nothing can be pulled once every train has left, or after the fourth relea
   expect refusal_of(:e, play(roster[0].shift, thrice)) is none
   expect refusal_of(:e, play(roster[0].shift, "{thrice}, pull e, e100")) == :shift_is_over
   expect refusal_of(:a, play(roster[5].shift, "c111 a92 g171 g121 c148 c142")) == :shift_is_over
+}
+
+test "a gap that's closed before its train leaves costs nothing" {
+  first = play(nights[0].shift, "e100 c108 g113")
+  expect Report(first).freed() == [:g] and Report(first).stars() == 0
+  expect place_of(1, first) == (:siding(:e), "198.0") and gaps_of(first) == ["4.9 m"]
+  expect refusal_of(:g, first) == :empty
+
+  run = play(nights[0].shift, "e100 c108 g113, pull e, c118")
+  expect log_of(run)[0].starts_with("Wagon 1 couples to wagon 2")
+  expect log_of(run)[1..] == ["Wagon 2 couples to engine C at 1.7 km/h."]
+  expect gaps_of(run) == [] and Report(run).stars() == 3 and not offers_pull(run)
+}
+
+test "a gap that a train left with still counts after the next release" {
+  run = play(nights[0].shift, "e100 c119 g90, pull e, c113")
+  expect gaps_of(run) == ["22.2 m"] and Report(run).stars() == 2
+}
+
+test "a bump follows its wagon into its train" {
+  run = play(nights[0].shift, "e160 c119 g113, pull e, c113")
+  expect run.lineup.is_damaged(1) and not run.lineup.is_damaged(2)
+  expect log_of(run) == ["Wagon 1 couples to wagon 2 at 4.4 km/h."]
+  report = Report(run)
+  expect report.all_trains().map(train => (train.order.siding, train.release, train.bumps.size))
+    == [(:g, 1, 0), (:c, 2, 1)]
+  bump = report.trains[0].bumps[0]
+  expect bump.struck == :buffer_stop(:e) and speed_text(bump.closing_speed) == "9.8 km/h"
+  expect report.stars() == 2 and report.bumps_outside_trains().is_empty()
+}
+
+test "a siding is free to its buffer stop once its train has gone, and lateness earns one star" {
+  moves = "e100 c119 g113, pull e, g130"
+  second = play(nights[0].shift, moves)
+  expect log_of(second) == ["Wagon 1 touches buffer stop G at 3.0 km/h."]
+  expect place_of(1, second) == (:siding(:g), "245.0")
+  report = Report(play(nights[0].shift, "{moves}, pull g, c113"))
+  expect report.bumps.is_empty() and report.gap_count() == 0 and report.stars() == 1
+}
+
+test "the wagon that stood furthest down goes first" {
+  moves = "e110 f110 e100 d115, pull e, f100 d112"
+  expect play(nights[1].shift, moves).lineup.string == [1, 3]
+  run = play(nights[1].shift, "{moves}, pull f, d108 d104")
+  expect run.lineup.string == [2, 1]
+  expect Report(run).trains[0].numbers == [4, 3, 2, 1] and Report(run).stars() == 3
+}
+
+test "a siding can be pulled from its engine, which goes on waiting" {
+  run = play(roster[0].shift, "c119 c113 c108, pull c, c119 g113 c113")
+  expect run.lineup.standing.is_empty() and Report(run).freed() == [:c, :g]
 }

@@ -3,55 +3,77 @@ import ./bump { Bump, struck_in }
 import ./laws/layout { keep_clear }
 import ./meeting { Meeting }
 import ./run { Run }
-import ./shift { Kind, Order }
+import ./shift { Kind, Order, ReleaseNumber }
 import ./tracks { Siding }
 import ./units { kmh }
-import ./wagon { Wagon }
+import ./wagon { Wagon, WagonNumber }
 
 pub type Stars = Int where 0 <= it <= 3
 
-// `wagon` stopped this far short of the wagon or the engine in front of it.
-pub data Gap { wagon: Size, distance: Int }
+// A wagon stopped this far short of the wagon or engine in front. `wagon` is its place in the run.
+pub data Gap { wagon: Size, number: WagonNumber, distance: Int }
 
 // `wagons` are those that stand in the order's siding, from the engine back. A straggler stands
-// outside the siding but is coupled to them, so they can't leave without it.
+// outside the siding but is coupled to them, so they can't leave without it. All this is as it was
+// after `release`.
 pub data Train {
   order: Order,
+  release: ReleaseNumber,
   wagons: List<Kind>,
-  straggler: Size? = none,
+  numbers: List<WagonNumber>,
+  straggler: WagonNumber? = none,
   bumps: List<Bump>,
   gaps: List<Gap>,
 }
 
 pub fn Train.departs(self) -> Bool { @wagons == @order.wagons and @straggler is none }
 
-// `bumps` has every bump in the yard, including those to wagons that are in no train.
-pub data Report { trains: List<Train>, bumps: List<Bump> }
+// `earlier` has the trains that left before this release, and `trains` has the rest. `bumps` has
+// every bump of the shift so far, including those to wagons that are in no train.
+pub data Report {
+  release: ReleaseNumber,
+  booked: ReleaseNumber,
+  earlier: List<Train>,
+  trains: List<Train>,
+  bumps: List<Bump>,
+}
 
 pub fn Report.new(run: Run) -> Report {
   spec wagons = run.wagons_at_rest()
+
+  claim result.release == run.lineup.release and result.booked == run.lineup.shift.booked
+  claim result.earlier == run.lineup.departed
 
   // A train leaves just when its wagon list exactly matches the order, with nothing else coupled
   // on.
   claim result.trains.size == run.lineup.shift.orders.size
   claim every index, order in run.lineup.shift.orders {
     result.trains[index].order == order
+      and result.trains[index].release == run.lineup.release
       and result.trains[index].departs()
         == (standing_in(order, wagons) == order.wagons and comes_away_whole(order, wagons))
   }
 
   // It lists every bump and every gap, and nothing that wasn't one.
-  claim result.bumps == run.meetings
-    .filter(meeting => meeting.closing_speed > 6 * kmh)
-    .map(meeting => bump_of(meeting, run))
+  claim result.bumps
+    == run.lineup.bumps + run.meetings
+      .filter(meeting => meeting.closing_speed > 6 * kmh)
+      .map(meeting => bump_of(meeting, run))
   claim every train in result.trains {
     train.bumps == result.bumps.filter(bump => touches_siding(bump, train.order, wagons))
       and lists_gaps(train.gaps, train.order, wagons)
   }
 
-  bumps = run.meetings.filter(meeting => meeting.is_bump()).map(meeting => bump_of(meeting, run))
+  release = run.lineup.release
+  bumps = run.lineup.bumps
+    + run.meetings.filter(meeting => meeting.is_bump()).map(meeting => bump_of(meeting, run))
   Report {
-    trains: run.lineup.shift.orders.map(order => inspect(order, run.wagons_at_rest(), bumps)),
+    release,
+    booked: run.lineup.shift.booked,
+    earlier: run.lineup.departed,
+    trains: run.lineup.shift.orders.map(
+      order => inspect(order, release, run.wagons_at_rest(), bumps)
+    ),
     bumps,
   }
 }
@@ -59,6 +81,7 @@ pub fn Report.new(run: Run) -> Report {
 fn bump_of(meeting: Meeting, run: Run) -> Bump {
   wagons = run.frames[meeting.tick].wagons
   Bump {
+    release: run.lineup.release,
     wagon: wagons[meeting.wagon].number,
     struck: struck_in(meeting, wagons, run.lineup.shift),
     closing_speed: meeting.closing_speed,
@@ -116,6 +139,7 @@ pub spec fn lists_gaps(gaps: [Gap], order: Order, wagons: [Wagon]) -> Bool {
   (every gap in gaps {
     gap.distance > 0
       and gap.wagon < wagons.size
+      and gap.number == wagons[gap.wagon].number
       and stands_back(wagons[gap.wagon], gap.distance, order, wagons)
   })
     and (every index in 1..gaps.size { gaps[index - 1].wagon < gaps[index].wagon })
@@ -134,7 +158,7 @@ spec fn leaves_gap(wagon: Wagon, order: Order, wagons: [Wagon]) -> Bool {
 }
 
 // Wagons can't overtake, so the order of release is also their order in a siding.
-fn inspect(order: Order, wagons: [Wagon], bumps: [Bump]) -> Train {
+fn inspect(order: Order, release: ReleaseNumber, wagons: [Wagon], bumps: [Bump]) -> Train {
   proved require keep_clear(wagons)
   claim result.order == order and result.wagons == standing_in(order, wagons)
   claim (result.straggler is none) == comes_away_whole(order, wagons)
@@ -144,7 +168,9 @@ fn inspect(order: Order, wagons: [Wagon], bumps: [Bump]) -> Train {
   proof stand_in_order(order, wagons)
   Train {
     order,
+    release,
     wagons: wagons.filter(wagon => is_in(order, wagon)).map(wagon => wagon.kind),
+    numbers: wagons.filter(wagon => is_in(order, wagon)).map(wagon => wagon.number),
     straggler: straggler_of(order, wagons),
     bumps: bumps.filter(
       bump => wagons.any(wagon => is_in(order, wagon) and bump.damages(wagon.number))
@@ -172,13 +198,13 @@ proof fn stand_in_order(order: Order, wagons: [Wagon]) {
 
 fn is_in(order: Order, wagon: Wagon) -> Bool { wagon.track == :siding(order.siding) }
 
-fn straggler_of(order: Order, wagons: [Wagon]) -> Size? {
+fn straggler_of(order: Order, wagons: [Wagon]) -> WagonNumber? {
   claim (result is none) == comes_away_whole(order, wagons)
 
-  wagons.find_where(
+  wagons.first_where(
     wagon => not is_in(order, wagon)
       and wagons.any(other => is_in(order, other) and other.cut == wagon.cut)
-  )
+  )?.number
 }
 
 fn gaps_in(order: Order, wagons: [Wagon]) -> List<Gap> {
@@ -200,7 +226,7 @@ fn gaps_in(order: Order, wagons: [Wagon]) -> List<Gap> {
 
     if not is_in(order, wagon) { continue }
     if wagon.nose < coupling {
-      gaps.push(Gap { wagon: place, distance: coupling - wagon.nose })
+      gaps.push(Gap { wagon: place, number: wagon.number, distance: coupling - wagon.nose })
     }
 
     coupling = wagon.tail()
@@ -216,21 +242,26 @@ pub fn Report.freed(self) -> List<Siding> {
   @trains.filter(train => train.departs()).map(train => train.order.siding)
 }
 
-pub fn Report.departures(self) -> Size { @trains.count(train => train.departs()) }
-pub fn Report.gap_count(self) -> Int { @trains.sum(train => train.gaps.size) }
+pub fn Report.all_trains(self) -> List<Train> { @earlier + @trains }
+pub fn Report.departures(self) -> Size { @all_trains().count(train => train.departs()) }
+pub fn Report.gap_count(self) -> Int { @all_trains().sum(train => train.gaps.size) }
 
 pub fn Report.bumps_outside_trains(self) -> List<Bump> {
-  @bumps.filter(bump => not @trains.any(train => train.bumps.has(bump)))
+  trains = @all_trains()
+  @bumps.filter(bump => not trains.any(train => train.bumps.has(bump)))
 }
 
-// Getting every train away earns a star. Then there's one for no bumps, and one for no gaps.
+// Getting every train away earns a star. Within the booking, there's then one for no bumps, and one
+// for no gaps.
 pub fn Report.stars(self) -> Stars {
   spec all_depart = every train in @trains { train.departs() }
-  spec has_no_gaps = every train in @trains { train.gaps.is_empty() }
+  spec is_late = @release > @booked
+  spec has_no_gaps = every train in @earlier + @trains { train.gaps.is_empty() }
   claim (result > 0) == all_depart
-  claim (result == 1) == (all_depart and not @bumps.is_empty() and not has_no_gaps)
-  claim (result == 3) == (all_depart and @bumps.is_empty() and has_no_gaps)
+  claim (result == 1) == (all_depart and (is_late or (not @bumps.is_empty() and not has_no_gaps)))
+  claim (result == 3) == (all_depart and not is_late and @bumps.is_empty() and has_no_gaps)
 
   if not @trains.all(train => train.departs()) { return 0 }
-  1 + Int(@bumps.is_empty()) + Int(@trains.all(train => train.gaps.is_empty()))
+  if @release > @booked { return 1 }
+  1 + Int(@bumps.is_empty()) + Int(@all_trains().all(train => train.gaps.is_empty()))
 }

@@ -57,7 +57,7 @@ test "a train stays if it's coupled to a wagon that stands outside its siding" {
   expect run.wagons_at_rest().map(wagon => (wagon.cut, wagon.track))
     == [(0, :siding(:i)), (0, :approach(:eight))]
   train = Report(run).trains[0]
-  expect train.wagons == [:van] and train.straggler == 1 and not train.departs()
+  expect train.wagons == [:van] and train.straggler == 2 and not train.departs()
 }
 
 test "the smallest gap costs a star" {

@@ -1,4 +1,4 @@
-// The eight shifts that teach the job, one for each arm.
+// The eight shifts that teach the job, one for each arm, and the night shifts that follow them.
 import ./shift { Kind, Order, Shift }
 import ./tracks { Siding }
 import ./units { meter }
@@ -96,6 +96,30 @@ pub const roster: List<Duty> = [
         order(:g, 160, [:ink]),
         order(:i, 200, [:ink, :pearls]),
       ],
+    },
+  },
+]
+
+// At night the wagons arrive out of order, so some have to go over the hill again.
+pub const nights: List<Duty> = [
+  Duty {
+    title: "Night 1",
+    brief: "The kelp has come too soon! Park it in a spare siding, and send the others home. Then pull that siding back, and hump the kelp again.",
+    shift: Shift {
+      wind: :calm,
+      arrivals: [:kelp, :coral, :ink],
+      orders: [order(:c, 215, [:coral, :kelp]), order(:g, 205, [:ink])],
+      booked: 2,
+    },
+  },
+  Duty {
+    title: "Night 2",
+    brief: "Back to front, and only two pulls to mend it. A pull brings back a whole siding, so think who should share one.",
+    shift: Shift {
+      wind: :calm,
+      arrivals: [:pearls, :ink, :kelp, :coral],
+      orders: [order(:d, 210, [:coral, :kelp, :ink, :pearls])],
+      booked: 3,
     },
   },
 ]

@@ -52,7 +52,7 @@ pub const most_releases = 4
 
 pub type ReleaseNumber = Int where 1 <= it <= most_releases
 
-pub data Shift { wind: Wind, arrivals: List<Kind>, orders: List<Order> }
+pub data Shift { wind: Wind, arrivals: List<Kind>, orders: List<Order>, booked: ReleaseNumber = 1 }
   where arrivals.size <= longest_string
 
 pub fn Shift.order_on(self, siding: Siding) -> Order? {

@@ -21,11 +21,12 @@ pub fn verdict_on(place: Size, run: Run, report: Report) -> Verdict {
   }
 
   number = run.wagons_at_rest()[place].number
-  if report.bumps.first_where(bump => bump.damages(number)) is some(bump) {
+  if report.bumps.first_where(bump => bump.release == report.release and bump.damages(number))
+      is some(bump) {
     return if bump.wagon == number { :bumped(bump.closing_speed) } else { :struck(bump.wagon) }
   }
 
-  if report.trains.any(train => train.straggler == place) { return :stranded }
+  if report.trains.any(train => train.straggler == number) { return :stranded }
 
   siding = run.wagons_at_rest()[place].shove.siding
   train = report.trains.first_where(other => other.order.siding == siding) else return :spare
@@ -38,7 +39,9 @@ fn verdict_in(train: Train, place: Size, run: Run) -> Verdict {
 
   // A wagon isn't blamed for another's going astray, so it may suit either of these slots.
   earlier = run.wagons_at_rest()[..place]
-  planned = earlier.count(other => other.shove.siding == wagon.shove.siding)
+  standing = min(place, run.lineup.standing.size)
+  planned = earlier[..standing].count(other => other.track == wagon.track)
+    + earlier[standing..].count(other => other.shove.siding == wagon.shove.siding)
   reached = earlier.count(other => other.track == wagon.track)
   if [planned, reached].all(slot => train.order.wagons.get(slot) != wagon.kind) { return :unwanted }
 

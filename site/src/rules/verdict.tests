@@ -1,6 +1,6 @@
 import ./lineup { Lineup }
-import ./roster { roster }
-import ./samples { order_at_200, plan_of, run_of }
+import ./roster { nights, roster }
+import ./samples { order_at_200, plan_of, play, run_of }
 import ./shift { Kind, Push }
 import ./tracks { Siding }
 
@@ -45,4 +45,15 @@ test "a wagon that stands where its engine wants it is never said to be out of p
       expect verdict_on(place, run, report) is not :unwanted | :stranded | :spare
     }
   }
+}
+
+test "a bump in an earlier release isn't held against this one's plan" {
+  run = play(nights[0].shift, "e160 c119 g113, pull e, c113")
+  expect verdict_on(1, run, Report(run)).text() == "Coupled"
+}
+
+// The van was meant for B, but strayed into D in the first release.
+test "a stray from an earlier release doesn't keep a slot in its train" {
+  run = play(roster[3].shift, "d92 b183 a108 d84, pull a, b113")
+  expect verdict_on(3, run, Report(run)).text() == "Not as ordered"
 }
