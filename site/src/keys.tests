@@ -1,6 +1,6 @@
 import test_tabs { css, open_tab }
 import ./player { release_plan }
-import ./rules/roster { roster }
+import ./rules/overtime { hand_made }
 
 with test_tabs
 
@@ -17,7 +17,7 @@ test "a shift can be played from the keyboard" {
 // A shift may have 24 wagons as far as the rules go, but there's no key for a tenth.
 test "a number picks the last wagon of each shift" {
   tab = open_tab("/")
-  for _ in 0..=roster.size {
+  for _ in 0..=hand_made.size {
     last = "{tab.count(css("[role=tab]"))}"
     tab.press(last)
     expect tab.texts(css(".wagon.selected")) == [last]

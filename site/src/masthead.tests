@@ -6,7 +6,7 @@ with test_tabs
 
 fn stars_shown(tab: BrowserTab) -> Int { tab.count(css("#shift .earned")) }
 
-test "the whole roster can be played for three stars a shift, and leads on to overtime" {
+test "the whole roster can be played for three stars a shift, and leads on to the nights" {
   set_time_limit(120s)
   tab = open_tab("/")
   for solution in solutions {
@@ -15,9 +15,9 @@ test "the whole roster can be played for three stars a shift, and leads on to ov
     tab.click("Next shift")
   }
 
-  expect tab.texts(css("#shift")) == ["9. Overtime 1"] and tab.count(css(".verdict")) == 0
+  expect tab.texts(css("#shift")) == ["9. Night 1"] and tab.count(css(".verdict")) == 0
   tab.click(css("#shift"))
-  expect tab.count(css(".roster button")) == 9 and tab.count(css(".roster .earned")) == 24
+  expect tab.count(css(".roster button")) == 13 and tab.count(css(".roster .earned")) == 24
 }
 
 test "a shift is picked from the roster, and says what its wind will do" {
@@ -127,7 +127,7 @@ test "the roster offers the next overtime shift once one has been passed" {
   tab.visit("/")
   tab.click(css("#shift"))
   expect tab.texts(css(".roster .title"))[8..].join(", ")
-    == "9. Overtime 1, 10. Overtime 2, 12. Overtime 4"
+    == "9. Night 1, 10. Night 2, 11. Night 3, 12. Night 4, 13. Overtime 1, 14. Overtime 2, 16. Overtime 4"
 }
 
 // A clockwise turn swings the hanging sock to the left, toward the hill.

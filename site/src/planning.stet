@@ -6,7 +6,7 @@ import ./rules/shift { hardest_push, softest_push }
 import ./rules/tracks { Siding }
 import ./saved
 
-pub var session = Session(saved.logbook.last_opened)
+pub var session = Session(saved.logbook.open_shift())
 pub live number = @session.number
 pub live duty = @session.duty
 pub live shift = @duty.shift

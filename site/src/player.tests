@@ -12,7 +12,10 @@ pub fn enter_plan(tab: BrowserTab, plan: Str) {
 
 pub fn release_plan(tab: BrowserTab, plan: Str) {
   enter_plan(tab, plan)
+  release(tab)
+}
 
+pub fn release(tab: BrowserTab) {
   // Sound would move the test to Chromium, which is much slower.
   if tab.is_visible("Turn sound off") { tab.click("Turn sound off") }
   tab.set_frame_rate(4)

@@ -9,7 +9,7 @@ import ./rules/shift { Shift }
 live slot = storage.slot("logbook", Logbook {})
 pub live logbook = @slot.value
 
-pub fn save_opening(number: ShiftNumber) { @slot.change(book => book.last_opened = number) }
+pub fn save_opening(number: ShiftNumber) { @slot.change(book => book.record_opening(number)) }
 
 pub fn save_aim(number: ShiftNumber, shift: Shift, place: Size, aim: Aim) {
   @slot.change(book => book.record_aim(number, shift, place, aim))

@@ -1,6 +1,6 @@
 import random
-import test_tabs { BrowserTab, css, open_tab }
-import ./player { enter_plan }
+import test_tabs { BrowserTab, css, open_blank_tab, open_tab }
+import ./player { enter_plan, release }
 import ./rules/aim { blank_aims }
 import ./rules/roster { roster }
 import ./rules/tracks { Siding }
@@ -73,4 +73,35 @@ test "a change to one wagon keeps the others as they were saved, even if this ta
   deaf.click("Siding A")
   deaf.reload()
   expect deaf.texts(css(".shove")) == ["A · 9.0 km/h", "G · 11.3 km/h", "C · 11.3 km/h"]
+}
+
+// This is what the game saved before there were nights.
+const old_logbook = [
+  `{"last_opened":9,"entries":[[9,{"stars":3,"aims":[{"siding":"g","push":121},`,
+  `{"siding":"b","push":194},{"siding":"i","push":179},{"siding":"i","push":109},`,
+  `{"siding":"b","push":118},{"siding":"b","push":112},{"siding":"g","push":111},`,
+  `{"siding":"i","push":100}]}]]}`,
+].join("")
+
+test "an overtime shift keeps what was saved before there were nights" {
+  tab = open_blank_tab()
+  tab.store(:local, "logbook", old_logbook)
+  tab.visit("/")
+  expect tab.texts(css("#shift")) == ["13. Overtime 1"] and tab.count(css("#shift .earned")) == 3
+  expect tab.texts(css(".name")).join(", ")
+    == "1 Coral, 2 Empty cage, 3 Empty cage, 4 Ink, 5 Kelp, 6 Kelp, 7 Kelp, 8 Coral"
+  release(tab)
+  tab.click("Skip to the report")
+  expect tab.count(css(".report .earned")) == 3
+
+  for _ in 0..4 { tab.click("Earlier shift") }
+  expect tab.texts(css(".shove")) == ["No siding", "No siding", "No siding"]
+  enter_plan(tab, "e100")
+  tab.reload()
+  expect tab.texts(css("#shift")) == ["9. Night 1"] and tab.count(css("#shift .earned")) == 0
+  expect tab.texts(css(".shove"))[0] == "E · 10.0 km/h"
+
+  for _ in 0..4 { tab.click("Later shift") }
+  tab.reload()
+  expect tab.texts(css(".shove"))[0] == "G · 12.1 km/h" and tab.count(css("#shift .earned")) == 3
 }

@@ -5,17 +5,18 @@ test "an overtime shift is a full one, and can be done for three stars" {
   expect Report(Run(Lineup(solved.shift), solved.plan)).stars() == 3
 }
 
-test "overtime follows the roster, and a number always gives the same shift" {
+test "overtime follows the nights, and a number always gives the same shift" {
   expect duty_for(8).title == "All arms on deck"
-  expect duty_for(9).title == "Overtime 1"
-  expect duty_for(9) == duty_for(9) and duty_for(9).shift != duty_for(10).shift
+  expect duty_for(9).title == "Night 1" and duty_for(12).title == "Night 4"
+  expect duty_for(13).title == "Overtime 1"
+  expect duty_for(13) == duty_for(13) and duty_for(13).shift != duty_for(14).shift
 }
 
 // Plans and stars are saved by a shift's number alone. If a change to the physics or to `invent`
 // alters this checksum, then players' logbooks will describe shifts that no longer exist.
 test "the overtime shifts are the ones that people have been playing" {
   var checksum = 0
-  for number in 9..30 {
+  for number in 13..34 {
     shift = duty_for(number).shift
     var parts = [Int(shift.wind)] + shift.arrivals.map(kind => Int(kind))
     for order in shift.orders {

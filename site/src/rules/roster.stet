@@ -122,4 +122,28 @@ pub const nights: List<Duty> = [
       booked: 3,
     },
   },
+  Duty {
+    title: "Night 3",
+    brief: "Two trains are out of order, and we're booked for one pull. Park the empties gently: that tailwind will carry them on.",
+    shift: Shift {
+      wind: :tail_breeze,
+      arrivals: [:van, :coral, :cage, :pearls, :ink, :van],
+      orders: [order(:c, 205, [:coral, :van, :pearls]), order(:g, 220, [:ink, :van, :cage])],
+      booked: 2,
+    },
+  },
+  Duty {
+    title: "Night 4",
+    brief: "Eight wagons, three trains, a headwind and two pulls. Work backward from the wagons that have to go last.",
+    shift: Shift {
+      wind: :head_breeze,
+      arrivals: [:cage, :pearls, :van, :kelp, :ink, :van, :coral, :cage],
+      orders: [
+        order(:b, 215, [:coral, :kelp, :pearls]),
+        order(:f, 195, [:ink, :cage, :van]),
+        order(:h, 205, [:van, :cage]),
+      ],
+      booked: 3,
+    },
+  },
 ]

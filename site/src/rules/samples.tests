@@ -45,3 +45,10 @@ pub const solutions: List<Text> = [
   "h111 i124 g97 h103 i119 f121",
   "i112 e187 a94 b119 g79 b198 i96 a158",
 ]
+
+pub const night_solutions: List<Text> = [
+  "e100 c108 g113, pull e, c118",
+  "e110 f110 e100 d115, pull e, f100 d112, pull f, d108 d104",
+  "e180 c112 e175 e110 g120 c165, pull e, g175 g170 c100",
+  "e195 d110 h195 e100 f110 e180 b118 h190, pull e, f180 b113 f170, pull d, b108",
+]
