@@ -6,13 +6,14 @@ import ./rules/shift { hardest_push, softest_push }
 import ./rules/tracks { Siding }
 import ./saved
 
-pub var session = Session(saved.logbook.open_shift())
+pub var session = Session(saved.logbook.open_shift(), [])
 pub live number = @session.number
 pub live duty = @session.duty
+pub live bookmark = @session.bookmark()
 pub live shift = @duty.shift
 
 // The plan is kept only in the logbook, since a copy would miss what another tab does to it.
-pub live aims = saved.logbook.aims(@number, @shift)
+pub live aims = saved.logbook.aims(@bookmark, @shift)
 pub live plan = plan_from(@aims)
 
 // The place in the string of the wagon that the controls act on.
@@ -23,7 +24,7 @@ pub live kind = @shift.arrivals[@selected]
 tested claim @selected < @aims.size == @shift.arrivals.size
 
 pub fn open(chosen: ShiftNumber) {
-  @session = Session(chosen)
+  @session = Session(chosen, [])
   @selected = 0
   saved.save_opening(chosen)
 }
@@ -37,7 +38,7 @@ pub fn select_unaimed() {
 }
 
 pub fn set_aim(chosen: Aim) {
-  if chosen != @aim { saved.save_aim(@number, @shift, @selected, chosen) }
+  if chosen != @aim { saved.save_aim(@bookmark, @shift, @selected, chosen) }
 }
 
 pub fn set_siding(siding: Siding) { set_aim(Aim { ..@aim, siding }) }

@@ -1,5 +1,6 @@
 // A plan as the player writes it, in which a wagon may not have a siding yet.
 import json { Json }
+import ./run { Run }
 import ./shift { Push, Shift, Shove }
 import ./tracks { Siding }
 
@@ -22,4 +23,10 @@ pub fn plan_from(aims: [Aim]) -> List<Shove>? {
   var plan = List<Shove>()
   for aim in aims { plan.push(Shove { siding: try aim.siding, push: aim.push }) }
   plan
+}
+
+// The plan that a run was released with.
+pub fn aims_of(run: Run) -> List<Aim> {
+  run.wagons_at_rest()[run.lineup.standing.size..]
+    .map(wagon => Aim { siding: wagon.shove.siding, push: wagon.shove.push })
 }

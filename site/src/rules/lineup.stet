@@ -11,11 +11,12 @@ import ./wagon { Levers, Wagon, WagonNumber }
 // At first the switches lie for the straight road, to siding E.
 pub const resting_levers: Levers = [:right, :left, :left, :left, :left, :right, :right, :right]
 
-// `shift` is the work that's left. Its arrivals are the string, whose numbers are in `string`, and
-// its orders are the trains that still wait. `standing` has the wagons that earlier releases left,
-// in the order in which they last went over the hill. `departed` and `bumps` are from those
-// releases.
+// `shift` is what's left of `whole_shift`. Its arrivals are the string, whose numbers are in
+// `string`, and its orders are the trains that still wait. `standing` has the wagons that earlier
+// releases left, in the order in which they last went over the hill. `departed` and `bumps` are
+// from those releases too.
 pub type Lineup {
+  pub readonly whole_shift: Shift,
   pub readonly release: ReleaseNumber = 1,
   pub readonly shift: Shift,
   pub readonly string: List<WagonNumber>,
@@ -32,7 +33,11 @@ pub fn Lineup.new(shift: Shift) -> Lineup {
   claim result.shift == shift and result.standing.is_empty()
   claim every place, number in result.string { number == place + 1 }
 
-  Lineup { shift, string: List.filled_by(shift.arrivals.size, place => WagonNumber(place + 1)) }
+  Lineup {
+    whole_shift: shift,
+    shift,
+    string: List.filled_by(shift.arrivals.size, place => WagonNumber(place + 1)),
+  }
 }
 
 // The run's finished trains leave, and then the siding's wagons become the next string.
@@ -42,6 +47,7 @@ pub fn Lineup.after_pull(run: Run, siding: Siding) -> Lineup {
   report = Report(run)
   pulled = wagons_in(siding, run.wagons_at_rest())
   Lineup {
+    whole_shift: run.lineup.whole_shift,
     release: run.lineup.release + 1,
     shift: Shift {
       ..run.lineup.shift,

@@ -1,11 +1,33 @@
-// What the browser keeps between visits: each shift's latest plan, and its best stars.
+// What the browser keeps between visits: each shift's latest plans and pulls, and its best stars.
 import json { Json }
 import ./aim { Aim, blank_aims }
 import ./overtime { ShiftNumber, day_number, hand_made, is_night, number_of_day }
 import ./report { Stars }
 import ./shift { Shift }
+import ./tracks { Siding }
 
-pub data Entry is Json { stars: Stars = 0, aims: List<Aim> = [] }
+// A later release has the siding that was pulled to make its string, and the plan for that string.
+pub data Later is Json { pulled: Siding, aims: List<Aim> = [] }
+
+// `aims` is the plan for the first release.
+pub data Entry is Json { stars: Stars = 0, aims: List<Aim> = [], later: List<Later> = [] }
+
+// A plan that was released, and the pull that came after it.
+pub data Step { aims: List<Aim>, pulled: Siding }
+
+// A release is known by the steps that lead to it, since another tab may have put a different one
+// in its place.
+pub data Bookmark { number: ShiftNumber, steps: List<Step> = [] }
+
+fn Entry.plan_after(self, pulls: Size) -> List<Aim> {
+  if pulls == 0 { @aims } else { @later[pulls - 1].aims }
+}
+
+fn Entry.step(self, index: Size) -> Step {
+  Step { aims: @plan_after(index), pulled: @later[index].pulled }
+}
+
+pub fn Entry.steps(self) -> List<Step> { List.filled_by(@later.size, index => @step(index)) }
 
 // `entries` and `last_opened` go by day number, as they did before there were nights. `last_night`
 // is set while the last shift to be opened is a night.
@@ -48,12 +70,25 @@ pub fn Logbook.record_opening(edit self, number: ShiftNumber) {
 
 pub fn Logbook.stars(self, number: ShiftNumber) -> Stars { @entry(number).stars }
 
-pub fn Logbook.aims(self, number: ShiftNumber, shift: Shift) -> List<Aim> {
+pub fn Logbook.has(self, at: Bookmark) -> Bool {
+  entry = @entry(at.number)
+  if at.steps.size > entry.later.size { return false }
+  for index, step in at.steps {
+    if entry.step(index) != step { return false }
+  }
+
+  true
+}
+
+pub fn Logbook.aims(self, at: Bookmark, shift: Shift) -> List<Aim> {
   // Whatever was saved, there's one aim for each wagon.
   claim result.size == shift.arrivals.size
 
-  entry = @entry(number)
-  if entry.aims.size == shift.arrivals.size { return entry.aims }
+  if @has(at) {
+    aims = @entry(at.number).plan_after(at.steps.size)
+    if aims.size == shift.arrivals.size { return aims }
+  }
+
   blank_aims(shift)
 }
 
@@ -86,19 +121,60 @@ pub fn Logbook.record_stars(edit self, number: ShiftNumber, stars: Stars) {
   @set_entry(number, Entry { ..@entry(number), stars: max(@stars(number), stars) })
 }
 
-pub fn Logbook.record_aim(edit self, number: ShiftNumber, shift: Shift, place: Size, aim: Aim) {
-  require place < shift.arrivals.size
+// No star has changed, and nor has any other shift.
+spec fn changes_only_plans_of(number: ShiftNumber, before: Logbook, after: Logbook) -> Bool {
+  after.stars(number) == before.stars(number)
+    and every other: ShiftNumber { other == number or after.entry(other) == before.entry(other) }
+}
 
-  // This wagon gets the aim, and no other wagon, plan or star is changed.
-  claim every other, was in (old self).aims(number, shift) {
-    @aims(number, shift)[other] == if other == place { aim } else { was }
+pub fn Logbook.record_aim(edit self, at: Bookmark, shift: Shift, place: Size, aim: Aim) {
+  require place < shift.arrivals.size
+  spec before = (old self).aims(at, shift)
+  claim changes_only_plans_of(at.number, old self, self)
+
+  // This wagon gets the aim, and no other does. That keeps the earlier releases, and drops the
+  // rest.
+  claim if (old self).has(at) and before[place] != aim {
+    @has(at) and @entry(at.number).later.size == at.steps.size and every other, was in before {
+      @aims(at, shift)[other] == if other == place { aim } else { was }
+    }
+  } else {
+    identical(self, old self)
   }
 
-  claim every other: ShiftNumber { other == number or @entry(other) == (old self).entry(other) }
-
-  claim every other: ShiftNumber { @stars(other) == old @stars(other) }
-
-  var aims = @aims(number, shift)
+  var aims = @aims(at, shift)
+  if not @has(at) or aims[place] == aim { return }
   aims[place] = aim
-  @set_entry(number, Entry { ..@entry(number), aims })
+
+  var entry = @entry(at.number)
+  pulls = at.steps.size
+  entry.later.truncate(pulls)
+  if pulls == 0 { entry.aims = aims } else { entry.later[pulls - 1].aims = aims }
+  @set_entry(at.number, entry)
+}
+
+// A pull is only saved after the plan that it followed.
+pub fn Logbook.record_pull(edit self, at: Bookmark, step: Step) {
+  spec before = (old self).entry(at.number)
+  spec index = at.steps.size
+  spec is_as_before = index < before.later.size and before.later[index].pulled == step.pulled
+  claim changes_only_plans_of(at.number, old self, self)
+
+  // A different pull keeps the earlier releases, and leaves just one more, with no plan yet.
+  claim if (old self).has(at) and before.plan_after(index) == step.aims and not is_as_before {
+    @has(at)
+      and @entry(at.number).later.size == index + 1
+      and @entry(at.number).step(index) == step
+      and @entry(at.number).later[index].aims.is_empty()
+  } else {
+    identical(self, old self)
+  }
+
+  var entry = @entry(at.number)
+  pulls = at.steps.size
+  if not @has(at) or entry.plan_after(pulls) != step.aims { return }
+  if entry.later.get(pulls)?.pulled == step.pulled { return }
+  entry.later.truncate(pulls)
+  entry.later.push(Later { pulled: step.pulled })
+  @set_entry(at.number, entry)
 }

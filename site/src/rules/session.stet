@@ -1,31 +1,74 @@
-// The shift that's open, and its latest run. They're one value, so that neither can be changed
-// without the other.
+// The shift and the release that are open, and that release's latest run. They're one value, so
+// that none can be changed without the others.
+import ./aim { aims_of, plan_from }
 import ./lineup { Lineup }
-import ./logbook { Logbook, keeps_plans }
+import ./logbook { Bookmark, Logbook, Step, keeps_plans }
 import ./overtime { ShiftNumber, duty_for }
+import ./pull { refusal_of }
 import ./report { Report }
 import ./roster { Duty }
 import ./run { Run }
 import ./shift { Shove }
+import ./tracks { Siding }
 
 pub type Session {
   pub readonly number: ShiftNumber,
   pub readonly duty: Duty,
+  pub readonly steps: List<Step> = [],
+  pub readonly lineup: Lineup,
   pub readonly run: Run? = none,
 }
   claim @duty == duty_for(@number)
-  claim if @run is some(run) { run.lineup.shift == @duty.shift }
+  claim @lineup.whole_shift == @duty.shift and @lineup.release == @steps.size + 1
+  claim if @run is some(run) { run.lineup == @lineup }
 
-pub fn Session.new(number: ShiftNumber) -> Session {
-  claim result.number == number and result.run is none
+pub fn Session.new(number: ShiftNumber, steps: [Step]) -> Session {
+  claim result.number == number
 
-  Session { number, duty: duty_for(number) }
+  duty = duty_for(number)
+  var session = Session { number, lineup: Lineup(duty.shift), duty }
+  session.open_after(steps)
+  session
+}
+
+pub fn Session.bookmark(self) -> Bookmark { Bookmark { number: @number, steps: @steps } }
+
+// Opens the release that these steps lead to. They come from storage, so it stops at any that the
+// rules wouldn't have allowed.
+pub fn Session.open_after(edit self, steps: [Step]) {
+  claim @number == old @number
+
+  self = Session { number: @number, duty: @duty, lineup: Lineup(@duty.shift) }
+  for step in steps {
+    plan = plan_from(step.aims) else return
+    if plan.size != @lineup.string.size { return }
+    @release(plan)
+    if @pull(step.pulled) is none { return }
+  }
 }
 
 pub fn Session.release(edit self, plan: [Shove]) {
-  claim @number == old @number and @run == Run(Lineup(@duty.shift), plan)
+  claim @number == old @number and @run == Run(@lineup, plan)
 
-  @run = Run(Lineup(@duty.shift), plan)
+  @run = Run(@lineup, plan)
+}
+
+// Goes on to the next release and returns the step that led there, unless the pull is refused.
+pub fn Session.pull(edit self, siding: Siding) -> Step? {
+  claim @number == old @number
+  claim if result is none { identical(self, old self) }
+
+  run = try @run
+  if refusal_of(siding, run) is not none { return none }
+  step = Step { aims: aims_of(run), pulled: siding }
+  self = Session {
+    ..self,
+    steps: @steps + [step],
+    lineup: Lineup.after_pull(run, siding),
+    run: none,
+  }
+
+  step
 }
 
 pub fn Session.record_stars(self, edit book: Logbook) {
