@@ -21,6 +21,7 @@ claim never uses Logbook.record_stars except [Session.record_stars]
 claim never uses Storage.set except [
   saved.save_opening,
   saved.save_aim,
+  saved.save_pull,
   saved.save_stars,
   sound.toggle,
 ]

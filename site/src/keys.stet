@@ -13,6 +13,7 @@ pub type Request =
   | play_or_pause
   | skip
   | return_to_plan
+  | pull(Siding)
 
 pub const planning_commands: List<Command<Request>> = [
   Command { id: :nudge(-1), label: "Push softer", keys: "z" },
@@ -33,14 +34,20 @@ const siding_commands = Siding.all.map(siding => Command {
   keys: siding.name,
 })
 
+const pull_commands = Siding.all.map(siding => Command {
+  id: Request.pull(siding),
+  label: "Pull {siding.letter()}",
+  keys: siding.name,
+})
+
 live wagon_commands = List.filled_by(planning.aims.size, place => Command {
   id: Request.select(place),
-  label: "Wagon {place + 1}",
-  keys: "{place + 1}",
+  label: "Wagon {planning.lineup.string[place]}",
+  keys: "{planning.lineup.string[place]}",
 })
 
 live commands = if playback.is_showing {
-  watching_commands
+  watching_commands + pull_commands
 } else {
   planning_commands + siding_commands + @wagon_commands
 }
@@ -58,5 +65,6 @@ pub fn press(event: KeyEvent) {
     :play_or_pause => playback.play_or_pause()
     :skip => playback.skip_to_report()
     :return_to_plan => playback.return_to_plan()
+    :pull(siding) => playback.pull_back(siding)
   }
 }

@@ -1,5 +1,5 @@
 import test_tabs { css, open_tab }
-import ./player { release_plan }
+import ./player { open_on, play_moves, release_plan }
 import ./rules/overtime { hand_made }
 
 with test_tabs
@@ -57,4 +57,12 @@ test "on every screen, each tooltip is on a control that can take the focus" {
       }
     },
   )
+}
+
+test "a letter pulls its siding, and a number then picks the wagon that bears it" {
+  tab = open_on("Night 2")
+  play_moves(tab, "e110 f110 e100 d115")
+  for key in ["e", "s", "3", "d", "2", "x"] { tab.press(key) }
+  expect tab.texts(css(".name")) == ["1 Pearls", "3 Kelp"] and tab.texts(css(".peg")) == ["3"]
+  expect tab.texts(css(".shove")) == ["No siding", "D · 9.1 km/h"]
 }

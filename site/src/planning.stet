@@ -1,4 +1,4 @@
-// The shift that's open, the plan that the player is making for it, and its latest run.
+// The shift and the release that are open, the plan that the player is making, and its latest run.
 import ./rules/aim { Aim, plan_from }
 import ./rules/overtime { ShiftNumber }
 import ./rules/session { Session }
@@ -6,11 +6,15 @@ import ./rules/shift { hardest_push, softest_push }
 import ./rules/tracks { Siding }
 import ./saved
 
-pub var session = Session(saved.logbook.open_shift(), [])
+// A shift opens on its latest release.
+fn resume(chosen: ShiftNumber) -> Session { Session(chosen, saved.logbook.entry(chosen).steps()) }
+
+pub var session = resume(saved.logbook.open_shift())
 pub live number = @session.number
 pub live duty = @session.duty
 pub live bookmark = @session.bookmark()
-pub live shift = @duty.shift
+pub live lineup = @session.lineup
+pub live shift = @lineup.shift
 
 // The plan is kept only in the logbook, since a copy would miss what another tab does to it.
 pub live aims = saved.logbook.aims(@bookmark, @shift)
@@ -24,12 +28,19 @@ pub live kind = @shift.arrivals[@selected]
 tested claim @selected < @aims.size == @shift.arrivals.size
 
 pub fn open(chosen: ShiftNumber) {
-  @session = Session(chosen, [])
+  @session = resume(chosen)
   @selected = 0
   saved.save_opening(chosen)
 }
 
 pub fn run_plan() { @session.release(@plan else return) }
+
+pub fn pull(siding: Siding) {
+  from = copy @bookmark
+  step = @session.pull(siding) else return
+  @selected = 0
+  saved.save_pull(from, step)
+}
 
 pub fn select(place: Int) { @selected = place.floor_mod(@aims.size) }
 

@@ -3,8 +3,10 @@ import ./cues { Cue, cues_for }
 import ./picture/departure { departure_ticks }
 import ./planning
 import ./rules/overtime { ShiftNumber }
+import ./rules/pull { offers_pull, refusal_of }
 import ./rules/report { Report }
 import ./rules/story { Incident, story_of }
+import ./rules/tracks { Siding }
 import ./saved
 import ./sound
 
@@ -34,6 +36,8 @@ pub live end: Int = @last_tick + departure_ticks
 pub live tick = @playhead.floor().to_int_clamped(0, @last_tick)
 pub live is_at_rest = @is_showing and @tick == @last_tick
 pub live stars = if @is_at_rest { @report?.stars() } else { none }
+pub live has_more_booked = @report?.has_more_booked() else false
+pub live may_pull = @is_at_rest and @run is some(latest) and offers_pull(latest)
 
 live whole_story: List<Incident> = @run.map(latest => story_of(latest)) else []
 pub live story_so_far = @whole_story.filter(incident => incident.tick <= @tick)
@@ -59,6 +63,12 @@ pub fn return_to_plan() {
 pub fn open_shift(number: ShiftNumber) {
   return_to_plan()
   planning.open(number)
+}
+
+pub fn pull_back(siding: Siding) {
+  if not @may_pull or refusal_of(siding, @run else return) is not none { return }
+  return_to_plan()
+  planning.pull(siding)
 }
 
 pub fn play_or_pause() {

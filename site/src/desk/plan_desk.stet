@@ -4,7 +4,7 @@ import widgets/tabs
 import ../picture/stock { WagonIcon }
 import ../planning
 import ../playback
-import ../rules/aim { Aim }
+import ../rules/aim { aims_of }
 import ../rules/forecast { Forecast }
 import ../rules/shift { hardest_push, list_text, push_speed, softest_push }
 import ../rules/tracks { Siding }
@@ -40,7 +40,7 @@ view WagonCard(place: Int) {
   aim = planning.aims[place]
 
   <WagonIcon kind={kind}/>
-  <b class="name">"{place + 1} {kind.label}"</b>
+  <b class="name">"{planning.lineup.string[place]} {kind.label}"</b>
   <span class="shove">
     if aim.siding is some(siding) {
       "{siding.letter()} · {speed_text(push_speed(aim.push))}"
@@ -54,9 +54,8 @@ view WagonCard(place: Int) {
 // This fades once the wagon's aim has been changed, since it may no longer hold.
 view LastResult(place: Size) {
   run = playback.run else return
-  verdict = verdict_on(place, run, playback.report else return)
-  shove = run.wagons_at_rest()[place].shove
-  is_stale = planning.aims[place] != Aim { siding: shove.siding, push: shove.push }
+  verdict = verdict_on(run.lineup.standing.size + place, run, playback.report else return)
+  is_stale = planning.aims[place] != aims_of(run)[place]
 
   <span
     class="verdict"
@@ -70,7 +69,7 @@ view LastResult(place: Size) {
 
 view SidingChoice() {
   <div class="choice" role="group" aria-label="Siding">
-    <p><b>"Siding"</b>" for wagon {planning.selected + 1}"</p>
+    <p><b>"Siding"</b>" for wagon {planning.lineup.string[planning.selected]}"</p>
     <div class="sidings">
       for siding in Siding.all {
         <button

@@ -5,6 +5,7 @@ h2, h3, p { margin: 0; }
 .summary :global(.stars) { font-size: 2rem; }
 .summary h2 { font-size: 1.25rem; }
 .totals { color: var(--muted-foreground); font-size: 0.85rem; }
+.late { color: var(--short); font-size: 0.85rem; }
 
 .ticket {
   flex: 1 1 10rem;
@@ -18,6 +19,7 @@ h2, h3, p { margin: 0; }
 }
 
 .ticket h3 { margin-bottom: 0.2rem; font: 700 0.9rem var(--font-sans); }
+.ticket small { color: var(--muted-foreground); font-weight: 400; white-space: nowrap; }
 .stays { border-top-color: var(--harm); }
 .bump { color: var(--harm); }
 .gap { color: var(--short); }

@@ -16,13 +16,21 @@ pub view ReportDesk(report: Report) {
   <div class="report">
     <div class="summary" role="status">
       <StarRow earned={report.stars()}/>
-      <h2>{headline(report.stars())}</h2>
+      <h2>
+        if report.has_more_booked() { "The night is young" } else { {headline(report.stars())} }
+      </h2>
       <p class="totals">
-        "{report.departures()} of {report.trains.size} trains away, "
+        "{report.departures()} of {report.all_trains().size} trains away, "
         "{report.bumps.size.with_noun("bump", "bumps")}, {report.gap_count().with_noun("gap", "gaps")}"
       </p>
+      if report.release > report.booked {
+        <p class="late">"{report.release} releases, booked for {report.booked}"</p>
+      }
     </div>
-    for train in report.trains key train.order.siding { <Ticket train={train}/> }
+    for train in report.all_trains().sorted_by(train => Int(train.order.siding))
+        key train.order.siding {
+      <Ticket train={train}/>
+    }
     <OtherBumps bumps={report.bumps_outside_trains()}/>
   </div>
 }
@@ -31,7 +39,11 @@ view Ticket(train: Train) {
   <article class="ticket" class.stays={not train.departs()}>
     <h3>
       <b class="letter">{train.order.siding.letter()}</b>
-      if train.departs() { " Departed" } else { " Can't leave" }
+      if train.departs() {
+        " Departed " <small>"after release {train.release}"</small>
+      } else {
+        " Can't leave"
+      }
     </h3>
     if train.departs() {
       <p>{list_text(train.wagons)}</p>

@@ -15,8 +15,14 @@ test "a clean run earns three stars" {
   tab = finish("c119 g113 c113")
   expect tab.attribute(css(".report .stars"), "aria-label") == "3 of 3 stars"
   expect tab.texts(css(".totals")) == ["2 of 2 trains away, 0 bumps, 0 gaps"]
-  expect tab.texts(css(".ticket > *"))
-    == ["C Departed", "Coral, Ink", "No bumps, no gaps", "G Departed", "Kelp", "No bumps, no gaps"]
+  expect tab.texts(css(".ticket > *")) == [
+    "C Departed after release 1",
+    "Coral, Ink",
+    "No bumps, no gaps",
+    "G Departed after release 1",
+    "Kelp",
+    "No bumps, no gaps",
+  ]
 }
 
 // The ink is forecast to roll 272.66 m, so at 205 m it's doing 9.36 km/h. The kelp is forecast to
@@ -63,8 +69,13 @@ test "a bump names both parties" {
   for _ in 1..8 { tab.click("Later shift") }
   release_plan(tab, "i134 e260 a62 b55 g105 b236 i41 a88")
   tab.click("Skip to the report")
-  expect tab.texts(css(".ticket h3"))
-    == ["A Can't leave", "B Can't leave", "E Departed", "G Departed", "I Departed"]
+  expect tab.texts(css(".ticket h3")) == [
+    "A Can't leave",
+    "B Can't leave",
+    "E Departed after release 1",
+    "G Departed after release 1",
+    "I Departed after release 1",
+  ]
   expect tab.has_text(css(".ticket:nth-of-type(2)"), "Bump: wagon 6 into wagon 4,")
   expect tab.has_text(css(".ticket:nth-of-type(5)"), "Bump: wagon 1 into engine I,")
 }

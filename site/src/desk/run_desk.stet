@@ -6,6 +6,7 @@ import ../playback
 import ../rules/meeting { is_gentle }
 import ../rules/shift { hardest_push, push_speed }
 import ../rules/units { speed_text }
+import ./pull_desk { PullDesk }
 import ./report_desk { ReportDesk }
 
 pub view RunDesk() {
@@ -15,6 +16,7 @@ pub view RunDesk() {
   } else {
     <Speedometers/>
   }
+  if playback.may_pull and playback.run is some(run) { <PullDesk run={run}/> }
   <YardLog/>
 }
 
@@ -22,10 +24,10 @@ view Speedometers() {
   run = playback.run else return
 
   <ul class="speedometers">
-    for place, wagon in run.frames[playback.tick].wagons key place {
+    for wagon in run.frames[playback.tick].wagons[run.lineup.standing.size..] key wagon.number {
       <li class.gentle={is_gentle(wagon.speed)} class.waiting={wagon.stage == :waiting}>
         <WagonIcon kind={wagon.kind}/>
-        <b>"{place + 1} → {wagon.shove.siding.letter()}"</b>
+        <b>"{wagon.number} → {wagon.shove.siding.letter()}"</b>
         <span class="speed">{speed_text(wagon.speed)}</span>
         <span
           class="gauge"
@@ -86,7 +88,10 @@ view Transport() {
       value={playback.playhead.to_int_clamped(0, playback.end)}
       on.input={playback.seek(value)}
     />
-    <button class.primary={playback.stars is some(0..=2)} on.click={playback.return_to_plan()}>
+    <button
+      class.primary={playback.stars is some(0..=2) and not playback.has_more_booked}
+      on.click={playback.return_to_plan()}
+    >
       <Icon name={icons.pencil}/>"Change the plan"
     </button>
     if playback.stars is some(1..=3) {

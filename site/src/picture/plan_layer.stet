@@ -3,18 +3,12 @@ import ../planning
 import ../rules/forecast { Forecast }
 import ../rules/tracks { Switch, hill_track }
 import ../rules/units { in_meters }
-import ../rules/lineup { resting_levers }
 import ./geometry { point_on, wagon_meters }
 import ./marks { GentleStretch, Peg, Route, peg_point }
 import ./octopus { LeverPose, Octopus, lean_of }
+import ./poses { standing_levers, standing_poses }
 import ./rails { SwitchBlade }
 import ./trains { Outlines, PlacedEngine, PlacedWagon, WagonPose }
-
-const levers = Switch.all.map(switch => LeverPose {
-  switch,
-  lean: lean_of(resting_levers[Int(switch)]),
-  is_held: false,
-})
 
 // Each wagon's peg, if it has a siding.
 pub live pegs = List.filled_by(planning.aims.size, place => {
@@ -24,9 +18,14 @@ pub live pegs = List.filled_by(planning.aims.size, place => {
 
 pub view PlanLayer() {
   live forecast = Forecast(planning.kind, planning.aim.push)
+  live levers = standing_levers(planning.lineup)
 
-  for switch in Switch.all {
-    <SwitchBlade switch={switch} side={resting_levers[Int(switch)]} is_held={false}/>
+  for lever in @levers {
+    <SwitchBlade
+      switch={lever.switch}
+      side={planning.lineup.levers[Int(lever.switch)]}
+      is_held={lever.is_held}
+    />
   }
   if planning.aim.siding is some(siding) {
     <Route siding={siding} forecast={@forecast}/>
@@ -36,18 +35,25 @@ pub view PlanLayer() {
     <PlacedEngine siding={order.siding} meters={in_meters(order.engine)}/>
   }
   if planning.aim.siding is some(siding) { <GentleStretch siding={siding} forecast={@forecast}/> }
+  for pose in standing_poses(planning.lineup) { <PlacedWagon pose={pose}/> }
   for place, kind in planning.shift.arrivals key place {
+    number = planning.lineup.string[place]
+    (nose, is_damaged) = (-F64(place) * wagon_meters, planning.lineup.is_damaged(number))
     <PlacedWagon
-      pose={WagonPose { place, kind, track: hill_track, nose: -F64(place) * wagon_meters }}
+      pose={WagonPose { number, kind, track: hill_track, nose, is_damaged }}
       is_selected={place == planning.selected}
     />
   }
   for place, peg in @pegs key place {
     point = peg else continue
-    <Peg number={place + 1} point={point} is_selected={place == planning.selected}/>
+    <Peg
+      number={planning.lineup.string[place]}
+      point={point}
+      is_selected={place == planning.selected}
+    />
   }
   <Octopus
-    levers={levers}
+    levers={@levers}
     mood={:content}
     watching={@pegs[planning.selected] else point_on(hill_track, 20.0)}
   />

@@ -1,4 +1,5 @@
-// Where everything is at some moment of a run. `time` is in ticks, and may fall between two.
+// Where everything is before a run, or during it. `time` is in ticks, and may fall between two.
+import ../rules/lineup { Lineup }
 import ../rules/report { Train }
 import ../rules/run { Run }
 import ../rules/tracks { Switch, switch_length }
@@ -12,6 +13,26 @@ const ticks_to_throw = 12.0
 
 fn tick_at(run: Run, time: F64) -> Int { time.floor().to_int_clamped(0, run.last_tick()) }
 
+pub fn standing_poses(lineup: Lineup) -> List<WagonPose> {
+  lineup.standing
+    .map(wagon => WagonPose {
+      number: wagon.number,
+      kind: wagon.kind,
+      track: wagon.track,
+      nose: in_meters(wagon.nose),
+      is_damaged: lineup.is_damaged(wagon.number),
+    })
+    .sorted_by(pose => Int(pose.track.first()))
+}
+
+pub fn standing_levers(lineup: Lineup) -> List<LeverPose> {
+  Switch.all.map(switch => LeverPose {
+    switch,
+    lean: lean_of(lineup.levers[Int(switch)]),
+    is_held: lineup.standing.any(wagon => wagon.stands_on(switch)),
+  })
+}
+
 // The wagons come furthest first, so that the nearer ones are drawn over them.
 pub fn wagon_poses(run: Run, trains: [Train], time: F64) -> List<WagonPose> {
   var poses = List<WagonPose>()
@@ -19,8 +40,15 @@ pub fn wagon_poses(run: Run, trains: [Train], time: F64) -> List<WagonPose> {
     next = run.frames[tick_at(run, time + 1.0)].wagons[place]
     var nose = in_meters(wagon.nose) + in_meters(next.nose - wagon.nose) * (time - time.floor())
     nose += travel_with(trains, wagon, place, time - F64(run.last_tick()))
-    is_damaged = run.meetings.any(met => F64(met.tick) <= time and met.damages(place))
-    poses.push(WagonPose { place, kind: wagon.kind, track: next.track, nose, is_damaged })
+    is_damaged = run.lineup.is_damaged(wagon.number)
+      or run.meetings.any(met => F64(met.tick) <= time and met.damages(place))
+    poses.push(WagonPose {
+      number: wagon.number,
+      kind: wagon.kind,
+      track: next.track,
+      nose,
+      is_damaged,
+    })
   }
 
   poses.sorted_by(pose => Int(pose.track.first()))

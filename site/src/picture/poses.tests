@@ -13,7 +13,7 @@ test "coupled wagons are drawn 10 m apart, from when they come to rest until the
   expect run.wagons_at_rest()[behind].cut == ahead
   for elapsed in 0..=400 by 20 {
     poses = wagon_poses(run, Report(run).trains, F64(run.last_tick() + elapsed))
-      .sorted_by(pose => pose.place)
+      .sorted_by(pose => pose.number)
     expect (poses[ahead].nose - poses[behind].nose - 10.0).abs() < 0.001
   }
 }

@@ -8,7 +8,10 @@ import ./poses { center_of_action, engine_meters, lever_poses, wagon_poses }
 import ./rails { SwitchBlade }
 import ./trains { Outlines, PlacedEngine, PlacedWagon }
 
-live mood = mood_for(playback.news.any(incident => incident.what != :coupling), playback.stars)
+live mood = mood_for(
+  playback.news.any(incident => incident.what != :coupling),
+  if playback.has_more_booked { none } else { playback.stars },
+)
 
 table mood_for(has_bad_news: Bool, stars: Stars?) -> Mood {
   true | _       => :alarmed

@@ -2,12 +2,13 @@
 import ../rules/shift { Kind, Order, buffer_stop }
 import ../rules/tracks { Siding, Track }
 import ../rules/units { in_meters }
+import ../rules/wagon { WagonNumber }
 import ./geometry { placement, point_on, wagon_meters }
 import ./stock { BufferStop, Engine, WagonArt }
 
 // `nose` is in meters.
 pub data WagonPose {
-  key place: Size,
+  key number: WagonNumber,
   kind: Kind,
   track: Track,
   nose: F64,
@@ -26,7 +27,7 @@ pub view PlacedWagon(pose: WagonPose, is_selected: Bool = false) {
       <path class="plaster" d="M 6 -27 l 4 -4 l 13 13 l -4 4 z M 19 -31 l 4 4 l -13 13 l -4 -4 z"/>
     }
     <circle class="tag" cy="-15" r="7"/>
-    <text y="-11">"{pose.place + 1}"</text>
+    <text y="-11">"{pose.number}"</text>
     if is_selected { <path class="pointer" d="M -8 -52 h 16 l -8 12 z"/> }
   </g>
 }

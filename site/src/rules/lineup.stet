@@ -9,7 +9,7 @@ import ./tracks { Siding, hill_track }
 import ./wagon { Levers, Wagon, WagonNumber }
 
 // At first the switches lie for the straight road, to siding E.
-pub const resting_levers: Levers = [:right, :left, :left, :left, :left, :right, :right, :right]
+const resting_levers: Levers = [:right, :left, :left, :left, :left, :right, :right, :right]
 
 // `shift` is what's left of `whole_shift`. Its arrivals are the string, whose numbers are in
 // `string`, and its orders are the trains that still wait. `standing` has the wagons that earlier

@@ -251,6 +251,9 @@ pub fn Report.bumps_outside_trains(self) -> List<Bump> {
   @bumps.filter(bump => not trains.any(train => train.bumps.has(bump)))
 }
 
+// Trains are waiting, but the shift isn't due to be over yet.
+pub fn Report.has_more_booked(self) -> Bool { @release < @booked and not @waiting().is_empty() }
+
 // Getting every train away earns a star. Within the booking, there's then one for no bumps, and one
 // for no gaps.
 pub fn Report.stars(self) -> Stars {

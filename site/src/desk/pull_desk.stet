@@ -1,0 +1,33 @@
+// The choice of a siding to pull back, with the reason for each one that can't be.
+import ../playback
+import ../rules/pull { refusal_of, wagons_in }
+import ../rules/run { Run }
+import ../rules/tracks { Siding }
+
+pub view PullDesk(run: Run) {
+  <div class="pulls">
+    <p id="pulls"><b>"Pull a siding back"</b>" for release {run.lineup.release + 1}"</p>
+    <ul aria-labelledby="pulls">
+      for siding in Siding.all { <PullChoice siding={siding} run={run}/> }
+    </ul>
+  </div>
+}
+
+view PullChoice(siding: Siding, run: Run) {
+  live refusal = refusal_of(siding, run)
+  live numbers = wagons_in(siding, run.wagons_at_rest()).map(wagon => "{wagon.number}")
+
+  <li>
+    <button disabled={@refusal is not none} on.click={playback.pull_back(siding)}>
+      "Pull {siding.letter()}"
+    </button>
+    <small class.blocked={@refusal is some(:blocked(_))}>
+      match @refusal {
+        none => "{if @numbers.size == 1 { "Wagon" } else { "Wagons" }} {@numbers.join(", ")}"
+        some(:blocked(number)) => "Wagon {number} is in the way"
+        some(:empty) => "Empty"
+        some(:shift_is_over) => "The shift is over"
+      }
+    </small>
+  </li>
+}
