@@ -1,6 +1,6 @@
 /* The page is as wide as it can be while the picture and the desk both fit in the window. */
 main {
-  width: min(100% - 1.5rem, max(62rem, (100dvh - 18.5rem) * 2.4));
+  width: min(100% - 1.5rem, max(62rem, (100dvh - 21rem) * 2.4));
   margin: 0 auto;
   padding-bottom: 0.75rem;
   outline: none;
@@ -31,13 +31,12 @@ main {
 .wind { flex: none; font-size: 0.85rem; text-align: center; }
 .wind b { display: block; font-size: 1rem; }
 
+.desk, .release { display: grid; grid-template-columns: minmax(0, 1fr); align-content: start; gap: 0.7rem; }
+.release { margin: 0; padding: 0; }
+
 .desk {
   container-type: inline-size;
-  display: grid;
-  grid-template-columns: minmax(0, 1fr);
-  align-content: start;
-  gap: 0.7rem;
-  min-height: 12.5rem;
+  min-height: 15rem;
   padding: 0.8rem 1rem;
   border-radius: 0 0 16px 16px;
   background: var(--paper);

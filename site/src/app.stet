@@ -1,6 +1,8 @@
+import widgets/tabs
 import widgets/tooltips
 import ./camera { Camera }
 import ./desk/plan_desk { PlanDesk }
+import ./desk/release_bar { ReleaseBar }
 import ./desk/run_desk { RunDesk }
 import ./keys
 import ./masthead { Masthead }
@@ -22,6 +24,7 @@ claim never uses Storage.set except [
   saved.save_opening,
   saved.save_aim,
   saved.save_pull,
+  saved.restore_releases,
   saved.save_stars,
   sound.toggle,
 ]
@@ -37,7 +40,10 @@ view Page() {
       <Camera><Scene/></Camera>
     </div>
     <section class="desk" aria-label="Controls">
-      if playback.is_showing { <RunDesk/> } else { <PlanDesk/> }
+      <ReleaseBar/>
+      <tabs.Panel id="releases" class="release">
+        if playback.is_showing { <RunDesk/> } else { <PlanDesk/> }
+      </tabs.Panel>
     </section>
     <tooltips.Tooltips/>
   </main>

@@ -1,10 +1,10 @@
 import widgets/dialog
 import widgets/shortcuts
-import ./keys { planning_commands, watching_commands }
+import ./keys { planning_commands, release_commands, watching_commands }
 import ./rules/meeting { coupling_limit }
 import ./rules/units { speed_text }
 
-const listed_commands = planning_commands + watching_commands
+const listed_commands = planning_commands + watching_commands + release_commands
 
 pub view Help(on.close) {
   <dialog.Dialog class="help" aria-label="How to play" on.close={on.close()}>

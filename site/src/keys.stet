@@ -14,6 +14,7 @@ pub type Request =
   | skip
   | return_to_plan
   | pull(Siding)
+  | turn_release(Int)
 
 pub const planning_commands: List<Command<Request>> = [
   Command { id: :nudge(-1), label: "Push softer", keys: "z" },
@@ -26,6 +27,11 @@ pub const watching_commands: List<Command<Request>> = [
   Command { id: :play_or_pause, label: "Play or pause", keys: "p" },
   Command { id: :skip, label: "Skip to the report", keys: "s" },
   Command { id: :return_to_plan, label: "Change the plan", keys: "escape" },
+]
+
+pub const release_commands: List<Command<Request>> = [
+  Command { id: :turn_release(-1), label: "Earlier release", keys: "," },
+  Command { id: :turn_release(1), label: "Later release", keys: "." },
 ]
 
 const siding_commands = Siding.all.map(siding => Command {
@@ -47,9 +53,9 @@ live wagon_commands = List.filled_by(planning.aims.size, place => Command {
 })
 
 live commands = if playback.is_showing {
-  watching_commands + pull_commands
+  watching_commands + release_commands + pull_commands
 } else {
-  planning_commands + siding_commands + @wagon_commands
+  planning_commands + release_commands + siding_commands + @wagon_commands
 }
 
 var listener = shortcuts.Listener()
@@ -66,5 +72,6 @@ pub fn press(event: KeyEvent) {
     :skip => playback.skip_to_report()
     :return_to_plan => playback.return_to_plan()
     :pull(siding) => playback.pull_back(siding)
+    :turn_release(step) => playback.open_release(planning.lineup.release + step)
   }
 }

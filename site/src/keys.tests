@@ -18,7 +18,7 @@ test "a shift can be played from the keyboard" {
 test "a number picks the last wagon of each shift" {
   tab = open_tab("/")
   for _ in 0..=hand_made.size {
-    last = "{tab.count(css("[role=tab]"))}"
+    last = "{tab.count(css(".string [role=tab]"))}"
     tab.press(last)
     expect tab.texts(css(".wagon.selected")) == [last]
     tab.click("Later shift")

@@ -19,6 +19,8 @@ pub live shift = @lineup.shift
 // The plan is kept only in the logbook, since a copy would miss what another tab does to it.
 pub live aims = saved.logbook.aims(@bookmark, @shift)
 pub live plan = plan_from(@aims)
+pub live release_count = saved.logbook.entry(@number).later.size + 1
+pub live is_dropped = not saved.logbook.has(@bookmark)
 
 // The place in the string of the wagon that the controls act on.
 pub var selected: Size = 0
@@ -31,6 +33,14 @@ pub fn open(chosen: ShiftNumber) {
   @session = resume(chosen)
   @selected = 0
   saved.save_opening(chosen)
+}
+
+pub fn open_release(release: Int) {
+  @session.open_after(saved.logbook.entry(@number).steps()[..release - 1])
+  @selected = 0
+
+  // A release that has a later one has been run, so its cards can say how it went.
+  if release < @release_count { run_plan() }
 }
 
 pub fn run_plan() { @session.release(@plan else return) }

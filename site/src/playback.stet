@@ -2,6 +2,7 @@
 import ./cues { Cue, cues_for }
 import ./picture/departure { departure_ticks }
 import ./planning
+import ./rules/aim { aims_of }
 import ./rules/overtime { ShiftNumber }
 import ./rules/pull { offers_pull, refusal_of }
 import ./rules/report { Report }
@@ -39,6 +40,9 @@ pub live stars = if @is_at_rest { @report?.stars() } else { none }
 pub live has_more_booked = @report?.has_more_booked() else false
 pub live may_pull = @is_at_rest and @run is some(latest) and offers_pull(latest)
 
+// Another tab may change the plan while its run is being shown here.
+pub live is_outdated = @run is some(latest) and aims_of(latest) != planning.aims
+
 live whole_story: List<Incident> = @run.map(latest => story_of(latest)) else []
 pub live story_so_far = @whole_story.filter(incident => incident.tick <= @tick)
 pub live news = @story_so_far.filter(incident => @playhead < F64(incident.tick) + news_ticks)
@@ -65,8 +69,22 @@ pub fn open_shift(number: ShiftNumber) {
   planning.open(number)
 }
 
+pub fn open_release(chosen: Int) {
+  if chosen == planning.lineup.release or not 1 <= chosen <= planning.release_count { return }
+  return_to_plan()
+  planning.open_release(chosen)
+}
+
+// Another tab may drop the release that's open here.
+task leave_dropped_release {
+  run while planning.is_dropped
+
+  return_to_plan()
+  planning.open_release(min(planning.lineup.release, planning.release_count))
+}
+
 pub fn pull_back(siding: Siding) {
-  if not @may_pull or refusal_of(siding, @run else return) is not none { return }
+  if not @may_pull or @is_outdated or refusal_of(siding, @run else return) is not none { return }
   return_to_plan()
   planning.pull(siding)
 }

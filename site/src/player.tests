@@ -4,7 +4,7 @@ import ./rules/samples { plan_of }
 
 pub fn enter_plan(tab: BrowserTab, plan: Str) {
   for place, shove in plan_of(plan) {
-    tab.click(css("[role=tab]:nth-child({place + 1})"))
+    tab.click(css(".string [role=tab]:nth-child({place + 1})"))
     tab.click("Siding {shove.siding.letter()}")
     tab.type("Push", "{shove.push}")
   }

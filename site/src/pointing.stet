@@ -7,9 +7,10 @@ import ./planning
 import ./playback
 import ./rules/aim { Aim }
 import ./rules/forecast { push_toward }
-import ./rules/overtime { ShiftNumber }
+import ./rules/logbook { Bookmark, Entry }
 import ./rules/tracks { Siding, Switch, hill_track }
 import ./rules/units { in_meters, meter }
+import ./saved
 
 // How near the pointer has to be to each thing, in the picture's units.
 const peg_reach = 12.0
@@ -22,12 +23,14 @@ const peg_slack = 4.0
 const outline_offset = -13.0
 
 // `before` is the aim to go back to if the browser takes the gesture over, as it does to scroll.
+// `entry_before` has any later releases, which the drag drops and going back must restore.
 // `offset` is how far the pointer is below the rails that it means.
 data Drag {
   pointer: Int,
-  shift: ShiftNumber,
+  release: Bookmark,
   place: Size,
   before: Aim,
+  entry_before: Entry,
   offset: F64,
   resting_at: Point? = none,
 }
@@ -42,9 +45,10 @@ pub fn press(event: PointerEvent) {
     planning.select(place)
     @drag = Drag {
       pointer: event.id,
-      shift: planning.number,
+      release: planning.bookmark,
       place,
       before: planning.aim,
+      entry_before: saved.logbook.entry(planning.number),
       offset: peg_drop,
       resting_at: point,
     }
@@ -53,9 +57,10 @@ pub fn press(event: PointerEvent) {
   } else if is_on_a_track(point) {
     @drag = Drag {
       pointer: event.id,
-      shift: planning.number,
+      release: planning.bookmark,
       place: planning.selected,
       before: planning.aim,
+      entry_before: saved.logbook.entry(planning.number),
       offset: outline_offset,
     }
 
@@ -76,14 +81,18 @@ pub fn lift(event: PointerEvent) {
 }
 
 pub fn cancel(event: PointerEvent) {
-  if drag_by(event) is some(held) { planning.set_aim(held.before) }
+  if drag_by(event) is some(held) {
+    planning.set_aim(held.before)
+    saved.restore_releases(planning.number, held.entry_before)
+  }
+
   lift(event)
 }
 
-// A drag loses its hold if another wagon or shift is chosen meanwhile, or the string is released.
+// A drag loses its hold if another wagon, release or shift is chosen, or the string is released.
 fn drag_by(event: PointerEvent) -> Drag? {
   held = try @drag
-  if playback.is_showing or held.shift != planning.number { return none }
+  if playback.is_showing or held.release != planning.bookmark { return none }
   if held.pointer == event.id and held.place == planning.selected { held } else { none }
 }
 

@@ -1,4 +1,5 @@
 import test_tabs { BrowserTab, css, open_tab }
+import ./player { open_on, play_moves }
 
 with test_tabs
 
@@ -99,4 +100,33 @@ test "once its wagon isn't the one being planned, a drag saves nothing, however 
   }
 
   expect tab.stored(:local, "logbook") == before
+}
+
+test "a tap pulls a siding, and a swipe across an earlier release doesn't drop the later one" {
+  set_time_limit(120s)
+  tab = open_on("Night 1")
+  tab.resize(700, 1000)
+  play_moves(tab, "e100 c108 g113")
+  tab.tap("Pull E")
+  play_moves(tab, "c118")
+  tab.tap("Release 1")
+  before = tab.stored(:local, "logbook")
+  tab.finger_down(css("#yard"), 1100.0, 275.0)
+  expect tab.texts(css(".sign.chosen")) == ["C"]
+  tab.finger_move(css("#yard"), 700.0, 275.0)
+  tab.finger_up()
+  expect tab.stored(:local, "logbook") == before
+}
+
+test "a drag that's still held when the release changes leaves that one's plan alone" {
+  set_time_limit(120s)
+  tab = open_on("Night 1")
+  play_moves(tab, "e100 c108 g113, pull e")
+  tab.point_at(css("#yard"), 1236.0, 270.0)
+  tab.pointer_down()
+  tab.press(",")
+  before = tab.stored(:local, "logbook")
+  tab.point_at(css("#yard"), 1000.0, 450.0)
+  tab.pointer_up()
+  expect tab.texts(css(".shove"))[0] == "E · 10.0 km/h" and tab.stored(:local, "logbook") == before
 }

@@ -1,7 +1,7 @@
 // The logbook in the browser's storage. Its slot is private, so these are the only changes to it.
 import storage
 import ./rules/aim { Aim }
-import ./rules/logbook { Bookmark, Logbook, Step }
+import ./rules/logbook { Bookmark, Entry, Logbook, Step }
 import ./rules/overtime { ShiftNumber }
 import ./rules/session { Session }
 import ./rules/shift { Shift }
@@ -16,5 +16,9 @@ pub fn save_aim(at: Bookmark, shift: Shift, place: Size, aim: Aim) {
 }
 
 pub fn save_pull(at: Bookmark, step: Step) { @slot.change(book => book.record_pull(at, step)) }
+
+pub fn restore_releases(number: ShiftNumber, was: Entry) {
+  @slot.change(book => book.restore_releases(number, was))
+}
 
 pub fn save_stars(session: Session) { @slot.change(book => session.record_stars(edit book)) }

@@ -16,7 +16,15 @@ pub view RunDesk() {
   } else {
     <Speedometers/>
   }
-  if playback.may_pull and playback.run is some(run) { <PullDesk run={run}/> }
+  if playback.may_pull and playback.run is some(run) {
+    if playback.is_outdated {
+      <p class="outdated">
+        "This plan has been changed in another tab. Release it again to pull a siding."
+      </p>
+    } else {
+      <PullDesk run={run}/>
+    }
+  }
   <YardLog/>
 }
 

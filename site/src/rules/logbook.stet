@@ -178,3 +178,18 @@ pub fn Logbook.record_pull(edit self, at: Bookmark, step: Step) {
   entry.later.push(Later { pulled: step.pulled })
   @set_entry(at.number, entry)
 }
+
+// Brings back the releases that `was` had, so long as all that leads to them is as it was then.
+pub fn Logbook.restore_releases(edit self, number: ShiftNumber, was: Entry) {
+  spec before = (old self).entry(number)
+  claim changes_only_plans_of(number, old self, self)
+
+  // No plan or pull is lost.
+  claim @entry(number).aims == before.aims
+  claim every index, later in before.later { @entry(number).later.get(index) == later }
+
+  entry = @entry(number)
+  if entry.aims == was.aims and was.later.starts_with(entry.later) {
+    @set_entry(number, Entry { ..entry, later: was.later })
+  }
+}
