@@ -2,6 +2,7 @@ import widgets/tabs
 import widgets/tooltips
 import ./camera { Camera }
 import ./desk/plan_desk { PlanDesk }
+import ./desk/pull_desk { HaulDesk }
 import ./desk/release_bar { ReleaseBar }
 import ./desk/run_desk { RunDesk }
 import ./keys
@@ -42,7 +43,13 @@ view Page() {
     <section class="desk" aria-label="Controls">
       <ReleaseBar/>
       <tabs.Panel id="releases" class="release">
-        if playback.is_showing { <RunDesk/> } else { <PlanDesk/> }
+        if playback.is_showing {
+          <RunDesk/>
+        } else if playback.haul is some(haul) {
+          <HaulDesk haul={haul}/>
+        } else {
+          <PlanDesk/>
+        }
       </tabs.Panel>
     </section>
     <tooltips.Tooltips/>

@@ -10,6 +10,8 @@ const stride = 120.0
 
 live target_x = if playback.is_showing and playback.run is some(run) {
   (center_of_action(run, playback.playhead).x / stride).round() * stride
+} else if playback.haul is some(haul) {
+  (x_at(haul.leading_meters()) / stride).round() * stride
 } else {
   x_at(200.0)
 }
@@ -20,7 +22,7 @@ pub view Camera(children: view()) {
     restart on @target_x, planning.number
 
     // This leaves a moment to meet the octopus, before the camera pans to the sidings.
-    if not playback.is_showing { await sleep(1200ms) }
+    if playback.is_planning { await sleep(1200ms) }
     if not Window.matches_media("(max-width: 56rem)") { return }
     frame = page.rect("#camera") else return
     picture = page.rect("#yard") else return

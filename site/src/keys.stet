@@ -29,6 +29,11 @@ pub const watching_commands: List<Command<Request>> = [
   Command { id: :return_to_plan, label: "Change the plan", keys: "escape" },
 ]
 
+const hauling_commands: List<Command<Request>> = [
+  Command { id: :return_to_plan, label: "Skip the pull", keys: "s" },
+  Command { id: :return_to_plan, label: "Skip the pull", keys: "escape" },
+]
+
 pub const release_commands: List<Command<Request>> = [
   Command { id: :turn_release(-1), label: "Earlier release", keys: "," },
   Command { id: :turn_release(1), label: "Later release", keys: "." },
@@ -54,6 +59,8 @@ live wagon_commands = List.filled_by(planning.aims.size, place => Command {
 
 live commands = if playback.is_showing {
   watching_commands + release_commands + pull_commands
+} else if playback.haul is not none {
+  hauling_commands + release_commands
 } else {
   planning_commands + release_commands + siding_commands + @wagon_commands
 }

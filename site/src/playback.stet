@@ -1,19 +1,22 @@
-// The latest run, and how much of it has been shown.
+// The latest run or pull, and how much of it has been shown.
 import ./cues { Cue, cues_for }
 import ./picture/departure { departure_ticks }
+import ./picture/haul { Haul }
 import ./planning
 import ./rules/aim { aims_of }
 import ./rules/overtime { ShiftNumber }
-import ./rules/pull { offers_pull, refusal_of }
+import ./rules/pull { offers_pull, refusal_of, wagons_in }
 import ./rules/report { Report }
 import ./rules/story { Incident, story_of }
 import ./rules/tracks { Siding }
+import ./rules/units { meter }
 import ./saved
 import ./sound
 
 // A run is shown at eight times life speed.
 const ticks_shown_a_second = 80.0
 const fast_forward = 3.0
+const hauled_a_second = F64(70 * meter)
 
 // An incident is news for this many ticks.
 const news_ticks = 110.0
@@ -24,8 +27,11 @@ const run_up_ticks = 120.0
 pub live run = planning.session.run
 pub live report = @run.map(latest => Report(latest))
 
-// While this is false, the player is planning.
+// The page shows either a run, or a pull, or else the plan.
 pub var is_showing = false
+pub var haul: Haul? = none
+pub live is_planning = not @is_showing and @haul is none
+
 pub var is_playing = false
 pub var is_fast = false
 
@@ -48,7 +54,7 @@ pub live story_so_far = @whole_story.filter(incident => incident.tick <= @tick)
 pub live news = @story_so_far.filter(incident => @playhead < F64(incident.tick) + news_ticks)
 live all_cues: List<Cue> = @run.map(latest => cues_for(latest)) else []
 
-tested claim if @is_showing { @run is not none }
+tested claim if @is_showing { @run is not none and @haul is none }
 
 pub fn release() {
   if planning.plan is none { return }
@@ -61,6 +67,7 @@ pub fn release() {
 
 pub fn return_to_plan() {
   @is_showing = false
+  @haul = none
   @is_playing = false
 }
 
@@ -84,8 +91,11 @@ task leave_dropped_release {
 }
 
 pub fn pull_back(siding: Siding) {
-  if not @may_pull or @is_outdated or refusal_of(siding, @run else return) is not none { return }
+  latest = @run else return
+  if not @may_pull or @is_outdated or refusal_of(siding, latest) is not none { return }
+  wagons = wagons_in(siding, latest.wagons_at_rest())
   return_to_plan()
+  @haul = Haul { wagons }
   planning.pull(siding)
 }
 
@@ -128,8 +138,14 @@ fn play_on(ticks: F64) {
   move_playhead(@playhead + ticks)
 }
 
+fn haul_on(distance: F64) {
+  var further = @haul else return
+  further.distance += distance.round().to_int() else panic("a frame is short")
+  @haul = if further.is_over() { none } else { further }
+}
+
 task play {
-  run while @is_playing
+  run while @is_playing or @haul is not none
 
   var last_frame = await Window.next_frame()
   loop {
@@ -139,6 +155,10 @@ task play {
     seconds = min(now - last_frame, 250.0) / 1000.0
     last_frame = now
     haste = if @is_fast { fast_forward } else { 1.0 }
-    play_on(seconds * ticks_shown_a_second * haste)
+    if @is_playing {
+      play_on(seconds * ticks_shown_a_second * haste)
+    } else {
+      haul_on(seconds * hauled_a_second * haste)
+    }
   }
 }

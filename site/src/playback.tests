@@ -1,6 +1,6 @@
 import test_tabs { BrowserTab, css, open_tab, wait }
 import ./picture/geometry { Point, meters_at, point_on, width }
-import ./player { release_plan }
+import ./player { open_on, play_moves, release_plan }
 import ./rules/tracks { Siding }
 
 with test_tabs
@@ -196,4 +196,33 @@ test "every wheel stays on the rails, even as an engine backs down the ladder" {
 
   tab.type("Time", "{at_rest + 150}")
   expect tab.count(css(`.placed-engine[transform*="rotate(-2"]`)) == 1
+}
+
+// At the crest, the first wagon of a string is centered on x = 268, and the second on x = 224.
+test "a pull is seen, moves only its own wagons, and ends at the next plan" {
+  tab = open_on("Night 2")
+  play_moves(tab, "e110 f110 e70 d115")
+  start = ["1", "2", "3"].map(wagon => x_of(tab, wagon))
+  tab.click("Pull E")
+  expect ["1", "2", "3"].map(wagon => x_of(tab, wagon)) == start
+  expect tab.attribute(css(".switch", text: "1"), "data-side") == "right"
+
+  wait(1500ms)
+  tab.press("a")
+  expect 268.0 < x_of(tab, "1") < start[0] and 224.0 < x_of(tab, "3") < start[2]
+  expect tab.is_visible("Skip the pull") and x_of(tab, "2") == start[1]
+
+  wait(3s)
+  expect ["1", "2", "3"].map(wagon => x_of(tab, wagon)) == [268.0, start[1], 224.0]
+  expect tab.texts(css(".shove")) == ["No siding", "No siding"]
+}
+
+test "a pull stands even if the player leaves in the middle of it" {
+  tab = open_on("Night 1")
+  play_moves(tab, "e100 c108 g113")
+  tab.click("Pull E")
+  tab.click("Later shift")
+  expect tab.texts(css(".wagon")) == ["1", "2", "3", "4"]
+  tab.click("Earlier shift")
+  expect tab.texts(css(".name")) == ["1 Kelp"]
 }

@@ -27,6 +27,7 @@ pub fn play_moves(tab: BrowserTab, moves: Str) {
   for move in moves.split_text(", ") {
     if move.strip_prefix("pull ") is some(siding) {
       tab.click("Pull {siding.upper_ascii()}")
+      tab.click("Skip the pull")
     } else {
       release_plan(tab, move)
       tab.click("Skip to the report")

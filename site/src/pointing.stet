@@ -39,7 +39,7 @@ var drag: Drag? = none
 
 pub fn press(event: PointerEvent) {
   is_second_finger = @drag is some(held) and held.pointer != event.id
-  if event.button != 0 or is_second_finger or playback.is_showing { return }
+  if event.button != 0 or is_second_finger or not playback.is_planning { return }
   point = point_of(event)
   if peg_at(point) is some(place) {
     planning.select(place)
@@ -92,7 +92,7 @@ pub fn cancel(event: PointerEvent) {
 // A drag loses its hold if another wagon, release or shift is chosen, or the string is released.
 fn drag_by(event: PointerEvent) -> Drag? {
   held = try @drag
-  if playback.is_showing or held.release != planning.bookmark { return none }
+  if not playback.is_planning or held.release != planning.bookmark { return none }
   if held.pointer == event.id and held.place == planning.selected { held } else { none }
 }
 

@@ -108,6 +108,7 @@ test "a tap pulls a siding, and a swipe across an earlier release doesn't drop t
   tab.resize(700, 1000)
   play_moves(tab, "e100 c108 g113")
   tab.tap("Pull E")
+  tab.tap("Skip the pull")
   play_moves(tab, "c118")
   tab.tap("Release 1")
   before = tab.stored(:local, "logbook")

@@ -6,3 +6,5 @@ button:enabled { border: 1.5px solid var(--ink); background: #fff; color: var(--
 button:enabled:hover { background: var(--ink); color: var(--paper); }
 small { color: var(--muted-foreground); font-size: 0.75rem; }
 .blocked { color: var(--harm); }
+
+.hauling { display: flex; flex-wrap: wrap; align-items: center; gap: 0.5rem 1rem; }

@@ -1,4 +1,6 @@
 // The choice of a siding to pull back, with the reason for each one that can't be.
+import icons { Icon }
+import ../picture/haul { Haul }
 import ../playback
 import ../rules/pull { refusal_of, wagons_in }
 import ../rules/run { Run }
@@ -30,4 +32,15 @@ view PullChoice(siding: Siding, run: Run) {
       }
     </small>
   </li>
+}
+
+pub view HaulDesk(haul: Haul) {
+  <div class="hauling">
+    <button on.click={playback.return_to_plan()} autofocus>
+      <Icon name={icons.skip_forward}/>"Skip the pull"
+    </button>
+    <span role="status">
+      "Siding {haul.wagons[0].track.first().letter()} is being drawn back over the hill."
+    </span>
+  </div>
 }

@@ -1,6 +1,7 @@
 // The yard as it stands while the player plans.
 import ../planning
 import ../rules/forecast { Forecast }
+import ../rules/lineup { Lineup }
 import ../rules/tracks { Switch, hill_track }
 import ../rules/units { in_meters }
 import ./geometry { point_on, wagon_meters }
@@ -18,22 +19,12 @@ pub live pegs = List.filled_by(planning.aims.size, place => {
 
 pub view PlanLayer() {
   live forecast = Forecast(planning.kind, planning.aim.push)
-  live levers = standing_levers(planning.lineup)
 
-  for lever in @levers {
-    <SwitchBlade
-      switch={lever.switch}
-      side={planning.lineup.levers[Int(lever.switch)]}
-      is_held={lever.is_held}
-    />
-  }
+  <StandingSwitches lineup={planning.lineup}/>
   if planning.aim.siding is some(siding) {
     <Route siding={siding} forecast={@forecast}/>
   }
-  for order in planning.shift.orders {
-    <Outlines order={order}/>
-    <PlacedEngine siding={order.siding} meters={in_meters(order.engine)}/>
-  }
+  <WaitingEngines lineup={planning.lineup}/>
   if planning.aim.siding is some(siding) { <GentleStretch siding={siding} forecast={@forecast}/> }
   for pose in standing_poses(planning.lineup) { <PlacedWagon pose={pose}/> }
   for place, kind in planning.shift.arrivals key place {
@@ -53,8 +44,22 @@ pub view PlanLayer() {
     />
   }
   <Octopus
-    levers={@levers}
+    levers={standing_levers(planning.lineup)}
     mood={:content}
     watching={@pegs[planning.selected] else point_on(hill_track, 20.0)}
   />
+}
+
+pub view StandingSwitches(lineup: Lineup) {
+  for lever in standing_levers(lineup) {
+    side = lineup.levers[Int(lever.switch)]
+    <SwitchBlade switch={lever.switch} side={side} is_held={lever.is_held}/>
+  }
+}
+
+pub view WaitingEngines(lineup: Lineup) {
+  for order in lineup.shift.orders {
+    <Outlines order={order}/>
+    <PlacedEngine siding={order.siding} meters={in_meters(order.engine)}/>
+  }
 }

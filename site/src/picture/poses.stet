@@ -4,8 +4,10 @@ import ../rules/report { Train }
 import ../rules/run { Run }
 import ../rules/tracks { Switch, switch_length }
 import ../rules/units { in_meters }
+import ../rules/wagon { Wagon }
 import ./departure { engine_travel, travel_with }
 import ./geometry { Point, point_on }
+import ./haul { Haul }
 import ./octopus { LeverPose, lean_of }
 import ./trains { WagonPose }
 
@@ -13,16 +15,31 @@ const ticks_to_throw = 12.0
 
 fn tick_at(run: Run, time: F64) -> Int { time.floor().to_int_clamped(0, run.last_tick()) }
 
+fn pose_at(nose: Int, wagon: Wagon, lineup: Lineup) -> WagonPose {
+  WagonPose {
+    number: wagon.number,
+    kind: wagon.kind,
+    track: wagon.track,
+    nose: in_meters(nose),
+    is_damaged: lineup.is_damaged(wagon.number),
+  }
+}
+
+// This puts the furthest wagons first, so that the nearer ones are drawn over them.
+fn back_to_front(poses: [WagonPose]) -> List<WagonPose> {
+  poses.sorted_by(pose => Int(pose.track.first()))
+}
+
 pub fn standing_poses(lineup: Lineup) -> List<WagonPose> {
-  lineup.standing
-    .map(wagon => WagonPose {
-      number: wagon.number,
-      kind: wagon.kind,
-      track: wagon.track,
-      nose: in_meters(wagon.nose),
-      is_damaged: lineup.is_damaged(wagon.number),
-    })
-    .sorted_by(pose => Int(pose.track.first()))
+  back_to_front(lineup.standing.map(wagon => pose_at(wagon.nose, wagon, lineup)))
+}
+
+pub fn haul_poses(haul: Haul, lineup: Lineup) -> List<WagonPose> {
+  hauled = List.filled_by(
+    haul.wagons.size,
+    place => pose_at(haul.nose_of(place), haul.wagons[place], lineup),
+  )
+  back_to_front(standing_poses(lineup) + hauled)
 }
 
 pub fn standing_levers(lineup: Lineup) -> List<LeverPose> {
@@ -33,7 +50,6 @@ pub fn standing_levers(lineup: Lineup) -> List<LeverPose> {
   })
 }
 
-// The wagons come furthest first, so that the nearer ones are drawn over them.
 pub fn wagon_poses(run: Run, trains: [Train], time: F64) -> List<WagonPose> {
   var poses = List<WagonPose>()
   for place, wagon in run.frames[tick_at(run, time)].wagons {
@@ -51,7 +67,7 @@ pub fn wagon_poses(run: Run, trains: [Train], time: F64) -> List<WagonPose> {
     })
   }
 
-  poses.sorted_by(pose => Int(pose.track.first()))
+  back_to_front(poses)
 }
 
 pub fn engine_meters(run: Run, train: Train, time: F64) -> F64 {

@@ -4,6 +4,7 @@ import ../playback
 import ../pointing
 import ../rules/tracks { Siding }
 import ./geometry { height, width }
+import ./haul_layer { HaulLayer }
 import ./plan_layer { PlanLayer }
 import ./rails { Rails, SidingSign }
 import ./run_layer { RunLayer }
@@ -13,7 +14,7 @@ import ./trains { PlacedBufferStop }
 pub view Scene() {
   <svg
     id="yard"
-    class.aimable={not playback.is_showing}
+    class.aimable={playback.is_planning}
     viewBox="0 0 {width} {height}"
     role="img"
     aria-label="The yard"
@@ -30,13 +31,15 @@ pub view Scene() {
     }
     if playback.is_showing and playback.run is some(run) and playback.report is some(report) {
       <RunLayer run={run} trains={report.trains}/>
+    } else if playback.haul is some(haul) {
+      <HaulLayer haul={haul} lineup={planning.lineup}/>
     } else {
       <PlanLayer/>
     }
     for siding in Siding.all {
       <SidingSign
         siding={siding}
-        is_chosen={not playback.is_showing and planning.aim.siding == siding}
+        is_chosen={playback.is_planning and planning.aim.siding == siding}
       />
     }
   </svg>

@@ -1,0 +1,17 @@
+// How a siding's wagons are drawn back over the hill.
+import ../rules/units { in_meters }
+import ../rules/wagon { Wagon, wagon_length }
+
+// `wagons` are as they stood in the siding, furthest first, and have since been drawn `distance`
+// back.
+pub data Haul { wagons: List<Wagon>, distance: Size = 0 }
+
+// They all move together, and each stops when it's at its place in the string, which closes any
+// gaps.
+pub fn Haul.nose_of(self, place: Size) -> Int {
+  max(@wagons[place].nose - @distance, -place * wagon_length)
+}
+
+pub fn Haul.leading_meters(self) -> F64 { in_meters(@nose_of(0)) }
+
+pub fn Haul.is_over(self) -> Bool { @nose_of(0) == 0 }
