@@ -2,6 +2,7 @@ import widgets/dialog
 import widgets/shortcuts
 import ./keys { planning_commands, release_commands, watching_commands }
 import ./rules/meeting { coupling_limit }
+import ./rules/shift { most_releases }
 import ./rules/units { speed_text }
 
 const listed_commands = planning_commands + watching_commands + release_commands
@@ -33,9 +34,22 @@ pub view Help(on.close) {
         <b>"A train leaves only if it's exactly as ordered. "</b>
         "Get every train away for one star. Then there's one for no bumps, and one for no gaps."
       </li>
+      <li>
+        <b>"Pull a siding back, and hump it again. "</b>
+        "Park a wagon that comes too soon in a spare siding. While a train still waits, you can pull "
+        "one siding after each release. All its wagons become the next string, the furthest first, and "
+        "the rest stay where they stand. A wagon on the track or a switch in between blocks the pull."
+      </li>
+      <li>
+        <b>"Keep to the booking. "</b>
+        "A shift allows {most_releases} releases, but taking more than it's booked for earns just one star. "
+        "You can go back to any release. Changing its plan, or the pull after it, drops the later ones."
+      </li>
     </ul>
     <h3>"Keys"</h3>
-    <p>"A number picks that wagon, and a letter from A to I sends it to that siding."</p>
+    <p>
+      "A number picks that wagon, and a letter from A to I sends it to that siding. " "At the report, a letter pulls that siding, and S then skips the pull."
+    </p>
     <shortcuts.Sheet commands={listed_commands}/>
     <footer><button class="primary" on.click={on.close()}>"Close"</button></footer>
   </dialog.Dialog>

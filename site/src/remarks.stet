@@ -1,41 +1,116 @@
 // What the octopus has to say: the shift's brief at first, and advice once it has seen a run.
 import ./planning
 import ./playback
-import ./rules/report { Report }
-import ./rules/run { Run }
+import ./rules/holdup { Holdup, helpful_pull, holdup_of }
+import ./rules/pull { offers_pull }
+import ./rules/report { Report, Train }
+import ./rules/run { Run, Stray }
 import ./rules/verdict { Verdict, verdict_on }
+import ./rules/wagon { WagonNumber }
 
-pub live remark: Text = if not playback.is_showing {
+pub live remark: Text = if not playback.is_showing and planning.lineup.release == 1 {
   planning.duty.brief
+} else if not playback.is_showing {
+  "Back over the hill, with the furthest first. Aim this string afresh, and mind any wagons that are still standing."
 } else if playback.is_at_rest and playback.run is some(run) and playback.report is some(report) {
   advice_on(run, report)
 } else {
   "They're away! A switch turns red while a wagon holds it."
 }
 
-// A stray comes first, since it's often the cause of the other trouble.
 fn advice_on(run: Run, report: Report) -> Text {
   if report.stars() == 3 {
     return "Every train away without a scratch. I'd applaud, but my arms are full."
   }
 
-  if run.strays.first() is some(stray) {
-    (follower, leader) = (stray.wagon + 1, stray.blocker + 1)
-    return "Wagon {follower} was too close behind {leader}. Push {leader} harder, push {follower} softer, or part their ways sooner."
+  worst = report.waiting()
+    .min_by(train => (turn_of(holdup_of(train, run)), helpful_pull(train, run, report) is none))
+  if worst is some(train) {
+    return holdup_text(train, run, report) + way_on(train, run, report)
   }
 
-  for place in 0..run.lineup.shift.arrivals.size {
-    if advice_for(place + 1, verdict_on(place, run, report)) is some(advice) { return advice }
+  if report.release > report.booked {
+    return "Every train is away, but that took {report.release} releases. Do it in {report.booked} for more than one star."
   }
 
-  "An engine is still waiting for a wagon that you sent somewhere else."
+  if run.strays.first() is some(stray) { return stray_advice(stray, run) }
+  for place, wagon in run.wagons_at_rest() {
+    if advice_for(wagon.number, verdict_on(place, run, report)) is some(advice) { return advice }
+  }
+
+  if report.bumps.first() is some(bump) {
+    return "Wagon {bump.wagon} came in too fast in release {bump.release}. Go back, and push it softer."
+  }
+
+  gappy = report.all_trains().first_where(train => not train.gaps.is_empty())
+    else panic("only a gap is left to have cost the star")
+  "Train {gappy.order.siding.letter()} left with a gap after release {gappy.release}. Go back, and close it up."
+}
+
+// A stray comes first, since it's often the cause of the other trouble.
+table turn_of(holdup: Holdup) -> Int {
+  :astray(_)     => 1
+  :short(_)      => 2
+  :coupled_on(_) => 3
+  :unwanted(_)   => 4
+  :missing       => 5
+}
+
+fn holdup_text(train: Train, run: Run, report: Report) -> Text {
+  match holdup_of(train, run) {
+    :astray(stray) => stray_advice(stray, run)
+    :short(wagon) => {
+      cure = if run.lineup.string.has(wagon) {
+        "Give it more of a push."
+      } else {
+        "Nudge it on with another wagon."
+      }
+
+      "Wagon {wagon} stopped short, and keeps {held_by(wagon, run, report)} from leaving. {cure}"
+    }
+    :coupled_on(wagon) => "Wagon {wagon} is coupled on from outside the siding, and keeps {held_by(wagon, run, report)} from leaving."
+    :unwanted(wagon) => unwanted_advice(wagon)
+    :missing =>
+      "Engine {train.order.siding.letter()} is still waiting for a wagon that's somewhere else."
+  }
+}
+
+fn held_by(wagon: WagonNumber, run: Run, report: Report) -> Text {
+  report.waiting()
+    .filter(train => train.straggler == wagon or holdup_of(train, run) == :short(wagon))
+    .map(train => train.order.siding.letter())
+    .join(" and ")
+}
+
+fn way_on(train: Train, run: Run, report: Report) -> Text {
+  if not offers_pull(run) {
+    return " That was the last release, so a plan has to change."
+  }
+
+  siding = helpful_pull(train, run, report) else return ""
+  if report.has_more_booked() { return " Pull {siding.letter()} back, and hump it again." }
+  " Pulling {siding.letter()} could still earn a star."
+}
+
+fn stray_advice(stray: Stray, run: Run) -> Text {
+  wagons = run.wagons_at_rest()
+  (follower, leader) = (wagons[stray.wagon].number, wagons[stray.blocker].number)
+  if not run.lineup.string.has(leader) {
+    return "Wagon {follower} went astray, since wagon {leader} from an earlier release was holding switch {stray.switch.number()}."
+  }
+
+  "Wagon {follower} was too close behind {leader}. Push {leader} harder, push {follower} softer, or part their ways sooner."
+}
+
+fn unwanted_advice(wagon: Int) -> Text {
+  "Wagon {wagon} isn't what that engine wants next. Have another look at the orders."
 }
 
 fn advice_for(wagon: Int, verdict: Verdict) -> Text? {
   match verdict {
     :bumped(_) => "Ouch. Wagon {wagon} came in too fast. Push it softer, and see that nothing shoves it from behind."
     :short(_) | :stranded => "Wagon {wagon} stopped short. Give it more of a push."
-    :unwanted => "Wagon {wagon} isn't what that engine wants next. Have another look at the orders."
+    :unwanted => unwanted_advice(wagon)
     :astray(_) | :struck(_) | :coupled | :spare => none
   }
 }

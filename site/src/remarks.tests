@@ -1,5 +1,7 @@
 import test_tabs { css, open_tab }
-import ./player { release_plan }
+import ./player { open_on, play_moves, release_plan }
+import ./rules/roster { nights, roster }
+import ./rules/samples { order_at_200, play, run_of }
 
 test "the octopus advises on the first thing that went wrong" with test_tabs {
   tab = open_tab("/")
@@ -16,4 +18,51 @@ test "the octopus advises on the first thing that went wrong" with test_tabs {
     expect tab.has_text(css(".brief"), advice)
     tab.click("Change the plan")
   }
+}
+
+test "the octopus and the help teach pulling" with test_tabs {
+  tab = open_on("Night 1")
+  expect tab.has_text(css(".brief"), "pull that siding back")
+  play_moves(tab, "e100 c108 g113")
+  expect tab.has_text(css(".brief"), "Pull E back")
+  play_moves(tab, "pull e")
+  expect tab.has_text(css(".brief"), "Aim this string afresh")
+  tab.click("How to play")
+  expect tab.has_text(css("dialog"), "Pull a siding back")
+}
+
+fn advice_after(run: Run) -> Text { advice_on(run, Report(run)) }
+
+test "what stops a train comes before a bump, a gap or a stray elsewhere" {
+  expect advice_after(play(roster[7].shift, "i134 e260 a62 b55 g105 b236 i41 a88"))
+    == "Wagon 8 stopped short, and keeps A and B from leaving. Give it more of a push."
+  expect advice_after(play(nights[0].shift, "e160 c119 g90"))
+    == "Engine C is still waiting for a wagon that's somewhere else. Pull E back, and hump it again."
+
+  run = run_of([(:kelp, :i, 110), (:ink, :e, 60), (:van, :a, 210)], [order_at_200(:i, [:coral])])
+  expect run.strays.size == 1
+  expect advice_after(run).starts_with("Wagon 1 isn't what")
+    and advice_after(run).ends_with("Pulling I could still earn a star.")
+}
+
+test "the octopus names a wagon that's coupled on, and suggests no pull that would be refused" {
+  expect advice_after(run_of([(:van, :i, 105), (:cage, :i, 105)], [order_at_200(:i, [:van])]))
+    == "Wagon 2 is coupled on from outside the siding, and keeps I from leaving."
+  expect advice_after(run_of([(:van, :g, 195), (:cage, :f, 80)], [order_at_200(:a, [:van])]))
+    == "Engine A is still waiting for a wagon that's somewhere else."
+}
+
+test "the octopus's last word covers the whole shift" {
+  (moves, advice) = each(
+    ("e160 c119 g113, pull e, c113", "Wagon 1 came in too fast in release 1."),
+    ("e100 c119 g90, pull e, c113", "Train G left with a gap after release 1."),
+    ("e100 c119 g113, pull e, g130, pull g, c113", "took 3 releases. Do it in 2"),
+    ("e100 c119 g113, pull e, e100, pull e, e100, pull e, e100", "That was the last release"),
+  )
+  expect advice_after(play(nights[0].shift, moves)).contains(advice)
+}
+
+test "a stray isn't blamed for being close behind a wagon that was already standing" {
+  expect advice_after(play(roster[1].shift, "b195 f80 a119 d100, pull a, g100"))
+    .starts_with("Wagon 3 went astray, since wagon 2 from an earlier release was holding switch 6.")
 }
