@@ -23,9 +23,9 @@ fn advice_on(run: Run, report: Report) -> Text {
     return "Every train away without a scratch. I'd applaud, but my arms are full."
   }
 
-  worst = report.waiting()
-    .min_by(train => (turn_of(holdup_of(train, run)), helpful_pull(train, run, report) is none))
-  if worst is some(train) {
+  waiting = report.waiting()
+    .sorted_by(train => (turn_of(holdup_of(train, run)), helpful_pull(train, run, report) is none))
+  if waiting.first() is some(train) {
     return holdup_text(train, run, report) + way_on(train, run, report)
   }
 

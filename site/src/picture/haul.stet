@@ -1,4 +1,5 @@
 // How a siding's wagons are drawn back over the hill.
+import ../rules/tracks { Switch }
 import ../rules/units { in_meters }
 import ../rules/wagon { Wagon, wagon_length }
 
@@ -10,6 +11,15 @@ pub data Haul { wagons: List<Wagon>, distance: Size = 0 }
 // gaps.
 pub fn Haul.nose_of(self, place: Size) -> Int {
   max(@wagons[place].nose - @distance, -place * wagon_length)
+}
+
+pub fn Haul.is_on(self, switch: Switch) -> Bool {
+  for place, wagon in @wagons {
+    nose = @nose_of(place)
+    if nose > switch.toe and Wagon { ..wagon, nose }.stands_on(switch) { return true }
+  }
+
+  false
 }
 
 pub fn Haul.leading_meters(self) -> F64 { in_meters(@nose_of(0)) }

@@ -3,16 +3,18 @@ import ../rules/lineup { Lineup }
 import ./geometry { point_on }
 import ./haul { Haul }
 import ./octopus { Octopus }
-import ./plan_layer { StandingSwitches, WaitingEngines }
-import ./poses { haul_poses, standing_levers }
+import ./plan_layer { Switches, WaitingEngines }
+import ./poses { haul_levers, haul_poses }
 import ./trains { PlacedWagon }
 
 pub view HaulLayer(haul: Haul, lineup: Lineup) {
-  <StandingSwitches lineup={lineup}/>
+  live levers = haul_levers(haul, lineup)
+
+  <Switches lineup={lineup} levers={@levers}/>
   <WaitingEngines lineup={lineup}/>
   for pose in haul_poses(haul, lineup) { <PlacedWagon pose={pose}/> }
   <Octopus
-    levers={standing_levers(lineup)}
+    levers={@levers}
     mood={:content}
     watching={point_on(haul.wagons[0].track, haul.leading_meters())}
   />

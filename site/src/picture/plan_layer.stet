@@ -6,7 +6,7 @@ import ../rules/tracks { Switch, hill_track }
 import ../rules/units { in_meters }
 import ./geometry { point_on, wagon_meters }
 import ./marks { GentleStretch, Peg, Route, peg_point }
-import ./octopus { LeverPose, Octopus, lean_of }
+import ./octopus { LeverPose, Octopus }
 import ./poses { standing_levers, standing_poses }
 import ./rails { SwitchBlade }
 import ./trains { Outlines, PlacedEngine, PlacedWagon, WagonPose }
@@ -19,8 +19,9 @@ pub live pegs = List.filled_by(planning.aims.size, place => {
 
 pub view PlanLayer() {
   live forecast = Forecast(planning.kind, planning.aim.push)
+  live levers = standing_levers(planning.lineup)
 
-  <StandingSwitches lineup={planning.lineup}/>
+  <Switches lineup={planning.lineup} levers={@levers}/>
   if planning.aim.siding is some(siding) {
     <Route siding={siding} forecast={@forecast}/>
   }
@@ -44,14 +45,14 @@ pub view PlanLayer() {
     />
   }
   <Octopus
-    levers={standing_levers(planning.lineup)}
+    levers={@levers}
     mood={:content}
     watching={@pegs[planning.selected] else point_on(hill_track, 20.0)}
   />
 }
 
-pub view StandingSwitches(lineup: Lineup) {
-  for lever in standing_levers(lineup) {
+pub view Switches(lineup: Lineup, levers: [LeverPose]) {
+  for lever in levers {
     side = lineup.levers[Int(lever.switch)]
     <SwitchBlade switch={lever.switch} side={side} is_held={lever.is_held}/>
   }

@@ -50,6 +50,11 @@ pub fn standing_levers(lineup: Lineup) -> List<LeverPose> {
   })
 }
 
+pub fn haul_levers(haul: Haul, lineup: Lineup) -> List<LeverPose> {
+  standing_levers(lineup)
+    .map(lever => LeverPose { ..lever, is_held: lever.is_held or haul.is_on(lever.switch) })
+}
+
 pub fn wagon_poses(run: Run, trains: [Train], time: F64) -> List<WagonPose> {
   var poses = List<WagonPose>()
   for place, wagon in run.frames[tick_at(run, time)].wagons {

@@ -1,9 +1,10 @@
 import ../rules/lineup { Lineup }
 import ../rules/report { Report }
-import ../rules/roster { roster }
-import ../rules/samples { order_at_200, plan_of, run_of }
+import ../rules/roster { nights, roster }
+import ../rules/samples { order_at_200, plan_of, play, run_of }
 import ../rules/shift { Kind, Push }
 import ../rules/tracks { Siding, Track }
+import ../rules/units { meter }
 
 // The first pair stop short, and are collected. The second pair stand either side of switch 7.
 test "coupled wagons are drawn 10 m apart, from when they come to rest until the trains have gone" {
@@ -47,4 +48,13 @@ test "a switch is drawn held just while a wagon is drawn over it" (
         == poses.any(pose => approach.leads_to(pose.track) and toe < pose.nose < toe + 22.0)
     }
   }
+}
+
+// The kelp starts with its nose at 198 m, and switch 2 is under it from 78 m back to 56 m.
+test "a switch is drawn held while a pulled wagon is drawn back over it" {
+  run = play(nights[0].shift, "e100 c108 g113")
+  (meters, held): (Size, List<Switch>) = each((119, []), (121, [:two]), (143, [:one]), (163, []))
+  haul = Haul { wagons: run.wagons_at_rest()[..1], distance: meters * meter }
+  levers = haul_levers(haul, Lineup.after_pull(run, :e))
+  expect levers.filter(lever => lever.is_held).map(lever => lever.switch) == held
 }
