@@ -71,6 +71,13 @@ pub fn Logbook.record_opening(edit self, number: ShiftNumber) {
 pub fn Logbook.stars(self, number: ShiftNumber) -> Stars { @entry(number).stars }
 
 pub fn Logbook.has(self, at: Bookmark) -> Bool {
+  spec saved = @entry(at.number)
+  claim result == every index, step in at.steps {
+    index < saved.later.size
+      and step.pulled == saved.later[index].pulled
+      and step.aims == if index == 0 { saved.aims } else { saved.later[index - 1].aims }
+  }
+
   entry = @entry(at.number)
   if at.steps.size > entry.later.size { return false }
   for index, step in at.steps {

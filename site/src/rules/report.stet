@@ -54,6 +54,12 @@ pub fn Report.new(run: Run) -> Report {
         == (standing_in(order, wagons) == order.wagons and comes_away_whole(order, wagons))
   }
 
+  claim every train in result.trains {
+    train.numbers == wagons
+      .filter(wagon => wagon.track == :siding(train.order.siding))
+      .map(wagon => wagon.number)
+  }
+
   // It lists every bump and every gap, and nothing that wasn't one.
   claim result.bumps
     == run.lineup.bumps + run.meetings
@@ -79,6 +85,13 @@ pub fn Report.new(run: Run) -> Report {
 }
 
 fn bump_of(meeting: Meeting, run: Run) -> Bump {
+  spec then = run.frames[meeting.tick].wagons
+  claim result.closing_speed == meeting.closing_speed and result.wagon == then[meeting.wagon].number
+  claim match meeting.struck {
+    some(place) => result.struck == :wagon(then[place].number)
+    none => result.struck is not :wagon(_)
+  }
+
   wagons = run.frames[meeting.tick].wagons
   Bump {
     release: run.lineup.release,
@@ -165,7 +178,7 @@ fn inspect(order: Order, release: ReleaseNumber, wagons: [Wagon], bumps: [Bump])
   claim result.bumps == bumps.filter(bump => touches_siding(bump, order, wagons))
   claim lists_gaps(result.gaps, order, wagons)
 
-  proof stand_in_order(order, wagons)
+  proof stand_in_order(order.siding, wagons)
   Train {
     order,
     release,
@@ -179,10 +192,10 @@ fn inspect(order: Order, release: ReleaseNumber, wagons: [Wagon], bumps: [Bump])
   }
 }
 
-proof fn stand_in_order(order: Order, wagons: [Wagon]) {
+pub proof fn stand_in_order(siding: Siding, wagons: [Wagon]) {
   require keep_clear(wagons)
 
-  spec inside = wagons.filter(wagon => wagon.track == :siding(order.siding))
+  spec inside = wagons.filter(wagon => wagon.track == :siding(siding))
   claim inside.sorted_by(wagon => wagon.nose).reversed() == inside
 
   prove every later in 0..inside.size {

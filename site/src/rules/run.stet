@@ -1,6 +1,6 @@
 // A run is the record of one release of the string, worked out in full before it's shown.
 import ./laws/contact { couplings_are_logged, is_a_contact }
-import ./laws/layout { cuts_are_whole, is_on_the_rails, keep_clear }
+import ./laws/layout { can_stand, cuts_are_whole, is_on_the_rails, keep_clear }
 import ./laws/motion { only_rolls_forward, stay_coupled }
 import ./laws/progress { all_work_left, first_brisk }
 import ./laws/strays { strays_were_held }
@@ -47,6 +47,10 @@ pub type Run {
     0 < met.tick < @frames.size and is_a_contact(met, @frames[met.tick].wagons, @lineup.shift)
   }
   claim couplings_are_logged(@frames[@frames.size - 1].wagons, @meetings, @lineup.standing)
+  // It ends with the same wagons, in a yard from which the next release can start.
+  claim can_stand(@last_yard.wagons, @frames[@frames.size - 1].levers, @lineup.shift)
+  claim @last_yard.wagons.map(wagon => wagon.number)
+    == @lineup.standing.map(wagon => wagon.number) + @lineup.string
 
 // A switch never moves while a wagon stands on it.
 spec fn holds_switches(before: Frame, after: Frame) -> Bool {

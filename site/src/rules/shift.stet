@@ -59,6 +59,18 @@ pub fn Shift.order_on(self, siding: Siding) -> Order? {
   @orders.first_where(order => order.siding == siding)
 }
 
+pub fn have_own_sidings(orders: [Order]) -> Bool {
+  claim result == every later in 0..orders.size {
+    every earlier in 0..later { orders[earlier].siding != orders[later].siding }
+  }
+
+  for index, order in orders {
+    if orders[..index].any(earlier => earlier.siding == order.siding) { return false }
+  }
+
+  true
+}
+
 // A siding ends at its engine, or at a buffer stop if it has no order.
 pub fn Shift.end_of(self, siding: Siding) -> SidingEnd {
   @order_on(siding)?.engine else buffer_stop

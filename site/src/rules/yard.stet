@@ -48,7 +48,7 @@ pub type Yard {
     if wagon.stage == :parked { wagon.speed == 0 }
   }
   claim every place, wagon in @wagons {
-    if wagon.stage == :waiting { wagon.cut == place }
+    if wagon.stage == :waiting { wagon.cut == place and wagon.speed > 0 }
   }
 
 // Lines up the string behind the crest, with a shove from the plan for each wagon.
