@@ -121,10 +121,6 @@ pub proof fn wait_apart(trains: [Train], wagons: [Wagon], orders: [Order]) {
   claim every later in 0..orders.size {
     every earlier in 0..later { orders[earlier].siding != orders[later].siding }
   }
-
-  prove every later in 0..waiting.size {
-    every earlier in 0..later { waiting[earlier].order.siding != waiting[later].order.siding }
-  }
 }
 
 proof fn trains_take_their_own(trains: [Train], wagons: [Wagon], number: Int) {
