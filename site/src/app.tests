@@ -1,5 +1,5 @@
 import test_tabs { css, open_tab }
-import ./player { release_plan }
+import ./player { open_on, play_moves, release_plan }
 
 with test_tabs
 
@@ -19,6 +19,13 @@ test "no order of clicks breaks the page" {
   tab = open_tab("/")
   release_plan(tab, "c60 g220 c113")
   tab.run_random_steps(80)
+}
+
+test "no order of clicks breaks a shift of several releases" {
+  set_time_limit(120s)
+  tab = open_on("Night 2")
+  play_moves(tab, "e110 f110 e100 d115, pull e, f100 d112")
+  tab.run_random_steps(60)
 }
 
 // At first switch 1 lies right and switch 2 lies left. Their levers stand at x = 70 and x = 130.

@@ -1,7 +1,10 @@
 import test_tabs { css, open_tab }
 import ./player { open_on, play_moves, release_plan }
+import ./rules/overtime { hand_made }
+import ./rules/pull { refusal_of }
 import ./rules/roster { nights, roster }
-import ./rules/samples { order_at_200, play, run_of }
+import ./rules/samples { order_at_200, play, play_at_random, run_of }
+import ./rules/tracks { Siding }
 
 test "the octopus advises on the first thing that went wrong" with test_tabs {
   tab = open_tab("/")
@@ -65,4 +68,18 @@ test "the octopus's last word covers the whole shift" {
 test "a stray isn't blamed for being close behind a wagon that was already standing" {
   expect advice_after(play(roster[1].shift, "b195 f80 a119 d100, pull a, g100"))
     .starts_with("Wagon 3 went astray, since wagon 2 from an earlier release was holding switch 6.")
+}
+
+test "the octopus never scolds a bump while a train waits, or suggests a pull that's refused" (
+  seed: Int,
+) {
+  for run in play_at_random(hand_made[seed.floor_mod(hand_made.size)].shift, seed) {
+    advice = advice_after(run)
+    if Report(run).stars() == 0 { expect not advice.contains("too fast") }
+    for siding in Siding.all {
+      if advice.contains("Pull {siding.letter()}") or advice.contains("Pulling {siding.letter()}") {
+        expect refusal_of(siding, run) is none
+      }
+    }
+  }
 }

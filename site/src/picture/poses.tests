@@ -1,7 +1,8 @@
 import ../rules/lineup { Lineup }
+import ../rules/overtime { hand_made }
 import ../rules/report { Report }
 import ../rules/roster { nights, roster }
-import ../rules/samples { order_at_200, plan_of, play, run_of }
+import ../rules/samples { order_at_200, plan_of, play, play_at_random, run_of }
 import ../rules/shift { Kind, Push }
 import ../rules/tracks { Siding, Track }
 import ../rules/units { meter }
@@ -57,4 +58,23 @@ test "a switch is drawn held while a pulled wagon is drawn back over it" {
   haul = Haul { wagons: run.wagons_at_rest()[..1], distance: meters * meter }
   levers = haul_levers(haul, Lineup.after_pull(run, :e))
   expect levers.filter(lever => lever.is_held).map(lever => lever.switch) == held
+}
+
+// A wagon is 44 long in the picture, and two tracks are over 13 apart once they've cleared their
+// switch.
+test "a pulled wagon is never drawn through another" (seed: Int) {
+  runs = play_at_random(hand_made[seed.floor_mod(hand_made.size)].shift, seed)
+  for index in 1..runs.size {
+    lineup = runs[index].lineup
+    wagons = runs[index - 1].wagons_at_rest().filter(wagon => lineup.string.has(wagon.number))
+    for meters in 0..=245 by 5 {
+      middles = haul_poses(Haul { wagons, distance: meters * meter }, lineup)
+        .map(pose => point_on(pose.track, pose.nose - 5.0))
+      for at, one in middles {
+        expect middles[..at].all(
+          other => (one.x - other.x).abs() > 43.9 or (one.y - other.y).abs() > 13.0
+        )
+      }
+    }
+  }
 }

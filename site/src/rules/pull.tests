@@ -1,6 +1,7 @@
+import ./overtime { hand_made }
 import ./roster { nights, roster }
-import ./samples { order_at_200, play, run_of }
-import ./shift { Kind }
+import ./samples { order_at_200, play, play_at_random, run_of }
+import ./shift { Kind, Shift }
 import ./story { story_of }
 import ./units { distance_text, in_meters, speed_text }
 
@@ -112,4 +113,53 @@ test "the wagon that stood furthest down goes first" {
 test "a siding can be pulled from its engine, which goes on waiting" {
   run = play(roster[0].shift, "c119 c113 c108, pull c, c119 g113 c113")
   expect run.lineup.standing.is_empty() and Report(run).freed() == [:c, :g]
+}
+
+test "of several wagons in the way, the one that's nearest the hill is named" {
+  run = run_of([(:van, :i, 200), (:van, :g, 95), (:van, :f, 60)], [order_at_200(:a, [:van])])
+  expect run.wagons_at_rest().map(wagon => blocks(:i, wagon)) == [false, true, true]
+  expect refusal_of(:i, run) == :blocked(3)
+}
+
+test "a wagon that stopped short of a switch is still sent toward its own siding" {
+  shift = Shift { wind: :calm, arrivals: [:ink, :van], orders: [order_at_200(:a, [:van])] }
+  siding = each(Siding.h, Siding.i)
+  moves = "d110 {siding.name}95"
+  expect place_of(2, play(shift, moves)).0 == :approach(:eight)
+  expect place_of(2, play(shift, "{moves}, pull d, i70")).0 == :siding(siding)
+}
+
+test "the longest string can be pulled and released four times" {
+  set_time_limit(120s)
+  shift = Shift {
+    wind: :calm,
+    arrivals: List.filled(24, Kind.ink),
+    orders: [order_at_200(:i, [:van])],
+  }
+
+  (first, again) = (List.filled(12, "e140 d140").join(" "), List.filled(12, "e140").join(" "))
+  run = play(shift, first + ", pull e, {again}".repeat(3))
+  expect run.lineup.release == 4 and run.lineup.standing.size == 12 and run.lineup.string.size == 12
+}
+
+test "however a shift is played, its report and its log keep track of every wagon" (seed: Int) {
+  shift = hand_made[seed.floor_mod(hand_made.size)].shift
+  var bumps = 0, damaged = Set<WagonNumber>()
+  for run in play_at_random(shift, seed) {
+    (wagons, report) = (run.wagons_at_rest(), Report(run))
+    for place, wagon in wagons {
+      expect wagon.kind == shift.arrivals[wagon.number - 1]
+      expect run.lineup.is_damaged(wagon.number) == damaged.has(wagon.number)
+      if run.meetings.any(met => met.damages(place)) { damaged.add(wagon.number) }
+    }
+
+    bumps += run.meetings.count(met => met.is_bump())
+    expect report.bumps.size == bumps and report.all_trains().size == shift.orders.size
+    for train in report.all_trains() {
+      expect train.bumps.is_empty() == not train.numbers.any(number => damaged.has(number))
+    }
+
+    expect run.strays.size + run.lineup.standing.count(wagon => wagon.is_astray())
+      == wagons.count(wagon => wagon.is_astray())
+  }
 }

@@ -1,4 +1,6 @@
+import random
 import ./lineup { Lineup }
+import ./pull { refusal_of }
 import ./run { Run }
 import ./shift { Kind, Order, Push, Shift, Shove, Wind }
 import ./tracks { Siding }
@@ -32,6 +34,29 @@ pub fn play(shift: Shift, moves: Str) -> Run {
   }
 
   run
+}
+
+// Plays for as long as there's a siding to pull. Most wagons are sent to an engine that wants their
+// kind, and many are pushed so softly that they stall on the switches.
+pub fn play_at_random(shift: Shift, seed: Int) -> List<Run> {
+  var rng = random.new(seed)
+  var runs = List<Run>(), lineup = Lineup(shift)
+  loop {
+    plan = lineup.shift.arrivals.map(kind => {
+      wanting =
+        lineup.shift.orders.first_where(order => order.wagons.has(kind) and rng.below(3) > 0)
+      Shove {
+        siding: wanting?.siding else Siding.all[rng.below(9)],
+        push: rng.between(40, if rng.below(2) == 0 { 120 } else { 220 }),
+      }
+    })
+
+    run = Run(lineup, plan)
+    runs.push(run)
+    choices = Siding.all.filter(siding => refusal_of(siding, run) is none)
+    if choices.is_empty() { return runs }
+    lineup = Lineup.after_pull(run, choices[rng.below(choices.size)])
+  }
 }
 
 // A three-star plan for each shift on the roster.
