@@ -89,7 +89,7 @@ fn way_on(train: Train, run: Run, report: Report) -> Text {
 
   siding = helpful_pull(train, run, report) else return ""
   if report.has_more_booked() { return " Pull {siding.letter()} back, and hump it again." }
-  " Pulling {siding.letter()} could still earn a star."
+  " Pulling {siding.letter()} may help, for one star at most."
 }
 
 fn stray_advice(stray: Stray, run: Run) -> Text {

@@ -45,7 +45,7 @@ test "what stops a train comes before a bump, a gap or a stray elsewhere" {
   run = run_of([(:kelp, :i, 110), (:ink, :e, 60), (:van, :a, 210)], [order_at_200(:i, [:coral])])
   expect run.strays.size == 1
   expect advice_after(run).starts_with("Wagon 1 isn't what")
-    and advice_after(run).ends_with("Pulling I could still earn a star.")
+    and advice_after(run).ends_with("Pulling I may help, for one star at most.")
 }
 
 test "the octopus names a wagon that's coupled on, and suggests no pull that would be refused" {
