@@ -2,7 +2,8 @@
 
 A puzzle in a web page. An octopus runs a seaside sorting yard, with an arm on each of eight switch
 levers. You choose a siding and a push for every wagon, and then release the whole string over the
-hill. There are eight hand-made shifts, and after them as many made-up overtime shifts as you like.
+hill. If they aren't sorted yet, you can pull a siding back and hump it again. There are eight day
+shifts and four nights, and after them as many made-up overtime shifts as you like.
 
 It's written in Stet, whose pages are experimental, and it has only been tried in Chromium.
 
@@ -15,8 +16,11 @@ It's written in Stet, whose pages are experimental, and it has only been tried i
 Pick a wagon, and click or drag in the yard to aim it, or use the buttons and the slider. The green
 stretch shows where it would be slow enough to couple, if it were alone and the air were still. The
 wind and the other wagons are for you to judge. You can pause a run, wind it back, or click a line
-of its log to watch that moment again. "How to play" lists the keys. Your plans and best stars are
-kept in the browser, and are the same in every tab.
+of its log to watch that moment again. "How to play" lists the keys.
+
+While a train waits, the report offers a pull of each siding, by a button or by its letter. Each
+release has a tab above the controls, and a shift opens on its latest. To pull differently after an
+earlier one, release it again. Your plans, pulls and best stars are kept in the browser.
 
 ## The rules
 
@@ -68,22 +72,27 @@ kept in the browser, and are the same in every tab.
 - An overtime shift may be small. About 1 in 200 has fewer than eight wagons. Overtime 70 has two
   trains, and Overtime 574 has one.
 - Every plan and pull is saved, and is the same in every tab. Changing a release's plan, or pulling a
-  different siding after it, drops the later releases. Only looking doesn't.
+  different siding after it, drops the later releases. Only looking doesn't, and nor does a
+  swipe that scrolls the picture.
+- If another browser tab drops the release that's open, this one goes back to the latest that's left.
+  If it changes the plan of a run that's being shown, that has to be released again before a pull.
 - **Plans and stars that were saved before there were night shifts stay with their own shifts,** and
   each such plan runs and scores as it did.
 - If the logbook can't be read, as after an edit by hand, the game starts afresh without a word, and
   the old text is kept under "logbook.unread". A browser's crash can lose the last minute of saves.
+  A tab that's still running the game from before there were pulls drops the nights and the later
+  releases when it saves.
 
 ## What's proved
 
-These hold for every plan, on every shift of up to 24 wagons. The game's have at most eight, and the
-limit is checked when a shift is made. The page itself has keys for only nine. Speeds stop at 180 km/h,
-and no plan that's been tried passes 32.
+These hold for every plan, release and pull, on every shift that has up to 24 wagons and no two orders
+on one siding. Both are checked before a shift is run. The game's have at most eight wagons, and the
+page has keys for only nine. Speeds stop at 180 km/h, and no plan that's been measured passes 32.
 
 - **Runs.** Working out a run never panics, and always ends with every wagon standing still. It begins
-  with the shift's wagons and the player's plan. No wagon passes into another on its track, or through
-  the end of its siding. None rolls backward, is lost or changes its load. How long a run takes is only
-  tested.
+  with the standing wagons and the switches as they were left, the string, and the player's plan. No
+  wagon passes into another on its track, or through the end of its siding. None rolls backward, is
+  lost, or changes its number or load. How long a run takes is only tested.
 - **Switches.** While any part of a 10 m wagon is over a 12 m switch, that switch stays as it was, and
   lies the way that the wagon is going. A wagon only goes astray at a switch that an earlier wagon is
   holding. Where the switches are, that the log has every stray, and whom it blames, are only tested.
@@ -93,34 +102,49 @@ and no plan that's been tried passes 32.
   Above 6 km/h it damages both wagons, and otherwise neither. It parks the wagon just if it's with the
   end of a siding or a parked wagon, and a parked wagon stays put. What speed the push, the hill, the
   wind or a meeting gives a wagon is only tested.
-- **Couplings.** A wagon is coupled to one ahead just if it has met that one at up to 6 km/h. The two
-  then stay nose to tail, at one speed, and the departure animation gives both the same travel.
+- **Couplings.** A wagon is coupled to one ahead just if it has met that one at up to 6 km/h, or was
+  standing coupled when the release began. The two then stay nose to tail, at one speed, and the
+  departure animation gives both the same travel.
 - **Departures.** The report lets a train depart exactly when the wagons in its siding, read back
   along the rails from the engine, match its order, and none is coupled to a wagon outside. The
   departure animation gives any other train no travel. That it takes a departing train out of the
   picture is only tested.
-- **The report.** It lists every meeting above 6 km/h as a bump, also under any train that one of its
-  wagons is in, and every gap in a train with its true length. It lists no others. A run earns no
-  stars unless every train departs. Then it earns one with both bumps and gaps, three with neither,
-  and otherwise two. Its totals, which wagon it says is holding a train, and the verdict on each
-  wagon's card are only tested.
+- **Pulls.** A pull is allowed exactly when a train waits, a release remains, and the siding has wagons
+  and a clear way back once the finished trains have gone. If it's blocked, the wagon that's named is
+  the one in the way that's nearest the hill. The siding's wagons become the string, uncoupled and
+  furthest first. Every other wagon that didn't depart keeps its place and its couplings, and none is
+  on the way back. No switch moves under a wagon, and every bump stays on record. Before each release,
+  every wagon is in exactly one of the yard, the string and the departed trains, and only once. How a
+  pull and its damage are drawn is only tested.
+- **The report.** It lists every meeting above 6 km/h in the shift so far as a bump, with the numbers of
+  its wagons, and also under any train that one of them is in. It lists every gap in a train with its
+  true length, and no others. A train that has left stays on it as it was, with its release. There are
+  no stars unless every train departs, and one if that's over the booking. Otherwise it's one with both
+  bumps and gaps, three with neither, or else two. Its totals, which engine or buffer stop a bump names,
+  which wagon it says is holding a train, and the verdict on each card are only tested.
 - **Plans.** The player's choices make a plan only once every wagon has a siding, and it's those same
   choices.
-- **The page's state.** The run that the page holds is always a run of the open shift. Recording it
-  raises that shift's best stars to what its report earned, and changes no other shift's, and no saved
-  plan. Recording a wagon's aim changes that aim, and no other aim or star. The compiler checks that
-  nothing else calls the logbook's `record_stars`, and that only saved.stet's three functions and the
-  sound button write to storage. What those functions save, and when they're called, are only tested.
+- **The page's state.** The run that the page holds is always a run of the open shift and release.
+  Recording it raises that shift's best stars to what its report earned, and changes no other shift's,
+  and no saved plan or pull.
+- **The logbook.** A changed aim or a different pull keeps the earlier releases and drops the later
+  ones, and touches no other aim, shift or star. The same aim or pull changes nothing, and nor does one
+  for a release that's been dropped. Day and overtime shifts are read from where they were saved before
+  there were nights. The compiler checks that only the open run calls `record_stars`, and that only
+  saved.stet's five functions and the sound button write to storage. What those functions save, when
+  they're called, and that saved plans and pulls lead back to their release, are only tested.
 
-The claims outside `Run.new` are about calls that return. That the report, the animation and the
-making of an overtime shift never panic is only tested.
+The claims outside `Run.new` are about calls that return. That the report, a pull, the animation and
+the making of an overtime shift never panic is only tested.
 
 ## What's only tested
 
 - The physics, the wind and the forecast, against figures worked out by hand, and against each other.
-- That each roster shift, and the first 51 overtime shifts, can be done for three stars. Every
+- That each day and night shift, and the first 51 of overtime, can be done for three stars. Every
   overtime shift is also checked as it's made, since it keeps a wagon only if a trial run earns three.
-- That the first 21 overtime shifts haven't changed, since plans and stars are saved by number.
+- That no night can be finished under its booking. The test tries every set of wagons for each pull.
+- That the first 21 overtime shifts haven't changed, since plans and stars are saved by number, and
+  that 300 plans run and score as they did before there were pulls.
 - That the page has an aim for each wagon, has one of them selected, and has a run whenever it's
   showing one. Page tests check these after every event.
 - All that the page draws, says and saves, and its mouse, touch and keyboard controls. The tests
@@ -129,8 +153,9 @@ making of an overtime shift never panic is only tested.
 ## The code
 
 In site/src, rules/ has the yard, with no vars or views. Start at tracks.stet, wagon.stet and
-yard.stet. rules/laws/ has the terms and lemmas that their claims use, and none of it runs. picture/
-draws the SVG, and desk/ has the controls below it. planning.stet and playback.stet hold the state.
+yard.stet, and then lineup.stet and pull.stet for what happens between releases. rules/laws/ has the
+terms and lemmas that their claims use, and none of it runs. picture/ draws the SVG, and desk/ has the
+controls below it. planning.stet and playback.stet hold the state.
 
 The page uses Stet's look, icons, tabs, dialog, tooltips and shortcuts. It leaves out these parts:
 
