@@ -130,7 +130,7 @@ page has keys for only nine. Speeds stop at 180 km/h, and no plan that's been me
 - **The logbook.** A changed aim or a different pull keeps the earlier releases and drops the later
   ones, and touches no other aim, shift or star. The same aim or pull changes nothing, and nor does one
   for a release that's been dropped. Day and overtime shifts are read from where they were saved before
-  there were nights. The compiler checks that only the open run calls `record_stars`, and that only
+  there were nights. The compiler checks that stars are only recorded from a run, and that only
   saved.stet's five functions and the sound button write to storage. What those functions save, when
   they're called, and that saved plans and pulls lead back to their release, are only tested.
 

@@ -23,7 +23,7 @@ pub type Session {
   claim if @run is some(run) { run.lineup == @lineup }
 
 pub fn Session.new(number: ShiftNumber, steps: [Step]) -> Session {
-  claim result.number == number
+  claim result.number == number and result.run is none
 
   duty = duty_for(number)
   var session = Session { number, lineup: Lineup(duty.shift), duty }
@@ -36,15 +36,17 @@ pub fn Session.bookmark(self) -> Bookmark { Bookmark { number: @number, steps: @
 // Opens the release that these steps lead to. They come from storage, so it stops at any that the
 // rules wouldn't have allowed.
 pub fn Session.open_after(edit self, steps: [Step]) {
-  claim @number == old @number
+  claim @number == old @number and @run is none
 
   self = Session { number: @number, duty: @duty, lineup: Lineup(@duty.shift) }
   for step in steps {
-    plan = plan_from(step.aims) else return
-    if plan.size != @lineup.string.size { return }
+    plan = plan_from(step.aims) else break
+    if plan.size != @lineup.string.size { break }
     @release(plan)
-    if @pull(step.pulled) is none { return }
+    if @pull(step.pulled) is none { break }
   }
+
+  @run = none
 }
 
 pub fn Session.release(edit self, plan: [Shove]) {
