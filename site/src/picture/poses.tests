@@ -60,21 +60,27 @@ test "a switch is drawn held while a pulled wagon is drawn back over it" {
   expect levers.filter(lever => lever.is_held).map(lever => lever.switch) == held
 }
 
-// A wagon is 44 long in the picture, and two tracks are over 13 apart once they've cleared their
-// switch.
-test "a pulled wagon is never drawn through another" (seed: Int) {
+// Where two wagons are abreast, their tracks are at least as far apart as at the end of a switch.
+fn are_clear(one: WagonPose, other: WagonPose) -> Bool {
+  abreast_from = max(one.nose, other.nose) - 10.0
+  min(one.nose, other.nose) < abreast_from + 0.001
+    or point_on(one.track, abreast_from).distance_to(point_on(other.track, abreast_from)) > 13.49
+}
+
+fn expect_clear_hauls(seed: Int) {
   runs = play_at_random(hand_made[seed.floor_mod(hand_made.size)].shift, seed)
   for index in 1..runs.size {
     lineup = runs[index].lineup
     wagons = runs[index - 1].wagons_at_rest().filter(wagon => lineup.string.has(wagon.number))
     for meters in 0..=245 by 5 {
-      middles = haul_poses(Haul { wagons, distance: meters * meter }, lineup)
-        .map(pose => point_on(pose.track, pose.nose - 5.0))
-      for at, one in middles {
-        expect middles[..at].all(
-          other => (one.x - other.x).abs() > 43.9 or (one.y - other.y).abs() > 13.0
-        )
-      }
+      poses = haul_poses(Haul { wagons, distance: meters * meter }, lineup)
+      for at, one in poses { expect poses[..at].all(other => are_clear(one, other)) }
     }
   }
+}
+
+test "a pulled wagon is never drawn through another" (seed: Int) { expect_clear_hauls(seed) }
+
+test "a pulled wagon passes one that has cleared its switch by less than a meter" {
+  expect_clear_hauls(17_227_972_844_873)
 }
