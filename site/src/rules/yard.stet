@@ -253,6 +253,7 @@ fn Yard.roll(edit self) {
       }
     }
 
+    spec obstacle = obstacle_of(place, @wagons, @shift)
     limit = obstacle_of(place, @wagons, @shift).position
     prove every ahead in 0..place {
       if touches(before[place], before[ahead]) { limit == @wagons[ahead].nose - wagon_length }
@@ -264,7 +265,12 @@ fn Yard.roll(edit self) {
     wagon.roll_to(min(wagon.nose + wagon.speed, limit), @levers)
 
     // Without these two steps, the search takes much longer.
-    prove goes_its_speed(place, before, @wagons, @shift)
+    prove goes_its_speed(place, before, @wagons, @shift) by {
+      if obstacle.wagon is some(ahead) and @wagons[place].nose == limit {
+        prove touches(@wagons[place], @wagons[ahead])
+      }
+    }
+
     prove every ahead in 0..place {
       if touches(before[place], before[ahead]) and before[place].cut == before[ahead].cut {
         touches(@wagons[place], @wagons[ahead])
