@@ -19,8 +19,9 @@ wind and the other wagons are for you to judge. You can pause a run, wind it bac
 of its log to watch that moment again. "How to play" lists the keys.
 
 While a train waits, the report offers a pull of each siding, by a button or by its letter. Each
-release has a tab above the controls, and a shift opens on its latest. To pull differently after an
-earlier one, release it again. Your plans, pulls and best stars are kept in the browser.
+release has a tab above the controls, and a shift opens on its latest that isn't set aside. You can
+go back and try another push without losing the later ones. To pull differently after an earlier one,
+release it again. Your plans, pulls and best stars are kept in the browser.
 
 ## The rules
 
@@ -46,6 +47,7 @@ earlier one, release it again. Your plans, pulls and best stars are kept in the 
 - A shift allows four releases. After each, the trains that can leave do so, and their sidings are
   then free up to the buffer stop. Every other wagon stays as it stands, keeps its couplings, and holds
   any switch under it. If it's nudged on, the octopus still sends it toward its last siding.
+- A freed siding's buffer stop is drawn as soon as its train is out of the picture.
 - While a train waits and a release remains, one siding may be pulled, with or without an engine. Its
   wagons are uncoupled and become the next string, furthest first. They keep their numbers and damage.
 - An empty siding can't be pulled. Nor can one if a wagon that isn't in it stands on the track, or any
@@ -53,6 +55,20 @@ earlier one, release it again. Your plans, pulls and best stars are kept in the 
 - **Every wagon is in exactly one place:** the yard, the string or one departed train. **A pull moves
   only its siding's wagons, never through another wagon, and undoes no damage.** The rules for
   switches, closing speed and departures hold through every release and pull.
+
+### Going back
+
+- **Changing only a push keeps the later releases,** with their pulls and plans. They open on the yard
+  as the new push leaves it, and **run and score just as if they had been entered afresh.**
+- A kept plan is for the same wagons. While the pulled siding would hold different ones or none, or no
+  train would be waiting, that release and those after it are set aside. So they are while a wagon
+  would block the pull, since a pull never goes through one. Their tabs stay but can't be opened, and
+  the page says why. They come back when a change of push makes them fit again.
+- **Trying a push and putting it back loses no plan, pull or star.**
+- Changing a wagon's siding, or pulling a different siding, drops the later releases for good, set
+  aside or not. So does any pull in the place of one that's set aside, even of the same siding.
+- Only looking drops nothing, and nor does a swipe that scrolls the picture. A drag that strays over
+  another siding and comes back before it's let go has changed only the push.
 
 ### Stars and the report
 
@@ -63,19 +79,21 @@ earlier one, release it again. Your plans, pulls and best stars are kept in the 
   parties, and follows its wagons into their trains.
 - A run that's left before its report earns no stars, though the cards tell how it would have ended.
 - When a train can't leave, the octopus speaks of what stops it, or suggests a pull, before any bump
-  or gap elsewhere.
+  or gap elsewhere. If a wagon isn't the one that's wanted next, it names the engine.
 
 ### Shifts and the logbook
 
 - The eight day shifts and all of overtime are booked for one release. Four night shifts come between
-  them, open from the start. Each can earn three stars, and can't be finished under its booking.
+  them, open from the start. Each can earn three stars, and can't be finished under its booking. They
+  have a night sky and a moon, and the yard is lit as by day.
 - An overtime shift may be small. About 1 in 200 has fewer than eight wagons. Overtime 70 has two
   trains, and Overtime 574 has one.
-- Every plan and pull is saved, and is the same in every tab. Changing a release's plan, or pulling a
-  different siding after it, drops the later releases. Only looking doesn't, and nor does a
-  swipe that scrolls the picture.
-- If another browser tab drops the release that's open, this one goes back to the latest that's left.
-  If it changes the plan of a run that's being shown, that has to be released again before a pull.
+- Every plan and pull is saved, set aside or not, and is the same in every tab. Those that were saved
+  before a push could keep them follow the same rules.
+- If another browser tab drops the release that's open, or sets it aside, this one goes back to the
+  latest that's left. If it changes an earlier push, this one stays on its release, and leaves any run
+  for the plan, on the new yard. If it changes the plan of a run that's being shown, that has to be
+  released again before a pull.
 - **Plans and stars that were saved before there were night shifts stay with their own shifts,** and
   each such plan runs and scores as it did.
 - If the logbook can't be read, as after an edit by hand, the game starts afresh without a word, and
