@@ -5,8 +5,9 @@ import ./rules/holdup { Holdup, helpful_pull, holdup_of }
 import ./rules/pull { offers_pull }
 import ./rules/report { Report, Train }
 import ./rules/run { Run, Stray }
+import ./rules/tracks { Siding }
 import ./rules/verdict { Verdict, verdict_on }
-import ./rules/wagon { WagonNumber }
+import ./rules/wagon { Wagon, WagonNumber }
 
 pub live remark: Text = if not playback.is_showing and planning.lineup.release == 1 {
   planning.duty.brief
@@ -35,7 +36,7 @@ fn advice_on(run: Run, report: Report) -> Text {
 
   if run.strays.first() is some(stray) { return stray_advice(stray, run) }
   for place, wagon in run.wagons_at_rest() {
-    if advice_for(wagon.number, verdict_on(place, run, report)) is some(advice) { return advice }
+    if advice_for(wagon, verdict_on(place, run, report)) is some(advice) { return advice }
   }
 
   if report.bumps.first() is some(bump) {
@@ -69,7 +70,7 @@ fn holdup_text(train: Train, run: Run, report: Report) -> Text {
       "Wagon {wagon} stopped short, and keeps {held_by(wagon, run, report)} from leaving. {cure}"
     }
     :coupled_on(wagon) => "Wagon {wagon} is coupled on from outside the siding, and keeps {held_by(wagon, run, report)} from leaving."
-    :unwanted(wagon) => unwanted_advice(wagon)
+    :unwanted(wagon) => unwanted_advice(wagon, train.order.siding)
     :missing =>
       "Engine {train.order.siding.letter()} is still waiting for a wagon that's somewhere else."
   }
@@ -102,15 +103,15 @@ fn stray_advice(stray: Stray, run: Run) -> Text {
   "Wagon {follower} was too close behind {leader}. Push {leader} harder, push {follower} softer, or part their ways sooner."
 }
 
-fn unwanted_advice(wagon: Int) -> Text {
-  "Wagon {wagon} isn't what that engine wants next. Have another look at the orders."
+fn unwanted_advice(wagon: Int, engine: Siding) -> Text {
+  "Wagon {wagon} isn't what engine {engine.letter()} wants next. Have another look at the orders."
 }
 
-fn advice_for(wagon: Int, verdict: Verdict) -> Text? {
+fn advice_for(wagon: Wagon, verdict: Verdict) -> Text? {
   match verdict {
-    :bumped(_) => "Ouch. Wagon {wagon} came in too fast. Push it softer, and see that nothing shoves it from behind."
-    :short(_) | :stranded => "Wagon {wagon} stopped short. Give it more of a push."
-    :unwanted => unwanted_advice(wagon)
+    :bumped(_) => "Ouch. Wagon {wagon.number} came in too fast. Push it softer, and see that nothing shoves it from behind."
+    :short(_) | :stranded => "Wagon {wagon.number} stopped short. Give it more of a push."
+    :unwanted => unwanted_advice(wagon.number, wagon.shove.siding)
     :astray(_) | :struck(_) | :coupled | :spare => none
   }
 }

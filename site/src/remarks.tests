@@ -13,7 +13,9 @@ test "the octopus advises on the first thing that went wrong" with test_tabs {
     ("c60 g220 c113", "Push 1 harder, push 2 softer"),
     ("c119 g113 c140", "Wagon 3 came in too fast"),
     ("c119 g90 c113", "Wagon 2 stopped short"),
-    ("c119 c113 g113", "Wagon 2 isn't what that engine wants"),
+    ("c119 c113 g113", "Wagon 2 isn't what engine C wants"),
+    ("g119 g113 c113", "Wagon 3 isn't what engine C wants"),
+    ("c119 g113 g104", "Wagon 3 isn't what engine G wants"),
     ("c119 g113 a113", "still waiting for a wagon"),
   ] {
     release_plan(tab, plan)
@@ -32,6 +34,12 @@ test "the octopus and the help teach pulling" with test_tabs {
   expect tab.has_text(css(".brief"), "Aim this string afresh")
   tab.click("How to play")
   expect tab.has_text(css("dialog"), "Pull a siding back")
+}
+
+test "the octopus names the engine that doesn't want a wagon" with test_tabs {
+  tab = open_on("Night 1")
+  play_moves(tab, "c119 c113 g113")
+  expect tab.has_text(css(".brief"), "Wagon 1 isn't what engine C wants next.")
 }
 
 fn advice_after(run: Run) -> Text { advice_on(run, Report(run)) }
