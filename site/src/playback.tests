@@ -226,3 +226,18 @@ test "a pull stands even if the player leaves in the middle of it" {
   tab.click("Earlier shift")
   expect tab.texts(css(".name")) == ["1 Kelp"]
 }
+
+// A buffer stop is at 245 m, which is x = 1368, and G's rails are at y = 462.
+test "a siding's buffer stop is drawn once its train has gone, before any pull" {
+  stop_g = css(`[transform="translate(1368.0 462.0)"] .buffer`)
+  tab = open_on("Night 1")
+  play_moves(tab, "c119 c113 g113")
+  expect tab.count(stop_g) == 0
+  wait(6s)
+  expect tab.count(stop_g) == 1 and tab.count(css(".buffer")) == 8
+  tab.type("Time", "100")
+  expect tab.count(stop_g) == 0
+  tab.click("Skip to the report")
+  play_moves(tab, "pull c")
+  expect tab.count(stop_g) == 1
+}

@@ -30,7 +30,7 @@ pub fn travel_with(trains: [Train], wagon: Wagon, place: Size, elapsed: F64) -> 
   wagon_travel(train, place, elapsed)
 }
 
-fn wagon_travel(train: Train, place: Size, elapsed: F64) -> F64 {
+pub fn wagon_travel(train: Train, place: Size, elapsed: F64) -> F64 {
   travel(train, train.gaps.filter(gap => gap.wagon <= place).sum(gap => gap.distance), elapsed)
 }
 

@@ -5,8 +5,8 @@ import ../rules/run { Run }
 import ../rules/tracks { Switch, switch_length }
 import ../rules/units { in_meters }
 import ../rules/wagon { Wagon }
-import ./departure { engine_travel, travel_with }
-import ./geometry { Point, point_on }
+import ./departure { engine_travel, travel_with, wagon_travel }
+import ./geometry { Point, point_on, width, x_at }
 import ./haul { Haul }
 import ./octopus { LeverPose, lean_of }
 import ./trains { WagonPose }
@@ -77,6 +77,17 @@ pub fn wagon_poses(run: Run, trains: [Train], time: F64) -> List<WagonPose> {
 
 pub fn engine_meters(run: Run, train: Train, time: F64) -> F64 {
   in_meters(train.order.engine) + engine_travel(train, time - F64(run.last_tick()))
+}
+
+// Whether the train has left, and its last wagon is out of the picture.
+pub fn has_gone(run: Run, train: Train, time: F64) -> Bool {
+  for place, wagon in run.wagons_at_rest() {
+    if wagon.track != :siding(train.order.siding) { continue }
+    pulled = wagon_travel(train, place, time - F64(run.last_tick()))
+    if x_at(in_meters(wagon.tail()) + pulled) < width { return false }
+  }
+
+  train.departs()
 }
 
 // The middle of the wagons that are coasting, or the engines' end of the yard once none is.

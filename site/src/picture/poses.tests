@@ -84,3 +84,21 @@ test "a pulled wagon is never drawn through another" (seed: Int) { expect_clear_
 test "a pulled wagon passes one that has cleared its switch by less than a meter" {
   expect_clear_hauls(17_227_972_844_873)
 }
+
+// The picture ends at 261.4 m.
+test "a train has gone once it's out of the picture, which only one that leaves ever is" (
+  seed: Int,
+) {
+  for run in play_at_random(hand_made[seed.floor_mod(hand_made.size)].shift, seed) {
+    trains = Report(run).trains
+    for train in trains {
+      expect has_gone(run, train, F64(run.last_tick() + 400)) == train.departs()
+      for elapsed in -20..400 by 20 {
+        time = F64(run.last_tick() + elapsed)
+        if not has_gone(run, train, time) { continue }
+        expect wagon_poses(run, trains, time)
+          .all(pose => not train.numbers.has(pose.number) or pose.nose - 10.0 > 261.3)
+      }
+    }
+  }
+}

@@ -4,9 +4,9 @@ import ../rules/report { Stars, Train }
 import ../rules/run { Run }
 import ./callouts { Callout }
 import ./octopus { Mood, Octopus }
-import ./poses { center_of_action, engine_meters, lever_poses, wagon_poses }
+import ./poses { center_of_action, engine_meters, has_gone, lever_poses, wagon_poses }
 import ./rails { SwitchBlade }
-import ./trains { Outlines, PlacedEngine, PlacedWagon }
+import ./trains { Outlines, PlacedBufferStop, PlacedEngine, PlacedWagon }
 
 live mood = mood_for(
   playback.news.any(incident => incident.what != :coupling),
@@ -31,6 +31,7 @@ pub view RunLayer(run: Run, trains: [Train]) {
     if not (playback.is_at_rest and train.departs()) {
       <g opacity="0.55"><Outlines order={train.order}/></g>
     }
+    if has_gone(run, train, playback.playhead) { <PlacedBufferStop siding={train.order.siding}/> }
     <PlacedEngine
       siding={train.order.siding}
       meters={engine_meters(run, train, playback.playhead)}
