@@ -7,6 +7,7 @@ main {
 }
 
 .stage { position: relative; overflow: hidden; border-radius: 16px 16px 0 0; background: #a9dfe6; }
+.stage.night { background: #101a3f; }
 
 .notices {
   position: absolute;

@@ -13,6 +13,7 @@ import ./playback
 import ./remarks
 import ./rules/forecast { carry_percent }
 import ./rules/logbook { Logbook }
+import ./rules/overtime { is_night }
 import ./rules/session { Session }
 import ./rules/shift { Wind }
 import ./saved
@@ -33,7 +34,7 @@ claim never uses Storage.set except [
 view Page() {
   <main class="light" on.keydown={keys.press(event)}>
     <Masthead/>
-    <div class="stage">
+    <div class="stage" class.night={is_night(planning.number)}>
       <div class="notices">
         <p class="brief">{remarks.remark}</p>
         <WindNotice wind={planning.shift.wind}/>

@@ -14,6 +14,14 @@ test "the octopus has an arm on each lever" {
   expect tab.count(css(".arm")) == 8 and tab.count(css(".lever")) == 8
 }
 
+test "the four nights have a moon, and the shifts on either side of them a sun" {
+  tab = open_on("All arms on deck")
+  for is_dark in [false, true, true, true, true, false] {
+    expect tab.count(css(".moon")) == Int(is_dark) and tab.count(css(".sun")) == Int(not is_dark)
+    tab.click("Later shift")
+  }
+}
+
 test "no order of clicks breaks the page" {
   set_time_limit(120s)
   tab = open_tab("/")

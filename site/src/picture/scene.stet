@@ -2,6 +2,7 @@
 import ../planning
 import ../playback
 import ../pointing
+import ../rules/overtime { is_night }
 import ../rules/tracks { Siding }
 import ./geometry { height, width }
 import ./haul_layer { HaulLayer }
@@ -23,7 +24,7 @@ pub view Scene() {
     on.pointerup={pointing.lift(event)}
     on.pointercancel={pointing.cancel(event)}
   >
-    <Scenery wind={planning.shift.wind}/>
+    <Scenery wind={planning.shift.wind} is_night={is_night(planning.number)}/>
     <Rails/>
     <Gusts wind={planning.shift.wind}/>
     for siding in Siding.all {

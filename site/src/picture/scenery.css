@@ -14,6 +14,7 @@
 .pole { stroke: var(--ink); stroke-width: 3; }
 .surf { stroke: #e6faf3; stroke-width: 14; }
 .wave { stroke: #d8f6ef; opacity: 0.7; }
+.night .wave { opacity: 0.4; }
 
 .sock { transition: rotate 0.8s; }
 .gusts path { stroke: #fff; stroke-width: 3; opacity: 0; }

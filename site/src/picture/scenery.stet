@@ -6,23 +6,24 @@ import ./geometry { height, path_along, width }
 const shore =
   "M 0 262 C 120 268 190 236 300 240 S 470 226 540 186 S 700 138 820 140 S 1200 146 1440 136"
 
-pub view Scenery(wind: Wind) {
-  <g>
-    <Sky/>
-    <Sea/>
+// The shore is lit at night as by day, so that the yard is as easy to read.
+pub view Scenery(wind: Wind, is_night: Bool) {
+  <g class.night={is_night}>
+    if is_night { <NightSky/> } else { <DaySky/> }
+    <Sea is_night={is_night}/>
     <Shore/>
     <Windsock wind={wind}/>
   </g>
 }
 
-view Sky() {
+view DaySky() {
   <linearGradient id="sky" x2="0" y2="1">
     <stop offset="0" stop-color="#a9dfe6"/>
     <stop offset="1" stop-color="#ffeccb"/>
   </linearGradient>
   <rect width={width} height="90" fill="url(#sky)"/>
   <circle cx="1130" cy="84" r="58" fill="#fff4d0" opacity="0.6"/>
-  <circle cx="1130" cy="84" r="38" fill="#ffd77a"/>
+  <circle class="sun" cx="1130" cy="84" r="38" fill="#ffd77a"/>
   for index, (x, y) in [(330, 40), (640, 58), (900, 34), (1300, 50)] key index {
     <path
       class="cloud"
@@ -32,10 +33,28 @@ view Sky() {
   <path class="gull" d="M 500 40 q 7 -8 12 0 q 5 -8 12 0 m 14 -14 q 5 -6 9 0 q 4 -6 9 0"/>
 }
 
-view Sea() {
+// The moon hangs between the two notices that lie over the sky.
+view NightSky() {
+  <linearGradient id="night-sky" x2="0" y2="1">
+    <stop offset="0" stop-color="#101a3f"/>
+    <stop offset="1" stop-color="#31467f"/>
+  </linearGradient>
+  <rect width={width} height="90" fill="url(#night-sky)"/>
+  for index, (x, y) in [
+    (28, 24), (66, 62), (172, 18), (188, 66), (310, 74), (420, 22), (540, 70), (660, 30), (820, 72),
+    (880, 20), (950, 54), (1010, 26), (1180, 70), (1230, 22), (1320, 74), (1410, 66),
+  ]
+      key index {
+    <circle cx={x} cy={y} r={if index % 3 == 0 { 2.0 } else { 1.3 }} fill="#fffaf0"/>
+  }
+  <circle cx="1096" cy="44" r="36" fill="#fdf3cd" opacity="0.12"/>
+  <path class="moon" d="M 1100 20 a 24 24 0 1 0 19 34 a 20 20 0 0 1 -19 -34 z" fill="#fdf3cd"/>
+}
+
+view Sea(is_night: Bool) {
   <linearGradient id="sea" x2="0" y2="1">
-    <stop offset="0" stop-color="#2f96ab"/>
-    <stop offset="1" stop-color="#74d3c9"/>
+    <stop offset="0" stop-color={if is_night { "#1b3764" } else { "#2f96ab" }}/>
+    <stop offset="1" stop-color={if is_night { "#4488a6" } else { "#74d3c9" }}/>
   </linearGradient>
   <rect y="86" width={width} height="190" fill="url(#sea)"/>
   for index, (x, y) in [
