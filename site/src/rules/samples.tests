@@ -1,4 +1,5 @@
 import random
+import ./aim { Aim }
 import ./lineup { Lineup }
 import ./pull { refusal_of }
 import ./run { Run }
@@ -21,6 +22,10 @@ pub fn plan_of(text: Str) -> List<Shove> {
     siding: Siding.from_name(word[..1]) else panic("no such siding"),
     push: word[1..].to_int() else panic("no such push"),
   })
+}
+
+pub fn aims_from(text: Str) -> List<Aim> {
+  plan_of(text).map(shove => Aim { siding: shove.siding, push: shove.push })
 }
 
 // Reads plans with the pulls between them, as in "e100 c108 g113, pull e, c118", and gives the last

@@ -1,9 +1,7 @@
 import ./aim { Aim }
-import ./samples { plan_of }
+import ./samples { aims_from }
 
-fn step(plan: Str, pulled: Siding) -> Step {
-  Step { aims: plan_of(plan).map(shove => Aim { siding: shove.siding, push: shove.push }), pulled }
-}
+fn step(plan: Str, pulled: Siding) -> Step { Step { aims: aims_from(plan), pulled } }
 
 const night_two = 10
 
