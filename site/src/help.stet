@@ -42,8 +42,14 @@ pub view Help(on.close) {
       </li>
       <li>
         <b>"Keep to the booking. "</b>
-        "A shift allows {most_releases} releases, but taking more than it's booked for earns just one star. "
-        "You can go back to any release. Changing its plan, or the pull after it, drops the later ones."
+        "A shift allows {most_releases} releases, but taking more than it's booked for earns just one star."
+      </li>
+      <li>
+        <b>"Go back, and try another push. "</b>
+        "Changing only a push keeps the later releases. Changing a wagon's siding, or pulling a "
+        "different siding, drops them. If a pull would no longer bring back the same wagons, that "
+        "release and those after it are set aside, until a push makes them fit again. Pulling a "
+        "siding in their place drops them."
       </li>
     </ul>
     <h3>"Keys"</h3>

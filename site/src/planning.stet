@@ -19,8 +19,11 @@ pub live shift = @lineup.shift
 // The plan is kept only in the logbook, since a copy would miss what another tab does to it.
 pub live aims = saved.logbook.aims(@bookmark, @shift)
 pub live plan = plan_from(@aims)
-pub live release_count = saved.logbook.entry(@number).later.size + 1
-pub live is_dropped = not saved.logbook.has(@bookmark)
+pub live entry = saved.logbook.entry(@number)
+
+// This leaves out any releases that are set aside.
+pub live release_count = @entry.later.size + 1
+pub live is_overtaken = not saved.logbook.has(@bookmark)
 
 // The place in the string of the wagon that the controls act on.
 pub var selected: Size = 0
@@ -36,11 +39,18 @@ pub fn open(chosen: ShiftNumber) {
 }
 
 pub fn open_release(release: Int) {
-  @session.open_after(saved.logbook.entry(@number).steps()[..release - 1])
+  @session.open_after(@entry.steps()[..release - 1])
   @selected = 0
 
   // A release that has a later one has been run, so its cards can say how it went.
   if release < @release_count { run_plan() }
+}
+
+// Another tab has changed what leads to the open release. It may be on another yard now, or gone.
+pub fn catch_up() {
+  (string, place) = (copy @lineup.string, copy @selected)
+  open_release(min(@lineup.release, @release_count))
+  if @lineup.string == string { @selected = place }
 }
 
 pub fn run_plan() { @session.release(@plan else return) }
@@ -59,7 +69,7 @@ pub fn select_unaimed() {
 }
 
 pub fn set_aim(chosen: Aim) {
-  if chosen != @aim { saved.save_aim(@bookmark, @shift, @selected, chosen) }
+  if chosen != @aim { saved.save_aim(@bookmark, @lineup, @selected, chosen) }
 }
 
 pub fn set_siding(siding: Siding) { set_aim(Aim { ..@aim, siding }) }

@@ -82,12 +82,11 @@ pub fn open_release(chosen: Int) {
   planning.open_release(chosen)
 }
 
-// Another tab may drop the release that's open here.
-task leave_dropped_release {
-  run while planning.is_dropped
+task follow_other_tabs {
+  run while planning.is_overtaken
 
   return_to_plan()
-  planning.open_release(min(planning.lineup.release, planning.release_count))
+  planning.catch_up()
 }
 
 pub fn pull_back(siding: Siding) {

@@ -8,8 +8,11 @@ import ./rules/run { Run, Stray }
 import ./rules/tracks { Siding }
 import ./rules/verdict { Verdict, verdict_on }
 import ./rules/wagon { Wagon, WagonNumber }
+import ./set_aside
 
-pub live remark: Text = if not playback.is_showing and planning.lineup.release == 1 {
+pub live remark: Text = if not playback.is_showing and set_aside.notice is some(notice) {
+  notice
+} else if not playback.is_showing and planning.lineup.release == 1 {
   planning.duty.brief
 } else if not playback.is_showing {
   "Back over the hill, with the furthest first. Aim this string afresh, and mind any wagons that are still standing."

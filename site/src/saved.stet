@@ -1,18 +1,18 @@
 // The logbook in the browser's storage. Its slot is private, so these are the only changes to it.
 import storage
 import ./rules/aim { Aim }
+import ./rules/lineup { Lineup }
 import ./rules/logbook { Bookmark, Entry, Logbook, Step }
 import ./rules/overtime { ShiftNumber }
 import ./rules/session { Session }
-import ./rules/shift { Shift }
 
 live slot = storage.slot("logbook", Logbook {})
 pub live logbook = @slot.value
 
 pub fn save_opening(number: ShiftNumber) { @slot.change(book => book.record_opening(number)) }
 
-pub fn save_aim(at: Bookmark, shift: Shift, place: Size, aim: Aim) {
-  @slot.change(book => book.record_aim(at, shift, place, aim))
+pub fn save_aim(at: Bookmark, lineup: Lineup, place: Size, aim: Aim) {
+  @slot.change(book => book.record_aim(at, lineup, place, aim))
 }
 
 pub fn save_pull(at: Bookmark, step: Step) { @slot.change(book => book.record_pull(at, step)) }

@@ -17,9 +17,10 @@ p { margin: 0; }
 }
 
 .releases :global([aria-selected="true"]) { background: var(--ink); color: var(--paper); }
+.releases :global([role="tab"]:is(:disabled, [aria-disabled="true"])) { opacity: 0.7; text-decoration: line-through; }
 .releases small { color: inherit; font-weight: 400; }
 
-.warning { color: var(--short); }
+.warning { flex: 1 1 18rem; line-height: 1.2; color: var(--short); }
 .booking { margin-inline-start: auto; }
 
 @media (max-width: 40rem) {

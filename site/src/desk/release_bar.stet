@@ -3,17 +3,20 @@ import widgets/tabs
 import ../planning
 import ../playback
 import ../rules/shift { most_releases }
-import ../saved
 
 pub view ReleaseBar() {
-  live later = saved.logbook.entry(planning.number).later
+  live later = planning.entry.sequel(0).releases()
 
   <div class="bar">
     <tabs.Tabs
       id="releases"
       class="releases"
       aria-label="Releases"
-      items={List.filled_by(planning.release_count, index => Int(index + 1))}
+      items={List.filled_by(@later.size + 1, index => Int(index + 1))}
+      disabled={List.filled_by(
+        planning.entry.aside.size,
+        index => Int(planning.release_count + index),
+      )}
       selected={Int(planning.lineup.release)}
       on.select={playback.open_release(value)}
     >
@@ -22,8 +25,10 @@ pub view ReleaseBar() {
         if @later.get(release - 2) is some(from) { <small>" from {from.pulled.letter()}"</small> }
       }
     </tabs.Tabs>
-    if planning.lineup.release < planning.release_count {
-      <p class="warning">"A change here drops the later releases."</p>
+    if planning.lineup.release <= @later.size {
+      <p class="warning">
+        "Changing only a push keeps the later releases. Another siding or pull drops them."
+      </p>
     }
     <p class="booking">
       <b>"Booked for {planning.shift.booked.with_noun("release", "releases")}"</b>

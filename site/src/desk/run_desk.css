@@ -26,7 +26,7 @@
 .gauge { grid-column: span 2; height: 5px; margin-top: 0.25rem; border-radius: 3px; background: var(--primary); }
 .gentle .gauge { background: var(--gentle); }
 
-.outdated { margin: 0; color: var(--short); font-size: 0.9rem; }
+.outdated, .aside { margin: 0; color: var(--short); font-size: 0.9rem; }
 
 .log { display: flex; flex-wrap: wrap; gap: 0.3rem; font-size: 0.8rem; }
 .line { width: auto; padding: 0.2rem 0.6rem; border-radius: 0.5rem; }

@@ -6,6 +6,7 @@ import ../playback
 import ../rules/meeting { is_gentle }
 import ../rules/shift { hardest_push, push_speed }
 import ../rules/units { speed_text }
+import ../set_aside
 import ./pull_desk { PullDesk }
 import ./report_desk { ReportDesk }
 
@@ -15,6 +16,14 @@ pub view RunDesk() {
     <ReportDesk report={report}/>
   } else {
     <Speedometers/>
+  }
+  if set_aside.notice is some(notice) {
+    <p class="aside">
+      {notice}
+      if playback.may_pull and planning.lineup.release == planning.release_count {
+        <b>" Any pull now drops what's set aside."</b>
+      }
+    </p>
   }
   if playback.may_pull and playback.run is some(run) {
     if playback.is_outdated {

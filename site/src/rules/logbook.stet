@@ -1,6 +1,8 @@
 // What the browser keeps between visits: each shift's latest plans and pulls, and its best stars.
 import json { Json }
 import ./aim { Aim, blank_aims }
+import ./kept { Kept, Outcome, Sequel, outcomes_of }
+import ./lineup { Lineup }
 import ./overtime { ShiftNumber, day_number, hand_made, is_night, number_of_day }
 import ./report { Stars }
 import ./shift { Shift }
@@ -9,8 +11,14 @@ import ./tracks { Siding }
 // A later release has the siding that was pulled to make its string, and the plan for that string.
 pub data Later is Json { pulled: Siding, aims: List<Aim> = [] }
 
-// `aims` is the plan for the first release.
-pub data Entry is Json { stars: Stars = 0, aims: List<Aim> = [], later: List<Later> = [] }
+// `aims` is the plan for the first release. `later` has the releases that can be opened, and `aside`
+// those after them that a change of push has set aside.
+pub data Entry is Json {
+  stars: Stars = 0,
+  aims: List<Aim> = [],
+  later: List<Later> = [],
+  aside: List<Kept> = [],
+}
 
 // A plan that was released, and the pull that came after it.
 pub data Step { aims: List<Aim>, pulled: Siding }
@@ -25,6 +33,14 @@ fn Entry.plan_after(self, pulls: Size) -> List<Aim> {
 
 fn Entry.step(self, index: Size) -> Step {
   Step { aims: @plan_after(index), pulled: @later[index].pulled }
+}
+
+pub fn Entry.sequel(self, pulls: Size) -> Sequel { Sequel { later: @later[pulls..], aside: @aside } }
+
+// What the pull for the first release that's set aside would do as things are.
+pub fn Entry.misfit(self, shift: Shift) -> Outcome? {
+  first = try @aside.first()
+  outcomes_of(Lineup(shift), @aims, @later + [first.release]).get(@later.size)
 }
 
 pub fn Entry.steps(self) -> List<Step> { List.filled_by(@later.size, index => @step(index)) }
@@ -134,28 +150,42 @@ spec fn changes_only_plans_of(number: ShiftNumber, before: Logbook, after: Logbo
     and every other: ShiftNumber { other == number or after.entry(other) == before.entry(other) }
 }
 
-pub fn Logbook.record_aim(edit self, at: Bookmark, shift: Shift, place: Size, aim: Aim) {
-  require place < shift.arrivals.size
-  spec before = (old self).aims(at, shift)
+// `lineup` is the yard that the bookmark leads to.
+pub fn Logbook.record_aim(edit self, at: Bookmark, lineup: Lineup, place: Size, aim: Aim) {
+  require place < lineup.shift.arrivals.size
+  spec before = (old self).aims(at, lineup.shift)
+  spec is_changed = (old self).has(at) and before[place] != aim
   claim changes_only_plans_of(at.number, old self, self)
 
-  // This wagon gets the aim, and no other does. That keeps the earlier releases, and drops the
-  // rest.
-  claim if (old self).has(at) and before[place] != aim {
-    @has(at) and @entry(at.number).later.size == at.steps.size and every other, was in before {
-      @aims(at, shift)[other] == if other == place { aim } else { was }
+  // This wagon gets the aim, and no other does. That keeps the earlier releases.
+  claim if is_changed {
+    @has(at) and every other, was in before {
+      @aims(at, lineup.shift)[other] == if other == place { aim } else { was }
     }
   } else {
     identical(self, old self)
   }
 
-  var aims = @aims(at, shift)
-  if not @has(at) or aims[place] == aim { return }
+  // Another siding drops the later releases, even those that are set aside.
+  claim if is_changed and before[place].siding != aim.siding {
+    @entry(at.number).later.size == at.steps.size and @entry(at.number).aside.is_empty()
+  }
+
+  previous = @aims(at, lineup.shift)
+  if not @has(at) or previous[place] == aim { return }
+  var aims = copy previous
   aims[place] = aim
 
   var entry = @entry(at.number)
   pulls = at.steps.size
-  entry.later.truncate(pulls)
+  sequel = if previous[place].siding == aim.siding {
+    entry.sequel(pulls).refitted(lineup, previous, aims)
+  } else {
+    Sequel {}
+  }
+
+  entry.later = entry.later[..pulls] + sequel.later
+  entry.aside = sequel.aside
   if pulls == 0 { entry.aims = aims } else { entry.later[pulls - 1].aims = aims }
   @set_entry(at.number, entry)
 }
@@ -167,12 +197,14 @@ pub fn Logbook.record_pull(edit self, at: Bookmark, step: Step) {
   spec is_as_before = index < before.later.size and before.later[index].pulled == step.pulled
   claim changes_only_plans_of(at.number, old self, self)
 
-  // A different pull keeps the earlier releases, and leaves just one more, with no plan yet.
+  // A different pull keeps the earlier releases, and leaves just one more, with no plan yet. Any
+  // pull is different where a release is set aside.
   claim if (old self).has(at) and before.plan_after(index) == step.aims and not is_as_before {
     @has(at)
       and @entry(at.number).later.size == index + 1
       and @entry(at.number).step(index) == step
       and @entry(at.number).later[index].aims.is_empty()
+      and @entry(at.number).aside.is_empty()
   } else {
     identical(self, old self)
   }
@@ -183,6 +215,7 @@ pub fn Logbook.record_pull(edit self, at: Bookmark, step: Step) {
   if entry.later.get(pulls)?.pulled == step.pulled { return }
   entry.later.truncate(pulls)
   entry.later.push(Later { pulled: step.pulled })
+  entry.aside.clear()
   @set_entry(at.number, entry)
 }
 
@@ -194,9 +227,10 @@ pub fn Logbook.restore_releases(edit self, number: ShiftNumber, was: Entry) {
   // No plan or pull is lost.
   claim @entry(number).aims == before.aims
   claim every index, later in before.later { @entry(number).later.get(index) == later }
+  claim if not before.aside.is_empty() { identical(self, old self) }
 
   entry = @entry(number)
-  if entry.aims == was.aims and was.later.starts_with(entry.later) {
-    @set_entry(number, Entry { ..entry, later: was.later })
+  if entry.aims == was.aims and was.later.starts_with(entry.later) and entry.aside.is_empty() {
+    @set_entry(number, Entry { ..entry, later: was.later, aside: was.aside })
   }
 }

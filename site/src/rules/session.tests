@@ -12,7 +12,7 @@ fn logbook_after(steps: [Step]) -> Logbook {
   for index, taken in steps {
     session = Session(night_two, steps[..index])
     for place, aim in taken.aims {
-      book.record_aim(session.bookmark(), session.lineup.shift, place, aim)
+      book.record_aim(session.bookmark(), session.lineup, place, aim)
     }
 
     book.record_pull(session.bookmark(), taken)
@@ -48,7 +48,7 @@ test "nothing is saved for a release or a plan that has since been replaced" {
   before = logbook_after([step("e110 f110 e101 d115", :e)])
   stale = Session(night_two, both_steps()[..1])
   var book = copy before
-  book.record_aim(stale.bookmark(), stale.lineup.shift, 0, Aim { siding: :a, push: 50 })
+  book.record_aim(stale.bookmark(), stale.lineup, 0, Aim { siding: :a, push: 50 })
   book.record_pull(stale.bookmark(), both_steps()[1])
   book.record_pull(Bookmark { number: night_two }, step("e110 f110 e100 d115", :f))
   expect book == before
