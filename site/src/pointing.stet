@@ -23,7 +23,7 @@ const peg_slack = 4.0
 const outline_offset = -13.0
 
 // `before` is the aim to go back to if the browser takes the gesture over, as it does to scroll.
-// `entry_before` has any later releases, which the drag drops and going back must restore.
+// `entry_before` has any later releases, which another siding drops and going back must restore.
 // `offset` is how far the pointer is below the rails that it means.
 data Drag {
   pointer: Int,
@@ -73,7 +73,11 @@ pub fn move(event: PointerEvent) {
   point = point_of(event)
   if held.resting_at is some(start) and start.distance_to(point) < peg_slack { return }
   @drag = Drag { ..held, resting_at: none }
-  aim_at(Point { ..point, y: point.y - held.offset })
+  aim = aim_at(Point { ..point, y: point.y - held.offset })
+
+  // A drag that strays over another siding and comes back has changed only the push.
+  if aim.siding == held.before.siding and aim.siding != planning.aim.siding { go_back(held) }
+  planning.set_aim(aim)
 }
 
 pub fn lift(event: PointerEvent) {
@@ -81,12 +85,13 @@ pub fn lift(event: PointerEvent) {
 }
 
 pub fn cancel(event: PointerEvent) {
-  if drag_by(event) is some(held) {
-    planning.set_aim(held.before)
-    saved.restore_releases(planning.number, held.entry_before)
-  }
-
+  if drag_by(event) is some(held) { go_back(held) }
   lift(event)
+}
+
+fn go_back(held: Drag) {
+  planning.set_aim(held.before)
+  saved.restore_releases(planning.number, held.entry_before)
 }
 
 // A drag loses its hold if another wagon, release or shift is chosen, or the string is released.
@@ -123,7 +128,7 @@ fn is_on_a_track(point: Point) -> Bool {
   meters > in_meters(Switch.one.toe) and on_track.distance_to(point) < track_reach
 }
 
-fn aim_at(point: Point) {
+fn aim_at(point: Point) -> Aim {
   target = (meters_at(point.x) * F64(meter)).to_int_clamped(0, 300 * meter)
-  planning.set_aim(Aim { siding: nearest_siding(point), push: push_toward(target, planning.kind) })
+  Aim { siding: nearest_siding(point), push: push_toward(target, planning.kind) }
 }

@@ -131,3 +131,39 @@ test "a drag that's still held when the release changes leaves that one's plan a
   tab.pointer_up()
   expect tab.texts(css(".shove"))[0] == "E · 10.0 km/h" and tab.stored(:local, "logbook") == before
 }
+
+// E's rails are at y = 372.
+test "a drag drops the later release only if it's let go on another siding" {
+  set_time_limit(120s)
+  tab = open_on("Night 1")
+  play_moves(tab, "e100 c108 g113, pull e, c118")
+  tab.click("Release 1")
+  for (last_y, card, releases) in [(359.0, "E · 11.9 km/h", 2), (449.0, "G · 11.9 km/h", 1)] {
+    tab.point_at(css("#yard"), 1000.0, 359.0)
+    tab.pointer_down()
+    tab.point_at(css("#yard"), 1100.0, 404.0)
+    expect tab.texts(css(".sign.chosen")) == ["F"]
+    tab.point_at(css("#yard"), 1236.0, last_y)
+    tab.pointer_up()
+    expect tab.texts(css(".shove"))[0] == card
+    expect tab.count(css(".releases [role=tab]")) == releases
+  }
+}
+
+test "a swipe doesn't drop the releases that are set aside" {
+  set_time_limit(120s)
+  tab = open_on("Night 2")
+  tab.resize(700, 1000)
+  play_moves(tab, "e110 f110 e100 d115, pull e, f100 d112, pull f")
+  tab.tap("Release 1")
+  tab.press("3")
+  tab.type("Push", "240")
+  expect tab.has_text(css(".brief"), "set aside")
+  before = tab.stored(:local, "logbook")
+  for (y, siding) in [(275.0, "C"), (359.0, "E")] {
+    tab.finger_down(css("#yard"), 1000.0, y)
+    expect tab.texts(css(".sign.chosen")) == [siding] and tab.stored(:local, "logbook") != before
+    tab.cancel_touch()
+    expect tab.stored(:local, "logbook") == before
+  }
+}
