@@ -11,8 +11,8 @@ import ./tracks { Siding }
 // A later release has the siding that was pulled to make its string, and the plan for that string.
 pub data Later is Json { pulled: Siding, aims: List<Aim> = [] }
 
-// `aims` is the plan for the first release. `later` has the releases that can be opened, and `aside`
-// those after them that a change of push has set aside.
+// `aims` is the plan for the first release. `later` has the releases that can be opened, and
+// `aside` those after them that a change of push has set aside.
 pub data Entry is Json {
   stars: Stars = 0,
   aims: List<Aim> = [],
@@ -35,7 +35,9 @@ fn Entry.step(self, index: Size) -> Step {
   Step { aims: @plan_after(index), pulled: @later[index].pulled }
 }
 
-pub fn Entry.sequel(self, pulls: Size) -> Sequel { Sequel { later: @later[pulls..], aside: @aside } }
+pub fn Entry.sequel(self, pulls: Size) -> Sequel {
+  Sequel { later: @later[pulls..], aside: @aside }
+}
 
 // What the pull for the first release that's set aside would do as things are.
 pub fn Entry.misfit(self, shift: Shift) -> Outcome? {
