@@ -6,7 +6,12 @@ import ./rules/wagon { WagonNumber }
 pub live notice: Text? = planning.entry.aside.first().map(first => {
   last_open = planning.release_count
   numbers = List.filled_by(planning.entry.aside.size, index => Int(last_open + index + 1))
-  (noun, verb, them) = if numbers.size == 1 { ("Release", "is", "it") } else { ("Releases", "are", "them") }
+  (noun, verb, them) = if numbers.size == 1 {
+    ("Release", "is", "it")
+  } else {
+    ("Releases", "are", "them")
+  }
+
   reason = reason_for(first, planning.entry.misfit(planning.duty.shift), last_open)
   "{noun} {listed(numbers)} {verb} set aside. {reason} A change of push can bring {them} back."
 })

@@ -6,6 +6,7 @@ import ./lineup { Lineup }
 import ./logbook { Later }
 import ./pull { Refusal, refusal_of }
 import ./run { Run }
+import ./tracks { Siding }
 import ./wagon { WagonNumber }
 
 // `string` has the wagons that the release's plan is for.
@@ -18,16 +19,62 @@ pub fn Sequel.releases(self) -> List<Later> { @later + @aside.map(kept => kept.r
 
 pub type Outcome = brings(List<WagonNumber>) | refused(Refusal)
 
+type Attempt = allowed(Lineup) | refused(Refusal)
+
+// Releases a saved plan and then pulls a siding, unless the plan can't be released.
+fn attempt(lineup: Lineup, aims: [Aim], siding: Siding) -> Attempt? {
+  claim if plan_from(aims) is some(plan) and plan.size == lineup.string.size {
+    match refusal_of(siding, Run(lineup, plan)) {
+      some(refusal) => result == :refused(refusal)
+      none => result == :allowed(Lineup.after_pull(Run(lineup, plan), siding))
+    }
+  } else {
+    result is none
+  }
+
+  plan = try plan_from(aims)
+  if plan.size != lineup.string.size { return none }
+  run = Run(lineup, plan)
+  if refusal_of(siding, run) is some(refusal) { return :refused(refusal) }
+  :allowed(Lineup.after_pull(run, siding))
+}
+
+// Whether the rules would let a player enter these plans and pulls afresh, as far as the pull at
+// `index`, and that would bring back just this string.
+pub spec fn leads_to(
+  lineup: Lineup,
+  aims: [Aim],
+  later: [Later],
+  index: Int,
+  string: [WagonNumber],
+) -> Bool {
+  decreases later.size
+
+  if not 0 <= index < later.size { return false }
+  some(:allowed(next)) = attempt(lineup, aims, later[0].pulled) else return false
+  if index == 0 {
+    next.string == string
+  } else {
+    leads_to(next, later[0].aims, later[1..], index - 1, string)
+  }
+}
+
 // What each pull would do, if `aims` and then the later plans were released in turn. The list ends
 // at a pull that's refused, or a plan that can't be released.
 pub fn outcomes_of(lineup: Lineup, aims: [Aim], later: [Later]) -> List<Outcome> {
+  claim every index: Size {
+    every string: List<WagonNumber> {
+      (result.get(index) == :brings(string)) == leads_to(lineup, aims, later, index, string)
+    }
+  }
+
   next = later.first() else return []
-  plan = plan_from(aims) else return []
-  if plan.size != lineup.string.size { return [] }
-  run = Run(lineup, plan)
-  if refusal_of(next.pulled, run) is some(refusal) { return [:refused(refusal)] }
-  pulled = Lineup.after_pull(run, next.pulled)
-  [Outcome.brings(pulled.string)] + outcomes_of(pulled, next.aims, later[1..])
+  match attempt(lineup, aims, next.pulled) {
+    none => []
+    some(:refused(refusal)) => [:refused(refusal)]
+    some(:allowed(pulled)) =>
+      [Outcome.brings(pulled.string)] + outcomes_of(pulled, next.aims, later[1..])
+  }
 }
 
 // Every release, with its wagons. One that can be opened is for those that its pull brings as
@@ -41,8 +88,50 @@ fn Sequel.kept(self, lineup: Lineup, aims: [Aim]) -> List<Kept> {
   }) + @aside
 }
 
+// Whether the plan of the release at `index` is for these wagons, while `lineup` has these aims.
+spec fn Sequel.is_for(
+  self,
+  index: Int,
+  string: [WagonNumber],
+  lineup: Lineup,
+  aims: [Aim],
+) -> Bool {
+  if index < @later.size {
+    leads_to(lineup, aims, @later, index, string)
+  } else {
+    @aside[index - @later.size].string == string
+  }
+}
+
+// Each release is still for the same wagons. It can be opened just if its pull brings them back,
+// and so does each pull before it.
+pub spec fn Sequel.is_refit_of(
+  self,
+  before: Sequel,
+  lineup: Lineup,
+  was: [Aim],
+  now: [Aim],
+) -> Bool {
+  @releases() == before.releases() and every index in 0..@later.size + @aside.size {
+    every string: List<WagonNumber> {
+      if before.is_for(index, string, lineup, was) {
+        if index < @later.size {
+          leads_to(lineup, now, before.releases(), index, string)
+        } else {
+          @aside[index - @later.size].string == string
+            and (index > @later.size or not leads_to(lineup, now, before.releases(), index, string))
+        }
+      }
+    }
+  }
+}
+
 // The releases that follow, once the plan for `lineup` has changed from `was` to `now`.
 pub fn Sequel.refitted(self, lineup: Lineup, was: [Aim], now: [Aim]) -> Sequel {
+  // No plan or pull is lost or changed.
+  claim result.releases() == @releases()
+  claim result.is_refit_of(self, lineup, was, now)
+
   kept = @kept(lineup, was)
   releases = @releases()
   outcomes = outcomes_of(lineup, now, releases)
@@ -52,4 +141,48 @@ pub fn Sequel.refitted(self, lineup: Lineup, was: [Aim], now: [Aim]) -> Sequel {
   }
 
   Sequel { later: releases[..fitting], aside: kept[fitting..] }
+}
+
+// Trying a push and putting it back reopens every release that could be opened before.
+pub proof fn putting_back_reopens(
+  lineup: Lineup,
+  was: [Aim],
+  now: [Aim],
+  before: Sequel,
+  tried: Sequel,
+  back: Sequel,
+  strings: [List<WagonNumber>],
+) {
+  require strings.size == before.later.size
+  require every index, string in strings { leads_to(lineup, was, before.later, index, string) }
+  require tried.is_refit_of(before, lineup, was, now), back.is_refit_of(tried, lineup, now, was)
+  claim back.releases() == before.releases() and back.later.size >= before.later.size
+
+  index = back.later.size
+  if index < before.later.size {
+    prove before.is_for(index, strings[index], lineup, was)
+    ignores_what_follows(lineup, was, before.later, before.releases(), index, strings[index])
+    if index < tried.later.size {
+      ignores_what_follows(lineup, now, tried.later, before.releases(), index, strings[index])
+    }
+
+    prove tried.is_for(index, strings[index], lineup, now)
+  }
+}
+
+proof fn ignores_what_follows(
+  lineup: Lineup,
+  aims: [Aim],
+  first: [Later],
+  all: [Later],
+  index: Int,
+  string: [WagonNumber],
+) {
+  require 0 <= index < first.size <= all.size, all[..first.size] == first
+  claim leads_to(lineup, aims, first, index, string) == leads_to(lineup, aims, all, index, string)
+  decreases index
+
+  if index > 0 and attempt(lineup, aims, first[0].pulled) is some(:allowed(next)) {
+    ignores_what_follows(next, first[0].aims, first[1..], all[1..], index - 1, string)
+  }
 }

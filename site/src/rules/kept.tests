@@ -1,6 +1,5 @@
 import ./roster { nights, roster }
 import ./samples { aims_from }
-import ./tracks { Siding }
 
 const answer = "e110 f110 e100 d115"
 

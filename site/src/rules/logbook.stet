@@ -173,6 +173,18 @@ pub fn Logbook.record_aim(edit self, at: Bookmark, lineup: Lineup, place: Size, 
     @entry(at.number).later.size == at.steps.size and @entry(at.number).aside.is_empty()
   }
 
+  // Another push keeps every plan and pull after it, and sets aside just those that no longer fit.
+  claim if is_changed and before[place].siding == aim.siding {
+    @entry(at.number)
+      .sequel(at.steps.size)
+      .is_refit_of(
+        (old self).entry(at.number).sequel(at.steps.size),
+        lineup,
+        before,
+        @aims(at, lineup.shift),
+      )
+  }
+
   previous = @aims(at, lineup.shift)
   if not @has(at) or previous[place] == aim { return }
   var aims = copy previous
