@@ -72,14 +72,34 @@ pub fn outcomes_of(lineup: Lineup, aims: [Aim], later: [Later]) -> List<Outcome>
   match attempt(lineup, aims, next.pulled) {
     none => []
     some(:refused(refusal)) => [:refused(refusal)]
-    some(:allowed(pulled)) =>
+    some(:allowed(pulled)) => {
+      // This step keeps the proof quick.
+      prove every index: Size {
+        every string: List<WagonNumber> {
+          leads_to(lineup, aims, later, index, string)
+            == if index == 0 {
+              pulled.string == string
+            } else {
+              leads_to(pulled, next.aims, later[1..], index - 1, string)
+            }
+        }
+      }
+
       [Outcome.brings(pulled.string)] + outcomes_of(pulled, next.aims, later[1..])
+    }
   }
 }
 
 // Every release, with its wagons. One that can be opened is for those that its pull brings as
 // things are, so they needn't be saved.
 fn Sequel.kept(self, lineup: Lineup, aims: [Aim]) -> List<Kept> {
+  claim result.size == @later.size + @aside.size and result.map(kept => kept.release) == @releases()
+  claim every index, kept in result {
+    every string: List<WagonNumber> {
+      if @is_for(index, string, lineup, aims) { kept.string == string }
+    }
+  }
+
   outcomes = outcomes_of(lineup, aims, @later)
   List.filled_by(@later.size, index => Kept {
     release: @later[index],
@@ -137,6 +157,10 @@ pub fn Sequel.refitted(self, lineup: Lineup, was: [Aim], now: [Aim]) -> Sequel {
   outcomes = outcomes_of(lineup, now, releases)
   var fitting = 0
   while fitting < kept.size and outcomes.get(fitting) == :brings(kept[fitting].string) {
+    invariant every index in 0..fitting {
+      leads_to(lineup, now, releases, index, kept[index].string)
+    }
+
     fitting += 1
   }
 
@@ -160,13 +184,10 @@ pub proof fn putting_back_reopens(
 
   index = back.later.size
   if index < before.later.size {
-    prove before.is_for(index, strings[index], lineup, was)
     ignores_what_follows(lineup, was, before.later, before.releases(), index, strings[index])
     if index < tried.later.size {
       ignores_what_follows(lineup, now, tried.later, before.releases(), index, strings[index])
     }
-
-    prove tried.is_for(index, strings[index], lineup, now)
   }
 }
 
