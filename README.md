@@ -63,8 +63,10 @@ release it again. Your plans, pulls and best stars are kept in the browser.
 - A kept plan is for the same wagons. While the pulled siding would hold different ones or none, or no
   train would be waiting, that release and those after it are set aside. So they are while a wagon
   would block the pull, since a pull never goes through one. Their tabs stay but can't be opened, and
-  the page says why. They come back when a change of push makes them fit again.
+  the octopus says why. They come back when a change of push makes them fit again.
 - **Trying a push and putting it back loses no plan, pull or star.**
+- A kept release earns no stars until it's released to its report, though the cards of any but the
+  latest tell how it would go.
 - Changing a wagon's siding, or pulling a different siding, drops the later releases for good, set
   aside or not. So does any pull in the place of one that's set aside, even of the same siding.
 - Only looking drops nothing, and nor does a swipe that scrolls the picture. A drag that strays over
@@ -145,12 +147,19 @@ page has keys for only nine. Speeds stop at 180 km/h, and no plan that's been me
 - **The page's state.** The run that the page holds is always a run of the open shift and release.
   Recording it raises that shift's best stars to what its report earned, and changes no other shift's,
   and no saved plan or pull.
-- **The logbook.** A changed aim or a different pull keeps the earlier releases and drops the later
-  ones, and touches no other aim, shift or star. The same aim or pull changes nothing, and nor does one
-  for a release that's been dropped. Day and overtime shifts are read from where they were saved before
-  there were nights. The compiler checks that stars are only recorded from a run, and that only
-  saved.stet's five functions and the sound button write to storage. What those functions save, when
-  they're called, and that saved plans and pulls lead back to their release, are only tested.
+- **Going back.** A change of push keeps every later plan and pull, each for the same wagons. One can
+  then be opened just if the rules allow its pull and each before it, and they bring back those wagons.
+  The rest are set aside. Putting the push back reopens every release that was open before. That the
+  page hands these rules the open release's yard, that a kept release then runs and scores as a fresh
+  one does, and the reason that's given for setting one aside, are only tested.
+- **The logbook.** A changed aim or a different pull keeps the earlier releases, and touches no other
+  aim of its release, and no other shift or star. Another siding, a different pull, or any pull in the
+  place of a release that's set aside, drops all the later ones. The same aim or pull changes nothing,
+  and nor does one from a tab that hasn't yet heard of a change to an earlier release. Day and
+  overtime shifts are read from where they were saved before there were nights. The compiler checks
+  that stars are only recorded from a run, and that only saved.stet's five functions and the sound
+  button write to storage. What those functions save, when they're called, and that saved plans and
+  pulls lead back to their release, are only tested.
 
 The claims outside `Run.new` are about calls that return. That the report, a pull, the animation and
 the making of an overtime shift never panic is only tested.
@@ -163,6 +172,8 @@ the making of an overtime shift never panic is only tested.
 - That no night can be finished under its booking. The test tries every set of wagons for each pull.
 - That the first 21 overtime shifts haven't changed, since plans and stars are saved by number, and
   that 300 plans run and score as they did before there were pulls.
+- That random pushes, sidings and pulls leave the same releases open and set aside as a plain list
+  does, and that a drag or a swipe brings back the releases that it dropped on the way.
 - That the page has an aim for each wagon, has one of them selected, and has a run whenever it's
   showing one. Page tests check these after every event.
 - All that the page draws, says and saves, and its mouse, touch and keyboard controls. The tests
@@ -171,9 +182,10 @@ the making of an overtime shift never panic is only tested.
 ## The code
 
 In site/src, rules/ has the yard, with no vars or views. Start at tracks.stet, wagon.stet and
-yard.stet, and then lineup.stet and pull.stet for what happens between releases. rules/laws/ has the
-terms and lemmas that their claims use, and none of it runs. picture/ draws the SVG, and desk/ has the
-controls below it. planning.stet and playback.stet hold the state.
+yard.stet, and then lineup.stet and pull.stet for what happens between releases, and kept.stet for
+what a change of push does to the later ones. rules/laws/ has the terms and lemmas that their claims
+use, and none of it runs. picture/ draws the SVG, and desk/ has the controls below it. planning.stet
+and playback.stet hold the state.
 
 The page uses Stet's look, icons, tabs, dialog, tooltips and shortcuts. It leaves out these parts:
 

@@ -42,7 +42,7 @@ pub fn open_release(release: Int) {
   @session.open_after(@entry.steps()[..release - 1])
   @selected = 0
 
-  // A release that has a later one has been run, so its cards can say how it went.
+  // A release that has a later one has been run, so its cards can say how it goes.
   if release < @release_count { run_plan() }
 }
 
