@@ -147,22 +147,26 @@ page has keys for only nine. Speeds stop at 180 km/h, and no plan that's been me
 - **The page's state.** The run that the page holds is always a run of the open shift and release.
   Recording it raises that shift's best stars to what its report earned, and changes no other shift's,
   and no saved plan or pull.
-- **Going back.** A change of push keeps every later plan and pull, each for the same wagons. One can
-  then be opened just if the rules allow its pull and each before it, and they bring back those wagons.
-  The rest are set aside. Putting the push back reopens every release that was open before. That the
-  page hands these rules the open release's yard, that a kept release then runs and scores as a fresh
-  one does, and the reason that's given for setting one aside, are only tested.
+- **Going back.** A change of push keeps every later plan and pull, each for the same wagons. A kept
+  release stays open just if its pull, and each before it, is still allowed and brings back the same
+  wagons. Otherwise it's set aside. Putting the push back reopens every release that was open before.
+  It's only tested that the page gives these rules the right yard, that a kept release runs and scores
+  as a fresh one does, and that the octopus gives the right reason for setting one aside.
 - **The logbook.** A changed aim or a different pull keeps the earlier releases, and touches no other
   aim of its release, and no other shift or star. Another siding, a different pull, or any pull in the
-  place of a release that's set aside, drops all the later ones. The same aim or pull changes nothing,
-  and nor does one from a tab that hasn't yet heard of a change to an earlier release. Day and
-  overtime shifts are read from where they were saved before there were nights. The compiler checks
-  that stars are only recorded from a run, and that only saved.stet's five functions and the sound
-  button write to storage. What those functions save, when they're called, and that saved plans and
-  pulls lead back to their release, are only tested.
+  place of a release that's set aside, drops all the later ones. The same aim or pull changes nothing.
+  Nor does one for a release that the saved plans no longer lead to. Day and overtime shifts are read
+  from where they were saved before there were nights. The compiler checks that stars are only recorded
+  from a run, and that only saved.stet's five functions and the sound button write to storage. It's only
+  tested that those save the right thing at the right time, and that saved plans and pulls lead back to
+  their release.
 
-The claims outside `Run.new` are about calls that return. That the report, a pull, the animation and
-the making of an overtime shift never panic is only tested.
+All that's proved about saved plans, pulls and stars is for one save at a time. If two tabs save at
+nearly the same moment, one can undo the other's save without a word. Trying pushes in one window can
+lose the stars that another is just earning, as REVIEWS.md shows.
+
+Only working out a run is proved never to panic. For the report, a pull, a change of push, the
+animation and the making of an overtime shift, that's only tested.
 
 ## What's only tested
 
