@@ -1,5 +1,70 @@
 # Reviews
 
+## 2027-01-08, of 278d57c
+
+A second review, of what the one below didn't try. Three bugs, each in a single window, and each seen
+in the built page, in Chromium. The plans are written as in TICKET.md.
+
+### 1. A double click in the roster overwrites a saved plan, and can drop releases for good
+
+- **Input.** In a 1920 by 1080 window, play the Night 2 answer, and set releases 2 and 3 aside with
+  "e240" for wagon 3. Go to Night 1. Open the roster, and double-click the middle of "10. Night 2".
+- **Right answer.** Night 2 opens as it was left, and "e100" brings both releases back, as it does after
+  a single click. The player only chose a shift, and README.md says that only looking drops nothing.
+- **What it did.** Wagon 1 went from "e110" to "h40", and releases 2 and 3 were gone, without a word.
+  That lasted through a reload, and entering the first plan again didn't bring them back. The stars
+  stayed. At 1440 by 900 and 1366 by 650, a double click toward the row's stars drops them too.
+- **Other shifts and buttons.** At 1440 by 900, a double click on shift 4 changed the "d98" of its
+  three-star plan to "d40". Some rows did the like in each of six desktop sizes, and by a double tap at
+  820 by 1180. None of six rows did at 390 by 800. At 1920 by 1080, a double click on Close in "How to
+  play" changed the picked wagon's push to 19.3 km/h. At 2560 by 1300, one on the roster's Close, with
+  Night 2's release 1 open, sent wagon 4 to I and dropped releases 2 and 3.
+
+### 2. On a screen 320 pixels wide, one tap on a wagon's own siding drops the later releases
+
+- **Input.** At that width, after the Night 2 answer, open release 2, with wagon 1 picked. Tap just above
+  the rails of siding F, near 120 m, with a finger that slips 2 pixels sideways before it lifts.
+- **Right answer.** Wagon 1 is still for F, at about 4.8 km/h, so release 3 is set aside and "f100" brings
+  it back. The ticket says that trying a push and putting it back loses no plan or pull.
+- **What it did.** The picture jumped 18 pixels down under the finger, wagon 1 became "e48", and release 3
+  was dropped. "f100" didn't bring it back. A mouse that moves 1 pixel does the same. A perfectly still tap
+  was right, and so were five widths from 330 to 375.
+
+### 3. The octopus says to push softer a wagon that stopped short
+
+- **Input.** Night 3, "e180 c102 e175 e110 g120 c165", pull E, "g175 g170 c181". Release 1 leaves wagon 2
+  2.4 m short of engine C, with wagon 6 behind it. In release 2, wagon 4 bumps them at 15.8 km/h, and
+  drives them into the engine.
+- **Right answer.** Wagon 4 came in too fast, as its card says. Changing just its push, to "c100", earns
+  three stars.
+- **What it did.** It said "Ouch. Wagon 2 came in too fast. Push it softer, and see that nothing shoves it
+  from behind." Wagon 2 isn't in that release's string, and wagon 4 isn't named. Going back and giving
+  wagon 2 "c98" made five bumps in place of two. This is minor, and came up in 3 of 30,000 games near the
+  answers.
+
+### For the owner to decide
+
+- **Holding a pull's key drops the later releases.** After the Night 2 answer, release the first string
+  again, and hold E at its report. When the pull ends, the same press sends wagon 1 to E, and release 3 is
+  gone. That takes 3.1 seconds, or 1.1 if fast forward was left on.
+- **"Give it more of a push" can be about an earlier release, and doesn't say so.** Night 1,
+  "e100 c108 g113", pull E, "c107" says it of wagon 2, while "Change the plan" offers only wagon 1. The
+  advice on an earlier bump does name its release.
+
+### What else was tried, and held
+
+- Saves made by the builds 3c42a0a and cd0e935, carried forward into this one, and then the ticket's
+  case 1 and a release set aside and brought back.
+- A window on release 3 while another made 300 quick changes of an earlier push. A page brought back by
+  the browser's Back button, after another window had set its release aside and earned stars.
+- A browser that blocks storage. The page warns, and Night 2 can still be played for three stars.
+- Arrows, End and "." on tabs that are set aside, keys while the roster is open, a capital X for a harder
+  push, a click outside a dialog, and dark mode. A change of push in Night 4's release 1 takes about 40 ms.
+- In those 30,000 games, the octopus never called a wagon unwanted, or short when it had no gap, once every
+  train had left.
+
+The two bugs below weren't tried again, since no code has changed. The tests and the gate weren't run.
+
 ## 2027-01-08, of 0d5275e
 
 Two bugs, both of which need two windows. Both were seen in the built page, in Chromium. The plans are
