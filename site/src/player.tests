@@ -1,6 +1,6 @@
 // The steps that page tests share.
 import test_tabs { BrowserTab, css, open_tab }
-import ./rules/samples { plan_of }
+import ./rules/samples { night_solutions, plan_of }
 
 pub fn enter_plan(tab: BrowserTab, plan: Str) {
   for place, shove in plan_of(plan) {
@@ -35,9 +35,43 @@ pub fn play_moves(tab: BrowserTab, moves: Str) {
   }
 }
 
-pub fn open_on(title: Str) -> BrowserTab {
-  tab = open_tab("/")
+pub fn choose(tab: BrowserTab, title: Str) {
   tab.click(css("#shift"))
   tab.click(css(".roster button", showing: title))
+}
+
+pub fn open_on(title: Str) -> BrowserTab {
+  tab = open_tab("/")
+  choose(tab, title)
   tab
+}
+
+pub fn finish_night_two() -> BrowserTab {
+  tab = open_on("Night 2")
+  play_moves(tab, night_solutions[1])
+  tab
+}
+
+pub fn push_in(tab: BrowserTab, number: Int, wagon: Int, push: Int) {
+  tab.click(css(".releases [role=tab]:nth-child({number})"))
+  tab.press("{wagon}")
+  tab.type("Push", "{push}")
+}
+
+// The plan that the cards show, as in "c119 g113".
+pub fn plan_shown(tab: BrowserTab) -> Text {
+  tab.texts(css(".shove"))
+    .map(card => card.lower_ascii().replace(" · ", "").replace(".", "").replace(" km/h", ""))
+    .join(" ")
+}
+
+pub fn releases(tab: BrowserTab) -> List<Text> { tab.texts(css(".releases [role=tab]")) }
+
+pub fn set_aside(tab: BrowserTab) -> List<Text> {
+  tab.texts(css(".releases [role=tab]:is(:disabled, [aria-disabled=true])"))
+}
+
+// All that the browser holds.
+pub fn storage_of(tab: BrowserTab) -> Map<Text, Text?> {
+  Map.of(tab.stored_keys(:local), key => (key, tab.stored(:local, key)))
 }

@@ -1,5 +1,5 @@
 import test_tabs { BrowserTab, css, open_tab }
-import ./player { open_on, play_moves }
+import ./player { open_on, play_moves, storage_of }
 
 with test_tabs
 
@@ -91,7 +91,7 @@ test "once its wagon isn't the one being planned, a drag saves nothing, however 
     :release => tab.press("r")
   }
 
-  before = tab.stored(:local, "logbook")
+  before = storage_of(tab)
   if is_canceled {
     tab.cancel_touch()
   } else {
@@ -99,7 +99,7 @@ test "once its wagon isn't the one being planned, a drag saves nothing, however 
     tab.finger_up()
   }
 
-  expect tab.stored(:local, "logbook") == before
+  expect storage_of(tab) == before
 }
 
 test "a tap pulls a siding, and a swipe across an earlier release doesn't drop the later one" {
@@ -111,12 +111,12 @@ test "a tap pulls a siding, and a swipe across an earlier release doesn't drop t
   tab.tap("Skip the pull")
   play_moves(tab, "c118")
   tab.tap("Release 1")
-  before = tab.stored(:local, "logbook")
+  before = storage_of(tab)
   tab.finger_down(css("#yard"), 1100.0, 275.0)
   expect tab.texts(css(".sign.chosen")) == ["C"]
   tab.finger_move(css("#yard"), 700.0, 275.0)
   tab.finger_up()
-  expect tab.stored(:local, "logbook") == before
+  expect storage_of(tab) == before
 }
 
 test "a drag that's still held when the release changes leaves that one's plan alone" {
@@ -126,10 +126,10 @@ test "a drag that's still held when the release changes leaves that one's plan a
   tab.point_at(css("#yard"), 1236.0, 270.0)
   tab.pointer_down()
   tab.press(",")
-  before = tab.stored(:local, "logbook")
+  before = storage_of(tab)
   tab.point_at(css("#yard"), 1000.0, 450.0)
   tab.pointer_up()
-  expect tab.texts(css(".shove"))[0] == "E · 10.0 km/h" and tab.stored(:local, "logbook") == before
+  expect tab.texts(css(".shove"))[0] == "E · 10.0 km/h" and storage_of(tab) == before
 }
 
 // E's rails are at y = 372.
@@ -159,11 +159,11 @@ test "a swipe doesn't drop the releases that are set aside" {
   tab.press("3")
   tab.type("Push", "240")
   expect tab.has_text(css(".brief"), "set aside")
-  before = tab.stored(:local, "logbook")
+  before = storage_of(tab)
   for (y, siding) in [(275.0, "C"), (359.0, "E")] {
     tab.finger_down(css("#yard"), 1000.0, y)
-    expect tab.texts(css(".sign.chosen")) == [siding] and tab.stored(:local, "logbook") != before
+    expect tab.texts(css(".sign.chosen")) == [siding] and storage_of(tab) != before
     tab.cancel_touch()
-    expect tab.stored(:local, "logbook") == before
+    expect storage_of(tab) == before
   }
 }

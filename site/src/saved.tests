@@ -1,6 +1,6 @@
 import random
 import test_tabs { BrowserTab, css, open_blank_tab, open_tab }
-import ./player { enter_plan, release }
+import ./player { enter_plan, release, storage_of }
 import ./rules/aim { blank_aims }
 import ./rules/roster { roster }
 import ./rules/tracks { Siding }
@@ -69,7 +69,7 @@ test "a plan can be made while the storage is full, and is saved once there's ro
 test "a change to one wagon keeps the others as they were saved, even if this tab hasn't heard" {
   (busy, deaf) = (open_tab("/", browser: "other"), open_tab("/"))
   enter_plan(busy, "c90 g113 c113")
-  deaf.store(:local, "logbook", busy.stored(:local, "logbook"), is_heard: false)
+  for key, text in storage_of(busy) { deaf.store(:local, key, text, is_heard: false) }
   deaf.click("Siding A")
   deaf.reload()
   expect deaf.texts(css(".shove")) == ["A · 9.0 km/h", "G · 11.3 km/h", "C · 11.3 km/h"]

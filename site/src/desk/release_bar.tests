@@ -1,35 +1,19 @@
 import test_tabs { BrowserTab, css, open_blank_tab, open_tab }
 import ../picture/geometry { meters_at }
-import ../player { open_on, play_moves, release }
+import ../player {
+  finish_night_two, open_on, play_moves, push_in, release, releases, set_aside, storage_of,
+}
 import ../rules/samples { night_solutions }
 
 with test_tabs
 
 const all_three: List<Text> = ["Release 1", "Release 2 from E", "Release 3 from F"]
 
-fn releases(tab: BrowserTab) -> List<Text> { tab.texts(css(".releases [role=tab]")) }
-
-fn set_aside(tab: BrowserTab) -> List<Text> {
-  tab.texts(css(".releases [role=tab]:is(:disabled, [aria-disabled=true])"))
-}
-
 fn open_one(tab: BrowserTab) -> Text { tab.texts(css(".releases [aria-selected=true]"))[0] }
-
-fn push_in(tab: BrowserTab, number: Int, wagon: Int, push: Int) {
-  tab.click(css(".releases [role=tab]:nth-child({number})"))
-  tab.press("{wagon}")
-  tab.type("Push", "{push}")
-}
 
 fn release_to_report(tab: BrowserTab) {
   release(tab)
   tab.click("Skip to the report")
-}
-
-fn finish_night_two() -> BrowserTab {
-  tab = open_on("Night 2")
-  play_moves(tab, night_solutions[1])
-  tab
 }
 
 test "each shift says how many releases it's booked for" {
@@ -99,7 +83,7 @@ test "a tab that hasn't heard of a change can't pull its old plan back" {
   (busy, deaf) = (open_tab("/", browser: "other"), open_tab("/"))
   play_moves(deaf, "c119 g113 e100")
   play_moves(busy, "c119 g113 a100")
-  deaf.store(:local, "logbook", busy.stored(:local, "logbook"), is_heard: false)
+  for key, text in storage_of(busy) { deaf.store(:local, key, text, is_heard: false) }
   deaf.click("Pull E")
   expect releases(deaf) == ["Release 1"] and deaf.texts(css(".shove"))[2] == "A · 10.0 km/h"
 }
