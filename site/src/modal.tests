@@ -1,5 +1,7 @@
 import test_tabs { BoundingBox, BrowserTab, css, open_blank_tab, wait }
-import ./player { choose, finish_night_two, plan_shown, play_moves, push_in, releases, set_aside }
+import ./player {
+  choose, finish_night_two, plan_shown, play_moves, push_in, releases, set_aside, storage_of,
+}
 
 with test_tabs
 
@@ -92,4 +94,49 @@ test "a double click on the roster's Close only closes it" {
   tab.double_click("Close")
   expect plan_shown(tab) == "e110 f110 e100 d115" and releases(tab).size == 3
   expect tab.count(css("dialog")) == 0
+}
+
+// The first press is on a row, on Close or outside the dialog, depending on where the spot is.
+test "whatever lies behind a dialog, the rest of a double press that closed it does nothing" {
+  set_time_limit(120s)
+  (opener, pointer) = (each(css("#shift"), "How to play"), each(Pointer.all))
+  tab = open_old_game()
+  tab.resize(1100, 1000)
+  yard = tab.bounding_box(css("#yard"))
+  controls = ["Push", "Harder", "Siding A", "Later shift", css(".go")]
+  spots = controls.map(control => middle_of(tab.bounding_box(control)))
+    + [0.4, 0.6, 0.9].map(part => (yard.x + part * yard.width, yard.y + 0.7 * yard.height))
+  var closed = 0
+  for spot in spots {
+    tab.click(opener)
+    wait(1s)
+    press_at(tab, pointer, spot)
+    if tab.count(css("dialog")) > 0 {
+      tab.press("escape")
+    } else {
+      closed += 1
+      (shown, stored) = (tab.screen(), storage_of(tab))
+      for slip in [0.0, 10.0] {
+        wait(490ms)
+        press_at(tab, pointer, (spot.0 + slip, spot.1))
+        expect storage_of(tab) == stored and tab.screen() == shown
+      }
+    }
+
+    wait(1s)
+  }
+
+  expect closed >= 5
+}
+
+test "a press counts if it's elsewhere, or more than half a second after the one that closed" {
+  (pause, shift) = each((0ms, -60.0), (510ms, 0.0))
+  tab = open_old_game()
+  spot = middle_of(tab.bounding_box("Siding B"))
+  tab.click(css("#shift"))
+  wait(1s)
+  press_at(tab, :finger, (spot.0 + shift, spot.1))
+  wait(pause)
+  press_at(tab, :finger, spot)
+  expect plan_shown(tab) == "b110 f110 e240 d115"
 }
