@@ -72,6 +72,12 @@ release it again. Your plans, pulls and best stars are kept in the browser.
 - Only looking drops nothing, and nor does a swipe that scrolls the picture. A drag that strays over
   another siding and comes back before it's let go has changed only the push.
 
+### The controls
+
+- **Choosing a shift or closing a dialog never changes a plan or drops a release.** A double click or
+  tap that closes a dialog does just what a single one does. Two presses count as double if they're
+  within half a second, and on the same spot, give or take 24 pixels.
+
 ### Stars and the report
 
 - Stars come once every train has left. Taking more releases than the shift is booked for earns just

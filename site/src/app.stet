@@ -1,3 +1,4 @@
+import widgets/dialog
 import widgets/tabs
 import widgets/tooltips
 import ./camera { Camera }
@@ -7,6 +8,7 @@ import ./desk/release_bar { ReleaseBar }
 import ./desk/run_desk { RunDesk }
 import ./keys
 import ./masthead { Masthead }
+import ./modal { Cover, Modal }
 import ./picture/scene { Scene }
 import ./planning
 import ./playback
@@ -31,6 +33,9 @@ claim never uses Storage.set except [
   sound.toggle,
 ]
 
+// Every dialog is one that a double press can't go through.
+claim never uses dialog.Dialog except [Modal]
+
 view Page() {
   <main class="light" on.keydown={keys.press(event)}>
     <Masthead/>
@@ -53,6 +58,7 @@ view Page() {
         }
       </tabs.Panel>
     </section>
+    <Cover/>
     <tooltips.Tooltips/>
   </main>
 }

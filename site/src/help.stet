@@ -1,6 +1,6 @@
-import widgets/dialog
 import widgets/shortcuts
 import ./keys { planning_commands, release_commands, watching_commands }
+import ./modal { Modal }
 import ./rules/meeting { coupling_limit }
 import ./rules/shift { most_releases }
 import ./rules/units { speed_text }
@@ -8,7 +8,7 @@ import ./rules/units { speed_text }
 const listed_commands = planning_commands + watching_commands + release_commands
 
 pub view Help(on.close) {
-  <dialog.Dialog class="help" aria-label="How to play" on.close={on.close()}>
+  <Modal class="help" aria-label="How to play" on.close={on.close()}>
     <h2 tabindex="-1" autofocus>"How to play"</h2>
     <p>
       "Pick a wagon, and click or drag in the yard to aim it. That sets its siding and its push. "
@@ -58,5 +58,5 @@ pub view Help(on.close) {
     </p>
     <shortcuts.Sheet commands={listed_commands}/>
     <footer><button class="primary" on.click={on.close()}>"Close"</button></footer>
-  </dialog.Dialog>
+  </Modal>
 }

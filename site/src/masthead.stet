@@ -1,7 +1,7 @@
 // The bar along the top, and the roster that opens from it.
 import icons { Icon }
-import widgets/dialog
 import ./help { Help }
+import ./modal { Modal }
 import ./planning
 import ./playback { open_shift }
 import ./rules/overtime { ShiftNumber, title_of }
@@ -50,7 +50,7 @@ view ShiftLabel(number: ShiftNumber) {
 }
 
 view Roster(on.close) {
-  <dialog.Dialog aria-label="The roster" on.close={on.close()}>
+  <Modal aria-label="The roster" on.close={on.close()}>
     <h2>"The roster"</h2>
     <div class="roster">
       for number in saved.logbook.shifts_on_offer() {
@@ -66,5 +66,5 @@ view Roster(on.close) {
       }
     </div>
     <footer><button on.click={on.close()}>"Close"</button></footer>
-  </dialog.Dialog>
+  </Modal>
 }

@@ -106,8 +106,12 @@ test "whatever lies behind a dialog, the rest of a double press that closed it d
   controls = ["Push", "Harder", "Siding A", "Later shift", css(".go")]
   spots = controls.map(control => middle_of(tab.bounding_box(control)))
     + [0.4, 0.6, 0.9].map(part => (yard.x + part * yard.width, yard.y + 0.7 * yard.height))
+  tab.click(opener)
+  wait(1s)
+  close = middle_of(tab.bounding_box("Close"))
+  tab.press("escape")
   var closed = 0
-  for spot in spots {
+  for spot in spots + [close] {
     tab.click(opener)
     wait(1s)
     press_at(tab, pointer, spot)

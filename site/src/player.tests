@@ -35,9 +35,10 @@ pub fn play_moves(tab: BrowserTab, moves: Str) {
   }
 }
 
+// A click in a dialog would move the test to Chromium, since the page asks where it was.
 pub fn choose(tab: BrowserTab, title: Str) {
   tab.click(css("#shift"))
-  tab.click(css(".roster button", showing: title))
+  tab.press_in(css(".roster button", showing: title), "enter")
 }
 
 pub fn open_on(title: Str) -> BrowserTab {
