@@ -1,6 +1,9 @@
 import random
 import test_tabs { BrowserTab, css, open_blank_tab, open_tab }
-import ./player { enter_plan, release, storage_of }
+import ./player {
+  choose, enter_plan, finish_night_two, plan_shown, play_moves, push_in, release, release_plan,
+  releases, storage_of,
+}
 import ./rules/aim { blank_aims }
 import ./rules/roster { roster }
 import ./rules/tracks { Siding }
@@ -104,4 +107,72 @@ test "an overtime shift keeps what was saved before there were nights" {
   for _ in 0..4 { tab.click("Later shift") }
   tab.reload()
   expect tab.texts(css(".shove"))[0] == "G · 12.1 km/h" and tab.count(css("#shift .earned")) == 3
+}
+
+// A browser has no lock on its storage, and a window hears of another's save a moment late. So two
+// windows that act at the same instant both start from what was there before, and for each key the
+// later write wins. Here they're in separate browsers, and this passes on what each has written.
+fn settle(earlier: BrowserTab, later: BrowserTab, before: Map<Text, Text?>) {
+  var written = Map<Text, Text?>()
+  for tab in [earlier, later] {
+    stored = storage_of(tab)
+    for key in before.keys() + stored.keys() {
+      text: Text? = stored.get(key) else none
+      if text != (before.get(key) else none) { written[key] = text }
+    }
+  }
+
+  for tab in [earlier, later] {
+    for key, text in written { tab.store(:local, key, text) }
+  }
+}
+
+fn open_beside(other: BrowserTab) -> BrowserTab {
+  tab = open_blank_tab(browser: "beside")
+  for key, text in storage_of(other) { tab.store(:local, key, text) }
+  tab.visit("/")
+  tab
+}
+
+fn stars_shown(tab: BrowserTab) -> Int { tab.count(css("#shift .earned")) }
+
+// The plan of each of the open shift's releases, which are left with the first open.
+fn plans_shown(tab: BrowserTab) -> List<Text> {
+  var plans = List<Text>()
+  for index in reverse 0..releases(tab).size {
+    tab.click(css(".releases [role=tab]:nth-child({index + 1})"))
+    plans.insert(0, plan_shown(tab))
+  }
+
+  plans
+}
+
+test "trying a push in one window leaves the stars that another is just earning" {
+  set_time_limit(120s)
+  first = finish_night_two()
+  second = open_beside(first)
+  start = storage_of(first)
+  choose(second, "Night 1")
+  play_moves(second, "e100 c108 g113, pull e")
+  release_plan(second, "c118")
+  settle(first, second, start)
+
+  before = storage_of(first)
+  second.click("Skip to the report")
+  for push in [105, 125] { push_in(first, 1, 4, push) }
+  settle(second, first, before)
+  after = storage_of(first)
+  first.type("Push", "115")
+  settle(second, first, after)
+
+  for is_reloaded in [false, true] {
+    for tab in [first, second] {
+      if is_reloaded { tab.reload() }
+      choose(tab, "Night 1")
+      expect stars_shown(tab) == 3 and plans_shown(tab) == ["e100 c108 g113", "c118"]
+      choose(tab, "Night 2")
+      expect stars_shown(tab) == 3
+      expect plans_shown(tab) == ["e110 f110 e100 d115", "f100 d112", "d108 d104"]
+    }
+  }
 }
