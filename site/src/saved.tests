@@ -176,3 +176,63 @@ test "trying a push in one window leaves the stars that another is just earning"
     }
   }
 }
+
+type Deed = open_a_shift | aim | pull | earn_two_stars | earn_three_stars
+
+// For each of the first two shifts, a plan that leads up to the deed.
+table plans_for(deed: Deed) -> List<Text> {
+  :earn_three_stars => ["c119 g113 c113", "b195 f180 b119 f105"]
+  :earn_two_stars   => ["c119 g113 c140", "b195 f180 b119 f130"]
+  else              => ["c119 g113 e100", "b195 f180 b119 e100"]
+}
+
+fn lead_up_to(tab: BrowserTab, deed: Deed) {
+  if deed == :open_a_shift or deed == :aim { return }
+  release_plan(tab, plans_for(deed)[open_number(tab) - 1])
+  if deed == :pull { tab.click("Skip to the report") }
+}
+
+fn carry_out(tab: BrowserTab, deed: Deed) {
+  match deed {
+    :open_a_shift => for step in ["Later shift", "Earlier shift"] { tab.click(step) }
+    :aim => tab.click("Siding H")
+    :pull => play_moves(tab, "pull e")
+    :earn_two_stars | :earn_three_stars => {
+      tab.click("Skip to the report")
+      expect stars_shown(tab) == if deed == :earn_two_stars { 2 } else { 3 }
+      tab.click("Change the plan")
+    }
+  }
+}
+
+// The first window's deed is one that leaves something to lose, and the second's save lands later.
+test "whatever two windows do at once, neither undoes any stars, or another shift's plans" {
+  set_time_limit(120s)
+  deeds = [each(Deed.aim, Deed.pull, Deed.earn_three_stars), each(Deed.all)]
+  is_same_shift = each(false, true)
+
+  // Another window's plan would take the offer of a pull away.
+  if is_same_shift and deeds[0] == :pull and deeds[1] is :earn_two_stars | :earn_three_stars {
+    return
+  }
+
+  first = open_tab("/")
+  lead_up_to(first, deeds[0])
+  start = storage_of(first)
+  second = open_beside(first)
+  if not is_same_shift { second.click("Later shift") }
+  lead_up_to(second, deeds[1])
+  settle(first, second, start)
+
+  (tabs, before) = ([first, second], storage_of(first))
+  for index, tab in tabs { carry_out(tab, deeds[index]) }
+  (stars, plans) = (tabs.map(stars_shown), tabs.map(plans_shown))
+  settle(first, second, before)
+  for index, tab in tabs {
+    if is_same_shift {
+      expect stars_shown(tab) == max(stars[0], stars[1]) and plans.has(plans_shown(tab))
+    } else {
+      expect stars_shown(tab) == stars[index] and plans_shown(tab) == plans[index]
+    }
+  }
+}
