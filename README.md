@@ -98,16 +98,31 @@ release it again. Your plans, pulls and best stars are kept in the browser.
   trains, and Overtime 574 has one.
 - Every plan and pull is saved, set aside or not, and is the same in every tab. Those that were saved
   before a push could keep them follow the same rules.
+- **Stars once earned are never lost to anything done in another window of this game,** and nor is a
+  plan or pull of a shift that the other window isn't changing.
 - If another browser tab drops the release that's open, or sets it aside, this one goes back to the
   latest that's left. If it changes an earlier push, this one stays on its release, and leaves any run
   for the plan, on the new yard. If it changes the plan of a run that's being shown, that has to be
   released again before a pull.
 - **Plans and stars that were saved before there were night shifts stay with their own shifts,** and
   each such plan runs and scores as it did.
-- If the logbook can't be read, as after an edit by hand, the game starts afresh without a word, and
-  the old text is kept under "logbook.unread". A browser's crash can lose the last minute of saves.
-  A tab that's still running the game from before there were pulls drops the nights and the later
-  releases when it saves.
+- **Plans, pulls and stars that an older game saved are kept,** set aside or not, and run and score as
+  before.
+- If the browser's storage is full or refused, the page says so, and tries again with the next save.
+
+### Limits
+
+- If two windows change the same shift's plans at the same instant, either may win.
+- An aim made in the instant before a window hears of another's earlier push may not be saved.
+- A swipe, or a drag that strays and comes back, may send another window back to that release. It loses
+  no plan.
+- A tab that's still running any older game may drop what that game didn't know of, such as releases
+  that are set aside. It doesn't see what this game saves, and can't touch it. Stars that it earns
+  count here, and so do its plans, except on a shift whose plans this game has changed.
+- If the logbook can't be read, as after an edit by hand, the game goes on without that part of it, and
+  says nothing. An older game's text stays under "logbook". Any other is copied to its own key, with
+  ".unread" added, before it's saved over.
+- A browser's crash can lose the last minute of saves.
 
 ## What's proved
 
@@ -163,13 +178,15 @@ page has keys for only nine. Speeds stop at 180 km/h, and no plan that's been me
   place of a release that's set aside, drops all the later ones. The same aim or pull changes nothing.
   Nor does one for a release that the saved plans no longer lead to. Day and overtime shifts are read
   from where they were saved before there were nights. The compiler checks that stars are only recorded
-  from a run, and that only saved.stet's five functions and the sound button write to storage. It's only
-  tested that those save the right thing at the right time, and that saved plans and pulls lead back to
-  their release.
+  from a run or read back from storage, and that only saved.stet's five functions and the sound button
+  write to storage. It's only tested that those save the right thing at the right time, and that saved
+  plans and pulls lead back to their release.
+- **Two windows.** The logbook is saved as notes. One never has the key of a note of other stars, or of
+  another shift's plans, so it can't replace those, however late it lands. Reading a note lowers no
+  stars, and changes no plans but those that it holds. That the page writes each note under its own key,
+  and only for what has changed, is only tested.
 
-All that's proved about saved plans, pulls and stars is for one save at a time. If two tabs save at
-nearly the same moment, one can undo the other's save without a word. Trying pushes in one window can
-lose the stars that another is just earning, as REVIEWS.md shows.
+The rest of what's proved about saved plans and pulls is for one save of a shift at a time.
 
 Only working out a run is proved never to panic. For the report, a pull, a change of push, the
 animation and the making of an overtime shift, that's only tested.
@@ -184,6 +201,8 @@ animation and the making of an overtime shift, that's only tested.
   that 300 plans run and score as they did before there were pulls.
 - That random pushes, sidings and pulls leave the same releases open and set aside as a plain list
   does, and that a drag or a swipe brings back the releases that it dropped on the way.
+- That no two things that windows can save at the same instant lose any stars, or another shift's plans.
+  The test plays the browser's part, by letting the later write to each key win.
 - That the page has an aim for each wagon, has one of them selected, and has a run whenever it's
   showing one. Page tests check these after every event.
 - All that the page draws, says and saves, and its mouse, touch and keyboard controls. The tests
@@ -197,10 +216,13 @@ what a change of push does to the later ones. rules/laws/ has the terms and lemm
 use, and none of it runs. picture/ draws the SVG, and desk/ has the controls below it. planning.stet
 and playback.stet hold the state.
 
-The page uses Stet's look, icons, tabs, dialog, tooltips and shortcuts. It leaves out these parts:
+The page uses Stet's look, icons, tabs, dialog, tooltips and shortcuts, and a toast for a save that
+fails. It leaves out these parts:
 
 - extra/zoomable, since a drag in the picture aims a wagon, and can't also pan. On a phone the
   picture scrolls sideways and follows the wagons.
 - extra/data_table, since the report is a few tickets of differing shapes, and not a table.
-- toasts, since news of a run has to wind back with it, and so is drawn in the picture and the log.
+- toasts for news of a run, since that has to wind back with it, and so is drawn in the picture and the log.
 - menus, since the roster grows with overtime, and reads better in a dialog.
+- storage.records for the logbook's notes, since records load after the page has opened, and reach the
+  disk a moment after a change. The notes are read and written at once.

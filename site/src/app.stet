@@ -1,5 +1,6 @@
 import widgets/dialog
 import widgets/tabs
+import widgets/toasts
 import widgets/tooltips
 import ./camera { Camera }
 import ./desk/plan_desk { PlanDesk }
@@ -21,8 +22,8 @@ import ./rules/shift { Wind }
 import ./saved
 import ./sound
 
-// Stars are only recorded from a run, and so for that run's shift.
-claim never uses Logbook.record_stars except [Session.record_stars]
+// Stars are only recorded from a run, and so for that run's shift, or read back from storage.
+claim never uses Logbook.record_stars except [Session.record_stars, Logbook.take_in]
 
 claim never uses Storage.set except [
   saved.save_opening,
@@ -59,6 +60,7 @@ view Page() {
       </tabs.Panel>
     </section>
     <Cover/>
+    <toasts.ToastList/>
     <tooltips.Tooltips/>
   </main>
 }

@@ -1,3 +1,4 @@
+import json
 import random
 import test_tabs { BrowserTab, css, open_blank_tab, open_tab }
 import ./player {
@@ -62,9 +63,11 @@ test "a plan can be made while the storage is full, and is saved once there's ro
   tab = open_tab("/")
   tab.set_storage_full(true)
   enter_plan(tab, "c119 g113 c113")
-  expect tab.is_visible("Release the string")
+  warning = "Your changes couldn't be saved on this device."
+  expect tab.is_visible("Release the string") and tab.is_visible(warning)
   tab.set_storage_full(false)
   tab.click("Harder")
+  expect not tab.is_visible(warning)
   tab.reload()
   expect tab.texts(css(".shove")) == ["C · 11.9 km/h", "G · 11.3 km/h", "C · 11.4 km/h"]
 }
@@ -115,9 +118,9 @@ test "an overtime shift keeps what was saved before there were nights" {
 fn settle(earlier: BrowserTab, later: BrowserTab, before: Map<Text, Text?>) {
   var written = Map<Text, Text?>()
   for tab in [earlier, later] {
-    stored = storage_of(tab)
-    for key in before.keys() + stored.keys() {
-      text: Text? = stored.get(key) else none
+    after = storage_of(tab)
+    for key in before.keys() + after.keys() {
+      text: Text? = after.get(key) else none
       if text != (before.get(key) else none) { written[key] = text }
     }
   }
@@ -235,4 +238,44 @@ test "whatever two windows do at once, neither undoes any stars, or another shif
       expect stars_shown(tab) == stars[index] and plans_shown(tab) == plans[index]
     }
   }
+}
+
+test "what waited for room is saved with the next change, unless another window has a newer plan" {
+  is_replanned = each(false, true)
+  tab = open_tab("/")
+  tab.set_storage_full(true)
+  play_moves(tab, "c119 g113 c113")
+  tab.click("Later shift")
+  tab.set_storage_full(false)
+  if is_replanned {
+    other = open_tab("/", browser: "other")
+    enter_plan(other, "a100 a100 a100")
+    for key, text in storage_of(other) { tab.store(:local, key, text, is_heard: false) }
+  }
+
+  tab.click("Siding B")
+  tab.reload()
+  tab.click("Earlier shift")
+  expect stars_shown(tab) == 3
+  expect plan_shown(tab) == if is_replanned { "a100 a100 a100" } else { "c119 g113 c113" }
+}
+
+test "stars that an older game saves later still count, and it can't undo this one's saves" {
+  tab = open_tab("/")
+  play_moves(tab, "c119 g113 c140")
+  tab.click("Change the plan")
+  for (stars, best) in [(1, 2), (3, 3)] {
+    tab.store(:local, "logbook", json.fill(`{"entries":[[1,{"stars":?}]]}`, stars))
+    expect stars_shown(tab) == best and plan_shown(tab) == "c119 g113 c140"
+  }
+}
+
+test "a save that can't be read is passed over, and its text is kept" {
+  (key, kept_under) = each(("logbook", "logbook"), ("logbook/plans/1", "logbook/plans/1.unread"))
+  tab = open_blank_tab()
+  tab.store(:local, key, "[scribble")
+  tab.visit("/")
+  enter_plan(tab, "c119 g113 c113")
+  tab.reload()
+  expect plan_shown(tab) == "c119 g113 c113" and tab.stored(:local, kept_under) == "[scribble"
 }

@@ -3,6 +3,7 @@ import json { Json }
 import ./aim { Aim, blank_aims }
 import ./kept { Kept, Outcome, Sequel, outcomes_of }
 import ./lineup { Lineup }
+import ./note { Note, Plans }
 import ./overtime { ShiftNumber, day_number, hand_made, is_night, number_of_day }
 import ./report { Stars }
 import ./shift { Shift }
@@ -38,6 +39,8 @@ fn Entry.step(self, index: Size) -> Step {
 pub fn Entry.sequel(self, pulls: Size) -> Sequel {
   Sequel { later: @later[pulls..], aside: @aside }
 }
+
+pub fn Entry.plans(self) -> Plans { Plans { aims: @aims, later: @later, aside: @aside } }
 
 // What the pull for the first release that's set aside would do as things are.
 pub fn Entry.misfit(self, shift: Shift) -> Outcome? {
@@ -246,5 +249,37 @@ pub fn Logbook.restore_releases(edit self, number: ShiftNumber, was: Entry) {
   entry = @entry(number)
   if entry.aims == was.aims and was.later.starts_with(entry.later) and entry.aside.is_empty() {
     @set_entry(number, Entry { ..entry, later: was.later, aside: was.aside })
+  }
+}
+
+// Adds what a saved note says. It changes nothing else, so the order of the notes doesn't matter.
+pub fn Logbook.take_in(edit self, note: Note) {
+  claim every number: ShiftNumber {
+    @stars(number)
+      == if note is :earned(own, stars) and own == number {
+        max(old @stars(number), stars)
+      } else {
+        old @stars(number)
+      }
+  }
+
+  claim every number: ShiftNumber {
+    @entry(number).plans()
+      == if note is :planned(own, plans) and own == number {
+        plans
+      } else {
+        (old self).entry(number).plans()
+      }
+  }
+
+  match note {
+    :opened(number) => @record_opening(number)
+    :earned(number, stars) => @record_stars(number, stars)
+    :planned(number, plans) => @set_entry(number, Entry {
+      stars: @stars(number),
+      aims: plans.aims,
+      later: plans.later,
+      aside: plans.aside,
+    })
   }
 }
