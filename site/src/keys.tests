@@ -1,5 +1,7 @@
-import test_tabs { css, open_tab }
-import ./player { open_on, play_moves, release_plan }
+import test_tabs { BrowserTab, css, open_tab, wait }
+import ./player {
+  finish_night_two, open_on, plan_shown, play_moves, release, release_plan, releases,
+}
 import ./rules/overtime { hand_made }
 
 with test_tabs
@@ -65,4 +67,40 @@ test "a letter pulls its siding, and a number then picks the wagon that bears it
   for key in ["e", "s", "3", "d", "2", "x"] { tab.press(key) }
   expect tab.texts(css(".name")) == ["1 Pearls", "3 Kelp"] and tab.texts(css(".peg")) == ["3"]
   expect tab.texts(css(".shove")) == ["No siding", "D · 9.1 km/h"]
+}
+
+// Repeats a key that's already down, four times a second.
+fn keep_holding(tab: BrowserTab, key: Str, repeats: Int) {
+  for _ in 0..repeats {
+    wait(250ms)
+    tab.key_repeat(key)
+  }
+}
+
+test "holding a pull's letter only pulls, and a new press of it then aims" {
+  set_time_limit(120s)
+  tab = finish_night_two()
+  tab.click("Release 1")
+  release(tab)
+  tab.click("Skip to the report")
+  tab.key_down("e")
+  keep_holding(tab, "e", 20)
+  tab.key_up("e")
+  expect plan_shown(tab) == "f100 d112" and releases(tab).size == 3
+  tab.press(".")
+  expect plan_shown(tab) == "d108 d104"
+  for key in [",", "e"] { tab.press(key) }
+  expect plan_shown(tab) == "e100 d112" and releases(tab).size == 2
+}
+
+test "holding X or Z keeps changing the push" {
+  tab = finish_night_two()
+  tab.click("Release 1")
+  tab.press("4")
+  for (key, plan) in [("x", "e110 f110 e100 d125"), ("z", "e110 f110 e100 d115")] {
+    tab.key_down(key)
+    keep_holding(tab, key, 9)
+    tab.key_up(key)
+    expect plan_shown(tab) == plan
+  }
 }
