@@ -1,6 +1,7 @@
 import test_tabs { BrowserTab, css, open_tab, wait }
 import ./player {
-  finish_night_two, open_on, plan_shown, play_moves, release, release_plan, releases,
+  choose, finish_night_two, open_on, plan_shown, play_moves, release, release_plan, releases,
+  storage_of,
 }
 import ./rules/overtime { hand_made }
 
@@ -103,4 +104,55 @@ test "holding X or Z keeps changing the push" {
     tab.key_up(key)
     expect plan_shown(tab) == plan
   }
+}
+
+type Screen = plan | report | roster
+
+test "once the page has moved on from the job that a held key began, the key does nothing" {
+  set_time_limit(120s)
+  start = each(Screen.all)
+  tab = open_on("Night 1")
+  for key in ["e", "c", "x", "z", "n", "1", "r", "p", "s", "escape", ",", "."] {
+    choose(tab, "Night 1")
+    if releases(tab).size > 1 { tab.click("Release 1") }
+    play_moves(tab, "e100 c108 g113")
+    if start != :report { tab.click("Change the plan") }
+    if start == :roster {
+      tab.press(key)
+      tab.click(css("#shift"))
+    }
+
+    tab.key_down(key)
+    if tab.count(css("dialog")) > 0 { tab.press_in("Close", "enter") }
+    if start == :plan { tab.click("Later shift") }
+    for _ in 0..2 {
+      (shown, stored) = (tab.screen(), storage_of(tab))
+      tab.key_repeat(key)
+      expect tab.screen() == shown and storage_of(tab) == stored
+
+      // This goes on to the plan, from a run or a pull.
+      for way_out in ["Change the plan", "Skip the pull"] {
+        if tab.is_visible(way_out) { tab.click(way_out) }
+      }
+    }
+
+    tab.key_up(key)
+  }
+}
+
+test "a held key that aims stays with its own wagon, and one that steps goes on stepping" {
+  tab = open_tab("/")
+  for key in ["c", "x"] {
+    tab.press("1")
+    tab.key_down(key)
+    tab.click(css("[role=tab]", showing: "Kelp"))
+    keep_holding(tab, key, 2)
+    tab.key_up(key)
+  }
+
+  expect tab.texts(css(".shove")) == ["C · 9.1 km/h", "No siding", "No siding"]
+  tab.press("1")
+  tab.key_down("n")
+  keep_holding(tab, "n", 1)
+  expect tab.texts(css(".wagon.selected")) == ["3"]
 }
