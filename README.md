@@ -77,6 +77,8 @@ release it again. Your plans, pulls and best stars are kept in the browser.
 - **Choosing a shift or closing a dialog never changes a plan or drops a release.** A double click or
   tap that closes a dialog does just what a single one does. Two presses count as double if they're
   within half a second, and on the same spot, give or take 24 pixels.
+- A key that's held does only the job that it began with. X and Z keep changing that wagon's push, and
+  N and the keys for releases keep stepping. The others act once.
 
 ### Stars and the report
 

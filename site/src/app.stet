@@ -38,7 +38,7 @@ claim never uses Storage.set except [
 claim never uses dialog.Dialog except [Modal]
 
 view Page() {
-  <main class="light" on.keydown={keys.press(event)}>
+  <main class="light" on.keydown={keys.press(event)} on.keyup={keys.lift(event)}>
     <Masthead/>
     <div class="stage" class.night={is_night(planning.number)}>
       <div class="notices">

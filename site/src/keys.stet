@@ -2,6 +2,7 @@
 import widgets/shortcuts { Command }
 import ./planning
 import ./playback
+import ./rules/logbook { Bookmark }
 import ./rules/tracks { Siding }
 
 pub type Request =
@@ -67,8 +68,32 @@ live commands = if playback.is_showing {
 
 var listener = shortcuts.Listener()
 
+// A key that's down, the job that it began with, and the wagon that it last left picked.
+data Hold { code: Text, request: Request, release: Bookmark, place: Size }
+
+var hold: Hold? = none
+
 pub fn press(event: KeyEvent) {
   request = @listener.press(event, @commands) else return
+
+  // A held key only goes on with its own job, and only while nothing else has moved the page on.
+  if event.repeat and @hold != hold_for(event, request) { return }
+  carry_out(request)
+  @hold = if is_a_step(request) { hold_for(event, request) } else { none }
+}
+
+pub fn lift(event: KeyEvent) {
+  if @hold?.code == event.code { @hold = none }
+}
+
+fn hold_for(event: KeyEvent, request: Request) -> Hold {
+  Hold { code: event.code, request, release: planning.bookmark, place: planning.selected }
+}
+
+// Any other job is over once it's been done.
+fn is_a_step(request: Request) -> Bool { request is :nudge(_) | :next_wagon | :turn_release(_) }
+
+fn carry_out(request: Request) {
   match request {
     :select(place) => planning.select(place)
     :send_to(siding) => planning.set_siding(siding)
