@@ -1,5 +1,8 @@
-import test_tabs { BrowserTab, css, open_tab }
-import ./player { open_on, play_moves, storage_of }
+import test_tabs { BrowserTab, css, open_blank_tab, open_tab, wait }
+import ./player {
+  choose, open_on, plan_shown, play_moves, push_in, releases, set_aside, storage_of,
+}
+import ./rules/samples { night_solutions }
 
 with test_tabs
 
@@ -166,4 +169,46 @@ test "a swipe doesn't drop the releases that are set aside" {
     tab.cancel_touch()
     expect storage_of(tab) == before
   }
+}
+
+fn night_two_on_a_phone() -> BrowserTab {
+  tab = open_blank_tab()
+  tab.add_touch_screen()
+  tab.visit("/")
+  choose(tab, "Night 2")
+  play_moves(tab, night_solutions[1])
+  tab
+}
+
+// Where a point of the picture is on the page just now. A finger stays there if the picture moves.
+fn spot_of(tab: BrowserTab, x: F64, y: F64) -> (F64, F64) {
+  (yard, page) = (tab.bounding_box(css("#yard")), tab.bounding_box(css("html")))
+  scale = yard.width / width
+  (yard.x - page.x + x * scale, yard.y - page.y + y * scale)
+}
+
+// F's rails are at y = 417, and 120 m is at x = 818.
+test "on a narrow phone, a tap that slips on a wagon's own siding changes only its push" {
+  set_time_limit(120s)
+  is_finger = each(false, true)
+  tab = night_two_on_a_phone()
+  tab.resize(320, 800)
+  tab.tap("Release 2 from E")
+  wait(2s)
+  tab.scroll_by(css("#camera"), -150.0, 0.0)
+  (x, y) = spot_of(tab, 818.0, 404.0)
+  if is_finger {
+    tab.finger_down(css("html"), x, y)
+    tab.finger_move(css("html"), x + 2.0, y)
+    tab.finger_up()
+  } else {
+    tab.point_at(css("html"), x, y)
+    tab.pointer_down()
+    tab.point_at(css("html"), x + 2.0, y)
+    tab.pointer_up()
+  }
+
+  expect plan_shown(tab) == "f44 d112" and set_aside(tab) == ["Release 3 from F"]
+  push_in(tab, 2, 1, 100)
+  expect releases(tab).size == 3 and set_aside(tab) == []
 }
