@@ -212,3 +212,50 @@ test "on a narrow phone, a tap that slips on a wagon's own siding changes only i
   push_in(tab, 2, 1, 100)
   expect releases(tab).size == 3 and set_aside(tab) == []
 }
+
+// The drag sets releases aside, drops them, brings them back, and outlasts the camera's pause. A
+// page that's scrolled to its foot would move as it got shorter.
+test "the picture holds still through a drag, at any width, whatever the page says meanwhile" {
+  set_time_limit(120s)
+  window_width = each(320, 360, 480, 896, 1280)
+  tab = night_two_on_a_phone()
+  tab.set_reduced_motion(true)
+  tab.resize(window_width, if window_width < 896 { 900 } else { 650 })
+  for scroll in [-2000.0, 2000.0] {
+    for step in ["Earlier shift", "Later shift", "Release 2 from E"] { tab.click(step) }
+    tab.scroll_by(css(".bar"), 0.0, scroll)
+    tab.point_at(css("#yard"), 1000.0, 404.0)
+    still = tab.bounding_box(css("#yard"))
+    tab.pointer_down()
+    for (x, y, siding, open) in [
+      (818.0, 404.0, "F", 2),
+      (900.0, 359.0, "E", 2),
+      (818.0, 404.0, "F", 2),
+      (1100.0, 404.0, "F", 3),
+    ] {
+      tab.point_at(css("#yard"), x, y)
+      wait(500ms)
+      expect tab.bounding_box(css("#yard")) == still
+      expect tab.texts(css(".sign.chosen")) == [siding]
+      expect releases(tab).size - set_aside(tab).size == open
+    }
+
+    tab.pointer_up()
+    expect tab.bounding_box(css("#yard")) == still
+  }
+}
+
+test "the picture stays where it was after a tap, so that another goes to the same place" {
+  set_time_limit(120s)
+  tab = night_two_on_a_phone()
+  for window_width in 320..=400 by 20 {
+    tab.resize(window_width, 1400)
+    for (release, wagon, push, was) in [(1, 3, 240, 100), (2, 1, 45, 100)] {
+      push_in(tab, release, wagon, was)
+      top = tab.bounding_box(css("#yard")).y
+      tab.type("Push", "{push}")
+      expect tab.has_text(css(".brief"), "set aside") and tab.bounding_box(css("#yard")).y == top
+      tab.type("Push", "{was}")
+    }
+  }
+}
