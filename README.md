@@ -79,6 +79,8 @@ release it again. Your plans, pulls and best stars are kept in the browser.
   within half a second, and on the same spot, give or take 24 pixels.
 - A key that's held does only the job that it began with. X and Z keep changing that wagon's push, and
   N and the keys for releases keep stepping. The others act once.
+- A tap or drag aims where it points, at every width from 320 pixels up. The picture holds still under
+  it, whatever the page starts or stops saying, and a phone's picture doesn't pan meanwhile.
 
 ### Stars and the report
 

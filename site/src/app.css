@@ -28,7 +28,8 @@ main {
   line-height: 1.35;
 }
 
-.brief { max-width: 36rem; }
+.speech { display: grid; max-width: 36rem; }
+.room { display: none; }
 .wind { flex: none; font-size: 0.85rem; text-align: center; }
 .wind b { display: block; font-size: 1rem; }
 
@@ -43,13 +44,16 @@ main {
   background: var(--paper);
 }
 
-/* On a narrow screen the notices go above the picture. */
+/* On a narrow screen the notices go above the picture. Hidden copies of the longest remarks keep room
+   for them, so that the picture doesn't move under a finger when the remark changes. */
 @media (max-width: 56rem) {
   main { width: 100%; padding: 0; }
   .stage, .desk { border-radius: 0; }
   .desk { padding-inline: 0.5rem; }
   .notices { position: static; flex-direction: column; align-items: stretch; gap: 0.3rem; padding: 0.5rem; }
-  .brief { max-width: none; min-height: 4.4rem; font-size: 0.85rem; }
+  .speech { max-width: none; min-height: 4.4rem; font-size: 0.85rem; }
+  .speech p { grid-area: 1 / 1; }
+  .room { display: block; visibility: hidden; }
   .notices .wind { padding-block: 0.2rem; }
   .wind b { display: inline; font-size: inherit; }
 }

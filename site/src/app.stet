@@ -13,6 +13,7 @@ import ./modal { Cover, Modal }
 import ./picture/scene { Scene }
 import ./planning
 import ./playback
+import ./pointing
 import ./remarks
 import ./rules/forecast { carry_percent }
 import ./rules/logbook { Logbook }
@@ -42,12 +43,19 @@ view Page() {
     <Masthead/>
     <div class="stage" class.night={is_night(planning.number)}>
       <div class="notices">
-        <p class="brief">{remarks.remark}</p>
+        <div class="speech">
+          <p class="brief">{remarks.remark}</p>
+          for index, text in remarks.longest_remarks key index { <p class="room">{text}</p> }
+        </div>
         <WindNotice wind={planning.shift.wind}/>
       </div>
       <Camera><Scene/></Camera>
     </div>
-    <section class="desk" aria-label="Controls">
+    <section
+      class="desk"
+      aria-label="Controls"
+      style.min-height={if pointing.desk_height is some(height) { "{height}px" }}
+    >
       <ReleaseBar/>
       <tabs.Panel id="releases" class="release">
         if playback.is_showing {

@@ -4,6 +4,7 @@ import ./picture/geometry { width, x_at }
 import ./picture/poses { center_of_action }
 import ./planning
 import ./playback
+import ./pointing
 
 // The camera moves in strides, so that it isn't always fighting a finger that scrolls.
 const stride = 120.0
@@ -21,13 +22,27 @@ pub view Camera(children: view()) {
   task follow {
     restart on @target_x, planning.number
 
-    // This leaves a moment to meet the octopus, before the camera pans to the sidings.
-    if playback.is_planning { await sleep(1200ms) }
+    // This leaves a moment to meet the octopus, before the camera pans to the sidings. It doesn't
+    // if the player is aiming by then.
+    if playback.is_planning {
+      await sleep(1200ms)
+      if pointing.is_dragging { return }
+    }
+
     if not Window.matches_media("(max-width: 56rem)") { return }
     frame = page.rect("#camera") else return
     picture = page.rect("#yard") else return
     left = @target_x * picture.width / width - frame.width / 2.0
     Window.scroll("camera", left.to_int_clamped(0, 10_000), 0)
+  }
+
+  // A drag stops any pan that's under way, since the picture would slide on under the pointer.
+  task hold_still {
+    run while pointing.is_dragging
+
+    frame = page.rect("#camera") else return
+    picture = page.rect("#yard") else return
+    Window.scroll("camera", (frame.x - picture.x).round().to_int_clamped(0, 10_000), 0)
   }
 
   <div id="camera">children()</div>

@@ -231,7 +231,7 @@ test "the picture holds still through a drag, at any width, whatever the page sa
       (818.0, 404.0, "F", 2),
       (900.0, 359.0, "E", 2),
       (818.0, 404.0, "F", 2),
-      (1100.0, 404.0, "F", 3),
+      (1000.0, 404.0, "F", 3),
     ] {
       tab.point_at(css("#yard"), x, y)
       wait(500ms)

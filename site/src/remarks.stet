@@ -10,12 +10,17 @@ import ./rules/verdict { Verdict, verdict_on }
 import ./rules/wagon { Wagon, WagonNumber }
 import ./set_aside
 
+const after_a_pull = "Back over the hill, with the furthest first. Aim this string afresh, and mind any wagons that are still standing."
+
+// The longest things that may be said on this shift while a wagon is being aimed.
+pub live longest_remarks: List<Text> = [planning.duty.brief, after_a_pull, set_aside.longest_notice]
+
 pub live remark: Text = if not playback.is_showing and set_aside.notice is some(notice) {
   notice
 } else if not playback.is_showing and planning.lineup.release == 1 {
   planning.duty.brief
 } else if not playback.is_showing {
-  "Back over the hill, with the furthest first. Aim this string afresh, and mind any wagons that are still standing."
+  after_a_pull
 } else if playback.is_at_rest and playback.run is some(run) and playback.report is some(report) {
   advice_on(run, report)
 } else {
