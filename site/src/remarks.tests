@@ -1,5 +1,5 @@
 import test_tabs { css, open_tab }
-import ./player { open_on, play_moves, release_plan }
+import ./player { open_on, play_moves, push_in, release, release_plan }
 import ./rules/overtime { hand_made }
 import ./rules/pull { refusal_of }
 import ./rules/roster { nights, roster }
@@ -91,3 +91,36 @@ test "the octopus never scolds a bump while a train waits, or suggests a pull th
     }
   }
 }
+
+test "the octopus blames the wagon that drove a standing one in too fast" with test_tabs {
+  tab = open_on("Night 3")
+  play_moves(tab, "e180 c102 e175 e110 g120 c165, pull e, g175 g170 c181")
+  expect tab.count(css(".report .earned")) == 2
+  expect tab.texts(css(".ticket .bump"))
+    == ["Bump: wagon 4 into wagon 6, 15.8 km/h", "Bump: wagon 2 into engine C, 10.0 km/h"]
+  expect tab.texts(css(".brief")) == [
+    "Ouch. Wagon 4 came in too fast. Push it softer, and see that nothing shoves it from behind.",
+  ]
+
+  tab.click("Change the plan")
+  play_moves(tab, "g175 g170 c100")
+  expect tab.count(css(".report .earned")) == 3
+}
+
+test "the octopus names the release in which a standing wagon needs more of a push" with test_tabs {
+  tab = open_on("Night 1")
+  play_moves(tab, "e100 c108 g113, pull e, c107")
+  expect tab.count(css(".report .earned")) == 2
+    and tab.texts(css(".gap")) == ["Gap: wagon 2, 2.7 m"]
+  expect tab.texts(css(".brief"))
+    == ["Wagon 2 stopped short. Go back to release 1, and give it more of a push."]
+
+  push_in(tab, 1, 2, 112)
+  tab.click("Release 2 from E")
+  release(tab)
+  tab.click("Skip to the report")
+  expect tab.count(css(".report .earned")) == 3
+}
+
+expect advice_after(play(roster[0].shift, "c110 g113 c105"))
+  == "Wagon 1 stopped short. Give it more of a push."
