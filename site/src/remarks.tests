@@ -1,9 +1,12 @@
+import random
 import test_tabs { css, open_tab }
 import ./player { open_on, play_moves, push_in, release, release_plan }
+import ./rules/lineup { Lineup }
 import ./rules/overtime { hand_made }
 import ./rules/pull { refusal_of }
 import ./rules/roster { nights, roster }
-import ./rules/samples { order_at_200, play, play_at_random, run_of }
+import ./rules/samples { night_solutions, order_at_200, plan_of, play, play_at_random, run_of }
+import ./rules/shift { Shove }
 import ./rules/tracks { Siding }
 
 test "the octopus advises on the first thing that went wrong" with test_tabs {
@@ -92,9 +95,11 @@ test "the octopus never scolds a bump while a train waits, or suggests a pull th
   }
 }
 
+const driven_in = "e180 c102 e175 e110 g120 c165, pull e, g175 g170 c181"
+
 test "the octopus blames the wagon that drove a standing one in too fast" with test_tabs {
   tab = open_on("Night 3")
-  play_moves(tab, "e180 c102 e175 e110 g120 c165, pull e, g175 g170 c181")
+  play_moves(tab, driven_in)
   expect tab.count(css(".report .earned")) == 2
   expect tab.texts(css(".ticket .bump"))
     == ["Bump: wagon 4 into wagon 6, 15.8 km/h", "Bump: wagon 2 into engine C, 10.0 km/h"]
@@ -124,3 +129,66 @@ test "the octopus names the release in which a standing wagon needs more of a pu
 
 expect advice_after(play(roster[0].shift, "c110 g113 c105"))
   == "Wagon 1 stopped short. Give it more of a push."
+
+// Most trains still leave when only some of an answer's pushes are off, but with bumps and gaps.
+fn play_near_an_answer(seed: Int) -> List<Run> {
+  var rng = random.new(seed)
+  answers = [
+    (0, night_solutions[0]),
+    (1, night_solutions[1]),
+    (2, driven_in),
+    (3, night_solutions[3]),
+  ]
+  (night, moves) = answers[rng.below(answers.size)]
+  var runs = List<Run>(), lineup = Lineup(nights[night].shift)
+  for move in moves.split_text(", ") {
+    if move.strip_prefix("pull ") is some(name) {
+      siding = Siding.from_name(name) else panic("no such siding")
+      if refusal_of(siding, runs[runs.size - 1]) is not none { break }
+      lineup = Lineup.after_pull(runs[runs.size - 1], siding)
+    } else {
+      plan = plan_of(move).map(shove => Shove {
+        ..shove,
+        push: shove.push + if rng.below(4) == 0 { rng.between(-12, 30) } else { 0 },
+      })
+
+      if plan.size != lineup.string.size { break }
+      runs.push(Run(lineup, plan))
+    }
+  }
+
+  runs
+}
+
+// `runs` has each release so far.
+fn expect_sound_advice(runs: [Run]) {
+  advice = advice_after(runs[runs.size - 1])
+  for wagon in 1..=8 {
+    last = runs.last_where(run => run.lineup.string.has(wagon)) else continue
+    is_too_fast = advice.contains("Wagon {wagon} came in too fast")
+    if is_too_fast {
+      // It went over the hill in the release that's meant, and ran into something there.
+      meant = runs.first_where(run => advice.contains("too fast in release {run.lineup.release}"))
+        else runs[runs.size - 1]
+      expect meant.lineup.string.has(wagon)
+      expect meant.meetings.any(meeting => meant.wagons_at_rest()[meeting.wagon].number == wagon)
+    }
+
+    is_for_a_push = is_too_fast
+      or (advice.contains("Wagon {wagon} stopped short") and advice.contains("more of a push"))
+      or advice.lower_ascii().contains("push {wagon} ")
+    if is_for_a_push and last.lineup.release < runs.size {
+      expect advice.contains("release {last.lineup.release}")
+    }
+  }
+}
+
+test "advice on a push is about a wagon that was pushed, and says where if that wasn't just now" (
+  seed: Int,
+) {
+  set_time_limit(120s)
+  anyhow = play_at_random(hand_made[seed.floor_mod(hand_made.size)].shift, seed)
+  for runs in [play_near_an_answer(seed), anyhow] {
+    for count in 1..=runs.size { expect_sound_advice(runs[..count]) }
+  }
+}
