@@ -92,6 +92,10 @@ release it again. Your plans, pulls and best stars are kept in the browser.
 - A run that's left before its report earns no stars, though the cards tell how it would have ended.
 - When a train can't leave, the octopus speaks of what stops it, or suggests a pull, before any bump
   or gap elsewhere. If a wagon isn't the one that's wanted next, it names the engine.
+- A wagon is never said to have come in too fast in a release that it began standing. The octopus names
+  the string's wagon that drove it on, which is the last to have struck it, itself or through others.
+- Advice to change the push of a wagon that isn't in this string names the release in which it was last
+  pushed. If its bump was in an earlier one still, it names both, and says to change the earlier.
 
 ### Shifts and the logbook
 
@@ -166,7 +170,7 @@ page has keys for only nine. Speeds stop at 180 km/h, and no plan that's been me
   true length, and no others. A train that has left stays on it as it was, with its release. There are
   no stars unless every train departs, and one if that's over the booking. Otherwise it's one with both
   bumps and gaps, three with neither, or else two. Its totals, which engine or buffer stop a bump names,
-  which wagon it says is holding a train, and the verdict on each card are only tested.
+  which wagon drove a standing one into a bump, which wagon it says is holding a train, and the verdict on each card are only tested.
 - **Plans.** The player's choices make a plan only once every wagon has a siding, and it's those same
   choices.
 - **The page's state.** The run that the page holds is always a run of the open shift and release.

@@ -1,13 +1,14 @@
 // What the octopus has to say: the shift's brief at first, and advice once it has seen a run.
 import ./planning
 import ./playback
+import ./rules/bump { Bump }
 import ./rules/holdup { Holdup, helpful_pull, holdup_of }
 import ./rules/pull { offers_pull }
 import ./rules/report { Report, Train }
 import ./rules/run { Run, Stray }
 import ./rules/tracks { Siding }
-import ./rules/verdict { Verdict, verdict_on }
-import ./rules/wagon { Wagon, WagonNumber }
+import ./rules/verdict { verdict_on }
+import ./rules/wagon { WagonNumber }
 import ./set_aside
 
 const after_a_pull = "Back over the hill, with the furthest first. Aim this string afresh, and mind any wagons that are still standing."
@@ -43,13 +44,11 @@ fn advice_on(run: Run, report: Report) -> Text {
   }
 
   if run.strays.first() is some(stray) { return stray_advice(stray, run) }
-  for place, wagon in run.wagons_at_rest() {
-    if advice_for(wagon, verdict_on(place, run, report)) is some(advice) { return advice }
+  for place in 0..run.wagons_at_rest().size {
+    if advice_for(place, run, report) is some(advice) { return advice }
   }
 
-  if report.bumps.first() is some(bump) {
-    return "Wagon {bump.wagon} came in too fast in release {bump.release}. Go back, and push it softer."
-  }
+  if report.bumps.first() is some(bump) { return earlier_bump_advice(bump, run) }
 
   gappy = report.all_trains().first_where(train => not train.gaps.is_empty())
     else panic("only a gap is left to have cost the star")
@@ -115,10 +114,29 @@ fn unwanted_advice(wagon: Int, engine: Siding) -> Text {
   "Wagon {wagon} isn't what engine {engine.letter()} wants next. Have another look at the orders."
 }
 
-fn advice_for(wagon: Wagon, verdict: Verdict) -> Text? {
-  match verdict {
-    :bumped(_) => "Ouch. Wagon {wagon.number} came in too fast. Push it softer, and see that nothing shoves it from behind."
-    :short(_) | :stranded => "Wagon {wagon.number} stopped short. Give it more of a push."
+fn earlier_bump_advice(bump: Bump, run: Run) -> Text {
+  advice =
+    "Wagon {bump.driver} came in too fast in release {bump.release}. Go back, and push it softer"
+  if run.lineup.last_pushed_in(bump.driver) is some(last) and last != bump.release {
+    return "{advice} there, and not in release {last}, where it was last pushed."
+  }
+
+  "{advice}."
+}
+
+fn advice_for(place: Size, run: Run, report: Report) -> Text? {
+  wagon = run.wagons_at_rest()[place]
+  match verdict_on(place, run, report) {
+    :bumped(_) => {
+      bump = report.bumps.first_where(
+        other => other.release == report.release and other.wagon == wagon.number
+      ) else panic("the verdict is from this bump")
+      "Ouch. Wagon {bump.driver} came in too fast. Push it softer, and see that nothing shoves it from behind."
+    }
+    :short(_) | :stranded => match run.lineup.last_pushed_in(wagon.number) {
+      some(release) => "Wagon {wagon.number} stopped short. Go back to release {release}, and give it more of a push."
+      none => "Wagon {wagon.number} stopped short. Give it more of a push."
+    }
     :unwanted => unwanted_advice(wagon.number, wagon.shove.siding)
     :astray(_) | :struck(_) | :coupled | :spare => none
   }

@@ -130,6 +130,16 @@ test "the octopus names the release in which a standing wagon needs more of a pu
 expect advice_after(play(roster[0].shift, "c110 g113 c105"))
   == "Wagon 1 stopped short. Give it more of a push."
 
+test "an earlier bump is put down to the push that caused it, even if there's been another since" {
+  run = play(nights[1].shift, "e110 f110 e140 d115, pull e, f100 d112, pull f, d108 d104")
+  expect advice_after(run)
+    == "Wagon 3 came in too fast in release 1. Go back, and push it softer there, and not in release 2, where it was last pushed."
+
+  driven = Bump { release: 2, wagon: 4, driver: 3, struck: :engine(:d), closing_speed: 2000 }
+  expect earlier_bump_advice(driven, run)
+    == "Wagon 3 came in too fast in release 2. Go back, and push it softer."
+}
+
 // Most trains still leave when only some of an answer's pushes are off, but with bumps and gaps.
 fn play_near_an_answer(seed: Int) -> List<Run> {
   var rng = random.new(seed)

@@ -1,5 +1,6 @@
 // A bump as the report tells it, with both of its parties named.
 import ./meeting { Meeting }
+import ./run { Run }
 import ./shift { ReleaseNumber, Shift }
 import ./tracks { Siding }
 import ./wagon { Wagon, WagonNumber }
@@ -21,7 +22,34 @@ pub fn struck_in(meeting: Meeting, wagons: [Wagon], shift: Shift) -> Party {
   if shift.order_on(siding) is none { :buffer_stop(siding) } else { :engine(siding) }
 }
 
-pub data Bump { release: ReleaseNumber, wagon: WagonNumber, struck: Party, closing_speed: Int }
+// The wagon of the string whose push led to a meeting. A wagon that was standing moves only when it
+// or one that's coupled behind it is struck, so this follows those meetings back.
+pub fn driver_of(meeting: Meeting, run: Run) -> WagonNumber {
+  var place = meeting.wagon
+  for earlier in reverse run.meetings {
+    if place >= run.lineup.standing.size { break }
+
+    // The meetings of one tick are settled from the front.
+    if (earlier.tick, earlier.wagon) >= (meeting.tick, meeting.wagon) { continue }
+    wagons = run.frames[earlier.tick].wagons
+    if earlier.struck is some(struck)
+        and struck >= place
+        and wagons[struck].cut == wagons[place].cut {
+      place = earlier.wagon
+    }
+  }
+
+  run.wagons_at_rest()[place].number
+}
+
+// `driver` is `wagon` itself, unless that began the release standing and was driven on.
+pub data Bump {
+  release: ReleaseNumber,
+  wagon: WagonNumber,
+  driver: WagonNumber,
+  struck: Party,
+  closing_speed: Int,
+}
 
 pub fn Bump.damages(self, number: WagonNumber) -> Bool {
   @wagon == number or @struck == :wagon(number)

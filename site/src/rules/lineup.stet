@@ -17,8 +17,8 @@ const resting_levers: Levers = [:right, :left, :left, :left, :left, :right, :rig
 
 // `shift` is what's left of `whole_shift`. Its arrivals are the string, whose numbers are in
 // `string`, and its orders are the trains that still wait. `standing` has the wagons that earlier
-// releases left, in the order in which they last went over the hill. `departed` and `bumps` are
-// from those releases too.
+// releases left, in the order in which they last went over the hill. `earlier_strings`,
+// `departed` and `bumps` are from those releases too.
 pub type Lineup {
   pub readonly whole_shift: Shift,
   pub readonly release: ReleaseNumber = 1,
@@ -26,6 +26,7 @@ pub type Lineup {
   pub readonly string: List<WagonNumber>,
   pub readonly standing: List<Wagon> = [],
   pub readonly levers: Levers = resting_levers,
+  pub readonly earlier_strings: List<List<WagonNumber>> = [],
   pub readonly departed: List<Train> = [],
   pub readonly bumps: List<Bump> = [],
 }
@@ -151,6 +152,7 @@ pub fn Lineup.after_pull(run: Run, siding: Siding) -> Lineup {
     string,
     standing,
     levers,
+    earlier_strings: run.lineup.earlier_strings + [run.lineup.string],
     departed,
     bumps: report.bumps,
   }
@@ -181,6 +183,12 @@ proof fn loses_no_wagon(run: Run, report: Report, siding: Siding, number: Int) {
   prove times_among(wagons, number) == times_in(wagons.map(wagon => wagon.number), number)
   prove times_among(wagons, number)
     == times_among(run.lineup.standing, number) + times_in(run.lineup.string, number)
+}
+
+// The release in which a wagon last went over the hill, unless it's in this string.
+pub fn Lineup.last_pushed_in(self, number: WagonNumber) -> Int? {
+  if @string.has(number) { return none }
+  @earlier_strings.find_last_where(string => string.has(number)).map(index => index + 1)
 }
 
 pub fn Lineup.is_damaged(self, number: WagonNumber) -> Bool {

@@ -1,5 +1,5 @@
 // Once everything is at rest: which trains leave, with what bumps and gaps, for how many stars.
-import ./bump { Bump, struck_in }
+import ./bump { Bump, driver_of, struck_in }
 import ./laws/layout { keep_clear }
 import ./meeting { Meeting }
 import ./run { Run }
@@ -96,6 +96,7 @@ fn bump_of(meeting: Meeting, run: Run) -> Bump {
   Bump {
     release: run.lineup.release,
     wagon: wagons[meeting.wagon].number,
+    driver: driver_of(meeting, run),
     struck: struck_in(meeting, wagons, run.lineup.shift),
     closing_speed: meeting.closing_speed,
   }
