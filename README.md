@@ -131,6 +131,7 @@ release it again. Your plans, pulls and best stars are kept in the browser.
   says nothing. An older game's text stays under "logbook". Any other is copied to its own key, with
   ".unread" added, before it's saved over.
 - A browser's crash can lose the last minute of saves.
+- The octopus's words may cover the moon.
 
 ## What's proved
 
@@ -170,7 +171,8 @@ page has keys for only nine. Speeds stop at 180 km/h, and no plan that's been me
   true length, and no others. A train that has left stays on it as it was, with its release. There are
   no stars unless every train departs, and one if that's over the booking. Otherwise it's one with both
   bumps and gaps, three with neither, or else two. Its totals, which engine or buffer stop a bump names,
-  which wagon drove a standing one into a bump, which wagon it says is holding a train, and the verdict on each card are only tested.
+  which wagon drove a standing one into a bump, which wagon it says is holding a train, and the verdict
+  on each card are only tested.
 - **Plans.** The player's choices make a plan only once every wagon has a siding, and it's those same
   choices.
 - **The page's state.** The run that the page holds is always a run of the open shift and release.
@@ -213,6 +215,8 @@ animation and the making of an overtime shift, that's only tested.
   The test plays the browser's part, by letting the later write to each key win.
 - That the page has an aim for each wagon, has one of them selected, and has a run whenever it's
   showing one. Page tests check these after every event.
+- That a double press which closes a dialog does no more than a single one. The compiler checks only
+  that no view uses Stet's dialog but the one in modal.stet.
 - All that the page draws, says and saves, and its mouse, touch and keyboard controls. The tests
   check when sounds are due and that playing them breaks nothing, but nobody has listened to them.
 
@@ -222,7 +226,7 @@ In site/src, rules/ has the yard, with no vars or views. Start at tracks.stet, w
 yard.stet, and then lineup.stet and pull.stet for what happens between releases, and kept.stet for
 what a change of push does to the later ones. rules/laws/ has the terms and lemmas that their claims
 use, and none of it runs. picture/ draws the SVG, and desk/ has the controls below it. planning.stet
-and playback.stet hold the state.
+and playback.stet hold the state, and saved.stet keeps the logbook, as the notes of rules/note.stet.
 
 The page uses Stet's look, icons, tabs, dialog, tooltips and shortcuts, and a toast for a save that
 fails. It leaves out these parts:
