@@ -25,21 +25,18 @@ pub fn struck_in(meeting: Meeting, wagons: [Wagon], shift: Shift) -> Party {
 // The wagon of the string whose push led to a meeting. A wagon that was standing moves only when it
 // or one that's coupled behind it is struck, so this follows those meetings back.
 pub fn driver_of(meeting: Meeting, run: Run) -> WagonNumber {
-  var place = meeting.wagon
+  var cause = meeting
   for earlier in reverse run.meetings {
-    if place >= run.lineup.standing.size { break }
+    if cause.wagon >= run.lineup.standing.size { break }
 
     // The meetings of one tick are settled from the front.
-    if (earlier.tick, earlier.wagon) >= (meeting.tick, meeting.wagon) { continue }
+    if (earlier.tick, earlier.wagon) >= (cause.tick, cause.wagon) { continue }
+    struck = earlier.struck else continue
     wagons = run.frames[earlier.tick].wagons
-    if earlier.struck is some(struck)
-        and struck >= place
-        and wagons[struck].cut == wagons[place].cut {
-      place = earlier.wagon
-    }
+    if struck >= cause.wagon and wagons[struck].cut == wagons[cause.wagon].cut { cause = earlier }
   }
 
-  run.wagons_at_rest()[place].number
+  run.frames[cause.tick].wagons[cause.wagon].number
 }
 
 // `driver` is `wagon` itself, unless that began the release standing and was driven on.
