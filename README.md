@@ -77,8 +77,9 @@ release it again. Your plans, pulls and best stars are kept in the browser.
 - **Choosing a shift or closing a dialog never changes a plan or drops a release.** A double click or
   tap that closes a dialog does just what a single one does. Two presses count as double if they're
   within half a second, and on the same spot, give or take 24 pixels.
-- A key that's held does only the job that it began with. X and Z keep changing that wagon's push, and
-  N and the keys for releases keep stepping. The others act once.
+- A shortcut that's held does only the job that it began with. X and Z keep changing that wagon's push,
+  and N and the keys for releases keep stepping. The others act once. This rule is only for the game's
+  shortcuts, so Enter, held on "Pull E", also skips the pull.
 - A tap or drag aims where it points, at every width from 320 pixels up. The picture holds still under
   it, whatever the page starts or stops saying, and a phone's picture doesn't pan meanwhile.
 
