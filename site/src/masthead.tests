@@ -1,10 +1,9 @@
-import test_tabs { BrowserTab, css, open_blank_tab, open_tab, wait }
-import ./player { enter_plan, release_plan }
+import test_tabs { css, open_tab, wait }
+import ./older_games { open_older_game }
+import ./player { enter_plan, release_plan, stars_shown }
 import ./rules/samples { solutions }
 
 with test_tabs
-
-fn stars_shown(tab: BrowserTab) -> Int { tab.count(css("#shift .earned")) }
 
 test "the whole roster can be played for three stars a shift, and leads on to the nights" {
   set_time_limit(120s)
@@ -97,9 +96,7 @@ test "two tabs on different shifts keep each other's stars" {
 }
 
 test "a saved plan for the wrong number of wagons is set aside" {
-  tab = open_blank_tab()
-  tab.store(:local, "logbook", `{"entries":[[1,{"stars":2,"aims":[{"siding":"a","push":99}]}]]}`)
-  tab.visit("/")
+  tab = open_older_game(`{"entries":[[1,{"stars":2,"aims":[{"siding":"a","push":99}]}]]}`)
   expect stars_shown(tab) == 2
   expect tab.texts(css(".shove")) == ["No siding", "No siding", "No siding"]
 }
@@ -122,9 +119,7 @@ test "a run plays to its end if the sound is turned on partway" {
 }
 
 test "the roster offers the next overtime shift once one has been passed" {
-  tab = open_blank_tab()
-  tab.store(:local, "logbook", `{"entries":[[12,{"stars":0}],[9,{"stars":1}]]}`)
-  tab.visit("/")
+  tab = open_older_game(`{"entries":[[12,{"stars":0}],[9,{"stars":1}]]}`)
   tab.click(css("#shift"))
   expect tab.texts(css(".roster .title"))[8..].join(", ")
     == "9. Night 1, 10. Night 2, 11. Night 3, 12. Night 4, 13. Overtime 1, 14. Overtime 2, 16. Overtime 4"

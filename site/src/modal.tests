@@ -1,4 +1,5 @@
 import test_tabs { BoundingBox, BrowserTab, css, open_blank_tab, wait }
+import ./older_games { from_before_notes, open_older_game }
 import ./player {
   choose, finish_night_two, plan_shown, play_moves, push_in, releases, set_aside, storage_of,
 }
@@ -27,29 +28,10 @@ fn press_at(tab: BrowserTab, pointer: Pointer, spot: (F64, F64)) {
 
 fn middle_of(box: BoundingBox) -> (F64, F64) { (box.x + box.width / 2.0, box.y + box.height / 2.0) }
 
-// The game saved this while it kept everything under one key. It's the Night 2 answer, with "e240"
-// for wagon 3.
-const old_logbook = [
-  `{"last_opened":1,"entries":[],"last_night":10,"nights":[[10,{"stars":3,"aims":[`,
-  `{"siding":"e","push":110},{"siding":"f","push":110},{"siding":"e","push":240},`,
-  `{"siding":"d","push":115}],"later":[],"aside":[`,
-  `{"release":{"pulled":"e","aims":[{"siding":"f","push":100},{"siding":"d","push":112}]},`,
-  `"string":[1,3]},`,
-  `{"release":{"pulled":"f","aims":[{"siding":"d","push":108},{"siding":"d","push":104}]},`,
-  `"string":[2,1]}]}]]}`,
-].join("")
-
-fn open_old_game() -> BrowserTab {
-  tab = open_blank_tab()
-  tab.store(:local, "logbook", old_logbook)
-  tab.visit("/")
-  tab
-}
-
 test "a double click in the roster opens a shift as it was left, and a later click aims" {
   set_time_limit(120s)
   is_old = each(false, true)
-  tab = if is_old { open_old_game() } else { finish_night_two() }
+  tab = if is_old { open_older_game(from_before_notes) } else { finish_night_two() }
   tab.resize(1920, 1080)
   if not is_old { push_in(tab, 1, 3, 240) }
   tab.click("Earlier shift")
@@ -100,7 +82,7 @@ test "a double click on the roster's Close only closes it" {
 test "whatever lies behind a dialog, the rest of a double press that closed it does nothing" {
   set_time_limit(120s)
   (opener, pointer) = (each(css("#shift"), "How to play"), each(Pointer.all))
-  tab = open_old_game()
+  tab = open_older_game(from_before_notes)
   tab.resize(1100, 1000)
   yard = tab.bounding_box(css("#yard"))
   controls = ["Push", "Harder", "Siding A", "Later shift", css(".go")]
@@ -135,7 +117,7 @@ test "whatever lies behind a dialog, the rest of a double press that closed it d
 
 test "a press counts if it's elsewhere, or more than half a second after the one that closed" {
   (pause, shift) = each((0ms, -60.0), (510ms, 0.0))
-  tab = open_old_game()
+  tab = open_older_game(from_before_notes)
   spot = middle_of(tab.bounding_box("Siding B"))
   tab.click(css("#shift"))
   wait(1s)

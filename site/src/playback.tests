@@ -1,6 +1,6 @@
 import test_tabs { BrowserTab, css, open_tab, wait }
 import ./picture/geometry { Point, meters_at, point_on, width }
-import ./player { open_on, play_moves, release_plan }
+import ./player { open_on, play_moves, release_plan, x_of }
 import ./rules/tracks { Siding }
 
 with test_tabs
@@ -102,18 +102,13 @@ test "the log says why a wagon went astray" {
   expect tab.texts(css(".log .stray"))[0] == "Wagon 2 goes astray: wagon 1 is still on switch 1."
 }
 
-fn x_of(tab: BrowserTab, wagon: Str) -> F64 {
-  transform = tab.attribute(css(".wagon", text: wagon), "transform") else panic("not placed")
-  transform["translate(".size..].cut(' ').0.to_float() else panic("not a number")
-}
-
 test "a finished train pulls out of the picture, and an unfinished one stays" {
   tab = open_tab("/")
   release_plan(tab, "c119 g40 a40")
   tab.click("Skip to the report")
   wait(6s)
-  expect x_of(tab, "2") > 1440.0 + 22.0
-  expect x_of(tab, "1") == 1214.0
+  expect x_of(tab, 2) > 1440.0 + 22.0
+  expect x_of(tab, 1) == 1214.0
 
   // The engines began 22 beyond their couplings, which were at x = 1236 on C, and x = 1192 on G.
   expect tab.count(css(`.placed-engine[transform^="translate(1258.0"]`)) == 1
@@ -159,7 +154,7 @@ test "a switch stops being red once its wagon has been pulled away" {
   tab.click("Skip to the report")
   expect tab.texts(css(".held")) == ["5", "5"]
   wait(6s)
-  expect x_of(tab, "3") > 1440.0
+  expect x_of(tab, 3) > 1440.0
   expect tab.texts(css(".held")) == []
 }
 
@@ -202,18 +197,18 @@ test "every wheel stays on the rails, even as an engine backs down the ladder" {
 test "a pull is seen, moves only its own wagons, and ends at the next plan" {
   tab = open_on("Night 2")
   play_moves(tab, "e110 f110 e70 d115")
-  start = ["1", "2", "3"].map(wagon => x_of(tab, wagon))
+  start = [1, 2, 3].map(wagon => x_of(tab, wagon))
   tab.click("Pull E")
-  expect ["1", "2", "3"].map(wagon => x_of(tab, wagon)) == start
+  expect [1, 2, 3].map(wagon => x_of(tab, wagon)) == start
   expect tab.attribute(css(".switch", text: "1"), "data-side") == "right"
 
   wait(1500ms)
   tab.press("a")
-  expect 268.0 < x_of(tab, "1") < start[0] and 224.0 < x_of(tab, "3") < start[2]
-  expect tab.is_visible("Skip the pull") and x_of(tab, "2") == start[1]
+  expect 268.0 < x_of(tab, 1) < start[0] and 224.0 < x_of(tab, 3) < start[2]
+  expect tab.is_visible("Skip the pull") and x_of(tab, 2) == start[1]
 
   wait(3s)
-  expect ["1", "2", "3"].map(wagon => x_of(tab, wagon)) == [268.0, start[1], 224.0]
+  expect [1, 2, 3].map(wagon => x_of(tab, wagon)) == [268.0, start[1], 224.0]
   expect tab.texts(css(".shove")) == ["No siding", "No siding"]
 }
 

@@ -1,6 +1,7 @@
 // The steps that page tests share.
 import test_tabs { BrowserTab, css, open_tab }
-import ./rules/samples { night_solutions, plan_of }
+import ./picture/geometry { meters_at }
+import ./rules/samples { moves_of, night_solutions, plan_of }
 
 pub fn enter_plan(tab: BrowserTab, plan: Str) {
   for place, shove in plan_of(plan) {
@@ -22,15 +23,23 @@ pub fn release(tab: BrowserTab) {
   tab.click("Release the string")
 }
 
+pub fn release_to_report(tab: BrowserTab) {
+  release(tab)
+  tab.click("Skip to the report")
+}
+
 // Plays moves such as "e100 c108 g113, pull e, c118", and skips through each.
 pub fn play_moves(tab: BrowserTab, moves: Str) {
-  for move in moves.split_text(", ") {
-    if move.strip_prefix("pull ") is some(siding) {
-      tab.click("Pull {siding.upper_ascii()}")
-      tab.click("Skip the pull")
-    } else {
-      release_plan(tab, move)
-      tab.click("Skip to the report")
+  for move in moves_of(moves) {
+    match move {
+      :release(plan) => {
+        enter_plan(tab, plan)
+        release_to_report(tab)
+      }
+      :pull(siding) => {
+        tab.click("Pull {siding.letter()}")
+        tab.click("Skip the pull")
+      }
     }
   }
 }
@@ -71,6 +80,18 @@ pub fn releases(tab: BrowserTab) -> List<Text> { tab.texts(css(".releases [role=
 pub fn set_aside(tab: BrowserTab) -> List<Text> {
   tab.texts(css(".releases [role=tab]:is(:disabled, [aria-disabled=true])"))
 }
+
+// The open shift's best stars, as the masthead shows them.
+pub fn stars_shown(tab: BrowserTab) -> Int { tab.count(css("#shift .earned")) }
+
+// Where a wagon's middle is drawn, in the picture's units.
+pub fn x_of(tab: BrowserTab, wagon: Int) -> F64 {
+  transform = tab.attribute(css(".wagon", text: "{wagon}"), "transform") else panic("not placed")
+  transform["translate(".size..].cut(' ').0.to_float() else panic("not a number")
+}
+
+// Where its nose is, in meters. That's 5 m ahead of its middle.
+pub fn nose_of(tab: BrowserTab, wagon: Int) -> F64 { meters_at(x_of(tab, wagon)) + 5.0 }
 
 // All that the browser holds.
 pub fn storage_of(tab: BrowserTab) -> Map<Text, Text?> {

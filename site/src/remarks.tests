@@ -2,10 +2,11 @@ import random
 import test_tabs { css, open_tab }
 import ./player { open_on, play_moves, push_in, release, release_plan }
 import ./rules/lineup { Lineup }
-import ./rules/overtime { hand_made }
 import ./rules/pull { refusal_of }
 import ./rules/roster { nights, roster }
-import ./rules/samples { night_solutions, order_at_200, plan_of, play, play_at_random, run_of }
+import ./rules/samples {
+  moves_of, night_solutions, order_at_200, plan_of, play, play_at_random, run_of,
+}
 import ./rules/shift { Shove }
 import ./rules/tracks { Siding }
 
@@ -84,7 +85,7 @@ test "a stray isn't blamed for being close behind a wagon that was already stand
 test "the octopus never scolds a bump while a train waits, or suggests a pull that's refused" (
   seed: Int,
 ) {
-  for run in play_at_random(hand_made[seed.floor_mod(hand_made.size)].shift, seed) {
+  for run in play_at_random(seed) {
     advice = advice_after(run)
     if Report(run).stars() == 0 { expect not advice.contains("too fast") }
     for siding in Siding.all {
@@ -151,19 +152,21 @@ fn play_near_an_answer(seed: Int) -> List<Run> {
   ]
   (night, moves) = answers[rng.below(answers.size)]
   var runs = List<Run>(), lineup = Lineup(nights[night].shift)
-  for move in moves.split_text(", ") {
-    if move.strip_prefix("pull ") is some(name) {
-      siding = Siding.from_name(name) else panic("no such siding")
-      if refusal_of(siding, runs[runs.size - 1]) is not none { break }
-      lineup = Lineup.after_pull(runs[runs.size - 1], siding)
-    } else {
-      plan = plan_of(move).map(shove => Shove {
-        ..shove,
-        push: shove.push + if rng.below(4) == 0 { rng.between(-12, 30) } else { 0 },
-      })
+  for move in moves_of(moves) {
+    match move {
+      :release(answer) => {
+        plan = plan_of(answer).map(shove => Shove {
+          ..shove,
+          push: shove.push + if rng.below(4) == 0 { rng.between(-12, 30) } else { 0 },
+        })
 
-      if plan.size != lineup.string.size { break }
-      runs.push(Run(lineup, plan))
+        if plan.size != lineup.string.size { break }
+        runs.push(Run(lineup, plan))
+      }
+      :pull(siding) => {
+        if refusal_of(siding, runs[runs.size - 1]) is not none { break }
+        lineup = Lineup.after_pull(runs[runs.size - 1], siding)
+      }
     }
   }
 
@@ -197,7 +200,7 @@ test "advice on a push is about a wagon that was pushed, and says where if that 
   seed: Int,
 ) {
   set_time_limit(120s)
-  anyhow = play_at_random(hand_made[seed.floor_mod(hand_made.size)].shift, seed)
+  anyhow = play_at_random(seed)
   for runs in [play_near_an_answer(seed), anyhow] {
     for count in 1..=runs.size { expect_sound_advice(runs[..count]) }
   }

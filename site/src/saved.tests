@@ -1,9 +1,10 @@
 import json
 import random
 import test_tabs { BrowserTab, css, open_blank_tab, open_tab }
+import ./older_games { from_before_nights, open_older_game }
 import ./player {
   choose, enter_plan, finish_night_two, plan_shown, play_moves, push_in, release, release_plan,
-  releases, storage_of,
+  releases, stars_shown, storage_of,
 }
 import ./rules/aim { blank_aims }
 import ./rules/roster { roster }
@@ -81,19 +82,9 @@ test "a change to one wagon keeps the others as they were saved, even if this ta
   expect deaf.texts(css(".shove")) == ["A · 9.0 km/h", "G · 11.3 km/h", "C · 11.3 km/h"]
 }
 
-// This is what the game saved before there were nights.
-const old_logbook = [
-  `{"last_opened":9,"entries":[[9,{"stars":3,"aims":[{"siding":"g","push":121},`,
-  `{"siding":"b","push":194},{"siding":"i","push":179},{"siding":"i","push":109},`,
-  `{"siding":"b","push":118},{"siding":"b","push":112},{"siding":"g","push":111},`,
-  `{"siding":"i","push":100}]}]]}`,
-].join("")
-
 test "an overtime shift keeps what was saved before there were nights" {
-  tab = open_blank_tab()
-  tab.store(:local, "logbook", old_logbook)
-  tab.visit("/")
-  expect tab.texts(css("#shift")) == ["13. Overtime 1"] and tab.count(css("#shift .earned")) == 3
+  tab = open_older_game(from_before_nights)
+  expect tab.texts(css("#shift")) == ["13. Overtime 1"] and stars_shown(tab) == 3
   expect tab.texts(css(".name")).join(", ")
     == "1 Coral, 2 Empty cage, 3 Empty cage, 4 Ink, 5 Kelp, 6 Kelp, 7 Kelp, 8 Coral"
   release(tab)
@@ -104,12 +95,12 @@ test "an overtime shift keeps what was saved before there were nights" {
   expect tab.texts(css(".shove")) == ["No siding", "No siding", "No siding"]
   enter_plan(tab, "e100")
   tab.reload()
-  expect tab.texts(css("#shift")) == ["9. Night 1"] and tab.count(css("#shift .earned")) == 0
+  expect tab.texts(css("#shift")) == ["9. Night 1"] and stars_shown(tab) == 0
   expect tab.texts(css(".shove"))[0] == "E · 10.0 km/h"
 
   for _ in 0..4 { tab.click("Later shift") }
   tab.reload()
-  expect tab.texts(css(".shove"))[0] == "G · 12.1 km/h" and tab.count(css("#shift .earned")) == 3
+  expect tab.texts(css(".shove"))[0] == "G · 12.1 km/h" and stars_shown(tab) == 3
 }
 
 // A browser has no lock on its storage, and a window hears of another's save a moment late. So two
@@ -136,8 +127,6 @@ fn open_beside(other: BrowserTab) -> BrowserTab {
   tab.visit("/")
   tab
 }
-
-fn stars_shown(tab: BrowserTab) -> Int { tab.count(css("#shift .earned")) }
 
 // The plan of each of the open shift's releases, which are left with the first open.
 fn plans_shown(tab: BrowserTab) -> List<Text> {

@@ -1,5 +1,5 @@
 import test_tabs { BrowserTab, css }
-import ../player { open_on, play_moves }
+import ../player { open_on, play_moves, stars_shown }
 import ../rules/samples { night_solutions }
 
 with test_tabs
@@ -21,7 +21,7 @@ test "a pulled wagon is planned afresh, with the standing wagons in view" {
   expect tab.texts(css(".ticket h3"))
     == ["C Departed after release 2", "G Departed after release 1"]
   expect tab.texts(css(".totals")) == ["2 of 2 trains away, 0 bumps, 0 gaps"]
-  expect tab.count(css("#shift .earned")) == 3 and tab.count(css(".pulls")) == 0
+  expect stars_shown(tab) == 3 and tab.count(css(".pulls")) == 0
   tab.click("Change the plan")
   expect tab.texts(css(".verdict")) == ["Coupled"] and tab.count(css(".stale")) == 0
 }
@@ -72,7 +72,7 @@ test "the nights can be played for three stars each, and lead on to overtime" {
   tab = open_on("Night 1")
   for solution in night_solutions {
     play_moves(tab, solution)
-    expect tab.count(css("#shift .earned")) == 3
+    expect stars_shown(tab) == 3
     tab.click("Next shift")
   }
 

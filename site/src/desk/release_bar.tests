@@ -1,7 +1,8 @@
-import test_tabs { BrowserTab, css, open_blank_tab, open_tab }
-import ../picture/geometry { meters_at }
+import test_tabs { BrowserTab, css, open_tab }
+import ../older_games { from_before_kept_releases, open_older_game }
 import ../player {
-  finish_night_two, open_on, play_moves, push_in, release, releases, set_aside, storage_of,
+  finish_night_two, nose_of, open_on, play_moves, push_in, release, release_to_report, releases,
+  set_aside, stars_shown, storage_of,
 }
 import ../rules/samples { night_solutions }
 
@@ -10,11 +11,6 @@ with test_tabs
 const all_three: List<Text> = ["Release 1", "Release 2 from E", "Release 3 from F"]
 
 fn open_one(tab: BrowserTab) -> Text { tab.texts(css(".releases [aria-selected=true]"))[0] }
-
-fn release_to_report(tab: BrowserTab) {
-  release(tab)
-  tab.click("Skip to the report")
-}
 
 test "each shift says how many releases it's booked for" {
   tab = open_on("All arms on deck")
@@ -41,7 +37,7 @@ test "every plan and pull outlasts a reload, and another siding drops only the l
   tab.click("Siding G")
   expect releases(tab) == all_three[..2]
   tab.reload()
-  expect releases(tab) == all_three[..2] and tab.count(css("#shift .earned")) == 3
+  expect releases(tab) == all_three[..2] and stars_shown(tab) == 3
   expect tab.texts(css(".shove")) == ["G · 10.0 km/h", "D · 11.2 km/h"]
 }
 
@@ -88,25 +84,9 @@ test "a tab that hasn't heard of a change can't pull its old plan back" {
   expect releases(deaf) == ["Release 1"] and deaf.texts(css(".shove"))[2] == "A · 10.0 km/h"
 }
 
-// The game saved this before a push could keep releases. It's Night 2, with "d135" for wagon 4.
-const old_logbook = [
-  `{"last_opened":1,"entries":[],"last_night":10,"nights":[[10,{"stars":2,"aims":[`,
-  `{"siding":"e","push":110},{"siding":"f","push":110},{"siding":"e","push":100},`,
-  `{"siding":"d","push":135}],"later":[`,
-  `{"pulled":"e","aims":[{"siding":"f","push":100},{"siding":"d","push":112}]},`,
-  `{"pulled":"f","aims":[{"siding":"d","push":108},{"siding":"d","push":104}]}]}]]}`,
-].join("")
-
-fn open_old_game() -> BrowserTab {
-  tab = open_blank_tab()
-  tab.store(:local, "logbook", old_logbook)
-  tab.visit("/")
-  tab
-}
-
 test "a softer push mends a bump, and keeps the later releases" {
   is_old = each(false, true)
-  tab = if is_old { open_old_game() } else { open_on("Night 2") }
+  tab = if is_old { open_older_game(from_before_kept_releases) } else { open_on("Night 2") }
   if not is_old {
     play_moves(tab, "e110 f110 e100 d135, pull e, f100 d112, pull f, d108 d104")
     expect tab.texts(css(".ticket .bump")) == ["Bump: wagon 4 into engine D, 8.3 km/h"]
@@ -116,16 +96,10 @@ test "a softer push mends a bump, and keeps the later releases" {
   expect releases(tab) == all_three
   tab.click(all_three[2])
   expect tab.texts(css(".shove")) == ["D · 10.8 km/h", "D · 10.4 km/h"]
-  expect tab.count(css("#shift .earned")) == 2
+  expect stars_shown(tab) == 2
   release_to_report(tab)
   expect tab.texts(css(".totals")) == ["1 of 1 trains away, 0 bumps, 0 gaps"]
-  expect tab.count(css("#shift .earned")) == 3
-}
-
-// A wagon is placed by its middle, which is 5 m behind its nose.
-fn nose_of(tab: BrowserTab, wagon: Int) -> F64 {
-  placement = tab.attribute(css(".wagon", text: "{wagon}"), "transform") else panic("it's drawn")
-  meters_at(placement["translate(".size..].cut(' ').0.to_float() else panic("not a number")) + 5.0
+  expect stars_shown(tab) == 3
 }
 
 test "a kept release opens on the yard as the new push leaves it, and may score less" {
@@ -137,7 +111,7 @@ test "a kept release opens on the yard as the new push leaves it, and may score 
   release_to_report(tab)
   expect tab.texts(css(".ticket .bump")) == ["Bump: wagon 1 into wagon 2, 7.2 km/h"]
   expect tab.texts(css(".gap")) == ["Gap: wagon 1, 14.6 m"]
-  expect tab.count(css(".report .earned")) == 1 and tab.count(css("#shift .earned")) == 3
+  expect tab.count(css(".report .earned")) == 1 and stars_shown(tab) == 3
 }
 
 test "another siding drops the later releases, even if it's put back" {
@@ -146,7 +120,7 @@ test "another siding drops the later releases, even if it's put back" {
   expect tab.texts(css(".warning"))
     == ["Changing only a push keeps the later releases. Another siding or pull drops them."]
   for key in ["4", "c", "d"] { tab.press(key) }
-  expect releases(tab) == ["Release 1"] and tab.count(css("#shift .earned")) == 3
+  expect releases(tab) == ["Release 1"] and stars_shown(tab) == 3
   expect tab.count(css(".warning")) == 0
   tab.click("How to play")
   expect tab.has_text(css("dialog"), "Changing only a push keeps the later releases.")
@@ -168,19 +142,19 @@ test "a tab stays on its release through another's pushes, until that's set asid
 }
 
 test "a tab leaves a run for its plan once another has changed the yard that it began on" {
-  first = open_old_game()
+  first = open_older_game(from_before_kept_releases)
   second = open_tab("/")
   release(second)
   push_in(first, 1, 4, 115)
   expect open_one(second) == all_three[2] and second.count(css(".wagon.damaged")) == 0
-  expect second.count(css("#shift .earned")) == 2
+  expect stars_shown(second) == 2
   release_to_report(second)
-  expect first.count(css("#shift .earned")) == 3
+  expect stars_shown(first) == 3
 }
 
 test "releases that are set aside can't be opened, outlast a reload, and come back" {
   is_old = each(false, true)
-  tab = if is_old { open_old_game() } else { finish_night_two() }
+  tab = if is_old { open_older_game(from_before_kept_releases) } else { finish_night_two() }
   push_in(tab, 1, 3, 240)
   tab.reload()
   tab.press(".")

@@ -1,8 +1,7 @@
 import ../rules/lineup { Lineup }
-import ../rules/overtime { hand_made }
 import ../rules/report { Report }
 import ../rules/roster { nights, roster }
-import ../rules/samples { order_at_200, plan_of, play, play_at_random, run_of }
+import ../rules/samples { SoftPush, order_at_200, plan_of, play, play_at_random, run_of }
 import ../rules/shift { Kind, Push }
 import ../rules/tracks { Siding, Track }
 import ../rules/units { meter }
@@ -19,9 +18,6 @@ test "coupled wagons are drawn 10 m apart, from when they come to rest until the
     expect (poses[ahead].nose - poses[behind].nose - 10.0).abs() < 0.001
   }
 }
-
-// Soft pushes leave wagons standing on the switches.
-type SoftPush = Push where it <= 110
 
 // Each engine that's to leave is given an order for just what reached its siding.
 test "a switch is drawn held just while a wagon is drawn over it" (
@@ -68,7 +64,7 @@ fn are_clear(one: WagonPose, other: WagonPose) -> Bool {
 }
 
 fn expect_clear_hauls(seed: Int) {
-  runs = play_at_random(hand_made[seed.floor_mod(hand_made.size)].shift, seed)
+  runs = play_at_random(seed)
   for index in 1..runs.size {
     lineup = runs[index].lineup
     wagons = runs[index - 1].wagons_at_rest().filter(wagon => lineup.string.has(wagon.number))
@@ -89,7 +85,7 @@ test "a pulled wagon passes one that has cleared its switch by less than a meter
 test "a train has gone once it's out of the picture, which only one that leaves ever is" (
   seed: Int,
 ) {
-  for run in play_at_random(hand_made[seed.floor_mod(hand_made.size)].shift, seed) {
+  for run in play_at_random(seed) {
     trains = Report(run).trains
     for train in trains {
       expect has_gone(run, train, F64(run.last_tick() + 400)) == train.departs()

@@ -1,4 +1,3 @@
-import ./overtime { hand_made }
 import ./report { Report }
 import ./samples { order_at_200, play, play_at_random }
 import ./shift { Kind }
@@ -6,7 +5,7 @@ import ./shift { Kind }
 test "a bump's driver is in the string, and is the wagon itself unless that was standing" (
   seed: Int,
 ) {
-  for run in play_at_random(hand_made[seed.floor_mod(hand_made.size)].shift, seed) {
+  for run in play_at_random(seed) {
     for bump in Report(run).bumps.filter(other => other.release == run.lineup.release) {
       expect run.lineup.string.has(bump.driver)
       expect (bump.driver == bump.wagon) == run.lineup.string.has(bump.wagon)

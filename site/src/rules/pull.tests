@@ -1,6 +1,5 @@
-import ./overtime { hand_made }
 import ./roster { nights, roster }
-import ./samples { order_at_200, play, play_at_random, run_of }
+import ./samples { order_at_200, play, play_at_random, run_of, shift_picked_by }
 import ./shift { Kind, Shift }
 import ./story { story_of }
 import ./units { distance_text, in_meters, speed_text }
@@ -143,9 +142,9 @@ test "the longest string can be pulled and released four times" {
 }
 
 test "however a shift is played, its report and its log keep track of every wagon" (seed: Int) {
-  shift = hand_made[seed.floor_mod(hand_made.size)].shift
+  shift = shift_picked_by(seed)
   var bumps = 0, damaged = Set<WagonNumber>()
-  for run in play_at_random(shift, seed) {
+  for run in play_at_random(seed) {
     (wagons, report) = (run.wagons_at_rest(), Report(run))
     for place, wagon in wagons {
       expect wagon.kind == shift.arrivals[wagon.number - 1]

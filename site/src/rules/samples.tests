@@ -1,11 +1,15 @@
 import random
 import ./aim { Aim }
 import ./lineup { Lineup }
+import ./overtime { hand_made }
 import ./pull { refusal_of }
 import ./run { Run }
 import ./shift { Kind, Order, Push, Shift, Shove, Wind }
 import ./tracks { Siding }
 import ./units { meter }
+
+// Soft pushes leave wagons crowded on the switches, where most of them couple.
+pub type SoftPush = Push where it <= 110
 
 pub fn order_at_200(siding: Siding, wagons: List<Kind>) -> Order {
   Order { siding, engine: 200 * meter, wagons }
@@ -28,24 +32,36 @@ pub fn aims_from(text: Str) -> List<Aim> {
   plan_of(text).map(shove => Aim { siding: shove.siding, push: shove.push })
 }
 
-// Reads plans with the pulls between them, as in "e100 c108 g113, pull e, c118", and gives the last
-// run.
-pub fn play(shift: Shift, moves: Str) -> Run {
-  parts = moves.split_text(", ").list()
-  var run = Run(Lineup(shift), plan_of(parts[0]))
-  for at in 1..parts.size by 2 {
-    siding = Siding.from_name(parts[at]["pull ".size..]) else panic("no such siding")
-    run = Run(Lineup.after_pull(run, siding), plan_of(parts[at + 1]))
-  }
+pub type Move = release(plan: Text) | pull(Siding)
 
-  run
+// Reads plans with the pulls between them, as in "e100 c108 g113, pull e, c118".
+pub fn moves_of(text: Str) -> List<Move> {
+  text.split_text(", ").list().map(part => match part.strip_prefix("pull ") {
+    some(name) => Move.pull(Siding.from_name(name) else panic("no such siding"))
+    none => Move.release(Text(part))
+  })
 }
 
-// Plays for as long as there's a siding to pull. Most wagons are sent to an engine that wants their
-// kind, and many are pushed so softly that they stall on the switches.
-pub fn play_at_random(shift: Shift, seed: Int) -> List<Run> {
+// Gives the last run of these moves.
+pub fn play(shift: Shift, moves: Str) -> Run {
+  var lineup = Lineup(shift), latest: Run? = none
+  for move in moves_of(moves) {
+    match move {
+      :release(plan) => latest = Run(lineup, plan_of(plan))
+      :pull(siding) => lineup = Lineup.after_pull(latest else panic("nothing to pull"), siding)
+    }
+  }
+
+  latest else panic("nothing was released")
+}
+
+pub fn shift_picked_by(seed: Int) -> Shift { hand_made[seed.floor_mod(hand_made.size)].shift }
+
+// Plays the seed's shift for as long as there's a siding to pull. Most wagons are sent to an engine
+// that wants their kind, and many are pushed so softly that they stall on the switches.
+pub fn play_at_random(seed: Int) -> List<Run> {
   var rng = random.new(seed)
-  var runs = List<Run>(), lineup = Lineup(shift)
+  var runs = List<Run>(), lineup = Lineup(shift_picked_by(seed))
   loop {
     plan = lineup.shift.arrivals.map(kind => {
       wanting =

@@ -1,3 +1,4 @@
+import ./samples { SoftPush }
 import ./shift { Kind, Order, Push, SidingEnd, Wind }
 import ./tracks { Siding }
 import ./units { in_meters, kmh, meter }
@@ -98,9 +99,6 @@ test "wagons roll only forward, cuts hold together, and all come to rest" (
 ) {
   expect_to_hold_together(yard_of(wagons, wind))
 }
-
-// Soft pushes crowd the wagons on the switches, where most of them couple.
-type SoftPush = Push where it <= 110
 
 test "cuts hold together in a crowded yard, with an engine in every siding" (
   wagons: [(Kind, Siding, SoftPush); 8],
