@@ -42,3 +42,10 @@ test "a lever leans the way that its switch lies" {
   expect tab.attribute(css(".lever:nth-of-type(1)"), "d") == "M 70.0 570.0 L 87.9 529.8"
   expect tab.attribute(css(".lever:nth-of-type(2)"), "d") == "M 130.0 570.0 L 112.1 529.8"
 }
+
+// A clockwise turn swings the hanging sock to the left, toward the hill.
+test "a headwind blows the windsock toward the hill" {
+  tab = open_tab("/")
+  for _ in 0..2 { tab.click("Later shift") }
+  expect (tab.attribute(css(".sock"), "style") else "").contains(" 42deg")
+}

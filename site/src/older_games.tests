@@ -1,5 +1,9 @@
-// What older games saved under "logbook", for the tests that open it.
-import test_tabs { BrowserTab, open_blank_tab }
+// What older games saved under "logbook", and how this one opens it.
+import json
+import test_tabs { BrowserTab, css, open_blank_tab, open_tab }
+import ./player { enter_plan, plan_shown, play_moves, release, stars_shown }
+
+with test_tabs
 
 // This has a three-star plan for Overtime 1, which was shift 9 before there were nights.
 pub const from_before_nights = [
@@ -35,4 +39,41 @@ pub fn open_older_game(logbook: Str) -> BrowserTab {
   tab.store(:local, "logbook", logbook)
   tab.visit("/")
   tab
+}
+
+test "an overtime shift keeps what was saved before there were nights" {
+  tab = open_older_game(from_before_nights)
+  expect tab.texts(css("#shift")) == ["13. Overtime 1"] and stars_shown(tab) == 3
+  expect tab.texts(css(".name")).join(", ")
+    == "1 Coral, 2 Empty cage, 3 Empty cage, 4 Ink, 5 Kelp, 6 Kelp, 7 Kelp, 8 Coral"
+  release(tab)
+  tab.click("Skip to the report")
+  expect tab.count(css(".report .earned")) == 3
+
+  for _ in 0..4 { tab.click("Earlier shift") }
+  expect tab.texts(css(".shove")) == ["No siding", "No siding", "No siding"]
+  enter_plan(tab, "e100")
+  tab.reload()
+  expect tab.texts(css("#shift")) == ["9. Night 1"] and stars_shown(tab) == 0
+  expect tab.texts(css(".shove"))[0] == "E · 10.0 km/h"
+
+  for _ in 0..4 { tab.click("Later shift") }
+  tab.reload()
+  expect tab.texts(css(".shove"))[0] == "G · 12.1 km/h" and stars_shown(tab) == 3
+}
+
+test "a saved plan for the wrong number of wagons is set aside" {
+  tab = open_older_game(`{"entries":[[1,{"stars":2,"aims":[{"siding":"a","push":99}]}]]}`)
+  expect stars_shown(tab) == 2
+  expect tab.texts(css(".shove")) == ["No siding", "No siding", "No siding"]
+}
+
+test "stars that an older game saves later still count, and it can't undo this one's saves" {
+  tab = open_tab("/")
+  play_moves(tab, "c119 g113 c140")
+  tab.click("Change the plan")
+  for (stars, best) in [(1, 2), (3, 3)] {
+    tab.store(:local, "logbook", json.fill(`{"entries":[[1,{"stars":?}]]}`, stars))
+    expect stars_shown(tab) == best and plan_shown(tab) == "c119 g113 c140"
+  }
 }

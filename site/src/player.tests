@@ -77,6 +77,12 @@ pub fn plan_shown(tab: BrowserTab) -> Text {
 
 pub fn releases(tab: BrowserTab) -> List<Text> { tab.texts(css(".releases [role=tab]")) }
 
+pub const night_two_releases: List<Text> = ["Release 1", "Release 2 from E", "Release 3 from F"]
+
+pub fn release_shown(tab: BrowserTab) -> Text {
+  tab.texts(css(".releases [aria-selected=true]"))[0]
+}
+
 pub fn set_aside(tab: BrowserTab) -> List<Text> {
   tab.texts(css(".releases [role=tab]:is(:disabled, [aria-disabled=true])"))
 }

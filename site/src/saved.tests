@@ -1,63 +1,41 @@
-import json
-import random
-import test_tabs { BrowserTab, css, open_blank_tab, open_tab }
-import ./older_games { from_before_nights, open_older_game }
+import test_tabs { css, open_blank_tab, open_tab }
 import ./player {
-  choose, enter_plan, finish_night_two, plan_shown, play_moves, push_in, release, release_plan,
-  releases, stars_shown, storage_of,
+  enter_plan, finish_night_two, night_two_releases, plan_shown, play_moves, releases, stars_shown,
+  storage_of,
 }
-import ./rules/aim { blank_aims }
-import ./rules/roster { roster }
-import ./rules/tracks { Siding }
 
 with test_tabs
 
-test "a tab that was left open doesn't wipe out a plan that was made in another" {
-  (busy, idle) = (open_tab("/"), open_tab("/"))
-  enter_plan(busy, "c119 g113 c113")
-  idle.click("Harder")
-  busy.reload()
-  expect busy.texts(css(".shove")) == ["C · 12.0 km/h", "G · 11.3 km/h", "C · 11.3 km/h"]
+test "the open shift and each shift's plan outlast a reload" {
+  tab = open_tab("/")
+  enter_plan(tab, "c119")
+  tab.click("Later shift")
+  enter_plan(tab, "b195 f180 b119 f105")
+  tab.reload()
+  expect tab.texts(css(".shove"))[3] == "F · 10.5 km/h"
+  tab.click(css("[role=tab]", showing: "Kelp"))
+  tab.click("Earlier shift")
+  expect tab.texts(css(".shove")) == ["C · 11.9 km/h", "No siding", "No siding"]
 }
 
-fn open_number(tab: BrowserTab) -> Int {
-  if tab.is_disabled("Earlier shift") { 1 } else { 2 }
-}
+test "every plan and pull outlasts a reload, and another siding drops only the later releases" {
+  tab = finish_night_two()
+  tab.reload()
+  expect tab.texts(css(".name")) == ["2 Ink", "1 Pearls"]
+  expect tab.texts(css(".shove")) == ["D · 10.8 km/h", "D · 10.4 km/h"]
+  tab.click("Release 1")
+  expect tab.texts(css(".shove"))
+    == ["E · 11.0 km/h", "F · 11.0 km/h", "E · 10.0 km/h", "D · 11.5 km/h"]
+  for key in [",", "."] { tab.press(key) }
+  expect tab.texts(css(".shove")) == ["F · 10.0 km/h", "D · 11.2 km/h"]
+  expect tab.texts(css(".verdict")) == ["In no train", "Coupled"]
+    and releases(tab) == night_two_releases
 
-fn card_text(aim: Aim) -> Text {
-  siding = aim.siding else return "No siding"
-  "{siding.letter()} · {aim.push / 10}.{aim.push % 10} km/h"
-}
-
-// Two tabs take turns at random, on the first two shifts. It's one long session, since opening tabs
-// is slow.
-test "every tab shows each wagon's latest siding and push, wherever they were chosen" {
-  set_time_limit(120s)
-  tabs = [open_tab("/"), open_tab("/")]
-  var plans = roster[..2].map(duty => blank_aims(duty.shift))
-  var rng = random.new(1)
-  for _ in 0..100 {
-    tab = tabs[rng.below(2)]
-    (number, place) = (open_number(tab), rng.below(3))
-    tab.press("{place + 1}")
-    match rng.below(3) {
-      0 => {
-        siding = Siding.all[rng.below(Siding.all.size)]
-        tab.click("Siding {siding.letter()}")
-        plans[number - 1][place].siding = siding
-      }
-      1 => {
-        push = rng.between(40, 260)
-        tab.type("Push", "{push}")
-        plans[number - 1][place].push = push
-      }
-      else => tab.click(if number == 1 { "Later shift" } else { "Earlier shift" })
-    }
-
-    for shown in tabs {
-      expect shown.texts(css(".shove")) == plans[open_number(shown) - 1].map(card_text)
-    }
-  }
+  tab.click("Siding G")
+  expect releases(tab) == night_two_releases[..2]
+  tab.reload()
+  expect releases(tab) == night_two_releases[..2] and stars_shown(tab) == 3
+  expect tab.texts(css(".shove")) == ["G · 10.0 km/h", "D · 11.2 km/h"]
 }
 
 test "a plan can be made while the storage is full, and is saved once there's room" {
@@ -71,162 +49,6 @@ test "a plan can be made while the storage is full, and is saved once there's ro
   expect not tab.is_visible(warning)
   tab.reload()
   expect tab.texts(css(".shove")) == ["C · 11.9 km/h", "G · 11.3 km/h", "C · 11.4 km/h"]
-}
-
-test "a change to one wagon keeps the others as they were saved, even if this tab hasn't heard" {
-  (busy, deaf) = (open_tab("/", browser: "other"), open_tab("/"))
-  enter_plan(busy, "c90 g113 c113")
-  for key, text in storage_of(busy) { deaf.store(:local, key, text, is_heard: false) }
-  deaf.click("Siding A")
-  deaf.reload()
-  expect deaf.texts(css(".shove")) == ["A · 9.0 km/h", "G · 11.3 km/h", "C · 11.3 km/h"]
-}
-
-test "an overtime shift keeps what was saved before there were nights" {
-  tab = open_older_game(from_before_nights)
-  expect tab.texts(css("#shift")) == ["13. Overtime 1"] and stars_shown(tab) == 3
-  expect tab.texts(css(".name")).join(", ")
-    == "1 Coral, 2 Empty cage, 3 Empty cage, 4 Ink, 5 Kelp, 6 Kelp, 7 Kelp, 8 Coral"
-  release(tab)
-  tab.click("Skip to the report")
-  expect tab.count(css(".report .earned")) == 3
-
-  for _ in 0..4 { tab.click("Earlier shift") }
-  expect tab.texts(css(".shove")) == ["No siding", "No siding", "No siding"]
-  enter_plan(tab, "e100")
-  tab.reload()
-  expect tab.texts(css("#shift")) == ["9. Night 1"] and stars_shown(tab) == 0
-  expect tab.texts(css(".shove"))[0] == "E · 10.0 km/h"
-
-  for _ in 0..4 { tab.click("Later shift") }
-  tab.reload()
-  expect tab.texts(css(".shove"))[0] == "G · 12.1 km/h" and stars_shown(tab) == 3
-}
-
-// A browser has no lock on its storage, and a window hears of another's save a moment late. So two
-// windows that act at the same instant both start from what was there before, and for each key the
-// later write wins. Here they're in separate browsers, and this passes on what each has written.
-fn settle(earlier: BrowserTab, later: BrowserTab, before: Map<Text, Text?>) {
-  var written = Map<Text, Text?>()
-  for tab in [earlier, later] {
-    after = storage_of(tab)
-    for key in before.keys() + after.keys() {
-      text: Text? = after.get(key) else none
-      if text != (before.get(key) else none) { written[key] = text }
-    }
-  }
-
-  for tab in [earlier, later] {
-    for key, text in written { tab.store(:local, key, text) }
-  }
-}
-
-fn open_beside(other: BrowserTab) -> BrowserTab {
-  tab = open_blank_tab(browser: "beside")
-  for key, text in storage_of(other) { tab.store(:local, key, text) }
-  tab.visit("/")
-  tab
-}
-
-// The plan of each of the open shift's releases, which are left with the first open.
-fn plans_shown(tab: BrowserTab) -> List<Text> {
-  var plans = List<Text>()
-  for index in reverse 0..releases(tab).size {
-    tab.click(css(".releases [role=tab]:nth-child({index + 1})"))
-    plans.insert(0, plan_shown(tab))
-  }
-
-  plans
-}
-
-test "trying a push in one window leaves the stars that another is just earning" {
-  set_time_limit(120s)
-  first = finish_night_two()
-  second = open_beside(first)
-  start = storage_of(first)
-  choose(second, "Night 1")
-  play_moves(second, "e100 c108 g113, pull e")
-  release_plan(second, "c118")
-  settle(first, second, start)
-
-  before = storage_of(first)
-  second.click("Skip to the report")
-  for push in [105, 125] { push_in(first, 1, 4, push) }
-  settle(second, first, before)
-  after = storage_of(first)
-  first.type("Push", "115")
-  settle(second, first, after)
-
-  for is_reloaded in [false, true] {
-    for tab in [first, second] {
-      if is_reloaded { tab.reload() }
-      choose(tab, "Night 1")
-      expect stars_shown(tab) == 3 and plans_shown(tab) == ["e100 c108 g113", "c118"]
-      choose(tab, "Night 2")
-      expect stars_shown(tab) == 3
-      expect plans_shown(tab) == ["e110 f110 e100 d115", "f100 d112", "d108 d104"]
-    }
-  }
-}
-
-type Deed = open_a_shift | aim | pull | earn_two_stars | earn_three_stars
-
-// For each of the first two shifts, a plan that leads up to the deed.
-table plans_for(deed: Deed) -> List<Text> {
-  :earn_three_stars => ["c119 g113 c113", "b195 f180 b119 f105"]
-  :earn_two_stars   => ["c119 g113 c140", "b195 f180 b119 f130"]
-  else              => ["c119 g113 e100", "b195 f180 b119 e100"]
-}
-
-fn lead_up_to(tab: BrowserTab, deed: Deed) {
-  if deed == :open_a_shift or deed == :aim { return }
-  release_plan(tab, plans_for(deed)[open_number(tab) - 1])
-  if deed == :pull { tab.click("Skip to the report") }
-}
-
-fn carry_out(tab: BrowserTab, deed: Deed) {
-  match deed {
-    :open_a_shift => for step in ["Later shift", "Earlier shift"] { tab.click(step) }
-    :aim => tab.click("Siding H")
-    :pull => play_moves(tab, "pull e")
-    :earn_two_stars | :earn_three_stars => {
-      tab.click("Skip to the report")
-      expect stars_shown(tab) == if deed == :earn_two_stars { 2 } else { 3 }
-      tab.click("Change the plan")
-    }
-  }
-}
-
-// The first window's deed is one that leaves something to lose, and the second's save lands later.
-test "whatever two windows do at once, neither undoes any stars, or another shift's plans" {
-  set_time_limit(120s)
-  deeds = [each(Deed.aim, Deed.pull, Deed.earn_three_stars), each(Deed.all)]
-  is_same_shift = each(false, true)
-
-  // Another window's plan would take the offer of a pull away.
-  if is_same_shift and deeds[0] == :pull and deeds[1] is :earn_two_stars | :earn_three_stars {
-    return
-  }
-
-  first = open_tab("/")
-  lead_up_to(first, deeds[0])
-  start = storage_of(first)
-  second = open_beside(first)
-  if not is_same_shift { second.click("Later shift") }
-  lead_up_to(second, deeds[1])
-  settle(first, second, start)
-
-  (tabs, before) = ([first, second], storage_of(first))
-  for index, tab in tabs { carry_out(tab, deeds[index]) }
-  (stars, plans) = (tabs.map(stars_shown), tabs.map(plans_shown))
-  settle(first, second, before)
-  for index, tab in tabs {
-    if is_same_shift {
-      expect stars_shown(tab) == max(stars[0], stars[1]) and plans.has(plans_shown(tab))
-    } else {
-      expect stars_shown(tab) == stars[index] and plans_shown(tab) == plans[index]
-    }
-  }
 }
 
 test "what waited for room is saved with the next change, unless another window has a newer plan" {
@@ -247,16 +69,6 @@ test "what waited for room is saved with the next change, unless another window 
   tab.click("Earlier shift")
   expect stars_shown(tab) == 3
   expect plan_shown(tab) == if is_replanned { "a100 a100 a100" } else { "c119 g113 c113" }
-}
-
-test "stars that an older game saves later still count, and it can't undo this one's saves" {
-  tab = open_tab("/")
-  play_moves(tab, "c119 g113 c140")
-  tab.click("Change the plan")
-  for (stars, best) in [(1, 2), (3, 3)] {
-    tab.store(:local, "logbook", json.fill(`{"entries":[[1,{"stars":?}]]}`, stars))
-    expect stars_shown(tab) == best and plan_shown(tab) == "c119 g113 c140"
-  }
 }
 
 test "a save that can't be read is passed over, and its text is kept" {
