@@ -1,7 +1,7 @@
 import test_tabs { BrowserTab, css, open_tab, wait }
 import ./player {
-  choose, finish_night_two, open_on, plan_shown, play_moves, release, release_plan, releases,
-  storage_of,
+  choose, finish_night_two, open_on, plan_shown, play_moves, release, release_plan, release_shown,
+  releases, storage_of,
 }
 import ./rules/overtime { hand_made }
 
@@ -155,4 +155,23 @@ test "a held key that aims stays with its own wagon, and one that steps goes on 
   tab.key_down("n")
   keep_holding(tab, "n", 1)
   expect tab.texts(css(".wagon.selected")) == ["3"]
+}
+
+test "a held period steps on through the releases, and a held P pauses just once" {
+  tab = finish_night_two()
+  tab.click("Release 1")
+  tab.key_down(".")
+  keep_holding(tab, ".", 2)
+  tab.key_up(".")
+  expect release_shown(tab) == "Release 3 from F"
+
+  tab.click("Release 1")
+  release(tab)
+  expect tab.texts(css(".brief")) == ["They're away! A switch turns red while a wagon holds it."]
+  tab.key_down("p")
+  paused_at = tab.value("Time")
+  for _ in 0..3 {
+    keep_holding(tab, "p", 1)
+    expect tab.is_visible("Play") and tab.value("Time") == paused_at
+  }
 }

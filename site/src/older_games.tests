@@ -1,7 +1,7 @@
 // What older games saved under "logbook", and how this one opens it.
 import json
 import test_tabs { BrowserTab, css, open_blank_tab, open_tab }
-import ./player { enter_plan, plan_shown, play_moves, release, stars_shown }
+import ./player { enter_plan, plan_shown, play_moves, release, release_to_report, stars_shown }
 
 with test_tabs
 
@@ -76,4 +76,24 @@ test "stars that an older game saves later still count, and it can't undo this o
     tab.store(:local, "logbook", json.fill(`{"entries":[[1,{"stars":?}]]}`, stars))
     expect stars_shown(tab) == best and plan_shown(tab) == "c119 g113 c140"
   }
+}
+
+test "new stars are saved under a shift's number of today, and the older text is left alone" {
+  one_star = from_before_nights.replace(`"stars":3`, `"stars":1`)
+  tab = open_older_game(one_star)
+  expect tab.texts(css("#shift")) == ["13. Overtime 1"] and stars_shown(tab) == 1
+  expect plan_shown(tab) == "g121 b194 i179 i109 b118 b112 g111 i100"
+  release_to_report(tab)
+  expect tab.stored(:local, "logbook/stars/3/13") == `{"earned":[13,3]}`
+  expect tab.stored(:local, "logbook") == one_star
+  tab.reload()
+  expect stars_shown(tab) == 3
+  tab.click(css("#shift"))
+  expect tab.texts(css(".roster .title")).last() == "14. Overtime 2"
+}
+
+test "a worse run saves the shift's best stars, even if an older game earned them" {
+  tab = open_older_game(`{"entries":[[1,{"stars":3}]]}`)
+  play_moves(tab, "c119 g90 c140")
+  expect tab.stored_keys(:local).filter(key => key.contains("stars")) == ["logbook/stars/3/1"]
 }

@@ -1,4 +1,5 @@
-import test_tabs { css, open_tab }
+import json
+import test_tabs { BrowserTab, css, open_blank_tab, open_tab }
 
 with test_tabs
 
@@ -51,4 +52,27 @@ test "the green stretch is drawn where the forecast says" {
   numbers = path.split(' ').list().filter_map(word => word.to_float())
   expect (numbers[0] - 1186.0).abs() < 3.0 and numbers[1] == 462.0
   expect (numbers[numbers.size - 2] - 1308.0).abs() < 3.0
+}
+
+fn open_at(number: Int) -> BrowserTab {
+  tab = open_blank_tab()
+  tab.store(:local, "logbook/opened", json.fill(`{"opened":?}`, number))
+  tab.visit("/")
+  tab
+}
+
+test "an overtime shift may have just two trains" {
+  tab = open_at(82)
+  expect tab.texts(css("#shift")) == ["82. Overtime 70"]
+  expect tab.texts(css(".wind b")) == ["Strong tailwind"]
+  expect tab.texts(css(".name")).join(", ") == "1 Kelp, 2 Kelp, 3 Coral, 4 Pearls, 5 Kelp, 6 Coral"
+  expect tab.texts(css(".orders li"))
+    == ["G Coral, Kelp, Coral at 180 m", "I Kelp, Kelp, Pearls at 178 m"]
+}
+
+test "an overtime shift may have just one train" {
+  tab = open_at(586)
+  expect tab.texts(css("#shift")) == ["586. Overtime 574"]
+  expect tab.texts(css(".wind b")) == ["Still air"] and tab.count(css(".name")) == 3
+  expect tab.texts(css(".orders li")) == ["B Coral, Empty van, Coral at 172 m"]
 }

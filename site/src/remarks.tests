@@ -205,3 +205,22 @@ test "advice on a push is about a wagon that was pushed, and says where if that 
     for count in 1..=runs.size { expect_sound_advice(runs[..count]) }
   }
 }
+
+test "a wagon that holds up a train needs a push, or a nudge once it's standing" with test_tabs {
+  tab = open_on("Sea breeze")
+  play_moves(tab, "d199 h80 d111 a98")
+  expect tab.texts(css(".brief"))
+    == ["Wagon 2 stopped short, and keeps H from leaving. Give it more of a push."]
+  play_moves(tab, "pull a, b98")
+  expect tab.texts(css(".brief"))
+    == ["Wagon 2 stopped short, and keeps H from leaving. Nudge it on with another wagon."]
+}
+
+test "once every train has left, a stray comes before the bumps" with test_tabs {
+  tab = open_on("The snail and the sailfish")
+  play_moves(tab, "d98 b98 d192 d84")
+  expect tab.count(css(".report .earned")) == 2
+  expect tab.texts(css(".totals")) == ["2 of 2 trains away, 3 bumps, 0 gaps"]
+  expect tab.texts(css(".brief"))
+    == ["Wagon 3 was too close behind 2. Push 2 harder, push 3 softer, or part their ways sooner."]
+}

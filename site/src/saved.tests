@@ -1,7 +1,7 @@
 import test_tabs { css, open_blank_tab, open_tab }
 import ./player {
-  enter_plan, finish_night_two, night_two_releases, plan_shown, play_moves, releases, stars_shown,
-  storage_of,
+  enter_plan, finish_night_two, night_two_releases, plan_shown, play_moves, push_in, release_shown,
+  releases, set_aside, stars_shown, storage_of,
 }
 
 with test_tabs
@@ -79,4 +79,38 @@ test "a save that can't be read is passed over, and its text is kept" {
   enter_plan(tab, "c119 g113 c113")
   tab.reload()
   expect plan_shown(tab) == "c119 g113 c113" and tab.stored(:local, kept_under) == "[scribble"
+}
+
+// This is the Night 2 answer, after wagon 1 has been changed to "f45" in release 2.
+const night_two_notes: List<(Text, Text)> = [
+  ("logbook/opened", `{"opened":10}`),
+  ("logbook/stars/3/10", `{"earned":[10,3]}`),
+  (
+    "logbook/plans/10",
+    [
+      `{"planned":[10,{"aims":[{"siding":"e","push":110},{"siding":"f","push":110},`,
+      `{"siding":"e","push":100},{"siding":"d","push":115}],`,
+      `"later":[{"pulled":"e","aims":[{"siding":"f","push":45},{"siding":"d","push":112}]}],`,
+      `"aside":[{"release":{"pulled":"f","aims":[{"siding":"d","push":108},`,
+      `{"siding":"d","push":104}]},"string":[2,1]}]}]}`,
+    ].join(""),
+  ),
+]
+
+test "a night's play is saved as just these three notes" {
+  tab = finish_night_two()
+  push_in(tab, 2, 1, 45)
+  expect tab.stored_keys(:local).count(key => key.starts_with("logbook")) == 3
+  for (key, text) in night_two_notes { expect tab.stored(:local, key) == text }
+}
+
+test "a fresh browser that's given those notes opens where that night was left" {
+  tab = open_blank_tab()
+  for (key, text) in night_two_notes { tab.store(:local, key, text) }
+  tab.visit("/")
+  expect tab.texts(css("#shift")) == ["10. Night 2"] and stars_shown(tab) == 3
+  expect release_shown(tab) == "Release 2 from E" and plan_shown(tab) == "f45 d112"
+  expect set_aside(tab) == ["Release 3 from F"]
+  push_in(tab, 2, 1, 100)
+  expect releases(tab) == night_two_releases and set_aside(tab) == []
 }

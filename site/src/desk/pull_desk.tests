@@ -1,5 +1,8 @@
 import test_tabs { BrowserTab, css }
-import ../player { open_on, play_moves, stars_shown }
+import ../player {
+  finish_night_two, night_two_releases, open_on, plan_shown, play_moves, release_shown,
+  release_to_report, releases, set_aside, stars_shown,
+}
 import ../rules/samples { night_solutions }
 
 with test_tabs
@@ -77,4 +80,17 @@ test "the nights can be played for three stars each, and lead on to overtime" {
   }
 
   expect tab.texts(css("#shift")) == ["13. Overtime 1"]
+}
+
+test "each pull names its wagons, and one that's skipped leads to the release that was kept" {
+  tab = finish_night_two()
+  tab.click("Release 1")
+  release_to_report(tab)
+  expect on_offer(tab) == ["Pull D", "Pull E", "Pull F"]
+  expect tab.texts(css(".pulls small"))[3..6] == ["Wagon 4", "Wagons 1, 3", "Wagon 2"]
+  tab.press("e")
+  expect tab.is_visible("Siding E is being drawn back over the hill.")
+  tab.press("escape")
+  expect release_shown(tab) == "Release 2 from E" and plan_shown(tab) == "f100 d112"
+  expect releases(tab) == night_two_releases and set_aside(tab) == []
 }

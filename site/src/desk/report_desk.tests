@@ -1,5 +1,5 @@
-import test_tabs { BrowserTab, css, open_tab }
-import ../player { release_plan }
+import test_tabs { BrowserTab, css, open_tab, wait }
+import ../player { open_on, play_moves, release_plan }
 
 with test_tabs
 
@@ -78,4 +78,19 @@ test "a bump names both parties" {
   ]
   expect tab.has_text(css(".ticket:nth-of-type(2)"), "Bump: wagon 6 into wagon 4,")
   expect tab.has_text(css(".ticket:nth-of-type(5)"), "Bump: wagon 1 into engine I,")
+}
+
+test "the heading and the octopus's mood go by the stars, unless more releases are booked" {
+  (title, plan, stars, heading, mood) = each(
+    ("First light", "c119 g113 c113", 3, "Not a ripple!", "delighted"),
+    ("First light", "c119 g113 c140", 2, "Nearly shipshape", "content"),
+    ("First light", "c119 g90 c140", 1, "Away, with a rattle", "content"),
+    ("First light", "c119 c113 g113", 0, "A bit of a tangle", "glum"),
+    ("Night 1", "e100 c108 g113", 0, "The night is young", "content"),
+  )
+  tab = open_on(title)
+  play_moves(tab, plan)
+  expect tab.texts(css(".report h2")) == [heading] and tab.count(css(".report .earned")) == stars
+  wait(6s)
+  expect tab.count(css(".octopus.{mood}")) == 1
 }
