@@ -17,7 +17,7 @@ import ./pointing
 import ./remarks
 import ./rules/forecast { carry_percent }
 import ./rules/logbook { Logbook }
-import ./rules/overtime { is_night }
+import ./rules/numbering { is_night }
 import ./rules/session { Session }
 import ./rules/shift { Wind }
 import ./saved

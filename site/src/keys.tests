@@ -3,7 +3,7 @@ import ./player {
   choose, finish_night_two, open_on, plan_shown, play_moves, release, release_plan, release_shown,
   releases, storage_of,
 }
-import ./rules/overtime { hand_made }
+import ./rules/numbering { hand_made }
 
 with test_tabs
 

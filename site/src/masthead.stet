@@ -4,7 +4,7 @@ import ./help { Help }
 import ./modal { Modal }
 import ./planning
 import ./playback { open_shift }
-import ./rules/overtime { ShiftNumber, title_of }
+import ./rules/numbering { ShiftNumber, title_of }
 import ./saved
 import ./sound
 import ./stars { StarRow }

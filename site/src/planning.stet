@@ -1,6 +1,6 @@
 // The shift and the release that are open, the plan that the player is making, and its latest run.
 import ./rules/aim { Aim, plan_from }
-import ./rules/overtime { ShiftNumber }
+import ./rules/numbering { ShiftNumber }
 import ./rules/session { Session }
 import ./rules/shift { hardest_push, softest_push }
 import ./rules/tracks { Siding }

@@ -4,7 +4,7 @@ import ./picture/departure { departure_ticks }
 import ./picture/haul { Haul }
 import ./planning
 import ./rules/aim { aims_of }
-import ./rules/overtime { ShiftNumber }
+import ./rules/numbering { ShiftNumber }
 import ./rules/pull { offers_pull, refusal_of, wagons_in }
 import ./rules/report { Report }
 import ./rules/story { Incident, story_of }

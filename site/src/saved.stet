@@ -7,7 +7,7 @@ import ./rules/aim { Aim }
 import ./rules/lineup { Lineup }
 import ./rules/logbook { Bookmark, Entry, Logbook, Step }
 import ./rules/note { Note, key_prefix, plans_key }
-import ./rules/overtime { ShiftNumber }
+import ./rules/numbering { ShiftNumber }
 import ./rules/session { Session }
 
 // Older games saved the whole logbook here. This one only reads it, and lays its notes over it.

@@ -2,7 +2,7 @@
 import ../planning
 import ../playback
 import ../pointing
-import ../rules/overtime { is_night }
+import ../rules/numbering { is_night }
 import ../rules/tracks { Siding }
 import ./geometry { height, width }
 import ./haul_layer { HaulLayer }

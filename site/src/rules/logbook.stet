@@ -4,7 +4,7 @@ import ./aim { Aim, blank_aims }
 import ./kept { Kept, Outcome, Sequel, outcomes_of }
 import ./lineup { Lineup }
 import ./note { Note, Plans }
-import ./overtime { ShiftNumber, day_number, hand_made, is_night, number_of_day }
+import ./numbering { ShiftNumber, day_number, hand_made, is_night, number_of_day }
 import ./report { Stars }
 import ./shift { Shift }
 import ./tracks { Siding }

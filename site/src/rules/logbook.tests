@@ -1,5 +1,6 @@
 import random { Rng }
 import ./aim { aims_of, plan_from }
+import ./numbering { hand_made }
 import ./pull { refusal_of }
 import ./report { Report }
 import ./run { Run }

@@ -4,7 +4,7 @@ import json { Json }
 import ./aim { Aim }
 import ./kept { Kept }
 import ./logbook { Later }
-import ./overtime { ShiftNumber }
+import ./numbering { ShiftNumber }
 import ./report { Stars }
 
 pub const key_prefix = "logbook/"

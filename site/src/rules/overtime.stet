@@ -1,10 +1,9 @@
-// After the nights comes overtime: an endless run of shifts, each made up from its number. A shift
-// is built together with its solution, a wagon at a time, so it can always be done for three stars.
+// After the nights comes overtime: an endless run of shifts, each made up from a seed. A shift is
+// built together with its solution, a wagon at a time, so it can always be done for three stars.
 import random { Rng }
 import ./forecast { carry_percent, push_toward }
 import ./lineup { Lineup }
 import ./report { Report }
-import ./roster { Duty, nights, roster }
 import ./run { Run }
 import ./shift { Kind, Order, Shift, Shove, Wind }
 import ./tracks { Siding }
@@ -15,41 +14,7 @@ const most_wagons = 8
 const most_tries = 40
 const longest_train = 3
 
-// Shifts are numbered in the order of play: the roster, the nights, and then overtime.
-pub type ShiftNumber = Int where it >= 1
-
-pub const hand_made = roster + nights
-
-pub fn is_night(number: ShiftNumber) -> Bool { roster.size < number <= hand_made.size }
-
-// The number that a shift had before there were nights. It's still saved under that, and an
-// overtime shift is still made up from it.
-pub fn day_number(number: ShiftNumber) -> ShiftNumber {
-  require not is_night(number)
-
-  if number <= roster.size { number } else { number - nights.size }
-}
-
-pub fn number_of_day(day: ShiftNumber) -> ShiftNumber {
-  if day <= roster.size { day } else { day + nights.size }
-}
-
-pub fn title_of(number: ShiftNumber) -> Text {
-  if number <= hand_made.size {
-    hand_made[number - 1].title
-  } else {
-    "Overtime {number - hand_made.size}"
-  }
-}
-
-pub fn duty_for(number: ShiftNumber) -> Duty {
-  if number <= hand_made.size { return hand_made[number - 1] }
-  Duty {
-    title: title_of(number),
-    brief: "The tide keeps bringing wagons. There's a three-star plan for these, since I tried it myself.",
-    shift: invent(day_number(number)).shift,
-  }
-}
+pub fn overtime_shift(seed: Int) -> Shift { invent(seed).shift }
 
 data Solved { shift: Shift, plan: List<Shove> = [] }
 

@@ -1,7 +1,7 @@
 import random
 import ./aim { Aim }
 import ./lineup { Lineup }
-import ./overtime { hand_made }
+import ./numbering { hand_made }
 import ./pull { refusal_of }
 import ./run { Run }
 import ./shift { Kind, Order, Push, Shift, Shove, Wind }

@@ -3,7 +3,7 @@
 import ./aim { aims_of, plan_from }
 import ./lineup { Lineup }
 import ./logbook { Bookmark, Logbook, Step, keeps_plans }
-import ./overtime { ShiftNumber, duty_for }
+import ./numbering { ShiftNumber, duty_for }
 import ./pull { refusal_of }
 import ./report { Report }
 import ./roster { Duty }
