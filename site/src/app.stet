@@ -24,7 +24,11 @@ import ./saved
 import ./sound
 
 // Stars are only recorded from a run, and so for that run's shift, or read back from storage.
-claim never uses Logbook.record_stars except [Session.record_stars, Logbook.take_in]
+claim never uses Logbook.record_stars except [
+  Session.record_stars,
+  Logbook.take_in,
+  saved.read_older,
+]
 
 claim never uses Storage.set except [
   saved.save_opening,

@@ -97,3 +97,10 @@ test "a worse run saves the shift's best stars, even if an older game earned the
   play_moves(tab, "c119 g90 c140")
   expect tab.stored_keys(:local).filter(key => key.contains("stars")) == ["logbook/stars/3/1"]
 }
+
+test "an older logbook opens even if it has an entry that no shift could have" {
+  tab = open_older_game(
+    `{"entries":[[9223372036854775807,{}],[1,{"stars":2}]],"nights":[[1,{"stars":3}]]}`
+  )
+  expect stars_shown(tab) == 2
+}

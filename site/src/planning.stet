@@ -7,9 +7,9 @@ import ./rules/tracks { Siding }
 import ./saved
 
 // A shift opens on its latest release.
-fn resume(chosen: ShiftNumber) -> Session { Session(chosen, saved.logbook.entry(chosen).steps()) }
+fn resume(chosen: ShiftNumber) -> Session { Session(chosen, saved.logbook.plans(chosen).steps()) }
 
-pub var session = resume(saved.logbook.open_shift())
+pub var session = resume(saved.logbook.open_shift)
 pub live number = @session.number
 pub live duty = @session.duty
 pub live bookmark = @session.bookmark()
@@ -19,10 +19,10 @@ pub live shift = @lineup.shift
 // The plan is kept only in the logbook, since a copy would miss what another tab does to it.
 pub live aims = saved.logbook.aims(@bookmark, @shift)
 pub live plan = plan_from(@aims)
-pub live entry = saved.logbook.entry(@number)
+pub live shift_plans = saved.logbook.plans(@number)
 
 // This leaves out any releases that are set aside.
-pub live release_count = @entry.later.size + 1
+pub live release_count = @shift_plans.later.size + 1
 pub live is_overtaken = not saved.logbook.has(@bookmark)
 
 // The place in the string of the wagon that the controls act on.
@@ -39,7 +39,7 @@ pub fn open(chosen: ShiftNumber) {
 }
 
 pub fn open_release(release: Int) {
-  @session.open_after(@entry.steps()[..release - 1])
+  @session.open_after(@shift_plans.steps()[..release - 1])
   @selected = 0
 
   // A release that has a later one has been run, so its cards can say how it goes.

@@ -8,7 +8,7 @@ import ./planning
 import ./playback
 import ./rules/aim { Aim }
 import ./rules/forecast { push_toward }
-import ./rules/logbook { Bookmark, Entry }
+import ./rules/logbook { Bookmark, Plans }
 import ./rules/tracks { Siding, Switch, hill_track }
 import ./rules/units { in_meters, meter }
 import ./saved
@@ -24,14 +24,14 @@ const peg_slack = 4.0
 const outline_offset = -13.0
 
 // `before` is the aim to go back to if the browser takes the gesture over, as it does to scroll.
-// `entry_before` has any later releases, which another siding drops and going back must restore.
+// `plans_before` has any later releases, which another siding drops and going back must restore.
 // `offset` is how far the pointer is below the rails that it means.
 data Drag {
   pointer: Int,
   release: Bookmark,
   place: Size,
   before: Aim,
-  entry_before: Entry,
+  plans_before: Plans,
   offset: F64,
   resting_at: Point? = none,
 }
@@ -61,7 +61,7 @@ pub fn press(event: PointerEvent) {
       release: planning.bookmark,
       place,
       before: planning.aim,
-      entry_before: saved.logbook.entry(planning.number),
+      plans_before: planning.shift_plans,
       offset: peg_drop,
       resting_at: point,
     }
@@ -73,7 +73,7 @@ pub fn press(event: PointerEvent) {
       release: planning.bookmark,
       place: planning.selected,
       before: planning.aim,
-      entry_before: saved.logbook.entry(planning.number),
+      plans_before: planning.shift_plans,
       offset: outline_offset,
     }
 
@@ -104,7 +104,7 @@ pub fn cancel(event: PointerEvent) {
 
 fn go_back(held: Drag) {
   planning.set_aim(held.before)
-  saved.restore_releases(planning.number, held.entry_before)
+  saved.restore_releases(planning.number, held.plans_before)
 }
 
 // A drag loses its hold if another wagon, release or shift is chosen, or the string is released.

@@ -5,13 +5,15 @@ import storage
 import widgets/toasts
 import ./rules/aim { Aim }
 import ./rules/lineup { Lineup }
-import ./rules/logbook { Bookmark, Entry, Logbook, Step }
+import ./rules/logbook { Bookmark, Logbook, Plans, Step }
 import ./rules/note { Note, key_prefix, plans_key }
 import ./rules/numbering { ShiftNumber }
+import ./rules/older_logbook { OlderLogbook }
 import ./rules/session { Session }
 
 // Older games saved the whole logbook here. This one only reads it, and lays its notes over it.
-live older = storage.slot("logbook", Logbook {})
+live older = storage.slot("logbook", OlderLogbook())
+live from_older_games = read_older()
 
 var stored = Map.of(Storage.keys(:local).filter_map(read_note), note => (note.key(), note))
 
@@ -23,7 +25,10 @@ live other_windows = storage.watch(
 // The browser had no room for these. They're tried again with each save.
 var unsaved = Map<Text, Note>()
 
-pub live logbook = with_notes(@older.value, @stored.values() + @unsaved.values())
+// The unsaved notes come last, since each is newer than the stored one that has its key.
+pub live logbook = with_notes(@from_older_games, @stored.values() + @unsaved.values())
+
+fn read_older() -> Logbook { @older.value.to_logbook() }
 
 fn with_notes(take book: Logbook, notes: [Note]) -> Logbook {
   var whole = book
@@ -41,7 +46,7 @@ pub fn save_pull(at: Bookmark, step: Step) {
   change_plans(at.number, book => book.record_pull(at, step))
 }
 
-pub fn restore_releases(number: ShiftNumber, was: Entry) {
+pub fn restore_releases(number: ShiftNumber, was: Plans) {
   change_plans(number, book => book.restore_releases(number, was))
 }
 
@@ -59,8 +64,8 @@ fn change_plans(number: ShiftNumber, change: pure fn(edit Logbook)) {
 
   var book = copy @logbook
   change(edit book)
-  entry = book.entry(number)
-  if entry != @logbook.entry(number) { save(:planned(number, entry.plans())) }
+  plans = book.plans(number)
+  if plans != @logbook.plans(number) { save(:planned(number, plans)) }
 }
 
 fn read_note(key: Str) -> Note? {

@@ -4,10 +4,10 @@ import ./rules/kept { Kept, Outcome }
 import ./rules/shift { most_releases }
 import ./rules/wagon { WagonNumber }
 
-pub live notice: Text? = planning.entry.aside.first().map(first => {
+pub live notice: Text? = planning.shift_plans.aside.first().map(first => {
   last_open = planning.release_count
-  numbers = List.filled_by(planning.entry.aside.size, index => Int(last_open + index + 1))
-  notice_of(numbers, reason_for(first, planning.entry.misfit(planning.duty.shift), last_open))
+  numbers = List.filled_by(planning.shift_plans.aside.size, index => Int(last_open + index + 1))
+  notice_of(numbers, reason_for(first, planning.shift_plans.misfit(planning.duty.shift), last_open))
 })
 
 // No notice on this shift is longer than one that names every release, and every wagon twice.

@@ -5,7 +5,7 @@ import ../playback
 import ../rules/shift { most_releases }
 
 pub view ReleaseBar() {
-  live later = planning.entry.sequel(0).releases()
+  live later = planning.shift_plans.sequel(0).releases()
 
   <div class="bar">
     <tabs.Tabs
@@ -14,7 +14,7 @@ pub view ReleaseBar() {
       aria-label="Releases"
       items={List.filled_by(@later.size + 1, index => Int(index + 1))}
       disabled={List.filled_by(
-        planning.entry.aside.size,
+        planning.shift_plans.aside.size,
         index => Int(planning.release_count + index),
       )}
       selected={Int(planning.lineup.release)}

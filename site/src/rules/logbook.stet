@@ -3,8 +3,8 @@ import json { Json }
 import ./aim { Aim, blank_aims }
 import ./kept { Kept, Outcome, Sequel, outcomes_of }
 import ./lineup { Lineup }
-import ./note { Note, Plans }
-import ./numbering { ShiftNumber, day_number, hand_made, is_night, number_of_day }
+import ./note { Note }
+import ./numbering { ShiftNumber, hand_made }
 import ./report { Stars }
 import ./shift { Shift }
 import ./tracks { Siding }
@@ -14,12 +14,9 @@ pub data Later is Json { pulled: Siding, aims: List<Aim> = [] }
 
 // `aims` is the plan for the first release. `later` has the releases that can be opened, and
 // `aside` those after them that a change of push has set aside.
-pub data Entry is Json {
-  stars: Stars = 0,
-  aims: List<Aim> = [],
-  later: List<Later> = [],
-  aside: List<Kept> = [],
-}
+pub data Plans is Json { aims: List<Aim>, later: List<Later>, aside: List<Kept> }
+
+pub fn Plans.new(aims: List<Aim> = []) -> Plans { Plans { aims, later: [], aside: [] } }
 
 // A plan that was released, and the pull that came after it.
 pub data Step { aims: List<Aim>, pulled: Siding }
@@ -28,81 +25,75 @@ pub data Step { aims: List<Aim>, pulled: Siding }
 // in its place.
 pub data Bookmark { number: ShiftNumber, steps: List<Step> = [] }
 
-fn Entry.plan_after(self, pulls: Size) -> List<Aim> {
+fn Plans.plan_after(self, pulls: Size) -> List<Aim> {
   if pulls == 0 { @aims } else { @later[pulls - 1].aims }
 }
 
-fn Entry.step(self, index: Size) -> Step {
+fn Plans.step(self, index: Size) -> Step {
   Step { aims: @plan_after(index), pulled: @later[index].pulled }
 }
 
-pub fn Entry.sequel(self, pulls: Size) -> Sequel {
+pub fn Plans.sequel(self, pulls: Size) -> Sequel {
   Sequel { later: @later[pulls..], aside: @aside }
 }
 
-pub fn Entry.plans(self) -> Plans { Plans { aims: @aims, later: @later, aside: @aside } }
-
 // What the pull for the first release that's set aside would do as things are.
-pub fn Entry.misfit(self, shift: Shift) -> Outcome? {
+pub fn Plans.misfit(self, shift: Shift) -> Outcome? {
   first = try @aside.first()
   outcomes_of(Lineup(shift), @aims, @later + [first.release]).get(@later.size)
 }
 
-pub fn Entry.steps(self) -> List<Step> { List.filled_by(@later.size, index => @step(index)) }
+pub fn Plans.steps(self) -> List<Step> { List.filled_by(@later.size, index => @step(index)) }
 
-// `entries` and `last_opened` go by day number, as they did before there were nights. `last_night`
-// is set while the last shift to be opened is a night.
-pub data Logbook is Json {
-  last_opened: ShiftNumber = 1,
-  entries: Map<ShiftNumber, Entry> = Map(),
-  last_night: ShiftNumber? = none,
-  nights: Map<ShiftNumber, Entry> = Map(),
+pub type Logbook {
+  pub readonly open_shift: ShiftNumber = 1,
+  best_stars: Map<ShiftNumber, Stars> = Map(),
+  latest_plans: Map<ShiftNumber, Plans> = Map(),
 }
 
-pub fn Logbook.entry(self, number: ShiftNumber) -> Entry {
-  // What was saved for the eight day shifts and for overtime is still theirs.
-  claim if number <= 8 { result == (@entries.get(number) else Entry {}) }
-  claim if number > 12 { result == (@entries.get(number - 4) else Entry {}) }
+pub fn Logbook.new() -> Logbook { Logbook {} }
 
-  if is_night(number) { return @nights.get(number) else Entry {} }
-  @entries.get(day_number(number)) else Entry {}
+pub fn Logbook.stars(self, number: ShiftNumber) -> Stars { @best_stars.get(number) else 0 }
+pub fn Logbook.plans(self, number: ShiftNumber) -> Plans { @latest_plans.get(number) else Plans() }
+
+pub spec fn keeps_plans(before: Logbook, after: Logbook) -> Bool {
+  every number: ShiftNumber { after.plans(number) == before.plans(number) }
 }
 
-fn Logbook.set_entry(edit self, number: ShiftNumber, take entry: Entry) {
-  claim @entry(number) == entry
-  claim every other: ShiftNumber { other == number or @entry(other) == (old self).entry(other) }
-
-  if is_night(number) { @nights[number] = entry } else { @entries[day_number(number)] = entry }
+spec fn keeps_stars(before: Logbook, after: Logbook) -> Bool {
+  every number: ShiftNumber { after.stars(number) == before.stars(number) }
 }
 
-pub fn Logbook.open_shift(self) -> ShiftNumber { @last_night else number_of_day(@last_opened) }
+spec fn changes_only_plans_of(number: ShiftNumber, before: Logbook, after: Logbook) -> Bool {
+  keeps_stars(before, after)
+    and every other: ShiftNumber { other == number or after.plans(other) == before.plans(other) }
+}
 
 pub fn Logbook.record_opening(edit self, number: ShiftNumber) {
-  claim @open_shift() == number
-  claim every other: ShiftNumber { @entry(other) == (old self).entry(other) }
+  claim @open_shift == number
+  claim keeps_plans(old self, self) and keeps_stars(old self, self)
 
-  if is_night(number) {
-    @last_night = number
-  } else {
-    @last_night = none
-    @last_opened = day_number(number)
-  }
+  @open_shift = number
 }
 
-pub fn Logbook.stars(self, number: ShiftNumber) -> Stars { @entry(number).stars }
+pub fn Logbook.record_plans(edit self, number: ShiftNumber, take plans: Plans) {
+  claim @plans(number) == plans and changes_only_plans_of(number, old self, self)
+
+  @latest_plans[number] = plans
+}
 
 pub fn Logbook.has(self, at: Bookmark) -> Bool {
-  spec saved = @entry(at.number)
+  spec saved = @plans(at.number)
   claim result == every index, step in at.steps {
     index < saved.later.size
       and step.pulled == saved.later[index].pulled
       and step.aims == if index == 0 { saved.aims } else { saved.later[index - 1].aims }
   }
 
-  entry = @entry(at.number)
-  if at.steps.size > entry.later.size { return false }
+  plans = @plans(at.number)
+  if at.steps.size > plans.later.size { return false }
   for index, step in at.steps {
-    if entry.step(index) != step { return false }
+    if plans.step(index) != step { return false }
   }
 
   true
@@ -113,7 +104,7 @@ pub fn Logbook.aims(self, at: Bookmark, shift: Shift) -> List<Aim> {
   claim result.size == shift.arrivals.size
 
   if @has(at) {
-    aims = @entry(at.number).plan_after(at.steps.size)
+    aims = @plans(at.number).plan_after(at.steps.size)
     if aims.size == shift.arrivals.size { return aims }
   }
 
@@ -125,19 +116,13 @@ pub fn Logbook.aims(self, at: Bookmark, shift: Shift) -> List<Aim> {
 pub fn Logbook.shifts_on_offer(self) -> List<ShiftNumber> {
   var numbers = Set<ShiftNumber>()
   for number in 1..=hand_made.size + 1 { numbers.add(number) }
-  for day, entry in @entries {
-    number = number_of_day(day)
+  for number, _ in @latest_plans { numbers.add(number) }
+  for number, stars in @best_stars {
     numbers.add(number)
-    if entry.stars > 0 { numbers.add(number + 1) }
+    if stars > 0 { numbers.add(number + 1) }
   }
 
   numbers.keys().sorted()
-}
-
-pub spec fn keeps_plans(before: Logbook, after: Logbook) -> Bool {
-  every number: ShiftNumber {
-    after.entry(number) == Entry { ..before.entry(number), stars: after.stars(number) }
-  }
 }
 
 pub fn Logbook.record_stars(edit self, number: ShiftNumber, stars: Stars) {
@@ -146,13 +131,7 @@ pub fn Logbook.record_stars(edit self, number: ShiftNumber, stars: Stars) {
   claim every other: ShiftNumber { other == number or @stars(other) == old @stars(other) }
   claim keeps_plans(old self, self)
 
-  @set_entry(number, Entry { ..@entry(number), stars: max(@stars(number), stars) })
-}
-
-// No star has changed, and nor has any other shift.
-spec fn changes_only_plans_of(number: ShiftNumber, before: Logbook, after: Logbook) -> Bool {
-  after.stars(number) == before.stars(number)
-    and every other: ShiftNumber { other == number or after.entry(other) == before.entry(other) }
+  @best_stars[number] = max(@stars(number), stars)
 }
 
 // `lineup` is the yard that the bookmark leads to.
@@ -173,15 +152,15 @@ pub fn Logbook.record_aim(edit self, at: Bookmark, lineup: Lineup, place: Size, 
 
   // Another siding drops the later releases, even those that are set aside.
   claim if is_changed and before[place].siding != aim.siding {
-    @entry(at.number).later.size == at.steps.size and @entry(at.number).aside.is_empty()
+    @plans(at.number).later.size == at.steps.size and @plans(at.number).aside.is_empty()
   }
 
   // Another push keeps every plan and pull after it, and sets aside just those that no longer fit.
   claim if is_changed and before[place].siding == aim.siding {
-    @entry(at.number)
+    @plans(at.number)
       .sequel(at.steps.size)
       .is_refit_of(
-        (old self).entry(at.number).sequel(at.steps.size),
+        (old self).plans(at.number).sequel(at.steps.size),
         lineup,
         before,
         @aims(at, lineup.shift),
@@ -193,23 +172,23 @@ pub fn Logbook.record_aim(edit self, at: Bookmark, lineup: Lineup, place: Size, 
   var aims = copy previous
   aims[place] = aim
 
-  var entry = @entry(at.number)
+  var plans = @plans(at.number)
   pulls = at.steps.size
   sequel = if previous[place].siding == aim.siding {
-    entry.sequel(pulls).refitted(lineup, previous, aims)
+    plans.sequel(pulls).refitted(lineup, previous, aims)
   } else {
     Sequel {}
   }
 
-  entry.later = entry.later[..pulls] + sequel.later
-  entry.aside = sequel.aside
-  if pulls == 0 { entry.aims = aims } else { entry.later[pulls - 1].aims = aims }
-  @set_entry(at.number, entry)
+  plans.later = plans.later[..pulls] + sequel.later
+  plans.aside = sequel.aside
+  if pulls == 0 { plans.aims = aims } else { plans.later[pulls - 1].aims = aims }
+  @record_plans(at.number, plans)
 }
 
 // A pull is only saved after the plan that it followed.
 pub fn Logbook.record_pull(edit self, at: Bookmark, step: Step) {
-  spec before = (old self).entry(at.number)
+  spec before = (old self).plans(at.number)
   spec index = at.steps.size
   spec is_as_before = index < before.later.size and before.later[index].pulled == step.pulled
   claim changes_only_plans_of(at.number, old self, self)
@@ -218,41 +197,42 @@ pub fn Logbook.record_pull(edit self, at: Bookmark, step: Step) {
   // pull is different where a release is set aside.
   claim if (old self).has(at) and before.plan_after(index) == step.aims and not is_as_before {
     @has(at)
-      and @entry(at.number).later.size == index + 1
-      and @entry(at.number).step(index) == step
-      and @entry(at.number).later[index].aims.is_empty()
-      and @entry(at.number).aside.is_empty()
+      and @plans(at.number).later.size == index + 1
+      and @plans(at.number).step(index) == step
+      and @plans(at.number).later[index].aims.is_empty()
+      and @plans(at.number).aside.is_empty()
   } else {
     identical(self, old self)
   }
 
-  var entry = @entry(at.number)
+  var plans = @plans(at.number)
   pulls = at.steps.size
-  if not @has(at) or entry.plan_after(pulls) != step.aims { return }
-  if entry.later.get(pulls)?.pulled == step.pulled { return }
-  entry.later.truncate(pulls)
-  entry.later.push(Later { pulled: step.pulled })
-  entry.aside.clear()
-  @set_entry(at.number, entry)
+  if not @has(at) or plans.plan_after(pulls) != step.aims { return }
+  if plans.later.get(pulls)?.pulled == step.pulled { return }
+  plans.later.truncate(pulls)
+  plans.later.push(Later { pulled: step.pulled })
+  plans.aside.clear()
+  @record_plans(at.number, plans)
 }
 
 // Brings back the releases that `was` had, so long as all that leads to them is as it was then.
-pub fn Logbook.restore_releases(edit self, number: ShiftNumber, was: Entry) {
-  spec before = (old self).entry(number)
+pub fn Logbook.restore_releases(edit self, number: ShiftNumber, was: Plans) {
+  spec before = (old self).plans(number)
   claim changes_only_plans_of(number, old self, self)
 
   // No plan or pull is lost.
-  claim @entry(number).aims == before.aims
-  claim every index, later in before.later { @entry(number).later.get(index) == later }
+  claim @plans(number).aims == before.aims
+  claim every index, later in before.later { @plans(number).later.get(index) == later }
   claim if not before.aside.is_empty() { identical(self, old self) }
 
-  entry = @entry(number)
-  if entry.aims == was.aims and was.later.starts_with(entry.later) and entry.aside.is_empty() {
-    @set_entry(number, Entry { ..entry, later: was.later, aside: was.aside })
+  plans = @plans(number)
+  if plans.aims == was.aims and was.later.starts_with(plans.later) and plans.aside.is_empty() {
+    @record_plans(number, Plans { ..plans, later: was.later, aside: was.aside })
   }
 }
 
-// Adds what a saved note says. It changes nothing else, so the order of the notes doesn't matter.
+// Adds what a saved note says, and changes nothing else. Stars count in any order, but a note of
+// plans or of the open shift replaces the one before, so the newest has to come last.
 pub fn Logbook.take_in(edit self, note: Note) {
   claim every number: ShiftNumber {
     @stars(number)
@@ -264,22 +244,17 @@ pub fn Logbook.take_in(edit self, note: Note) {
   }
 
   claim every number: ShiftNumber {
-    @entry(number).plans()
+    @plans(number)
       == if note is :planned(own, plans) and own == number {
         plans
       } else {
-        (old self).entry(number).plans()
+        (old self).plans(number)
       }
   }
 
   match note {
     :opened(number) => @record_opening(number)
     :earned(number, stars) => @record_stars(number, stars)
-    :planned(number, plans) => @set_entry(number, Entry {
-      stars: @stars(number),
-      aims: plans.aims,
-      later: plans.later,
-      aside: plans.aside,
-    })
+    :planned(number, plans) => @record_plans(number, plans)
   }
 }

@@ -25,10 +25,10 @@ fn open_runs(shift: Shift, releases: [Release]) -> List<Run> {
   runs
 }
 
-data Game { number: ShiftNumber, book: Logbook = Logbook {}, model: List<Release> = [] }
+data Game { number: ShiftNumber, book: Logbook = Logbook(), model: List<Release> = [] }
 
 fn Game.session(self, index: Size) -> Session {
-  Session(@number, @book.entry(@number).steps()[..index])
+  Session(@number, @book.plans(@number).steps()[..index])
 }
 
 fn Game.aim(edit self, session: Session, place: Size, aim: Aim) {
@@ -91,9 +91,9 @@ test "pushes, sidings and pulls leave the same releases open and set aside as in
     }
 
     runs = open_runs(shift, game.model)
-    entry = game.book.entry(game.number)
-    expect entry.later.size + 1 == runs.size and entry.aims == game.model[0].aims
-    expect entry.sequel(0).releases().map(later => (some(later.pulled), later.aims))
+    plans = game.book.plans(game.number)
+    expect plans.later.size + 1 == runs.size and plans.aims == game.model[0].aims
+    expect plans.sequel(0).releases().map(later => (some(later.pulled), later.aims))
       == game.model[1..].map(release => (release.pulled, release.aims))
 
     // The latest release runs and scores just as if it had been entered afresh.

@@ -1,15 +1,11 @@
 // The logbook is saved as notes, each under its own key. A browser has no lock on its storage, so a
 // window may write over what another has just saved there, without having seen it.
 import json { Json }
-import ./aim { Aim }
-import ./kept { Kept }
-import ./logbook { Later }
+import ./logbook { Plans }
 import ./numbering { ShiftNumber }
 import ./report { Stars }
 
 pub const key_prefix = "logbook/"
-
-pub data Plans is Json { aims: List<Aim>, later: List<Later>, aside: List<Kept> }
 
 pub type Note = opened(ShiftNumber) | planned(ShiftNumber, Plans) | earned(ShiftNumber, Stars)
 pub Note is Json { is_saved = true }

@@ -8,7 +8,7 @@ const night_two = 10
 fn both_steps() -> List<Step> { [step("e110 f110 e100 d115", :e), step("f100 d112", :f)] }
 
 fn logbook_after(steps: [Step]) -> Logbook {
-  var book = Logbook {}
+  var book = Logbook()
   for index, taken in steps {
     session = Session(night_two, steps[..index])
     for place, aim in taken.aims {
@@ -22,7 +22,7 @@ fn logbook_after(steps: [Step]) -> Logbook {
 }
 
 test "saved steps lead back to their release" {
-  session = Session(night_two, logbook_after(both_steps()).entry(night_two).steps())
+  session = Session(night_two, logbook_after(both_steps()).plans(night_two).steps())
   expect session.steps == both_steps() and session.lineup.string == [2, 1]
 }
 
@@ -38,10 +38,10 @@ test "a saved step that the rules don't allow isn't taken" {
 test "the same pull keeps the later releases, and a different one drops them" {
   var book = logbook_after(both_steps())
   book.record_pull(Bookmark { number: night_two }, both_steps()[0])
-  expect book.entry(night_two).steps() == both_steps()
+  expect book.plans(night_two).steps() == both_steps()
   other = step("e110 f110 e100 d115", :f)
   book.record_pull(Bookmark { number: night_two }, other)
-  expect book.entry(night_two).steps() == [other]
+  expect book.plans(night_two).steps() == [other]
 }
 
 test "nothing is saved for a release or a plan that has since been replaced" {
