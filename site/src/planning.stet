@@ -1,5 +1,5 @@
 // The shift and the release that are open, the plan that the player is making, and its latest run.
-import ./rules/aim { Aim, plan_from }
+import ./rules/aim { Aim, aims_of, plan_from }
 import ./rules/numbering { ShiftNumber }
 import ./rules/session { Session }
 import ./rules/shift { hardest_push, softest_push }
@@ -7,7 +7,7 @@ import ./rules/tracks { Siding }
 import ./saved
 
 // A shift opens on its latest release.
-fn resume(chosen: ShiftNumber) -> Session { Session(chosen, saved.logbook.plans(chosen).steps()) }
+fn resume(chosen: ShiftNumber) -> Session { Session(chosen, saved.logbook.plans(chosen)) }
 
 pub var session = resume(saved.logbook.open_shift)
 pub live number = @session.number
@@ -39,7 +39,7 @@ pub fn open(chosen: ShiftNumber) {
 }
 
 pub fn open_release(release: Int) {
-  @session.open_after(@shift_plans.steps()[..release - 1])
+  @session.open_after(@shift_plans, release - 1)
   @selected = 0
 
   // A release that has a later one has been run, so its cards can say how it goes.
@@ -56,10 +56,10 @@ pub fn catch_up() {
 pub fn run_plan() { @session.release(@plan else return) }
 
 pub fn pull(siding: Siding) {
-  from = copy @bookmark
-  step = @session.pull(siding) else return
+  (from, released) = (copy @bookmark, aims_of(@session.run else return))
+  if not @session.pull(siding) { return }
   @selected = 0
-  saved.save_pull(from, step)
+  saved.save_pull(from, released, siding)
 }
 
 pub fn select(place: Int) { @selected = place.floor_mod(@aims.size) }

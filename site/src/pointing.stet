@@ -8,7 +8,8 @@ import ./planning
 import ./playback
 import ./rules/aim { Aim }
 import ./rules/forecast { push_toward }
-import ./rules/logbook { Bookmark, Plans }
+import ./rules/logbook { Bookmark }
+import ./rules/plans { Plans }
 import ./rules/tracks { Siding, Switch, hill_track }
 import ./rules/units { in_meters, meter }
 import ./saved

@@ -5,11 +5,13 @@ import storage
 import widgets/toasts
 import ./rules/aim { Aim }
 import ./rules/lineup { Lineup }
-import ./rules/logbook { Bookmark, Logbook, Plans, Step }
+import ./rules/logbook { Bookmark, Logbook }
 import ./rules/note { Note, key_prefix, plans_key }
 import ./rules/numbering { ShiftNumber }
 import ./rules/older_logbook { OlderLogbook }
+import ./rules/plans { Plans }
 import ./rules/session { Session }
+import ./rules/tracks { Siding }
 
 // Older games saved the whole logbook here. This one only reads it, and lays its notes over it.
 live older = storage.slot("logbook", OlderLogbook())
@@ -42,8 +44,8 @@ pub fn save_aim(at: Bookmark, lineup: Lineup, place: Size, aim: Aim) {
   change_plans(at.number, book => book.record_aim(at, lineup, place, aim))
 }
 
-pub fn save_pull(at: Bookmark, step: Step) {
-  change_plans(at.number, book => book.record_pull(at, step))
+pub fn save_pull(at: Bookmark, released: [Aim], siding: Siding) {
+  change_plans(at.number, book => book.record_pull(at, released, siding))
 }
 
 pub fn restore_releases(number: ShiftNumber, was: Plans) {

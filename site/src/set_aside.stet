@@ -1,13 +1,15 @@
 // What the page says of the open shift's releases that are set aside.
 import ./planning
-import ./rules/kept { Kept, Outcome }
+import ./rules/kept { Outcome, misfit_in }
+import ./rules/plans { Kept }
 import ./rules/shift { most_releases }
 import ./rules/wagon { WagonNumber }
 
 pub live notice: Text? = planning.shift_plans.aside.first().map(first => {
   last_open = planning.release_count
   numbers = List.filled_by(planning.shift_plans.aside.size, index => Int(last_open + index + 1))
-  notice_of(numbers, reason_for(first, planning.shift_plans.misfit(planning.duty.shift), last_open))
+  misfit = misfit_in(planning.shift_plans, planning.duty.shift)
+  notice_of(numbers, reason_for(first, misfit, last_open))
 })
 
 // No notice on this shift is longer than one that names every release, and every wagon twice.

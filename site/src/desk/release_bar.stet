@@ -5,7 +5,7 @@ import ../playback
 import ../rules/shift { most_releases }
 
 pub view ReleaseBar() {
-  live later = planning.shift_plans.sequel(0).releases()
+  live later = planning.shift_plans.releases()
 
   <div class="bar">
     <tabs.Tabs

@@ -1,21 +1,13 @@
 // What a change of push does to the later releases. They're all kept, but one is set aside, with
 // those after it, while its pull wouldn't bring back the wagons that its plan is for.
-import json { Json }
 import ./aim { Aim, plan_from }
 import ./lineup { Lineup }
-import ./logbook { Later }
+import ./plans { Kept, Later, Plans }
 import ./pull { Refusal, refusal_of }
 import ./run { Run }
+import ./shift { Shift }
 import ./tracks { Siding }
 import ./wagon { WagonNumber }
-
-// `string` has the wagons that the release's plan is for.
-pub data Kept is Json { release: Later, string: List<WagonNumber> }
-
-// The releases that follow one: first those that can be opened, and then those that are set aside.
-pub data Sequel { later: List<Later> = [], aside: List<Kept> = [] }
-
-pub fn Sequel.releases(self) -> List<Later> { @later + @aside.map(kept => kept.release) }
 
 pub type Outcome = brings(List<WagonNumber>) | refused(Refusal)
 
@@ -90,70 +82,66 @@ pub fn outcomes_of(lineup: Lineup, aims: [Aim], later: [Later]) -> List<Outcome>
   }
 }
 
-// Every release, with its wagons. One that can be opened is for those that its pull brings as
+// What the pull for the first release that's set aside would do as things are.
+pub fn misfit_in(plans: Plans, shift: Shift) -> Outcome? {
+  first = try plans.aside.first()
+  outcomes_of(Lineup(shift), plans.aims, plans.later + [first.release]).get(plans.later.size)
+}
+
+// Every later release, with its wagons. One that can be opened is for those that its pull brings as
 // things are, so they needn't be saved.
-fn Sequel.kept(self, lineup: Lineup, aims: [Aim]) -> List<Kept> {
-  claim result.size == @later.size + @aside.size and result.map(kept => kept.release) == @releases()
+fn with_strings(plans: Plans, lineup: Lineup) -> List<Kept> {
+  claim result.size == plans.later.size + plans.aside.size
+    and result.map(kept => kept.release) == plans.releases()
   claim every index, kept in result {
     every string: List<WagonNumber> {
-      if @is_for(index, string, lineup, aims) { kept.string == string }
+      if is_for(plans, index, string, lineup) { kept.string == string }
     }
   }
 
-  outcomes = outcomes_of(lineup, aims, @later)
-  List.filled_by(@later.size, index => Kept {
-    release: @later[index],
+  outcomes = outcomes_of(lineup, plans.aims, plans.later)
+  List.filled_by(plans.later.size, index => Kept {
+    release: plans.later[index],
     // Only an edit by hand saves a pull that the rules don't allow, and that's for no wagons.
     string: if outcomes.get(index) is some(:brings(string)) { string } else { [] },
-  }) + @aside
+  }) + plans.aside
 }
 
-// Whether the plan of the release at `index` is for these wagons, while `lineup` has these aims.
-spec fn Sequel.is_for(
-  self,
-  index: Int,
-  string: [WagonNumber],
-  lineup: Lineup,
-  aims: [Aim],
-) -> Bool {
-  if index < @later.size {
-    leads_to(lineup, aims, @later, index, string)
+// Whether the plan of the later release at `index` is for these wagons. The first is on `lineup`.
+spec fn is_for(plans: Plans, index: Int, string: [WagonNumber], lineup: Lineup) -> Bool {
+  if index < plans.later.size {
+    leads_to(lineup, plans.aims, plans.later, index, string)
   } else {
-    @aside[index - @later.size].string == string
+    plans.aside[index - plans.later.size].string == string
   }
 }
 
 // Each release is still for the same wagons. It can be opened just if its pull brings them back,
 // and so does each pull before it.
-pub spec fn Sequel.is_refit_of(
-  self,
-  before: Sequel,
-  lineup: Lineup,
-  was: [Aim],
-  now: [Aim],
-) -> Bool {
-  @releases() == before.releases() and every index in 0..@later.size + @aside.size {
+pub spec fn is_refit_of(after: Plans, before: Plans, lineup: Lineup) -> Bool {
+  after.releases() == before.releases() and every index in 0..after.later.size + after.aside.size {
     every string: List<WagonNumber> {
-      if before.is_for(index, string, lineup, was) {
-        if index < @later.size {
-          leads_to(lineup, now, before.releases(), index, string)
+      if is_for(before, index, string, lineup) {
+        if index < after.later.size {
+          leads_to(lineup, after.aims, before.releases(), index, string)
         } else {
-          @aside[index - @later.size].string == string
-            and (index > @later.size or not leads_to(lineup, now, before.releases(), index, string))
+          after.aside[index - after.later.size].string == string
+            and (index > after.later.size
+              or not leads_to(lineup, after.aims, before.releases(), index, string))
         }
       }
     }
   }
 }
 
-// The releases that follow, once the plan for `lineup` has changed from `was` to `now`.
-pub fn Sequel.refitted(self, lineup: Lineup, was: [Aim], now: [Aim]) -> Sequel {
+// These plans once the first, which is for `lineup`, has changed to `now`.
+pub fn refitted(plans: Plans, lineup: Lineup, now: [Aim]) -> Plans {
   // No plan or pull is lost or changed.
-  claim result.releases() == @releases()
-  claim result.is_refit_of(self, lineup, was, now)
+  claim result.aims == now and result.releases() == plans.releases()
+  claim is_refit_of(result, plans, lineup)
 
-  kept = @kept(lineup, was)
-  releases = @releases()
+  kept = with_strings(plans, lineup)
+  releases = plans.releases()
   outcomes = outcomes_of(lineup, now, releases)
   var fitting = 0
   while fitting < kept.size and outcomes.get(fitting) == :brings(kept[fitting].string) {
@@ -164,29 +152,33 @@ pub fn Sequel.refitted(self, lineup: Lineup, was: [Aim], now: [Aim]) -> Sequel {
     fitting += 1
   }
 
-  Sequel { later: releases[..fitting], aside: kept[fitting..] }
+  Plans { aims: now, later: releases[..fitting], aside: kept[fitting..] }
 }
 
 // Trying a push and putting it back reopens every release that could be opened before.
 pub proof fn putting_back_reopens(
   lineup: Lineup,
-  was: [Aim],
-  now: [Aim],
-  before: Sequel,
-  tried: Sequel,
-  back: Sequel,
+  before: Plans,
+  tried: Plans,
+  back: Plans,
   strings: [List<WagonNumber>],
 ) {
   require strings.size == before.later.size
-  require every index, string in strings { leads_to(lineup, was, before.later, index, string) }
-  require tried.is_refit_of(before, lineup, was, now), back.is_refit_of(tried, lineup, now, was)
+  require every index, string in strings {
+    leads_to(lineup, before.aims, before.later, index, string)
+  }
+
+  require is_refit_of(tried, before, lineup),
+    is_refit_of(back, tried, lineup),
+    back.aims == before.aims
   claim back.releases() == before.releases() and back.later.size >= before.later.size
 
   index = back.later.size
   if index < before.later.size {
-    ignores_what_follows(lineup, was, before.later, before.releases(), index, strings[index])
+    (releases, string) = (before.releases(), strings[index])
+    ignores_what_follows(lineup, before.aims, before.later, releases, index, string)
     if index < tried.later.size {
-      ignores_what_follows(lineup, now, tried.later, before.releases(), index, strings[index])
+      ignores_what_follows(lineup, tried.aims, tried.later, releases, index, string)
     }
   }
 }

@@ -1,49 +1,19 @@
 // What the browser keeps between visits: each shift's latest plans and pulls, and its best stars.
-import json { Json }
 import ./aim { Aim, blank_aims }
-import ./kept { Kept, Outcome, Sequel, outcomes_of }
+import ./kept { is_refit_of, refitted }
 import ./lineup { Lineup }
 import ./note { Note }
 import ./numbering { ShiftNumber, hand_made }
+import ./plans { Plans }
 import ./report { Stars }
 import ./shift { Shift }
 import ./tracks { Siding }
 
-// A later release has the siding that was pulled to make its string, and the plan for that string.
-pub data Later is Json { pulled: Siding, aims: List<Aim> = [] }
+// A release is known by the plans and pulls that lead to it, since another tab may have put a
+// different one in its place. It's the last in `trail`, where its own plan is left empty.
+pub data Bookmark { number: ShiftNumber, trail: Plans = Plans() }
 
-// `aims` is the plan for the first release. `later` has the releases that can be opened, and
-// `aside` those after them that a change of push has set aside.
-pub data Plans is Json { aims: List<Aim>, later: List<Later>, aside: List<Kept> }
-
-pub fn Plans.new(aims: List<Aim> = []) -> Plans { Plans { aims, later: [], aside: [] } }
-
-// A plan that was released, and the pull that came after it.
-pub data Step { aims: List<Aim>, pulled: Siding }
-
-// A release is known by the steps that lead to it, since another tab may have put a different one
-// in its place.
-pub data Bookmark { number: ShiftNumber, steps: List<Step> = [] }
-
-fn Plans.plan_after(self, pulls: Size) -> List<Aim> {
-  if pulls == 0 { @aims } else { @later[pulls - 1].aims }
-}
-
-fn Plans.step(self, index: Size) -> Step {
-  Step { aims: @plan_after(index), pulled: @later[index].pulled }
-}
-
-pub fn Plans.sequel(self, pulls: Size) -> Sequel {
-  Sequel { later: @later[pulls..], aside: @aside }
-}
-
-// What the pull for the first release that's set aside would do as things are.
-pub fn Plans.misfit(self, shift: Shift) -> Outcome? {
-  first = try @aside.first()
-  outcomes_of(Lineup(shift), @aims, @later + [first.release]).get(@later.size)
-}
-
-pub fn Plans.steps(self) -> List<Step> { List.filled_by(@later.size, index => @step(index)) }
+pub fn Bookmark.pulls(self) -> Size { @trail.later.size }
 
 pub type Logbook {
   pub readonly open_shift: ShiftNumber = 1,
@@ -84,16 +54,21 @@ pub fn Logbook.record_plans(edit self, number: ShiftNumber, take plans: Plans) {
 
 pub fn Logbook.has(self, at: Bookmark) -> Bool {
   spec saved = @plans(at.number)
-  claim result == every index, step in at.steps {
+  claim result == every index, later in at.trail.later {
     index < saved.later.size
-      and step.pulled == saved.later[index].pulled
-      and step.aims == if index == 0 { saved.aims } else { saved.later[index - 1].aims }
+      and later.pulled == saved.later[index].pulled
+      and if index == 0 {
+        at.trail.aims == saved.aims
+      } else {
+        at.trail.later[index - 1].aims == saved.later[index - 1].aims
+      }
   }
 
   plans = @plans(at.number)
-  if at.steps.size > plans.later.size { return false }
-  for index, step in at.steps {
-    if plans.step(index) != step { return false }
+  if at.pulls() > plans.later.size { return false }
+  for index, later in at.trail.later {
+    if at.trail.plan_after(index) != plans.plan_after(index) { return false }
+    if later.pulled != plans.later[index].pulled { return false }
   }
 
   true
@@ -104,7 +79,7 @@ pub fn Logbook.aims(self, at: Bookmark, shift: Shift) -> List<Aim> {
   claim result.size == shift.arrivals.size
 
   if @has(at) {
-    aims = @plans(at.number).plan_after(at.steps.size)
+    aims = @plans(at.number).plan_after(at.pulls())
     if aims.size == shift.arrivals.size { return aims }
   }
 
@@ -152,19 +127,14 @@ pub fn Logbook.record_aim(edit self, at: Bookmark, lineup: Lineup, place: Size, 
 
   // Another siding drops the later releases, even those that are set aside.
   claim if is_changed and before[place].siding != aim.siding {
-    @plans(at.number).later.size == at.steps.size and @plans(at.number).aside.is_empty()
+    @plans(at.number).later.size == at.pulls() and @plans(at.number).aside.is_empty()
   }
 
   // Another push keeps every plan and pull after it, and sets aside just those that no longer fit.
   claim if is_changed and before[place].siding == aim.siding {
-    @plans(at.number)
-      .sequel(at.steps.size)
-      .is_refit_of(
-        (old self).plans(at.number).sequel(at.steps.size),
-        lineup,
-        before,
-        @aims(at, lineup.shift),
-      )
+    now = @plans(at.number).onward(at.pulls())
+    now.aims == @aims(at, lineup.shift)
+      and is_refit_of(now, (old self).plans(at.number).onward(at.pulls()), lineup)
   }
 
   previous = @aims(at, lineup.shift)
@@ -173,32 +143,30 @@ pub fn Logbook.record_aim(edit self, at: Bookmark, lineup: Lineup, place: Size, 
   aims[place] = aim
 
   var plans = @plans(at.number)
-  pulls = at.steps.size
-  sequel = if previous[place].siding == aim.siding {
-    plans.sequel(pulls).refitted(lineup, previous, aims)
+  onward = if previous[place].siding == aim.siding {
+    refitted(plans.onward(at.pulls()), lineup, aims)
   } else {
-    Sequel {}
+    Plans(aims)
   }
 
-  plans.later = plans.later[..pulls] + sequel.later
-  plans.aside = sequel.aside
-  if pulls == 0 { plans.aims = aims } else { plans.later[pulls - 1].aims = aims }
+  plans.set_onward(at.pulls(), onward)
   @record_plans(at.number, plans)
 }
 
-// A pull is only saved after the plan that it followed.
-pub fn Logbook.record_pull(edit self, at: Bookmark, step: Step) {
+// A pull is only saved after `released`, the plan that it followed.
+pub fn Logbook.record_pull(edit self, at: Bookmark, released: [Aim], siding: Siding) {
   spec before = (old self).plans(at.number)
-  spec index = at.steps.size
-  spec is_as_before = index < before.later.size and before.later[index].pulled == step.pulled
+  spec index = at.pulls()
+  spec is_as_before = index < before.later.size and before.later[index].pulled == siding
   claim changes_only_plans_of(at.number, old self, self)
 
   // A different pull keeps the earlier releases, and leaves just one more, with no plan yet. Any
   // pull is different where a release is set aside.
-  claim if (old self).has(at) and before.plan_after(index) == step.aims and not is_as_before {
+  claim if (old self).has(at) and before.plan_after(index) == released and not is_as_before {
     @has(at)
       and @plans(at.number).later.size == index + 1
-      and @plans(at.number).step(index) == step
+      and @plans(at.number).plan_after(index) == released
+      and @plans(at.number).later[index].pulled == siding
       and @plans(at.number).later[index].aims.is_empty()
       and @plans(at.number).aside.is_empty()
   } else {
@@ -206,12 +174,10 @@ pub fn Logbook.record_pull(edit self, at: Bookmark, step: Step) {
   }
 
   var plans = @plans(at.number)
-  pulls = at.steps.size
-  if not @has(at) or plans.plan_after(pulls) != step.aims { return }
-  if plans.later.get(pulls)?.pulled == step.pulled { return }
-  plans.later.truncate(pulls)
-  plans.later.push(Later { pulled: step.pulled })
-  plans.aside.clear()
+  pulls = at.pulls()
+  if not @has(at) or plans.plan_after(pulls) != released { return }
+  if plans.later.get(pulls)?.pulled == siding { return }
+  plans.end_with_pull(pulls, released, siding)
   @record_plans(at.number, plans)
 }
 

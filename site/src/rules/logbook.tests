@@ -28,7 +28,9 @@ fn open_runs(shift: Shift, releases: [Release]) -> List<Run> {
 data Game { number: ShiftNumber, book: Logbook = Logbook(), model: List<Release> = [] }
 
 fn Game.session(self, index: Size) -> Session {
-  Session(@number, @book.plans(@number).steps()[..index])
+  var session = Session(@number, Plans())
+  session.open_after(@book.plans(@number), index)
+  session
 }
 
 fn Game.aim(edit self, session: Session, place: Size, aim: Aim) {
@@ -49,7 +51,7 @@ fn Game.plan_next(edit self, pulled: Siding?, lineup: Lineup, edit rng: Rng) {
 fn Game.pull(edit self, run: Run, siding: Siding, is_last_open: Bool, edit rng: Rng) {
   if refusal_of(siding, run) is not none { return }
   release = run.lineup.release
-  @book.record_pull(@session(release - 1).bookmark(), Step { aims: aims_of(run), pulled: siding })
+  @book.record_pull(@session(release - 1).bookmark(), aims_of(run), siding)
   if not is_last_open and @model[release].pulled == siding { return }
   @model.truncate(release)
   @plan_next(siding, Lineup.after_pull(run, siding), edit rng)
@@ -93,7 +95,7 @@ test "pushes, sidings and pulls leave the same releases open and set aside as in
     runs = open_runs(shift, game.model)
     plans = game.book.plans(game.number)
     expect plans.later.size + 1 == runs.size and plans.aims == game.model[0].aims
-    expect plans.sequel(0).releases().map(later => (some(later.pulled), later.aims))
+    expect plans.releases().map(later => (some(later.pulled), later.aims))
       == game.model[1..].map(release => (release.pulled, release.aims))
 
     // The latest release runs and scores just as if it had been entered afresh.

@@ -1,8 +1,8 @@
 // The logbook is saved as notes, each under its own key. A browser has no lock on its storage, so a
 // window may write over what another has just saved there, without having seen it.
 import json { Json }
-import ./logbook { Plans }
 import ./numbering { ShiftNumber }
+import ./plans { Plans }
 import ./report { Stars }
 
 pub const key_prefix = "logbook/"

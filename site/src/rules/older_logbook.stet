@@ -1,9 +1,9 @@
 // The logbook as older games saved it, all under one key. It's still read, but never written.
 import json { Json }
 import ./aim { Aim }
-import ./kept { Kept }
-import ./logbook { Later, Logbook, Plans }
+import ./logbook { Logbook }
 import ./numbering { ShiftNumber, is_night }
+import ./plans { Kept, Later, Plans }
 import ./report { Stars }
 import ./roster { nights, roster }
 

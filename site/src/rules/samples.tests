@@ -2,6 +2,7 @@ import random
 import ./aim { Aim }
 import ./lineup { Lineup }
 import ./numbering { hand_made }
+import ./plans { Later, Plans }
 import ./pull { refusal_of }
 import ./run { Run }
 import ./shift { Kind, Order, Push, Shift, Shove, Wind }
@@ -40,6 +41,19 @@ pub fn moves_of(text: Str) -> List<Move> {
     some(name) => Move.pull(Siding.from_name(name) else panic("no such siding"))
     none => Move.release(Text(part))
   })
+}
+
+// These moves as they'd be saved, with nothing set aside.
+pub fn plans_of(moves: Str) -> Plans {
+  var plans = Plans()
+  for move in moves_of(moves) {
+    match move {
+      :release(plan) => plans.set_onward(plans.later.size, Plans(aims_from(plan)))
+      :pull(pulled) => plans.later.push(Later { pulled })
+    }
+  }
+
+  plans
 }
 
 // Gives the last run of these moves.

@@ -2,8 +2,9 @@
 // that none can be changed without the others.
 import ./aim { aims_of, plan_from }
 import ./lineup { Lineup }
-import ./logbook { Bookmark, Logbook, Step, keeps_plans }
+import ./logbook { Bookmark, Logbook, keeps_plans }
 import ./numbering { ShiftNumber, duty_for }
+import ./plans { Plans }
 import ./pull { refusal_of }
 import ./report { Report }
 import ./roster { Duty }
@@ -14,36 +15,37 @@ import ./tracks { Siding }
 pub type Session {
   pub readonly number: ShiftNumber,
   pub readonly duty: Duty,
-  pub readonly steps: List<Step> = [],
+  pub readonly trail: Plans = Plans(),
   pub readonly lineup: Lineup,
   pub readonly run: Run? = none,
 }
   claim @duty == duty_for(@number)
-  claim @lineup.whole_shift == @duty.shift and @lineup.release == @steps.size + 1
+  claim @lineup.whole_shift == @duty.shift and @lineup.release == @trail.later.size + 1
   claim if @run is some(run) { run.lineup == @lineup }
 
-pub fn Session.new(number: ShiftNumber, steps: [Step]) -> Session {
+// Opens the latest release of these plans.
+pub fn Session.new(number: ShiftNumber, plans: Plans) -> Session {
   claim result.number == number and result.run is none
 
   duty = duty_for(number)
   var session = Session { number, lineup: Lineup(duty.shift), duty }
-  session.open_after(steps)
+  session.open_after(plans, plans.later.size)
   session
 }
 
-pub fn Session.bookmark(self) -> Bookmark { Bookmark { number: @number, steps: @steps } }
+pub fn Session.bookmark(self) -> Bookmark { Bookmark { number: @number, trail: @trail } }
 
-// Opens the release that these steps lead to. They come from storage, so it stops at any that the
-// rules wouldn't have allowed.
-pub fn Session.open_after(edit self, steps: [Step]) {
+// Opens the release that comes after this many pulls. The plans come from storage, so it stops at
+// any plan or pull that the rules wouldn't have allowed.
+pub fn Session.open_after(edit self, plans: Plans, pulls: Size) {
   claim @number == old @number and @run is none
 
   self = Session { number: @number, duty: @duty, lineup: Lineup(@duty.shift) }
-  for step in steps {
-    plan = plan_from(step.aims) else break
+  for index, later in plans.later[..pulls] {
+    plan = plan_from(plans.plan_after(index)) else break
     if plan.size != @lineup.string.size { break }
     @release(plan)
-    if @pull(step.pulled) is none { break }
+    if not @pull(later.pulled) { break }
   }
 
   @run = none
@@ -55,22 +57,17 @@ pub fn Session.release(edit self, plan: [Shove]) {
   @run = Run(@lineup, plan)
 }
 
-// Goes on to the next release and returns the step that led there, unless the pull is refused.
-pub fn Session.pull(edit self, siding: Siding) -> Step? {
+// Goes on to the next release, and returns false if the pull is refused.
+pub fn Session.pull(edit self, siding: Siding) -> Bool {
   claim @number == old @number
-  claim if result is none { identical(self, old self) }
+  claim if not result { identical(self, old self) }
 
-  run = try @run
-  if refusal_of(siding, run) is not none { return none }
-  step = Step { aims: aims_of(run), pulled: siding }
-  self = Session {
-    ..self,
-    steps: @steps + [step],
-    lineup: Lineup.after_pull(run, siding),
-    run: none,
-  }
-
-  step
+  run = @run else return false
+  if refusal_of(siding, run) is not none { return false }
+  var trail = copy @trail
+  trail.end_with_pull(trail.later.size, aims_of(run), siding)
+  self = Session { ..self, trail, lineup: Lineup.after_pull(run, siding), run: none }
+  true
 }
 
 pub fn Session.record_stars(self, edit book: Logbook) {
