@@ -17,19 +17,26 @@ import ./pointing
 import ./remarks
 import ./rules/forecast { carry_percent }
 import ./rules/logbook { Logbook }
+import ./rules/note { Note }
 import ./rules/numbering { is_night }
 import ./rules/session { Session }
 import ./rules/shift { Wind }
 import ./saved
 import ./sound
 
-// Stars are only recorded from a run, and so for that run's shift, or read back from storage.
+// Stars come only from a run, and so for that run's shift, or from storage. A logbook gets them
+// from a run, a note or what an older game stored. A note gets them from a logbook or from storage,
+// and the logbook's part of storage gets them only from a note.
 claim never uses Logbook.record_stars except [
   Session.record_stars,
   Logbook.take_in,
   saved.read_older,
 ]
 
+claim never uses Note.read except [saved.read_note]
+claim never uses Storage.set except [saved.save, sound.toggle]
+
+// Nothing is saved except by these.
 claim never uses Storage.set except [
   saved.save_opening,
   saved.save_aim,

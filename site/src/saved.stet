@@ -1,6 +1,5 @@
 // The logbook in the browser's storage. A save writes only a note of what it has changed, so that
 // it can't undo what another window is saving at the same moment.
-import json
 import storage
 import widgets/toasts
 import ./rules/aim { Aim }
@@ -38,7 +37,7 @@ fn with_notes(take book: Logbook, notes: [Note]) -> Logbook {
   whole
 }
 
-pub fn save_opening(number: ShiftNumber) { save(:opened(number)) }
+pub fn save_opening(number: ShiftNumber) { save(Note.of_opening(number)) }
 
 pub fn save_aim(at: Bookmark, lineup: Lineup, place: Size, aim: Aim) {
   change_plans(at.number, book => book.record_aim(at, lineup, place, aim))
@@ -55,8 +54,7 @@ pub fn restore_releases(number: ShiftNumber, was: Plans) {
 pub fn save_stars(session: Session) {
   var book = copy @logbook
   session.record_stars(edit book)
-  stars = book.stars(session.number)
-  if stars > 0 { save(:earned(session.number, stars)) }
+  if book.stars(session.number) > 0 { save(Note.of_stars(book, session.number)) }
 }
 
 fn change_plans(number: ShiftNumber, change: pure fn(edit Logbook)) {
@@ -66,14 +64,12 @@ fn change_plans(number: ShiftNumber, change: pure fn(edit Logbook)) {
 
   var book = copy @logbook
   change(edit book)
-  plans = book.plans(number)
-  if plans != @logbook.plans(number) { save(:planned(number, plans)) }
+  if book.plans(number) != @logbook.plans(number) { save(Note.of_plans(book, number)) }
 }
 
 fn read_note(key: Str) -> Note? {
   if not key.starts_with(key_prefix) { return none }
-  note = try json.try_decode<Note>(try Storage.get(:local, key))
-  if note.key() == key { note } else { none }
+  Note.read(key, try Storage.get(:local, key))
 }
 
 fn read_again(keys: [Text]) {
@@ -95,7 +91,7 @@ fn save(note: Note) {
       _ = Storage.set(:local, "{key}.unread", unreadable)
     }
 
-    if Storage.set(:local, key, json.encode(waiting)) {
+    if Storage.set(:local, key, waiting.encode()) {
       @stored[key] = waiting
       _ = @unsaved.swap_remove(key)
     }

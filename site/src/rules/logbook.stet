@@ -202,7 +202,7 @@ pub fn Logbook.restore_releases(edit self, number: ShiftNumber, was: Plans) {
 pub fn Logbook.take_in(edit self, note: Note) {
   claim every number: ShiftNumber {
     @stars(number)
-      == if note is :earned(own, stars) and own == number {
+      == if note.fact is :earned(own, stars) and own == number {
         max(old @stars(number), stars)
       } else {
         old @stars(number)
@@ -211,14 +211,14 @@ pub fn Logbook.take_in(edit self, note: Note) {
 
   claim every number: ShiftNumber {
     @plans(number)
-      == if note is :planned(own, plans) and own == number {
+      == if note.fact is :planned(own, plans) and own == number {
         plans
       } else {
         (old self).plans(number)
       }
   }
 
-  match note {
+  match note.fact {
     :opened(number) => @record_opening(number)
     :earned(number, stars) => @record_stars(number, stars)
     :planned(number, plans) => @record_plans(number, plans)
