@@ -1,5 +1,5 @@
 // When each noise is due in a run.
-import ./picture/departure { pulling_starts }
+import ./picture/departure { leaving_starts }
 import ./rules/report { Report }
 import ./rules/run { Run }
 import ./rules/story { Happening, story_of }
@@ -23,7 +23,7 @@ pub fn cues_for(run: Run) -> List<Cue> {
   }
 
   if not Report(run).freed().is_empty() {
-    cues.push(Cue { time: F64(run.last_tick()) + pulling_starts, noise: :whistle })
+    cues.push(Cue { time: F64(run.last_tick()) + leaving_starts, noise: :whistle })
   }
 
   cues

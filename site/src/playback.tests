@@ -102,7 +102,7 @@ test "the log says why a wagon went astray" {
   expect tab.texts(css(".log .stray"))[0] == "Wagon 2 goes astray: wagon 1 is still on switch 1."
 }
 
-test "a finished train pulls out of the picture, and an unfinished one stays" {
+test "a finished train goes out of the picture, and an unfinished one stays" {
   tab = open_tab("/")
   release_plan(tab, "c119 g40 a40")
   tab.click("Skip to the report")
@@ -147,7 +147,7 @@ test "a line in the log replays its moment" {
 }
 
 // The pearls stop at 106 m, on switch 5, and are collected from there.
-test "a switch stops being red once its wagon has been pulled away" {
+test "a switch stops being red once its wagon has been taken away" {
   tab = open_tab("/")
   tab.click("Later shift")
   release_plan(tab, "b65 f69 b66 i46")

@@ -1,4 +1,4 @@
-// How a finished train leaves. Its engine backs up to close any gaps, and then pulls it away.
+// How a finished train leaves. Its engine backs up to close any gaps, and then takes it away.
 // `elapsed` counts the ticks since the yard came to rest, and the results are in meters.
 import ../rules/laws/layout { keep_clear, touches }
 import ../rules/report { Report, Train, lists_gaps }
@@ -8,11 +8,11 @@ import ../rules/wagon { Wagon }
 
 const backing_starts = 50.0
 const backing_ticks = 90.0
-pub const pulling_starts = 150.0
+pub const leaving_starts = 150.0
 pub const departure_ticks = 400
 
 // This is enough to take a train out of the picture, even from the very start of a siding.
-const meters_pulled = 220.0
+const leaving_meters = 220.0
 
 pub fn engine_travel(train: Train, elapsed: F64) -> F64 {
   claim if not train.departs() { result == 0.0 }
@@ -40,9 +40,9 @@ fn travel(train: Train, slack: Int, elapsed: F64) -> F64 {
 
   if not train.departs() { return 0.0 }
   backing = ((elapsed - backing_starts) / backing_ticks).clamp(0.0, 1.0)
-  pulling = max((elapsed - pulling_starts) / (F64(departure_ticks) - pulling_starts), 0.0)
+  leaving = max((elapsed - leaving_starts) / (F64(departure_ticks) - leaving_starts), 0.0)
   backed = in_meters(train.gaps.sum(gap => gap.distance)) * backing * (2.0 - backing)
-  meters_pulled * pulling * pulling - max(backed - in_meters(slack), 0.0)
+  leaving_meters * leaving * leaving - max(backed - in_meters(slack), 0.0)
 }
 
 // The two wagons at a coupling are always moved by the same distance.

@@ -2,7 +2,7 @@ import ../rules/report { Gap }
 import ../rules/samples { order_at_200 }
 import ../rules/units { meter }
 
-test "an engine closes every gap before it pulls away" {
+test "an engine closes every gap before it leaves" {
   gaps: List<Gap> = [
     Gap { wagon: 0, number: 1, distance: 3 * meter },
     Gap { wagon: 2, number: 3, distance: 5 * meter },
@@ -17,7 +17,7 @@ test "an engine closes every gap before it pulls away" {
   }
 
   expect engine_travel(train, 0.0) == 0.0
-  expect engine_travel(train, pulling_starts) == -8.0
-  expect wagon_travel(train, 0, pulling_starts) == -5.0
-  expect wagon_travel(train, 2, pulling_starts) == 0.0
+  expect engine_travel(train, leaving_starts) == -8.0
+  expect wagon_travel(train, 0, leaving_starts) == -5.0
+  expect wagon_travel(train, 2, leaving_starts) == 0.0
 }

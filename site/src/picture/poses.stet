@@ -83,8 +83,8 @@ pub fn engine_meters(run: Run, train: Train, time: F64) -> F64 {
 pub fn has_gone(run: Run, train: Train, time: F64) -> Bool {
   for place, wagon in run.wagons_at_rest() {
     if wagon.track != :siding(train.order.siding) { continue }
-    pulled = wagon_travel(train, place, time - F64(run.last_tick()))
-    if x_at(in_meters(wagon.tail()) + pulled) < width { return false }
+    travel = wagon_travel(train, place, time - F64(run.last_tick()))
+    if x_at(in_meters(wagon.tail()) + travel) < width { return false }
   }
 
   train.departs()
@@ -114,12 +114,12 @@ fn lever_pose(switch: Switch, run: Run, trains: [Train], time: F64) -> LeverPose
   LeverPose { switch, lean, is_held }
 }
 
-// A wagon that came to rest on a switch is there only until its train has pulled it clear.
+// A wagon that came to rest on a switch is there only until its train has taken it clear.
 fn has_wagon_on(switch: Switch, run: Run, trains: [Train], time: F64) -> Bool {
   for place, wagon in run.frames[tick_at(run, time)].wagons {
     if not wagon.stands_on(switch) { continue }
-    pulled = travel_with(trains, wagon, place, time - F64(run.last_tick()))
-    if pulled < in_meters(switch.toe + switch_length - wagon.tail()) { return true }
+    travel = travel_with(trains, wagon, place, time - F64(run.last_tick()))
+    if travel < in_meters(switch.toe + switch_length - wagon.tail()) { return true }
   }
 
   false

@@ -1,7 +1,7 @@
 // How a wagon would roll if it had the yard to itself, and the track never ended.
 import ./meeting { is_gentle }
 import ./shift { Kind, Push, Wind, hardest_push, push_speed, softest_push }
-import ./wagon { pull_on }
+import ./wagon { acceleration_of }
 
 // From `gentle_from` until it stops, the wagon is slow enough to couple to one that stands still.
 pub data Forecast { gentle_from: Int, stop: Int }
@@ -10,7 +10,7 @@ pub fn Forecast.new(kind: Kind, push: Push, wind: Wind = :calm) -> Forecast {
   var speed: Int = push_speed(push)
   var nose = 0, gentle_from = 0
   while speed > 0 {
-    speed = max(speed + pull_on(kind, nose, wind), 0)
+    speed = max(speed + acceleration_of(kind, nose, wind), 0)
     nose += speed
     if not is_gentle(speed) { gentle_from = nose + 1 }
   }

@@ -13,7 +13,7 @@ pub type Position = Int where -longest_string * wagon_length <= it <= buffer_sto
 pub const creeping_speed = 3 * kmh
 
 // The speed that the hill adds in each tick.
-const hill_pull = 72
+const hill_acceleration = 72
 
 // The way that each switch lies, in the order of their numbers.
 pub type Levers = [Side; 8]
@@ -40,8 +40,8 @@ pub data Wagon {
 pub fn Wagon.tail(self) -> Int { @nose - wagon_length }
 
 // The speed that a wagon gains in a tick, if it's on its own with its nose at this position.
-pub fn pull_on(kind: Kind, nose: Int, wind: Wind) -> Int {
-  (if nose < hill_foot { hill_pull } else { 0 }) - kind.drag(wind)
+pub fn acceleration_of(kind: Kind, nose: Int, wind: Wind) -> Int {
+  (if nose < hill_foot { hill_acceleration } else { 0 }) - kind.drag(wind)
 }
 
 pub fn Wagon.has_taken(self, switch: Switch, side: Side) -> Bool {

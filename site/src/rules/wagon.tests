@@ -53,6 +53,6 @@ test "a wagon goes the way that a switch lies, and not the way that it was sent"
 }
 
 test "every wagon speeds up on the hill, and slows down on the level" (kind: Kind, wind: Wind) {
-  expect pull_on(kind, 29 * meter, wind) > 0
-  expect pull_on(kind, 30 * meter, wind) < 0
+  expect acceleration_of(kind, 29 * meter, wind) > 0
+  expect acceleration_of(kind, 30 * meter, wind) < 0
 }

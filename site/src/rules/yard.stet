@@ -12,7 +12,7 @@ import ./laws/motion {
   stay_parked,
 }
 import ./laws/progress {
-  are_pulled, clears_the_way, go_their_speeds, has_effect, makes_progress, tick_makes_progress,
+  are_accelerated, clears_the_way, go_their_speeds, has_effect, makes_progress, tick_makes_progress,
   undoes_nothing,
 }
 import ./laws/strays {
@@ -23,7 +23,7 @@ import ./meeting { Body, Meeting, Tonnes, coupling_limit, speeds_after }
 import ./shift { Shift, Shove, longest_string, nearest_end, push_speed, strongest_drag }
 import ./tracks { Switch, Track }
 import ./units { top_speed }
-import ./wagon { Levers, Wagon, pull_on, wagon_length }
+import ./wagon { Levers, Wagon, acceleration_of, wagon_length }
 
 // The wagons are in the order in which they go over the hill.
 pub type Yard {
@@ -108,7 +108,7 @@ pub fn Yard.advance(edit self) {
   claim strays_were_held(old @wagons, @wagons)
 
   // Each wagon goes as far as its speed takes it, unless it comes up against something.
-  spec moving = (old self).after_pulls()
+  spec moving = (old self).accelerated_wagons()
   claim every place in 0..@wagons.size { goes_its_speed(place, moving, @wagons, @shift) }
 
   // The log gains every meeting that this leads to, and nothing else.
@@ -150,29 +150,32 @@ fn Yard.set_levers(edit self) {
 }
 
 fn Yard.change_speeds(edit self) {
-  claim are_pulled(old @wagons, @wagons)
-  claim @wagons == (old self).after_pulls()
+  claim are_accelerated(old @wagons, @wagons)
+  claim @wagons == (old self).accelerated_wagons()
 
-  @wagons = @after_pulls()
+  @wagons = @accelerated_wagons()
 }
 
-fn Yard.after_pulls(self) -> List<Wagon> {
-  @wagons.map(wagon => after_pull(wagon, @pull_on_cut(wagon.cut)))
+fn Yard.accelerated_wagons(self) -> List<Wagon> {
+  @wagons.map(wagon => accelerated(wagon, @acceleration_of_cut(wagon.cut)))
 }
 
-fn after_pull(take before: Wagon, pull: Int) -> Wagon {
+fn accelerated(take before: Wagon, acceleration: Int) -> Wagon {
   var wagon = before
   if wagon.stage == :waiting and wagon.nose >= 0 {
     wagon.stage = :rolling
     wagon.speed = push_speed(wagon.shove.push)
   }
 
-  if wagon.stage == :rolling { wagon.speed = (wagon.speed + pull).clamp(0, top_speed) }
+  if wagon.stage == :rolling {
+    wagon.speed = (wagon.speed + acceleration).clamp(0, top_speed)
+  }
+
   wagon
 }
 
 // Coupled wagons roll as one, and the heavy ones have the most say.
-fn Yard.pull_on_cut(self, cut: Size) -> Int {
+fn Yard.acceleration_of_cut(self, cut: Size) -> Int {
   proved require cut < @wagons.size and @wagons[cut].cut == cut
   claim never panics
   claim result >= -strongest_drag
@@ -184,7 +187,7 @@ fn Yard.pull_on_cut(self, cut: Size) -> Int {
         * @wagons[..place].sum(other => if other.cut == cut { other.kind.tonnes() } else { 0 })
 
     if wagon.cut == cut {
-      force += wagon.kind.tonnes() * pull_on(wagon.kind, wagon.nose, @shift.wind)
+      force += wagon.kind.tonnes() * acceleration_of(wagon.kind, wagon.nose, @shift.wind)
     }
   }
 

@@ -63,7 +63,7 @@ pub proof fn work_adds_up(before: [Wagon], after: [Wagon]) {
 }
 
 // Only speeds have changed, and none has dropped by more than the strongest drag.
-pub spec fn are_pulled(before: [Wagon], after: [Wagon]) -> Bool {
+pub spec fn are_accelerated(before: [Wagon], after: [Wagon]) -> Bool {
   stay_in_place(before, after) and undoes_nothing(before, after) and every place in 0..before.size {
     after[place].cut == before[place].cut
       and after[place].speed >= min(before[place].speed - strongest_drag, 1)
@@ -104,7 +104,7 @@ pub proof fn tick_makes_progress(
   after: [Wagon],
   shift: Shift,
 ) {
-  require are_pulled(before, moving),
+  require are_accelerated(before, moving),
     go_their_speeds(moving, rolled, shift),
     undoes_nothing(moving, rolled)
   require undoes_nothing(rolled, after), clears_the_way(rolled, after, shift)
