@@ -4,7 +4,7 @@ import widgets/toasts
 import widgets/tooltips
 import ./camera { Camera }
 import ./desk/plan_desk { PlanDesk }
-import ./desk/pull_desk { HaulDesk }
+import ./desk/pull_desk { PullDesk }
 import ./desk/release_bar { ReleaseBar }
 import ./desk/run_desk { RunDesk }
 import ./keys
@@ -71,8 +71,8 @@ view Page() {
       <tabs.Panel id="releases" class="release">
         if playback.is_showing {
           <RunDesk/>
-        } else if playback.haul is some(haul) {
-          <HaulDesk haul={haul}/>
+        } else if playback.pull is some(pull) {
+          <PullDesk pull={pull}/>
         } else {
           <PlanDesk/>
         }

@@ -11,8 +11,8 @@ const stride = 120.0
 
 live target_x = if playback.is_showing and playback.run is some(run) {
   (center_of_action(run, playback.playhead).x / stride).round() * stride
-} else if playback.haul is some(haul) {
-  (x_at(haul.leading_meters()) / stride).round() * stride
+} else if playback.pull is some(pull) {
+  (x_at(pull.leading_meters()) / stride).round() * stride
 } else {
   x_at(200.0)
 }

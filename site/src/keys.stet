@@ -30,7 +30,7 @@ pub const watching_commands: List<Command<Request>> = [
   Command { id: :return_to_plan, label: "Change the plan", keys: "escape" },
 ]
 
-const hauling_commands: List<Command<Request>> = [
+const pulling_commands: List<Command<Request>> = [
   Command { id: :return_to_plan, label: "Skip the pull", keys: "s" },
   Command { id: :return_to_plan, label: "Skip the pull", keys: "escape" },
 ]
@@ -60,8 +60,8 @@ live wagon_commands = List.filled_by(planning.aims.size, place => Command {
 
 live commands = if playback.is_showing {
   watching_commands + release_commands + pull_commands
-} else if playback.haul is not none {
-  hauling_commands + release_commands
+} else if playback.pull is not none {
+  pulling_commands + release_commands
 } else {
   planning_commands + release_commands + siding_commands + @wagon_commands
 }

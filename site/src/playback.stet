@@ -1,7 +1,7 @@
 // The latest run or pull, and how much of it has been shown.
 import ./cues { Cue, cues_for }
 import ./picture/departure { departure_ticks }
-import ./picture/haul { Haul }
+import ./picture/pull_motion { PullMotion }
 import ./planning
 import ./rules/aim { aims_of }
 import ./rules/numbering { ShiftNumber }
@@ -16,7 +16,7 @@ import ./sound
 // A run is shown at eight times life speed.
 const ticks_shown_a_second = 80.0
 const fast_forward = 3.0
-const hauled_a_second = F64(70 * meter)
+const pulled_a_second = F64(70 * meter)
 
 // An incident is news for this many ticks.
 const news_ticks = 110.0
@@ -29,8 +29,8 @@ pub live report = @run.map(latest => Report(latest))
 
 // The page shows either a run, or a pull, or else the plan.
 pub var is_showing = false
-pub var haul: Haul? = none
-pub live is_planning = not @is_showing and @haul is none
+pub var pull: PullMotion? = none
+pub live is_planning = not @is_showing and @pull is none
 
 pub var is_playing = false
 pub var is_fast = false
@@ -54,7 +54,7 @@ pub live story_so_far = @whole_story.filter(incident => incident.tick <= @tick)
 pub live news = @story_so_far.filter(incident => @playhead < F64(incident.tick) + news_ticks)
 live all_cues: List<Cue> = @run.map(latest => cues_for(latest)) else []
 
-tested claim if @is_showing { @run is not none and @haul is none }
+tested claim if @is_showing { @run is not none and @pull is none }
 
 pub fn release() {
   if planning.plan is none { return }
@@ -67,7 +67,7 @@ pub fn release() {
 
 pub fn return_to_plan() {
   @is_showing = false
-  @haul = none
+  @pull = none
   @is_playing = false
 }
 
@@ -94,7 +94,7 @@ pub fn pull_back(siding: Siding) {
   if not @may_pull or @is_outdated or refusal_of(siding, latest) is not none { return }
   wagons = wagons_in(siding, latest.wagons_at_rest())
   return_to_plan()
-  @haul = Haul { wagons }
+  @pull = PullMotion { wagons }
   planning.pull(siding)
 }
 
@@ -137,14 +137,14 @@ fn play_on(ticks: F64) {
   move_playhead(@playhead + ticks)
 }
 
-fn haul_on(distance: F64) {
-  var further = @haul else return
+fn pull_on(distance: F64) {
+  var further = @pull else return
   further.distance += distance.round().to_int() else panic("a frame is short")
-  @haul = if further.is_over() { none } else { further }
+  @pull = if further.is_over() { none } else { further }
 }
 
 task play {
-  run while @is_playing or @haul is not none
+  run while @is_playing or @pull is not none
 
   var last_frame = await Window.next_frame()
   loop {
@@ -157,7 +157,7 @@ task play {
     if @is_playing {
       play_on(seconds * ticks_shown_a_second * haste)
     } else {
-      haul_on(seconds * hauled_a_second * haste)
+      pull_on(seconds * pulled_a_second * haste)
     }
   }
 }

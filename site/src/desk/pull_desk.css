@@ -7,4 +7,4 @@ button:enabled:hover { background: var(--ink); color: var(--paper); }
 small { color: var(--muted-foreground); font-size: 0.75rem; }
 .blocked { color: var(--harm); }
 
-.hauling { display: flex; flex-wrap: wrap; align-items: center; gap: 0.5rem 1rem; }
+.pulling { display: flex; flex-wrap: wrap; align-items: center; gap: 0.5rem 1rem; }

@@ -1,12 +1,13 @@
-// The choice of a siding to pull back, with the reason for each one that can't be.
+// The choice of a siding to pull back, with the reason for each one that can't be, and the desk
+// that's shown during the pull.
 import icons { Icon }
-import ../picture/haul { Haul }
+import ../picture/pull_motion { PullMotion }
 import ../playback
 import ../rules/pull { refusal_of, wagons_in }
 import ../rules/run { Run }
 import ../rules/tracks { Siding }
 
-pub view PullDesk(run: Run) {
+pub view PullChoices(run: Run) {
   <div class="pulls">
     <p id="pulls"><b>"Pull a siding back"</b>" for release {run.lineup.release + 1}"</p>
     <ul aria-labelledby="pulls">
@@ -34,13 +35,13 @@ view PullChoice(siding: Siding, run: Run) {
   </li>
 }
 
-pub view HaulDesk(haul: Haul) {
-  <div class="hauling">
+pub view PullDesk(pull: PullMotion) {
+  <div class="pulling">
     <button on.click={playback.return_to_plan()} autofocus>
       <Icon name={icons.skip_forward}/>"Skip the pull"
     </button>
     <span role="status">
-      "Siding {haul.wagons[0].track.first().letter()} is being drawn back over the hill."
+      "Siding {pull.wagons[0].track.first().letter()} is being drawn back over the hill."
     </span>
   </div>
 }

@@ -7,7 +7,7 @@ import ../rules/meeting { is_gentle }
 import ../rules/shift { hardest_push, push_speed }
 import ../rules/units { speed_text }
 import ../set_aside
-import ./pull_desk { PullDesk }
+import ./pull_desk { PullChoices }
 import ./report_desk { ReportDesk }
 
 pub view RunDesk() {
@@ -31,7 +31,7 @@ pub view RunDesk() {
         "This plan has been changed in another tab. Release it again to pull a siding."
       </p>
     } else {
-      <PullDesk run={run}/>
+      <PullChoices run={run}/>
     }
   }
   <YardLog/>

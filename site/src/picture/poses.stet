@@ -7,8 +7,8 @@ import ../rules/units { in_meters }
 import ../rules/wagon { Wagon }
 import ./departure { engine_travel, travel_with, wagon_travel }
 import ./geometry { Point, point_on, width, x_at }
-import ./haul { Haul }
 import ./octopus { LeverPose, lean_of }
+import ./pull_motion { PullMotion }
 import ./trains { WagonPose }
 
 const ticks_to_throw = 12.0
@@ -34,12 +34,12 @@ pub fn standing_poses(lineup: Lineup) -> List<WagonPose> {
   back_to_front(lineup.standing.map(wagon => pose_at(wagon.nose, wagon, lineup)))
 }
 
-pub fn haul_poses(haul: Haul, lineup: Lineup) -> List<WagonPose> {
-  hauled = List.filled_by(
-    haul.wagons.size,
-    place => pose_at(haul.nose_of(place), haul.wagons[place], lineup),
+pub fn pull_poses(pull: PullMotion, lineup: Lineup) -> List<WagonPose> {
+  pulled = List.filled_by(
+    pull.wagons.size,
+    place => pose_at(pull.nose_of(place), pull.wagons[place], lineup),
   )
-  back_to_front(standing_poses(lineup) + hauled)
+  back_to_front(standing_poses(lineup) + pulled)
 }
 
 pub fn standing_levers(lineup: Lineup) -> List<LeverPose> {
@@ -50,9 +50,9 @@ pub fn standing_levers(lineup: Lineup) -> List<LeverPose> {
   })
 }
 
-pub fn haul_levers(haul: Haul, lineup: Lineup) -> List<LeverPose> {
+pub fn pull_levers(pull: PullMotion, lineup: Lineup) -> List<LeverPose> {
   standing_levers(lineup)
-    .map(lever => LeverPose { ..lever, is_held: lever.is_held or haul.is_on(lever.switch) })
+    .map(lever => LeverPose { ..lever, is_held: lever.is_held or pull.is_on(lever.switch) })
 }
 
 pub fn wagon_poses(run: Run, trains: [Train], time: F64) -> List<WagonPose> {

@@ -51,8 +51,8 @@ test "a switch is drawn held just while a wagon is drawn over it" (
 test "a switch is drawn held while a pulled wagon is drawn back over it" {
   run = play(nights[0].shift, "e100 c108 g113")
   (meters, held): (Size, List<Switch>) = each((119, []), (121, [:two]), (143, [:one]), (163, []))
-  haul = Haul { wagons: run.wagons_at_rest()[..1], distance: meters * meter }
-  levers = haul_levers(haul, Lineup.after_pull(run, :e))
+  pull = PullMotion { wagons: run.wagons_at_rest()[..1], distance: meters * meter }
+  levers = pull_levers(pull, Lineup.after_pull(run, :e))
   expect levers.filter(lever => lever.is_held).map(lever => lever.switch) == held
 }
 
@@ -63,22 +63,22 @@ fn are_clear(one: WagonPose, other: WagonPose) -> Bool {
     or point_on(one.track, abreast_from).distance_to(point_on(other.track, abreast_from)) > 13.49
 }
 
-fn expect_clear_hauls(seed: Int) {
+fn expect_clear_pulls(seed: Int) {
   runs = play_at_random(seed)
   for index in 1..runs.size {
     lineup = runs[index].lineup
     wagons = runs[index - 1].wagons_at_rest().filter(wagon => lineup.string.has(wagon.number))
     for meters in 0..=245 by 5 {
-      poses = haul_poses(Haul { wagons, distance: meters * meter }, lineup)
+      poses = pull_poses(PullMotion { wagons, distance: meters * meter }, lineup)
       for at, one in poses { expect poses[..at].all(other => are_clear(one, other)) }
     }
   }
 }
 
-test "a pulled wagon is never drawn through another" (seed: Int) { expect_clear_hauls(seed) }
+test "a pulled wagon is never drawn through another" (seed: Int) { expect_clear_pulls(seed) }
 
 test "a pulled wagon passes one that has cleared its switch by less than a meter" {
-  expect_clear_hauls(17_227_972_844_873)
+  expect_clear_pulls(17_227_972_844_873)
 }
 
 // The picture ends at 261.4 m.

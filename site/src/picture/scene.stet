@@ -5,8 +5,8 @@ import ../pointing
 import ../rules/numbering { is_night }
 import ../rules/tracks { Siding }
 import ./geometry { height, width }
-import ./haul_layer { HaulLayer }
 import ./plan_layer { PlanLayer }
+import ./pull_layer { PullLayer }
 import ./rails { Rails, SidingSign }
 import ./run_layer { RunLayer }
 import ./scenery { Gusts, Scenery }
@@ -32,8 +32,8 @@ pub view Scene() {
     }
     if playback.is_showing and playback.run is some(run) and playback.report is some(report) {
       <RunLayer run={run} trains={report.trains}/>
-    } else if playback.haul is some(haul) {
-      <HaulLayer haul={haul} lineup={planning.lineup}/>
+    } else if playback.pull is some(pull) {
+      <PullLayer pull={pull} lineup={planning.lineup}/>
     } else {
       <PlanLayer/>
     }

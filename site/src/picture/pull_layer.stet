@@ -1,21 +1,21 @@
 // The yard while a siding is being pulled.
 import ../rules/lineup { Lineup }
 import ./geometry { point_on }
-import ./haul { Haul }
 import ./octopus { Octopus }
 import ./plan_layer { Switches, WaitingEngines }
-import ./poses { haul_levers, haul_poses }
+import ./poses { pull_levers, pull_poses }
+import ./pull_motion { PullMotion }
 import ./trains { PlacedWagon }
 
-pub view HaulLayer(haul: Haul, lineup: Lineup) {
-  live levers = haul_levers(haul, lineup)
+pub view PullLayer(pull: PullMotion, lineup: Lineup) {
+  live levers = pull_levers(pull, lineup)
 
   <Switches lineup={lineup} levers={@levers}/>
   <WaitingEngines lineup={lineup}/>
-  for pose in haul_poses(haul, lineup) { <PlacedWagon pose={pose}/> }
+  for pose in pull_poses(pull, lineup) { <PlacedWagon pose={pose}/> }
   <Octopus
     levers={@levers}
     mood={:content}
-    watching={point_on(haul.wagons[0].track, haul.leading_meters())}
+    watching={point_on(pull.wagons[0].track, pull.leading_meters())}
   />
 }

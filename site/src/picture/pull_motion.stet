@@ -5,15 +5,15 @@ import ../rules/wagon { Wagon, wagon_length }
 
 // `wagons` are as they stood in the siding, furthest first, and have since been drawn `distance`
 // back.
-pub data Haul { wagons: List<Wagon>, distance: Size = 0 }
+pub data PullMotion { wagons: List<Wagon>, distance: Size = 0 }
 
 // They all move together, and each stops when it's at its place in the string, which closes any
 // gaps.
-pub fn Haul.nose_of(self, place: Size) -> Int {
+pub fn PullMotion.nose_of(self, place: Size) -> Int {
   max(@wagons[place].nose - @distance, -place * wagon_length)
 }
 
-pub fn Haul.is_on(self, switch: Switch) -> Bool {
+pub fn PullMotion.is_on(self, switch: Switch) -> Bool {
   for place, wagon in @wagons {
     nose = @nose_of(place)
     if nose > switch.toe and Wagon { ..wagon, nose }.stands_on(switch) { return true }
@@ -22,6 +22,6 @@ pub fn Haul.is_on(self, switch: Switch) -> Bool {
   false
 }
 
-pub fn Haul.leading_meters(self) -> F64 { in_meters(@nose_of(0)) }
+pub fn PullMotion.leading_meters(self) -> F64 { in_meters(@nose_of(0)) }
 
-pub fn Haul.is_over(self) -> Bool { @nose_of(0) == 0 }
+pub fn PullMotion.is_over(self) -> Bool { @nose_of(0) == 0 }
