@@ -102,7 +102,7 @@ fn way_on(train: Train, run: Run, report: Report) -> Text {
 
 fn stray_advice(stray: Stray, run: Run) -> Text {
   wagons = run.wagons_at_rest()
-  (follower, leader) = (wagons[stray.wagon].number, wagons[stray.blocker].number)
+  (follower, leader) = (wagons[stray.place].number, wagons[stray.blocker].number)
   if not run.lineup.string.has(leader) {
     return "Wagon {follower} went astray, since wagon {leader} from an earlier release was holding switch {stray.switch.number()}."
   }

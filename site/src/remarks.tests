@@ -184,7 +184,7 @@ fn expect_sound_advice(runs: [Run]) {
       meant = runs.first_where(run => advice.contains("too fast in release {run.lineup.release}"))
         else runs[runs.size - 1]
       expect meant.lineup.string.has(wagon)
-      expect meant.meetings.any(meeting => meant.wagons_at_rest()[meeting.wagon].number == wagon)
+      expect meant.meetings.any(meeting => meant.wagons_at_rest()[meeting.place].number == wagon)
     }
 
     is_for_a_push = is_too_fast

@@ -55,7 +55,7 @@ view Ticket(train: Train) {
       }
     }
     <Bumps bumps={train.bumps}/>
-    for gap in train.gaps key gap.wagon {
+    for gap in train.gaps key gap.place {
       <p class="gap">"Gap: wagon {gap.number}, {distance_text(gap.distance)}"</p>
     }
     if train.departs() and train.bumps.is_empty() and train.gaps.is_empty() {

@@ -31,7 +31,7 @@ pub fn travel_with(trains: [Train], wagon: Wagon, place: Size, elapsed: F64) -> 
 }
 
 pub fn wagon_travel(train: Train, place: Size, elapsed: F64) -> F64 {
-  travel(train, train.gaps.filter(gap => gap.wagon <= place).sum(gap => gap.distance), elapsed)
+  travel(train, train.gaps.filter(gap => gap.place <= place).sum(gap => gap.distance), elapsed)
 }
 
 // `slack` is how far the engine has to back up before this part of the train is moved.
@@ -66,7 +66,7 @@ pub proof fn couplings_outlast_departure(
 
   prove every train in report.trains {
     if wagons[behind].track == wagons[ahead].track == :siding(train.order.siding) {
-      train.gaps.filter(gap => gap.wagon <= behind) == train.gaps.filter(gap => gap.wagon <= ahead)
+      train.gaps.filter(gap => gap.place <= behind) == train.gaps.filter(gap => gap.place <= ahead)
     }
   } by {
     no_gap_between(train, wagons, behind, ahead)
@@ -77,8 +77,8 @@ proof fn no_gap_between(train: Train, wagons: [Wagon], behind: Size, ahead: Size
   require keep_clear(wagons), lists_gaps(train.gaps, train.order, wagons)
   require ahead < behind < wagons.size, touches(wagons[behind], wagons[ahead])
   require wagons[behind].track == wagons[ahead].track == :siding(train.order.siding)
-  claim train.gaps.filter(gap => gap.wagon <= behind)
-    == train.gaps.filter(gap => gap.wagon <= ahead)
+  claim train.gaps.filter(gap => gap.place <= behind)
+    == train.gaps.filter(gap => gap.place <= ahead)
 
-  filter_same(train.gaps, gap => gap.wagon <= behind, gap => gap.wagon <= ahead)
+  filter_same(train.gaps, gap => gap.place <= behind, gap => gap.place <= ahead)
 }

@@ -4,8 +4,8 @@ import ../rules/units { meter }
 
 test "an engine closes every gap before it leaves" {
   gaps: List<Gap> = [
-    Gap { wagon: 0, number: 1, distance: 3 * meter },
-    Gap { wagon: 2, number: 3, distance: 5 * meter },
+    Gap { place: 0, number: 1, distance: 3 * meter },
+    Gap { place: 2, number: 3, distance: 5 * meter },
   ]
   train = Train {
     order: order_at_200(:a, [:ink, :van]),

@@ -18,7 +18,7 @@ pub fn Party.text(self) -> Text {
 // `wagons` are as they stood at the meeting.
 pub fn struck_in(meeting: Meeting, wagons: [Wagon], shift: Shift) -> Party {
   if meeting.struck is some(place) { return :wagon(wagons[place].number) }
-  siding = wagons[meeting.wagon].track.first()
+  siding = wagons[meeting.place].track.first()
   if shift.order_on(siding) is none { :buffer_stop(siding) } else { :engine(siding) }
 }
 
@@ -27,16 +27,16 @@ pub fn struck_in(meeting: Meeting, wagons: [Wagon], shift: Shift) -> Party {
 pub fn driver_of(meeting: Meeting, run: Run) -> WagonNumber {
   var cause = meeting
   for earlier in reverse run.meetings {
-    if cause.wagon >= run.lineup.standing.size { break }
+    if cause.place >= run.lineup.standing.size { break }
 
     // The meetings of one tick are settled from the front.
-    if (earlier.tick, earlier.wagon) >= (cause.tick, cause.wagon) { continue }
+    if (earlier.tick, earlier.place) >= (cause.tick, cause.place) { continue }
     struck = earlier.struck else continue
     wagons = run.frames[earlier.tick].wagons
-    if struck >= cause.wagon and wagons[struck].cut == wagons[cause.wagon].cut { cause = earlier }
+    if struck >= cause.place and wagons[struck].cut == wagons[cause.place].cut { cause = earlier }
   }
 
-  run.frames[cause.tick].wagons[cause.wagon].number
+  run.frames[cause.tick].wagons[cause.place].number
 }
 
 // `driver` is `wagon` itself, unless that began the release standing and was driven on.

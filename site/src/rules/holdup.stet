@@ -29,7 +29,7 @@ pub fn holdup_of(train: Train, run: Run) -> Holdup {
   slot = right_so_far(train)
   wanted = train.order.wagons.get(slot)
   for place, wagon in run.wagons_at_rest() {
-    stray = run.strays.first_where(other => other.wagon == place)
+    stray = run.strays.first_where(other => other.place == place)
     if train.numbers.get(slot) == wagon.number {
       return if stray is some(found) { :astray(found) } else { :unwanted(wagon.number) }
     }

@@ -4,15 +4,16 @@ import ./units { Speed, kmh, top_speed }
 
 pub const coupling_limit = 6 * kmh
 
-// `wagon` ran into `struck`, or into the end of its siding if that's none.
-pub data Meeting { tick: Int, wagon: Size, struck: Size?, closing_speed: Int }
+// The wagon at `place` in the run's list ran into the one at `struck`, or into the end of its
+// siding if that's none.
+pub data Meeting { tick: Int, place: Size, struck: Size?, closing_speed: Int }
 
 pub fn Meeting.is_bump(self) -> Bool { not is_gentle(@closing_speed) }
 
-pub fn Meeting.damages(self, wagon: Size) -> Bool {
-  claim result == (@closing_speed > 6 * kmh and (@wagon == wagon or @struck == wagon))
+pub fn Meeting.damages(self, at: Size) -> Bool {
+  claim result == (@closing_speed > 6 * kmh and (@place == at or @struck == at))
 
-  @is_bump() and (@wagon == wagon or @struck == wagon)
+  @is_bump() and (@place == at or @struck == at)
 }
 
 pub fn is_gentle(closing_speed: Int) -> Bool { closing_speed <= coupling_limit }

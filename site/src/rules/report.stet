@@ -10,8 +10,8 @@ import ./wagon { Wagon, WagonNumber }
 
 pub type Stars = Int where 0 <= it <= 3
 
-// A wagon stopped this far short of the wagon or engine in front. `wagon` is its place in the run.
-pub data Gap { wagon: Size, number: WagonNumber, distance: Int }
+// The wagon at `place` in the run's list stopped this far short of the wagon or engine in front.
+pub data Gap { place: Size, number: WagonNumber, distance: Int }
 
 // `wagons` are those that stand in the order's siding, from the engine back. A straggler stands
 // outside the siding but is coupled to them, so they can't leave without it. All this is as it was
@@ -86,7 +86,7 @@ pub fn Report.new(run: Run) -> Report {
 
 fn bump_of(meeting: Meeting, run: Run) -> Bump {
   spec then = run.frames[meeting.tick].wagons
-  claim result.closing_speed == meeting.closing_speed and result.wagon == then[meeting.wagon].number
+  claim result.closing_speed == meeting.closing_speed and result.wagon == then[meeting.place].number
   claim match meeting.struck {
     some(place) => result.struck == :wagon(then[place].number)
     none => result.struck is not :wagon(_)
@@ -95,7 +95,7 @@ fn bump_of(meeting: Meeting, run: Run) -> Bump {
   wagons = run.frames[meeting.tick].wagons
   Bump {
     release: run.lineup.release,
-    wagon: wagons[meeting.wagon].number,
+    wagon: wagons[meeting.place].number,
     driver: driver_of(meeting, run),
     struck: struck_in(meeting, wagons, run.lineup.shift),
     closing_speed: meeting.closing_speed,
@@ -152,14 +152,14 @@ spec fn is_beyond(other: Wagon, wagon: Wagon) -> Bool {
 pub spec fn lists_gaps(gaps: [Gap], order: Order, wagons: [Wagon]) -> Bool {
   (every gap in gaps {
     gap.distance > 0
-      and gap.wagon < wagons.size
-      and gap.number == wagons[gap.wagon].number
-      and stands_back(wagons[gap.wagon], gap.distance, order, wagons)
+      and gap.place < wagons.size
+      and gap.number == wagons[gap.place].number
+      and stands_back(wagons[gap.place], gap.distance, order, wagons)
   })
-    and (every index in 1..gaps.size { gaps[index - 1].wagon < gaps[index].wagon })
+    and (every index in 1..gaps.size { gaps[index - 1].place < gaps[index].place })
     and every place, wagon in wagons {
       if leaves_gap(wagon, order, wagons) {
-        any gap in gaps { gap.wagon == place }
+        any gap in gaps { gap.place == place }
       }
     }
 }
@@ -240,7 +240,7 @@ fn gaps_in(order: Order, wagons: [Wagon]) -> List<Gap> {
 
     if not is_in(order, wagon) { continue }
     if wagon.nose < coupling {
-      gaps.push(Gap { wagon: place, number: wagon.number, distance: coupling - wagon.nose })
+      gaps.push(Gap { place, number: wagon.number, distance: coupling - wagon.nose })
     }
 
     coupling = wagon.tail()

@@ -28,8 +28,8 @@ test "a train stays if a wagon is missing, extra, wrong or out of order" {
 test "a gap is measured to whatever stands in front, and costs a star" {
   report = report_of([(:ink, :e, 90), (:kelp, :e, 60)])
   [first, second] = report.trains[0].gaps else panic("there should be two gaps")
-  expect first.wagon == 0 and (in_meters(first.distance) - 17.5).abs() < 1.0
-  expect second.wagon == 1 and (in_meters(second.distance) - 24.7).abs() < 1.0
+  expect first.place == 0 and (in_meters(first.distance) - 17.5).abs() < 1.0
+  expect second.place == 1 and (in_meters(second.distance) - 24.7).abs() < 1.0
   expect report.stars() == 2
 }
 

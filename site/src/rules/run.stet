@@ -13,8 +13,9 @@ import ./yard { Yard }
 
 pub data Frame { wagons: List<Wagon>, levers: Levers }
 
-// `wagon` took the wrong branch, because `blocker` still stood on the switch.
-pub data Stray { tick: Int, wagon: Size, switch: Switch, blocker: Size }
+// The wagon at `place` in the run's list took the wrong branch, because the one at `blocker` still
+// stood on the switch.
+pub data Stray { tick: Int, place: Size, switch: Switch, blocker: Size }
 
 // There's a frame for each tick, from the release until everything is at rest.
 pub type Run {
@@ -131,5 +132,5 @@ fn stray_of(place: Size, frames: [Frame]) -> Stray? {
   prove any wagon in before { wagon.covers(switch) }
   blocker = before.find_last_where(wagon => wagon.stands_on(switch))
     else panic("the octopus sets every switch that's free")
-  Stray { tick, wagon: place, switch, blocker }
+  Stray { tick, place, switch, blocker }
 }

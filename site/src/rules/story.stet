@@ -25,7 +25,7 @@ pub fn story_of(run: Run) -> List<Incident> {
 
 fn tell_meeting(meeting: Meeting, run: Run) -> Incident {
   wagons = run.frames[meeting.tick].wagons
-  wagon = wagons[meeting.wagon]
+  wagon = wagons[meeting.place]
   speed = speed_text(meeting.closing_speed)
   other = struck_in(meeting, wagons, run.lineup.shift)
   gently = if other is :buffer_stop(_) { "touches" } else { "couples to" }
@@ -42,7 +42,7 @@ fn tell_meeting(meeting: Meeting, run: Run) -> Incident {
 
 fn tell_stray(stray: Stray, run: Run) -> Incident {
   wagons = run.frames[stray.tick].wagons
-  wagon = wagons[stray.wagon]
+  wagon = wagons[stray.place]
   cause = "wagon {wagons[stray.blocker].number} is still on switch {stray.switch.number()}"
   Incident {
     tick: stray.tick,

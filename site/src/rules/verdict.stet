@@ -16,7 +16,7 @@ pub type Verdict =
   | spare
 
 pub fn verdict_on(place: Size, run: Run, report: Report) -> Verdict {
-  if run.strays.first_where(stray => stray.wagon == place) is some(stray) {
+  if run.strays.first_where(stray => stray.place == place) is some(stray) {
     return :astray(stray.switch)
   }
 
@@ -45,7 +45,7 @@ fn verdict_in(train: Train, place: Size, run: Run) -> Verdict {
   reached = earlier.count(other => other.track == wagon.track)
   if [planned, reached].all(slot => train.order.wagons.get(slot) != wagon.kind) { return :unwanted }
 
-  gap = train.gaps.first_where(other => other.wagon == place) else return :coupled
+  gap = train.gaps.first_where(other => other.place == place) else return :coupled
   :short(gap.distance)
 }
 

@@ -201,8 +201,9 @@ fn Yard.tonnes_of(self, cut: Size) -> Tonnes {
   @wagons.sum(wagon => if wagon.cut == cut { wagon.kind.tonnes() } else { 0 })
 }
 
-// The nearest thing in a wagon's way is another wagon, or if that's none, the end of its track.
-data Obstacle { position: Int, wagon: Size? }
+// The nearest thing in a wagon's way is the one at the place `ahead`, or if that's none, the end of
+// its track.
+data Obstacle { position: Int, ahead: Size? }
 
 fn obstacle_of(place: Size, wagons: [Wagon], shift: Shift) -> Obstacle {
   require place < wagons.size
@@ -212,7 +213,7 @@ fn obstacle_of(place: Size, wagons: [Wagon], shift: Shift) -> Obstacle {
     if wagons[place].follows(wagons[earlier]) { result.position <= wagons[earlier].tail() }
   }
 
-  claim match result.wagon {
+  claim match result.ahead {
     some(ahead) => ahead < place
       and wagons[place].follows(wagons[ahead])
       and result.position == wagons[ahead].tail()
@@ -220,11 +221,11 @@ fn obstacle_of(place: Size, wagons: [Wagon], shift: Shift) -> Obstacle {
   }
 
   wagon = wagons[place]
-  var nearest = Obstacle { position: end_of(wagon.track, shift), wagon: none }
+  var nearest = Obstacle { position: end_of(wagon.track, shift), ahead: none }
   for earlier in 0..place {
     ahead = wagons[earlier]
     if wagon.follows(ahead) and ahead.tail() < nearest.position {
-      nearest = Obstacle { position: ahead.tail(), wagon: earlier }
+      nearest = Obstacle { position: ahead.tail(), ahead: earlier }
     }
   }
 
@@ -269,7 +270,7 @@ fn Yard.roll(edit self) {
 
     // Without these two steps, the search takes much longer.
     prove goes_its_speed(place, before, @wagons, @shift) by {
-      if obstacle.wagon is some(ahead) and @wagons[place].nose == limit {
+      if obstacle.ahead is some(ahead) and @wagons[place].nose == limit {
         prove touches(@wagons[place], @wagons[ahead])
       }
     }
@@ -304,7 +305,7 @@ fn Yard.settle_meetings(edit self) {
     invariant stay_parked(before, @wagons)
     invariant @meetings == earlier + logged
     invariant if every wagon in before { wagon.speed == 0 } { @wagons == before }
-    invariant every met in logged { met.wagon < place and has_effect(met, before, @wagons) }
+    invariant every met in logged { met.place < place and has_effect(met, before, @wagons) }
     invariant every other in 0..before.size {
       if before[other].cut >= place {
         @wagons[other] == before[other]
@@ -319,7 +320,7 @@ fn Yard.settle_meetings(edit self) {
             and touches(before[later], before[ahead])
             and @wagons[ahead].speed != before[ahead].speed {
           @wagons[ahead].speed < before[ahead].speed
-            and any met in logged { met.wagon == before[ahead].cut }
+            and any met in logged { met.place == before[ahead].cut }
         }
       }
     }
@@ -380,7 +381,7 @@ fn Yard.meeting_of(self, place: Size) -> Meeting? {
   require place < @wagons.size
   spec wagon = @wagons[place]
   claim if result is some(meeting) {
-    meeting.wagon == place and wagon.cut == place and @is_due(meeting)
+    meeting.place == place and wagon.cut == place and @is_due(meeting)
   }
 
   claim if is_at_the_end(wagon, @shift) and wagon.speed > 0 {
@@ -395,28 +396,28 @@ fn Yard.meeting_of(self, place: Size) -> Meeting? {
 
   obstacle = obstacle_of(place, @wagons, @shift)
   prove every ahead in 0..@wagons.size {
-    if touches(@wagons[place], @wagons[ahead]) { obstacle.wagon == ahead }
+    if touches(@wagons[place], @wagons[ahead]) { obstacle.ahead == ahead }
   } by {
     has_room(@wagons, @levers, place, ahead)
   }
 
-  speed_ahead = obstacle.wagon.map(ahead => @wagons[ahead].speed) else 0
+  speed_ahead = obstacle.ahead.map(ahead => @wagons[ahead].speed) else 0
   closing_speed = @wagons[place].speed - speed_ahead
   if @wagons[place].nose < obstacle.position or closing_speed <= 0 { return none }
-  Meeting { tick: @tick, wagon: place, struck: obstacle.wagon, closing_speed }
+  Meeting { tick: @tick, place, struck: obstacle.ahead, closing_speed }
 }
 
 fn Yard.settle(edit self, meeting: Meeting) {
   proved require @is_due(meeting)
-  proved require @wagons[meeting.wagon].cut == meeting.wagon
+  proved require @wagons[meeting.place].cut == meeting.place
 
   // A wagon is parked just if it has met the end of its siding, or a wagon that's parked.
-  claim (@wagons[meeting.wagon].stage == :parked)
+  claim (@wagons[meeting.place].stage == :parked)
     == if meeting.struck is some(struck) { old @wagons[struck].stage == :parked } else { true }
 
   // Two wagons that meet gently are coupled, and a bump couples nothing.
   claim if meeting.closing_speed <= coupling_limit and meeting.struck is some(struck) {
-    @wagons[meeting.wagon].cut == @wagons[struck].cut
+    @wagons[meeting.place].cut == @wagons[struck].cut
   }
 
   claim if meeting.closing_speed > coupling_limit {
@@ -428,7 +429,7 @@ fn Yard.settle(edit self, meeting: Meeting) {
 
   // The cut behind is slowed, the one ahead is hurried, and no other is touched.
   claim every place, was in old @wagons {
-    if was.cut == meeting.wagon {
+    if was.cut == meeting.place {
       @wagons[place].speed <= was.speed and @wagons[place].cut <= was.cut
     } else if meeting.struck is some(struck) and was.cut == old @wagons[struck].cut {
       @wagons[place].speed >= was.speed and @wagons[place].cut == was.cut
@@ -441,13 +442,13 @@ fn Yard.settle(edit self, meeting: Meeting) {
   claim undoes_nothing(old @wagons, @wagons) and has_effect(meeting, old @wagons, @wagons)
 
   if meeting.struck is some(struck) and @wagons[struck].stage != :parked {
-    @share_speed(meeting.wagon, struck)
+    @share_speed(meeting.place, struck)
   } else {
-    @park(@wagons[meeting.wagon].cut)
+    @park(@wagons[meeting.place].cut)
   }
 
   if meeting.struck is some(struck) and not meeting.is_bump() {
-    couple(edit @wagons, meeting.wagon, struck)
+    couple(edit @wagons, meeting.place, struck)
   }
 
   @meetings.push(meeting)

@@ -31,7 +31,7 @@ test "gentle wagons couple up behind the engine" {
   yard = at_rest([(:ink, :e, 110), (:kelp, :e, 105)])
   expect yard.wagons.map(wagon => wagon.nose) == [200 * meter, 190 * meter]
   expect yard.wagons[0].cut == yard.wagons[1].cut
-  expect yard.meetings.map(met => (met.wagon, met.struck)) == [(0, none), (1, some(0))]
+  expect yard.meetings.map(met => (met.place, met.struck)) == [(0, none), (1, some(0))]
   expect not yard.meetings.any(met => met.is_bump())
 }
 
@@ -88,8 +88,8 @@ test "in a pile-up, a wagon meets the one ahead at the speed that's left after i
   var yard = Yard { ..start, wagons }
   yard.advance()
   expect yard.meetings == [
-    Meeting { tick: 1, wagon: 0, struck: none, closing_speed: 3 * kmh },
-    Meeting { tick: 1, wagon: 1, struck: 0, closing_speed: 7 * kmh },
+    Meeting { tick: 1, place: 0, struck: none, closing_speed: 3 * kmh },
+    Meeting { tick: 1, place: 1, struck: 0, closing_speed: 7 * kmh },
   ]
 }
 
@@ -117,7 +117,7 @@ test "a wagon that runs into a queue before the crest rolls on with it, and gets
   wagons = List.filled(each(9, 11), (Kind.van, Siding.e, Push(40)))
   expect_to_hold_together(yard_of(wagons, :head_gale))
   yard = at_rest(wagons, :head_gale)
-  expect yard.meetings.count(met => met.wagon == 8) == 1
+  expect yard.meetings.count(met => met.place == 8) == 1
   expect yard.wagons[8].stage == :rolling
 }
 

@@ -11,18 +11,18 @@ pub spec fn is_at_the_end(wagon: Wagon, shift: Shift) -> Bool {
 
 // The wagon is against what it's said to have struck.
 pub spec fn is_a_contact(meeting: Meeting, wagons: [Wagon], shift: Shift) -> Bool {
-  meeting.wagon < wagons.size and match meeting.struck {
-    some(struck) => struck < meeting.wagon and touches(wagons[meeting.wagon], wagons[struck])
-    none => is_at_the_end(wagons[meeting.wagon], shift)
+  meeting.place < wagons.size and match meeting.struck {
+    some(struck) => struck < meeting.place and touches(wagons[meeting.place], wagons[struck])
+    none => is_at_the_end(wagons[meeting.place], shift)
   }
 }
 
 // The wagon was going faster than what it struck, by just the closing speed.
 pub spec fn has_true_speed(meeting: Meeting, wagons: [Wagon]) -> Bool {
-  meeting.wagon < wagons.size and meeting.closing_speed > 0 and match meeting.struck {
+  meeting.place < wagons.size and meeting.closing_speed > 0 and match meeting.struck {
     some(struck) => struck < wagons.size
-      and meeting.closing_speed == wagons[meeting.wagon].speed - wagons[struck].speed
-    none => meeting.closing_speed == wagons[meeting.wagon].speed
+      and meeting.closing_speed == wagons[meeting.place].speed - wagons[struck].speed
+    none => meeting.closing_speed == wagons[meeting.place].speed
   }
 }
 
@@ -40,11 +40,11 @@ pub spec fn is_noticed(
   require place < moving.size and placed.size == moving.size
 
   (if is_at_the_end(placed[place], shift) and moving[place].speed > 0 {
-    any meeting in logged { meeting.wagon == place and meeting.struck is none }
+    any meeting in logged { meeting.place == place and meeting.struck is none }
   })
     and every ahead in 0..moving.size {
       if touches(placed[place], placed[ahead]) and moving[place].speed > moving[ahead].speed {
-        any meeting in logged { meeting.wagon == place and meeting.struck == ahead }
+        any meeting in logged { meeting.place == place and meeting.struck == ahead }
       }
     }
 }
@@ -63,8 +63,8 @@ pub spec fn is_real(
   if not is_a_contact(meeting, placed, shift) or meeting.closing_speed <= 0 { return false }
   if has_true_speed(meeting, moving) { return true }
   struck = meeting.struck else return false
-  speed = moving[meeting.wagon].speed
-  (any earlier in logged { earlier.wagon == moving[struck].cut })
+  speed = moving[meeting.place].speed
+  (any earlier in logged { earlier.place == moving[struck].cut })
     and speed - moving[struck].speed < meeting.closing_speed <= speed
 }
 
@@ -73,15 +73,15 @@ pub spec fn is_real(
 pub spec fn couplings_are_logged(wagons: [Wagon], meetings: [Meeting], standing: [Wagon]) -> Bool {
   (every meeting in meetings {
     if meeting.closing_speed <= 6 * kmh and meeting.struck is some(struck) {
-      struck < meeting.wagon < wagons.size
-        and wagons[meeting.wagon].cut == wagons[struck].cut
-        and touches(wagons[meeting.wagon], wagons[struck])
+      struck < meeting.place < wagons.size
+        and wagons[meeting.place].cut == wagons[struck].cut
+        and touches(wagons[meeting.place], wagons[struck])
     }
   })
     and every place in 0..wagons.size {
       if wagons[place].cut != place and (place >= standing.size or standing[place].cut == place) {
         any meeting in meetings {
-          meeting.wagon == place and meeting.closing_speed <= 6 * kmh and meeting.struck is not none
+          meeting.place == place and meeting.closing_speed <= 6 * kmh and meeting.struck is not none
         }
       }
     }

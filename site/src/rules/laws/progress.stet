@@ -34,11 +34,11 @@ pub spec fn undoes_nothing(before: [Wagon], after: [Wagon]) -> Bool {
 
 // A meeting parks or couples its wagon, or else sets the one that it struck going.
 pub spec fn has_effect(meeting: Meeting, before: [Wagon], after: [Wagon]) -> Bool {
-  meeting.wagon < before.size
+  meeting.place < before.size
     and after.size == before.size
-    and (work_left(after[meeting.wagon]) < work_left(before[meeting.wagon])
+    and (work_left(after[meeting.place]) < work_left(before[meeting.place])
       or (meeting.struck is some(struck)
-        and struck < meeting.wagon
+        and struck < meeting.place
         and after[struck].speed > strongest_drag))
 }
 
