@@ -69,12 +69,10 @@ view Page() {
     >
       <ReleaseBar/>
       <tabs.Panel id="releases" class="release">
-        if playback.is_showing {
-          <RunDesk/>
-        } else if playback.pull is some(pull) {
-          <PullDesk pull={pull}/>
-        } else {
-          <PlanDesk/>
+        match playback.showing {
+          :plan => <PlanDesk/>
+          :run => <RunDesk/>
+          :pull(motion) => <PullDesk pull={motion}/>
         }
       </tabs.Panel>
     </section>

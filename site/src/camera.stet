@@ -9,13 +9,16 @@ import ./pointing
 // The camera moves in strides, so that it isn't always fighting a finger that scrolls.
 const stride = 120.0
 
-live target_x = if playback.is_showing and playback.run is some(run) {
-  (center_of_action(run, playback.playhead).x / stride).round() * stride
-} else if playback.pull is some(pull) {
-  (x_at(pull.leading_meters()) / stride).round() * stride
-} else {
-  x_at(200.0)
+live target_x = match playback.showing {
+  :plan => x_at(200.0)
+  :run => {
+    run = playback.run else panic("a run is being shown")
+    in_strides(center_of_action(run, playback.playhead).x)
+  }
+  :pull(motion) => in_strides(x_at(motion.leading_meters()))
 }
+
+fn in_strides(x: F64) -> F64 { (x / stride).round() * stride }
 
 // Draw the picture inside this.
 pub view Camera(children: view()) {

@@ -1,5 +1,6 @@
 // The keyboard's shortcuts.
 import widgets/shortcuts { Command }
+import ./navigation
 import ./planning
 import ./playback
 import ./rules/logbook { Bookmark }
@@ -58,12 +59,10 @@ live wagon_commands = List.filled_by(planning.aims.size, place => Command {
   keys: "{planning.lineup.string[place]}",
 })
 
-live commands = if playback.is_showing {
-  watching_commands + release_commands + pull_commands
-} else if playback.pull is not none {
-  pulling_commands + release_commands
-} else {
-  planning_commands + release_commands + siding_commands + @wagon_commands
+live commands = match playback.showing {
+  :plan => planning_commands + release_commands + siding_commands + @wagon_commands
+  :run => watching_commands + release_commands + pull_commands
+  :pull(_) => pulling_commands + release_commands
 }
 
 var listener = shortcuts.Listener()
@@ -103,7 +102,7 @@ fn carry_out(request: Request) {
     :play_or_pause => playback.play_or_pause()
     :skip => playback.skip_to_report()
     :return_to_plan => playback.return_to_plan()
-    :pull(siding) => playback.pull_back(siding)
-    :turn_release(step) => playback.open_release(planning.lineup.release + step)
+    :pull(siding) => navigation.pull_back(siding)
+    :turn_release(step) => navigation.open_release(planning.lineup.release + step)
   }
 }

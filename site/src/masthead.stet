@@ -2,8 +2,8 @@
 import icons { Icon }
 import ./help { Help }
 import ./modal { Modal }
+import ./navigation { open_shift }
 import ./planning
-import ./playback { open_shift }
 import ./rules/numbering { ShiftNumber, title_of }
 import ./saved
 import ./sound

@@ -32,13 +32,14 @@ pub live kind = @shift.arrivals[@selected]
 
 tested claim @selected < @aims.size == @shift.arrivals.size
 
-pub fn open(chosen: ShiftNumber) {
+// The page moves by way of navigation.stet, which also ends any run or pull that's being shown.
+pub fn load_shift(chosen: ShiftNumber) {
   @session = resume(chosen)
   @selected = 0
   saved.save_opening(chosen)
 }
 
-pub fn open_release(release: Int) {
+pub fn load_release(release: Int) {
   @session.open_after(@shift_plans, release - 1)
   @selected = 0
 
@@ -49,7 +50,7 @@ pub fn open_release(release: Int) {
 // Another tab has changed what leads to the open release. It may be on another yard now, or gone.
 pub fn catch_up() {
   (string, place) = (copy @lineup.string, copy @selected)
-  open_release(min(@lineup.release, @release_count))
+  load_release(min(@lineup.release, @release_count))
   if @lineup.string == string { @selected = place }
 }
 

@@ -1,15 +1,14 @@
-// The latest run or pull, and how much of it has been shown.
+// Whether the page shows the plan, a run or a pull, and how much of that has been shown.
 import ./cues { Cue, cues_for }
 import ./picture/departure { departure_ticks }
 import ./picture/pull_motion { PullMotion }
 import ./planning
 import ./rules/aim { aims_of }
-import ./rules/numbering { ShiftNumber }
-import ./rules/pull { offers_pull, refusal_of, wagons_in }
+import ./rules/pull { offers_pull }
 import ./rules/report { Report }
 import ./rules/story { Incident, story_of }
-import ./rules/tracks { Siding }
 import ./rules/units { meter }
+import ./rules/wagon { Wagon }
 import ./saved
 import ./sound
 
@@ -27,10 +26,11 @@ const run_up_ticks = 120.0
 pub live run = planning.session.run
 pub live report = @run.map(latest => Report(latest))
 
-// The page shows either a run, or a pull, or else the plan.
-pub var is_showing = false
-pub var pull: PullMotion? = none
-pub live is_planning = not @is_showing and @pull is none
+// A run has no value here, since the session keeps it for the cards once it's no longer shown.
+pub type Showing = plan | run | pull(PullMotion)
+
+pub var showing = Showing.plan
+pub live is_planning = @showing is :plan
 
 pub var is_playing = false
 pub var is_fast = false
@@ -41,7 +41,7 @@ pub var playhead = 0.0
 live last_tick = @run?.last_tick() else 0
 pub live end: Int = @last_tick + departure_ticks
 pub live tick = @playhead.floor().to_int_clamped(0, @last_tick)
-pub live is_at_rest = @is_showing and @tick == @last_tick
+pub live is_at_rest = @showing is :run and @tick == @last_tick
 pub live stars = if @is_at_rest { @report?.stars() } else { none }
 pub live has_more_booked = @report?.has_more_booked() else false
 pub live may_pull = @is_at_rest and @run is some(latest) and offers_pull(latest)
@@ -54,48 +54,25 @@ pub live story_so_far = @whole_story.filter(incident => incident.tick <= @tick)
 pub live news = @story_so_far.filter(incident => @playhead < F64(incident.tick) + news_ticks)
 live all_cues: List<Cue> = @run.map(latest => cues_for(latest)) else []
 
-tested claim if @is_showing { @run is not none and @pull is none }
+tested claim if @showing is :run { @run is not none }
 
 pub fn release() {
   if planning.plan is none { return }
   sound.prepare()
   planning.run_plan()
   @playhead = 0.0
-  @is_showing = true
+  @showing = :run
   @is_playing = true
 }
 
 pub fn return_to_plan() {
-  @is_showing = false
-  @pull = none
+  @showing = :plan
   @is_playing = false
 }
 
-pub fn open_shift(number: ShiftNumber) {
-  return_to_plan()
-  planning.open(number)
-}
-
-pub fn open_release(chosen: Int) {
-  if chosen == planning.lineup.release or not 1 <= chosen <= planning.release_count { return }
-  return_to_plan()
-  planning.open_release(chosen)
-}
-
-task follow_other_tabs {
-  run while planning.is_overtaken
-
-  return_to_plan()
-  planning.catch_up()
-}
-
-pub fn pull_back(siding: Siding) {
-  latest = @run else return
-  if not @may_pull or @is_outdated or refusal_of(siding, latest) is not none { return }
-  wagons = wagons_in(siding, latest.wagons_at_rest())
-  return_to_plan()
-  @pull = PullMotion { wagons }
-  planning.pull(siding)
+pub fn show_pull(wagons: [Wagon]) {
+  @showing = :pull(PullMotion { wagons })
+  @is_playing = false
 }
 
 pub fn play_or_pause() {
@@ -137,14 +114,15 @@ fn play_on(ticks: F64) {
   move_playhead(@playhead + ticks)
 }
 
-fn pull_on(distance: F64) {
-  var further = @pull else return
+fn draw_back(distance: F64) {
+  :pull(so_far) = @showing else return
+  var further = so_far
   further.distance += distance.round().to_int() else panic("a frame is short")
-  @pull = if further.is_over() { none } else { further }
+  @showing = if further.is_over() { :plan } else { :pull(further) }
 }
 
 task play {
-  run while @is_playing or @pull is not none
+  run while @is_playing or @showing is :pull(_)
 
   var last_frame = await Window.next_frame()
   loop {
@@ -157,7 +135,7 @@ task play {
     if @is_playing {
       play_on(seconds * ticks_shown_a_second * haste)
     } else {
-      pull_on(seconds * pulled_a_second * haste)
+      draw_back(seconds * pulled_a_second * haste)
     }
   }
 }

@@ -16,13 +16,17 @@ const after_a_pull = "Back over the hill, with the furthest first. Aim this stri
 // The longest things that may be said on this shift while a wagon is being aimed.
 pub live longest_remarks: List<Text> = [planning.duty.brief, after_a_pull, set_aside.longest_notice]
 
-pub live remark: Text = if not playback.is_showing and set_aside.notice is some(notice) {
-  notice
-} else if not playback.is_showing and planning.lineup.release == 1 {
-  planning.duty.brief
-} else if not playback.is_showing {
-  after_a_pull
-} else if playback.is_at_rest and playback.run is some(run) and playback.report is some(report) {
+pub live remark: Text = match playback.showing {
+  :plan | :pull(_) => @before_a_run
+  :run => @on_a_run
+}
+
+live before_a_run: Text = set_aside.notice
+  else if planning.lineup.release == 1 { planning.duty.brief } else { after_a_pull }
+
+live on_a_run: Text = if playback.is_at_rest
+    and playback.run is some(run)
+    and playback.report is some(report) {
   advice_on(run, report)
 } else {
   "They're away! A switch turns red while a wagon holds it."

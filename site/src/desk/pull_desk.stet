@@ -1,6 +1,7 @@
 // The choice of a siding to pull back, with the reason for each one that can't be, and the desk
 // that's shown during the pull.
 import icons { Icon }
+import ../navigation
 import ../picture/pull_motion { PullMotion }
 import ../playback
 import ../rules/pull { refusal_of, wagons_in }
@@ -21,7 +22,7 @@ view PullChoice(siding: Siding, run: Run) {
   live numbers = wagons_in(siding, run.wagons_at_rest()).map(wagon => "{wagon.number}")
 
   <li>
-    <button disabled={@refusal is not none} on.click={playback.pull_back(siding)}>
+    <button disabled={@refusal is not none} on.click={navigation.pull_back(siding)}>
       "Pull {siding.letter()}"
     </button>
     <small class.blocked={@refusal is some(:blocked(_))}>

@@ -1,7 +1,7 @@
 // A tab for each of the shift's releases so far, and how many it's booked for.
 import widgets/tabs
+import ../navigation
 import ../planning
-import ../playback
 import ../rules/shift { most_releases }
 
 pub view ReleaseBar() {
@@ -18,7 +18,7 @@ pub view ReleaseBar() {
         index => Int(planning.release_count + index),
       )}
       selected={Int(planning.lineup.release)}
-      on.select={playback.open_release(value)}
+      on.select={navigation.open_release(value)}
     >
       view label(release) {
         "Release {release}"

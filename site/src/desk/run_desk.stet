@@ -1,5 +1,6 @@
 // The controls for watching a run.
 import icons { Icon }
+import ../navigation
 import ../picture/stock { WagonIcon }
 import ../planning
 import ../playback
@@ -114,7 +115,7 @@ view Transport() {
     if playback.stars is some(1..=3) {
       <button
         class.primary={playback.stars == 3}
-        on.click={playback.open_shift(planning.number + 1)}
+        on.click={navigation.open_shift(planning.number + 1)}
       >
         "Next shift"<Icon name={icons.arrow_right}/>
       </button>

@@ -30,12 +30,12 @@ pub view Scene() {
     for siding in Siding.all {
       if planning.shift.order_on(siding) is none { <PlacedBufferStop siding={siding}/> }
     }
-    if playback.is_showing and playback.run is some(run) and playback.report is some(report) {
-      <RunLayer run={run} trains={report.trains}/>
-    } else if playback.pull is some(pull) {
-      <PullLayer pull={pull} lineup={planning.lineup}/>
-    } else {
-      <PlanLayer/>
+    match playback.showing {
+      :plan => <PlanLayer/>
+      :run => if playback.run is some(run) and playback.report is some(report) {
+        <RunLayer run={run} trains={report.trains}/>
+      }
+      :pull(motion) => <PullLayer pull={motion} lineup={planning.lineup}/>
     }
     for siding in Siding.all {
       <SidingSign
