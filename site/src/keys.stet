@@ -1,9 +1,8 @@
 // The keyboard's shortcuts.
 import widgets/shortcuts { Command }
 import ./navigation
-import ./planning
+import ./planning { Pick }
 import ./playback
-import ./rules/logbook { Bookmark }
 import ./rules/tracks { Siding }
 
 pub type Request =
@@ -68,7 +67,7 @@ live commands = match playback.showing {
 var listener = shortcuts.Listener()
 
 // A key that's down, the job that it began with, and the wagon that it last left picked.
-data Hold { code: Text, request: Request, release: Bookmark, place: Size }
+data Hold { code: Text, request: Request, pick: Pick }
 
 var hold: Hold? = none
 
@@ -86,7 +85,7 @@ pub fn lift(event: KeyEvent) {
 }
 
 fn hold_for(event: KeyEvent, request: Request) -> Hold {
-  Hold { code: event.code, request, release: planning.bookmark, place: planning.selected }
+  Hold { code: event.code, request, pick: planning.pick }
 }
 
 // Any other job is over once it's been done.

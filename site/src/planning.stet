@@ -1,5 +1,6 @@
 // The shift and the release that are open, the plan that the player is making, and its latest run.
 import ./rules/aim { Aim, aims_of, plan_from }
+import ./rules/logbook { Bookmark }
 import ./rules/numbering { ShiftNumber }
 import ./rules/session { Session }
 import ./rules/shift { hardest_push, softest_push }
@@ -29,6 +30,10 @@ pub live is_overtaken = not saved.logbook.has(@bookmark)
 pub var selected: Size = 0
 pub live aim = @aims[@selected]
 pub live kind = @shift.arrivals[@selected]
+
+// Which wagon of which release that is. A drag or a held key lets go if this changes under it.
+pub data Pick { release: Bookmark, place: Size }
+pub live pick = Pick { release: @bookmark, place: @selected }
 
 tested claim @selected < @aims.size == @shift.arrivals.size
 

@@ -4,11 +4,10 @@ import page
 import ./picture/geometry { Point, meters_at, nearest_siding, point_on, wagon_meters, width }
 import ./picture/marks { peg_drop }
 import ./picture/plan_layer
-import ./planning
+import ./planning { Pick }
 import ./playback
 import ./rules/aim { Aim }
 import ./rules/forecast { push_toward }
-import ./rules/logbook { Bookmark }
 import ./rules/plans { Plans }
 import ./rules/tracks { Siding, Switch, hill_track }
 import ./rules/units { in_meters, meter }
@@ -29,12 +28,11 @@ const outline_offset = -13.0
 // `offset` is how far the pointer is below the rails that it means.
 data Drag {
   pointer: Int,
-  release: Bookmark,
-  place: Size,
+  pick: Pick,
   before: Aim,
   plans_before: Plans,
   offset: F64,
-  resting_at: Point? = none,
+  resting_at: Point?,
 }
 
 var drag: Drag? = none
@@ -57,28 +55,23 @@ pub fn press(event: PointerEvent) {
   point = point_of(event)
   if peg_at(point) is some(place) {
     planning.select(place)
-    @drag = Drag {
-      pointer: event.id,
-      release: planning.bookmark,
-      place,
-      before: planning.aim,
-      plans_before: planning.shift_plans,
-      offset: peg_drop,
-      resting_at: point,
-    }
+    start_drag(event, peg_drop, resting_at: point)
   } else if waiting_wagon_at(point) is some(place) {
     planning.select(place)
   } else if is_on_a_track(point) {
-    @drag = Drag {
-      pointer: event.id,
-      release: planning.bookmark,
-      place: planning.selected,
-      before: planning.aim,
-      plans_before: planning.shift_plans,
-      offset: outline_offset,
-    }
-
+    start_drag(event, outline_offset)
     move(event)
+  }
+}
+
+fn start_drag(event: PointerEvent, offset: F64, resting_at: Point? = none) {
+  @drag = Drag {
+    pointer: event.id,
+    pick: planning.pick,
+    before: planning.aim,
+    plans_before: planning.shift_plans,
+    offset,
+    resting_at,
   }
 }
 
@@ -111,8 +104,8 @@ fn go_back(held: Drag) {
 // A drag loses its hold if another wagon, release or shift is chosen, or the string is released.
 fn drag_by(event: PointerEvent) -> Drag? {
   held = try @drag
-  if not playback.is_planning or held.release != planning.bookmark { return none }
-  if held.pointer == event.id and held.place == planning.selected { held } else { none }
+  if not playback.is_planning or held.pick != planning.pick { return none }
+  if held.pointer == event.id { held } else { none }
 }
 
 fn point_of(event: PointerEvent) -> Point {
