@@ -19,7 +19,7 @@ main {
   pointer-events: none;
 }
 
-.notices p {
+.notices :global(p) {
   margin: 0;
   padding: 0.45rem 0.85rem;
   border-radius: 12px;
@@ -29,7 +29,6 @@ main {
 }
 
 .speech { display: grid; max-width: 36rem; }
-.room { display: none; }
 .wind { flex: none; font-size: 0.85rem; text-align: center; }
 .wind b { display: block; font-size: 1rem; }
 
@@ -44,16 +43,15 @@ main {
   background: var(--paper);
 }
 
-/* On a narrow screen the notices go above the picture. Hidden copies of the longest remarks keep room
-   for them, so that the picture doesn't move under a finger when the remark changes. */
+/* On a narrow screen the notices go above the picture. The remark shares its cell with steady.stet's
+   hidden ones, which have to be styled just like it. */
 @media (max-width: 56rem) {
   main { width: 100%; padding: 0; }
   .stage, .desk { border-radius: 0; }
   .desk { padding-inline: 0.5rem; }
   .notices { position: static; flex-direction: column; align-items: stretch; gap: 0.3rem; padding: 0.5rem; }
   .speech { max-width: none; min-height: 4.4rem; font-size: 0.85rem; }
-  .speech p { grid-area: 1 / 1; }
-  .room { display: block; visibility: hidden; }
+  .speech :global(p) { grid-area: 1 / 1; }
   .notices .wind { padding-block: 0.2rem; }
   .wind b { display: inline; font-size: inherit; }
 }

@@ -13,7 +13,6 @@ import ./modal { Cover, Modal }
 import ./picture/scene { Scene }
 import ./planning
 import ./playback
-import ./pointing
 import ./remarks
 import ./rules/forecast { carry_percent }
 import ./rules/logbook { Logbook }
@@ -23,6 +22,7 @@ import ./rules/session { Session }
 import ./rules/shift { Wind }
 import ./saved
 import ./sound
+import ./steady { RoomForRemarks }
 
 // Stars come only from a run, and so for that run's shift, or from storage. A logbook gets them
 // from a run, a note or what an older game stored. A note gets them from a logbook or from storage,
@@ -56,7 +56,7 @@ view Page() {
       <div class="notices">
         <div class="speech">
           <p class="brief">{remarks.remark}</p>
-          for index, text in remarks.longest_remarks key index { <p class="room">{text}</p> }
+          <RoomForRemarks/>
         </div>
         <WindNotice wind={planning.shift.wind}/>
       </div>
@@ -65,7 +65,7 @@ view Page() {
     <section
       class="desk"
       aria-label="Controls"
-      style.min-height={if pointing.desk_height is some(height) { "{height}px" }}
+      style.min-height={if steady.desk_height is some(height) { "{height}px" }}
     >
       <ReleaseBar/>
       <tabs.Panel id="releases" class="release">

@@ -26,7 +26,7 @@ pub view Camera(children: view()) {
     restart on @target_x, planning.number
 
     // This leaves a moment to meet the octopus, before the camera pans to the sidings. It doesn't
-    // if the player is aiming by then.
+    // if the player is aiming by then, and steady.stet stops a pan that's already under way.
     if playback.is_planning {
       await sleep(1200ms)
       if pointing.is_dragging { return }
@@ -37,15 +37,6 @@ pub view Camera(children: view()) {
     picture = page.rect("#yard") else return
     left = @target_x * picture.width / width - frame.width / 2.0
     Window.scroll("camera", left.to_int_clamped(0, 10_000), 0)
-  }
-
-  // A drag stops any pan that's under way, since the picture would slide on under the pointer.
-  task hold_still {
-    run while pointing.is_dragging
-
-    frame = page.rect("#camera") else return
-    picture = page.rect("#yard") else return
-    Window.scroll("camera", (frame.x - picture.x).round().to_int_clamped(0, 10_000), 0)
   }
 
   <div id="camera">children()</div>

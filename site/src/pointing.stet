@@ -1,6 +1,5 @@
 // Aiming by pointing at the yard. A press on a track sends the selected wagon there, and a press on
-// a peg or a waiting wagon selects that wagon.
-import page
+// a peg or a waiting wagon selects that wagon. steady.stet holds the picture still meanwhile.
 import ./picture/geometry { Point, meters_at, nearest_siding, point_on, wagon_meters, width }
 import ./picture/marks { peg_drop }
 import ./picture/plan_layer
@@ -12,6 +11,7 @@ import ./rules/plans { Plans }
 import ./rules/tracks { Siding, Switch, hill_track }
 import ./rules/units { in_meters, meter }
 import ./saved
+import ./steady
 
 // How near the pointer has to be to each thing, in the picture's units.
 const peg_reach = 12.0
@@ -38,20 +38,10 @@ data Drag {
 var drag: Drag? = none
 pub live is_dragging = @drag is not none
 
-// An aim can leave the desk with less to say, and a page that's scrolled to its foot would then
-// move under the pointer. So a press keeps the desk as tall as it is, until this plan is left.
-pub var desk_height: F64? = none
-
-task free_the_desk {
-  restart on planning.bookmark, playback.is_planning
-
-  @desk_height = none
-}
-
 pub fn press(event: PointerEvent) {
   is_second_finger = @drag is some(held) and held.pointer != event.id
   if event.button != 0 or is_second_finger or not playback.is_planning { return }
-  @desk_height = page.rect(".desk")?.height
+  steady.keep_desk_height()
   point = point_of(event)
   if peg_at(point) is some(place) {
     planning.select(place)

@@ -11,16 +11,14 @@ import ./rules/verdict { verdict_on }
 import ./rules/wagon { WagonNumber }
 import ./set_aside
 
-const after_a_pull = "Back over the hill, with the furthest first. Aim this string afresh, and mind any wagons that are still standing."
-
-// The longest things that may be said on this shift while a wagon is being aimed.
-pub live longest_remarks: List<Text> = [planning.duty.brief, after_a_pull, set_aside.longest_notice]
+pub const after_a_pull = "Back over the hill, with the furthest first. Aim this string afresh, and mind any wagons that are still standing."
 
 pub live remark: Text = match playback.showing {
   :plan | :pull(_) => @before_a_run
   :run => @on_a_run
 }
 
+// steady.stet keeps room for each of these, so add any new one there too.
 live before_a_run: Text = set_aside.notice
   else if planning.lineup.release == 1 { planning.duty.brief } else { after_a_pull }
 

@@ -3,6 +3,7 @@ import ./planning
 import ./rules/kept { Outcome, misfit_in }
 import ./rules/plans { Kept }
 import ./rules/shift { most_releases }
+import ./rules/tracks { Siding }
 import ./rules/wagon { WagonNumber }
 
 pub live notice: Text? = planning.shift_plans.aside.first().map(first => {
@@ -13,10 +14,11 @@ pub live notice: Text? = planning.shift_plans.aside.first().map(first => {
 })
 
 // No notice on this shift is longer than one that names every release, and every wagon twice.
+// steady.stet keeps room for it, but never shows it. Any siding would do, and G is a wide letter.
 pub live longest_notice: Text = {
   wagons = List.filled_by(planning.duty.shift.arrivals.size, place => WagonNumber(place + 1))
   numbers = List.filled_by(most_releases - 1, index => Int(index + 2))
-  notice_of(numbers, mismatch("G", wagons, most_releases, wagons))
+  notice_of(numbers, mismatch(Siding.g.letter(), wagons, most_releases, wagons))
 }
 
 fn notice_of(numbers: [Int], reason: Str) -> Text {
