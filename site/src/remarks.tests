@@ -3,7 +3,9 @@ import test_tabs { css, open_tab }
 import ./player { open_on, play_moves, push_in, release, release_plan }
 import ./rules/lineup { Lineup }
 import ./rules/pull { refusal_of }
+import ./rules/report { Report }
 import ./rules/roster { nights, roster }
+import ./rules/run { Run }
 import ./rules/samples {
   moves_of, night_solutions, order_at_200, plan_of, play, play_at_random, run_of,
 }
@@ -46,7 +48,7 @@ test "the octopus names the engine that doesn't want a wagon" with test_tabs {
   expect tab.has_text(css(".brief"), "Wagon 1 isn't what engine C wants next.")
 }
 
-fn advice_after(run: Run) -> Text { advice_on(run, Report(run)) }
+fn advice_after(run: Run) -> Text { advice_text(advice_on(run, Report(run))) }
 
 test "what stops a train comes before a bump, a gap or a stray elsewhere" {
   expect advice_after(play(roster[7].shift, "i134 e260 a62 b55 g105 b236 i41 a88"))
@@ -135,9 +137,7 @@ test "an earlier bump is put down to the push that caused it, even if there's be
   run = play(nights[1].shift, "e110 f110 e140 d115, pull e, f100 d112, pull f, d108 d104")
   expect advice_after(run)
     == "Wagon 3 came in too fast in release 1. Go back, and push it softer there, and not in release 2, where it was last pushed."
-
-  driven = Bump { release: 2, wagon: 4, driver: 3, struck: :engine(:d), closing_speed: 2000 }
-  expect earlier_bump_advice(driven, run)
+  expect fault_text(:too_fast(3, :earlier(2, none)))
     == "Wagon 3 came in too fast in release 2. Go back, and push it softer."
 }
 

@@ -1,4 +1,5 @@
 // What a run has to teach about one wagon: the first thing to put right, if there is one.
+import ./bump { Bump }
 import ./report { Report, Train }
 import ./run { Run }
 import ./tracks { Switch }
@@ -7,7 +8,7 @@ import ./wagon { WagonNumber }
 
 pub type Verdict =
   | astray(Switch)
-  | bumped(speed: Int)
+  | bumped(Bump)
   | stranded
   | unwanted
   | short(distance: Int)
@@ -23,7 +24,7 @@ pub fn verdict_on(place: Size, run: Run, report: Report) -> Verdict {
   number = run.wagons_at_rest()[place].number
   if report.bumps.first_where(bump => bump.release == report.release and bump.damages(number))
       is some(bump) {
-    return if bump.wagon == number { :bumped(bump.closing_speed) } else { :struck(bump.wagon) }
+    return if bump.wagon == number { :bumped(bump) } else { :struck(bump.wagon) }
   }
 
   if report.trains.any(train => train.straggler == number) { return :stranded }
@@ -54,7 +55,7 @@ pub fn Verdict.is_trouble(self) -> Bool { not (self is :coupled | :spare) }
 pub fn Verdict.text(self) -> Text {
   match self {
     :astray(switch) => "Astray at switch {switch.number()}"
-    :bumped(speed) => "Bump at {speed_text(speed)}"
+    :bumped(bump) => "Bump at {speed_text(bump.closing_speed)}"
     :stranded => "Short of its siding"
     :unwanted => "Not as ordered"
     :short(distance) => "{distance_text(distance)} short"
