@@ -78,6 +78,32 @@ fn keep_holding(tab: BrowserTab, key: Str, repeats: Int) {
   }
 }
 
+test "the README's example runs as it's shown" {
+  set_time_limit(120s)
+  tab = open_tab("/")
+  expect tab.texts(css("#shift")) == ["1. First light"]
+  for (wagon, siding, tenths) in [("1", "c", 29), ("2", "g", 23), ("3", "c", 23)] {
+    for key in [wagon, siding] { tab.press(key) }
+    tab.key_down("x")
+    for _ in 1..tenths { tab.key_repeat("x") }
+    tab.key_up("x")
+  }
+
+  expect plan_shown(tab) == "c119 g113 c113"
+  for key in ["r", "s"] { tab.press(key) }
+  expect tab.count(css(".report .earned")) == 3 and tab.is_visible("Next shift")
+  expect tab.texts(css(".report h2, .totals, .ticket > *")) == [
+    "Not a ripple!",
+    "2 of 2 trains away, 0 bumps, 0 gaps",
+    "C Departed after release 1",
+    "Coral, Ink",
+    "No bumps, no gaps",
+    "G Departed after release 1",
+    "Kelp",
+    "No bumps, no gaps",
+  ]
+}
+
 test "holding a pull's letter only pulls, and a new press of it then aims" {
   set_time_limit(120s)
   tab = finish_night_two()
